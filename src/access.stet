@@ -1,0 +1,39 @@
+// Who is calling, and which rows they may reach. The docket is a public record, so anyone may read
+// it, but a table's rows can only be had for writing by showing who is signed in.
+
+import keys
+import sql
+import server/auth
+import server/http { SignedIn }
+import server/row_ids { Id }
+import server/tables
+
+// ## Callers
+
+// In order of rank, since the library knows a role by its number.
+pub type Role = clerk | admin
+
+// Whoever signs in may do a clerk's work, including the admin.
+pub type Clerk = SignedIn<Text>
+
+// The admin's token is a setting.
+pub fn sign_in(request: http.SignInRequest, admin_token: keys.Key) -> auth.SignIn<Text> {
+  proof = auth.verify_key("ADMIN_TOKEN", request.bearer(), admin_token) catch e {
+    return auth.key_unavailable(e)
+  }
+
+  auth.by_proof_lookup(proof, _ => :found("admin", Int(Role.admin)))
+}
+
+// ## Parties
+
+pub type Parties {}
+pub type PartyId = Id<Parties>
+Parties is tables.Shared { name = "party" }
+
+pub Parties is row_ids.Table {
+  Key = Int
+  fn column() -> row_ids.Column { Parties.whole().ids_in("id") }
+}
+
+pub fn parties_for(_: Clerk) -> sql.Writable<Parties, sql.Everyone> { Parties.rows() }

@@ -1,0 +1,22 @@
+// Steps for the scenes, which run the real server beside an empty database.
+import json
+import keys { FakeKeys }
+import server/scenarios { Reply, TestClient, as_user }
+
+const admin_token: Str = "the admin's token for tests"
+
+// The test database accepts any client, so its password is empty.
+pub fn fake_keys() -> FakeKeys {
+  FakeKeys.with_keys([("DATABASE_URL", "".bytes), ("ADMIN_TOKEN", admin_token.bytes)])
+}
+
+pub fn with_token(name: Str, token: Str) -> TestClient {
+  as_user(name).with_header("authorization", "Bearer {token}")
+}
+
+pub fn admin() -> TestClient { with_token("admin", admin_token) }
+
+pub fn named(name: Str) -> Text { json.object().put("name", name).finish() }
+
+// A refusal's status and code, such as "409 name_taken".
+pub fn refusal(reply: Reply) -> Text { "{reply.status()} {reply.text_at("code")}" }
