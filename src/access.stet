@@ -2,9 +2,9 @@
 // it, but a table's rows can only be had for writing by showing who is signed in.
 
 import keys
-import sql
+import sql { Row }
 import server/auth
-import server/http { SignedIn }
+import server/http { SignedIn, Staff }
 import server/row_ids { Id }
 import server/tables
 
@@ -15,15 +15,31 @@ pub type Role = clerk | admin
 
 // Whoever signs in may do a clerk's work, including the admin.
 pub type Clerk = SignedIn<Text>
+pub type Admin = Staff<Text>
 
-// The admin's token is a setting.
+data TokenOwner is Row { id: Int }
+
+// The admin's token is a setting. A clerk's is stored, as its hash.
 pub fn sign_in(request: http.SignInRequest, admin_token: keys.Key) -> auth.SignIn<Text> {
   proof = auth.verify_key("ADMIN_TOKEN", request.bearer(), admin_token) catch e {
     return auth.key_unavailable(e)
   }
 
-  auth.by_proof_lookup(proof, _ => :found("admin", Int(Role.admin)))
+  if proof is not none {
+    return auth.by_proof_lookup(proof, _ => :found("admin", Int(Role.admin)))
+  }
+
+  auth.by_hash(request.bearer(), hash => {
+    owner = Clerks.whole().find_by_token<TokenOwner>("token_hash", hash) else return :unknown
+    :found("clerk:{owner.id}", Int(Role.clerk))
+  })
 }
+
+// Unlike the docket, these rows aren't public.
+pub type Clerks {}
+Clerks is tables.Shared { name = "clerk" }
+
+pub fn clerks_for(_: Admin) -> sql.Writable<Clerks, sql.Everyone> { Clerks.rows() }
 
 // ## Parties
 
@@ -36,4 +52,5 @@ pub Parties is row_ids.Table {
   fn column() -> row_ids.Column { Parties.whole().ids_in("id") }
 }
 
+pub fn parties() -> sql.Rows<Parties> { Parties.rows().read_only() }
 pub fn parties_for(_: Clerk) -> sql.Writable<Parties, sql.Everyone> { Parties.rows() }

@@ -20,5 +20,9 @@ pub Migrations is db.Schema {
           name_key text not null unique)
         """,
     ),
+    db.step(
+      "create_clerk",
+      "create table clerk (id bigserial primary key, name text not null, token_hash bytea unique)",
+    ),
   ]
 }

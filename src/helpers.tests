@@ -18,5 +18,12 @@ pub fn admin() -> TestClient { with_token("admin", admin_token) }
 
 pub fn named(name: Str) -> Text { json.object().put("name", name).finish() }
 
+pub fn add_clerk(name: Str) -> TestClient {
+  id = admin().post("/clerks", named(name)).int_at("id")
+  with_token(name, admin().post("/clerks/{id}/token", "").text_at("token"))
+}
+
+pub fn add_party(name: Str) -> Int { admin().post("/parties", named(name)).int_at("id") }
+
 // A refusal's status and code, such as "409 name_taken".
 pub fn refusal(reply: Reply) -> Text { "{reply.status()} {reply.text_at("code")}" }

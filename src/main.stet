@@ -10,11 +10,13 @@ import server/config
 import server/db { Db }
 import server/http
 import ./access { Role }
+import ./clerks
 import ./database
 import ./parties
 
 fn add_routes(edit router: http.Router<Text>) {
   parties.add_routes(edit router)
+  clerks.add_routes(edit router)
   router.health("/healthz", () => true)
 }
 
