@@ -54,3 +54,30 @@ pub Parties is row_ids.Table {
 
 pub fn parties() -> sql.Rows<Parties> { Parties.rows().read_only() }
 pub fn parties_for(_: Clerk) -> sql.Writable<Parties, sql.Everyone> { Parties.rows() }
+
+// ## Cases and parcels
+
+pub type Cases {}
+pub type CaseNumber = Id<Cases>
+Cases is tables.Shared { name = "docket_case" }
+
+pub Cases is row_ids.Table {
+  Key = Int
+  fn column() -> row_ids.Column { Cases.whole().ids_in("number") }
+}
+
+pub fn cases() -> sql.Rows<Cases> { Cases.rows().read_only() }
+pub fn cases_for(_: Clerk) -> sql.Writable<Cases, sql.Everyone> { Cases.rows() }
+
+pub type Parcels {}
+Parcels is tables.Shared { name = "parcel" }
+
+pub fn parcels() -> sql.Rows<Parcels> { Parcels.rows().read_only() }
+pub fn parcels_for(_: Clerk) -> sql.Writable<Parcels, sql.Everyone> { Parcels.rows() }
+
+pub type Placements {}
+Placements is tables.Shared { name = "placement" }
+
+pub fn placements() -> sql.Rows<Placements> { Placements.rows().read_only() }
+pub fn current_placements() -> sql.Rows<Placements> { placements().where("went_to is null") }
+pub fn placements_for(_: Clerk) -> sql.Writable<Placements, sql.Everyone> { Placements.rows() }

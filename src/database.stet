@@ -1,5 +1,6 @@
 // The tables, and the rules that the database keeps, whichever route or program writes to it.
 import server/db
+import server/db_rules
 import server/idempotency_sql
 
 pub type Migrations {}
@@ -24,5 +25,39 @@ pub Migrations is db.Schema {
       "create_clerk",
       "create table clerk (id bigserial primary key, name text not null, token_hash bytea unique)",
     ),
+
+    // A placement is a parcel's stay in a case, and `went_to` is null while it's still there. The
+    // unique index allows a parcel only one such stay. It also has at least one, since the foreign
+    // keys lead from its petition through ever higher case numbers, and that trail has to end.
+    db.step(
+      "create_docket",
+      """
+        create table docket_case (
+          number bigserial primary key,
+          title text not null,
+          origin text not null,
+          opened_at timestamptz not null default now());
+        create table parcel (
+          number text collate "C" primary key,
+          petition bigint not null references docket_case);
+        create table placement (
+          case_number bigint not null references docket_case,
+          parcel text collate "C" not null references parcel,
+          went_to bigint check (went_to > case_number),
+          primary key (case_number, parcel),
+          foreign key (went_to, parcel) references placement deferrable initially deferred);
+        create unique index parcel_in_one_case on placement (parcel) where went_to is null;
+        create index placement_by_parcel on placement (parcel, case_number);
+        create index placement_by_destination on placement (went_to, parcel);
+        alter table parcel add foreign key (petition, number) references placement
+          deferrable initially deferred
+        """,
+    ),
+    db_rules.on_update(
+      "placement_only_ends",
+      "placement",
+      "old.went_to is null and new.case_number = old.case_number and new.parcel = old.parcel",
+    ),
+    db_rules.on_delete("placement_is_kept", "placement", "false"),
   ]
 }

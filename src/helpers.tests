@@ -1,7 +1,7 @@
 // Steps for the scenes, which run the real server beside an empty database.
 import json
 import keys { FakeKeys }
-import server/scenarios { Reply, TestClient, as_user }
+import server/scenarios { Reply, TestClient, anonymous, as_user }
 
 const admin_token: Str = "the admin's token for tests"
 
@@ -24,6 +24,16 @@ pub fn add_clerk(name: Str) -> TestClient {
 }
 
 pub fn add_party(name: Str) -> Int { admin().post("/parties", named(name)).int_at("id") }
+
+pub fn petition(parcels: List<Text>) -> Reply {
+  admin()
+    .post("/petitions", json.object().put("title", "To urban").put("parcels", parcels).finish())
+}
+
+// Files a petition, and returns its case's number.
+pub fn add_case(parcels: List<Text>) -> Int { petition(parcels).int_at("number") }
+
+pub fn look_up(case_number: Int) -> Reply { anonymous().get("/cases/{case_number}") }
 
 // A refusal's status and code, such as "409 name_taken".
 pub fn refusal(reply: Reply) -> Text { "{reply.status()} {reply.text_at("code")}" }

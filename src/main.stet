@@ -10,13 +10,17 @@ import server/config
 import server/db { Db }
 import server/http
 import ./access { Role }
+import ./cases
 import ./clerks
 import ./database
 import ./parties
+import ./petitions
 
 fn add_routes(edit router: http.Router<Text>) {
   parties.add_routes(edit router)
   clerks.add_routes(edit router)
+  cases.add_routes(edit router)
+  petitions.add_routes(edit router)
   router.health("/healthz", () => true)
 }
 

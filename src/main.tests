@@ -1,13 +1,24 @@
 // These tests run the real server beside an empty database, on a simulated network and clock.
+import sql
+import tasks
 import server/db { Schema }
 import server/scenarios { anonymous }
 import server/test_db
-import ./helpers { add_clerk, add_party, admin, named, refusal }
+import ./helpers { add_case, add_clerk, add_party, admin, look_up, named, petition, refusal }
 
 with scenarios
 with Keys, KeyChecks = helpers.fake_keys()
 
 fn with_server(scene: fn()) { test_db.run(main, database.Migrations.steps, scene) }
+
+// Whether the database refuses a write that no route would send.
+fn is_refused(statement: sql.Statement) -> Bool {
+  with db.Pool = db.new_pool(), db.Db = test_db.of_scene() {
+    db.transaction(tx => tx.execute(statement)) catch _ { return true }
+  }
+
+  false
+}
 
 // ## Clerks
 
@@ -42,5 +53,45 @@ test "anyone can find a party by part of its name" {
     expect anonymous().get("/parties?name=HOME").json_at("items")
       == `[{"id":2,"name":"Makai Homes"}]`
     expect anonymous().get("/parties?name=%25").int_at("items.size") == 0
+  })
+}
+
+// ## Petitions
+
+test "a petition opens a case that anyone can look up" {
+  with_server(() => {
+    filed = petition(["p-2", "P-1"])
+    expect filed.status() == 201 and filed.text_at("origin") == "petition"
+    expect filed.json_at("parcels") == `["P-1","P-2"]`
+    expect look_up(1).body == filed.body and look_up(2).status() == 404
+  })
+}
+
+test "a parcel can't be petitioned for twice, however it's spelled" {
+  with_server(() => {
+    _ = add_case(["P-1"])
+    second = petition(["P-2", "p-1"])
+    expect refusal(second) == "409 parcel_taken" and second.text_at("field") == "parcels[1]"
+    expect petition(["P-2", "p-2"]).status() == 400 and petition([]).status() == 400
+    expect petition(["P-2"]).status() == 201
+  })
+}
+
+test "of two petitions for one parcel at once, only one is filed" {
+  with_server(() => {
+    statuses = tasks.map_index(2, i => petition(["OWN-{i}", "P-1"]).status())
+    expect statuses.sorted() == [201, 409]
+  })
+}
+
+test "the database keeps each parcel in exactly one case" {
+  with_server(() => {
+    _ = (add_case(["P-1"]), add_case(["P-2"]))
+    expect is_refused("insert into placement (case_number, parcel) values (2, 'P-1')")
+    expect is_refused("insert into parcel (number, petition) values ('P-3', 1)")
+    expect is_refused("update placement set went_to = 2 where parcel = 'P-1'")
+    expect is_refused("update placement set case_number = 2 where parcel = 'P-1'")
+    expect is_refused("delete from placement")
+    expect not is_refused("update docket_case set title = 'To rural'")
   })
 }

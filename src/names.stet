@@ -20,3 +20,27 @@ expect key(" Mauka  Farms LLC") == key("mauka farms llc")
 expect key("Mauka\u{a0}Far\u{200b}ms") == key("Mauka Farms")
 expect key("Mauka Farms") != key("Makai Farms")
 expect Name.of("  ") is none and Name.of("two\nlines") is none
+
+// Returns a short identifier in upper case, so that it has only one spelling, or none if the text
+// isn't one. Its characters need no escaping in a URL.
+pub fn read_code(text: Str) -> Text? {
+  first = try text.bytes.first()
+  is_code = text.size <= 40
+    and (first.is_letter() or first.is_digit())
+    and text.bytes.all(b => b.is_letter() or b.is_digit() or b is '-' | '.' | ':')
+  if is_code { text.upper_ascii() } else { none }
+}
+
+// The assessor's number for a parcel.
+pub type ParcelNumber { code: Text }
+
+pub ParcelNumber is Shown, FromText {
+  misfit =
+    "must be 1 to 40 letters, digits, hyphens, periods or colons, starting with a letter or digit"
+
+  fn text(self) -> Text { @code }
+  fn read(text: Str) -> ParcelNumber? { ParcelNumber { code: try read_code(text) } }
+}
+
+expect read_code("3-8-004:002a") == "3-8-004:002A"
+expect read_code(each("", "..", "-1", "a b", "a/b", "a@1", "é", "1".repeat(41))) is none

@@ -1,0 +1,47 @@
+// The public's view of a case.
+import error
+import json { Json }
+import sql { Row }
+import server/db { Tx }
+import server/http { Anyone, Created }
+import server/verbs { Verbs }
+import ./access { CaseNumber, Clerk }
+import ./docket { Origin }
+import ./names { ParcelNumber }
+
+pub fn add_routes(edit router: http.Router<Text>) { router.query("GET /cases/:number", show) }
+
+data Heading is Row { number: CaseNumber, title: Text, origin: Origin, opened_at: Moment }
+
+pub data Case {
+  number: CaseNumber,
+  title: Text,
+  origin: Origin,
+  opened_at: Moment,
+  parcels: List<ParcelNumber>,
+}
+
+pub Case is Json { writes_null = true }
+
+fn show(_: Anyone, edit tx: Tx, number: CaseNumber) -> Case { error.found(find(edit tx, number)) }
+
+// What a change that opens a case returns. Only the number is kept for a repeated request, since a
+// whole case can be too large to keep, and `show_opened` makes the reply from that.
+pub type Opened = http.Noted<db.NoNote, CaseNumber>
+
+pub fn opened(number: CaseNumber) -> Opened { http.Noted { note: (), reply: number } }
+
+pub fn show_opened(_: Clerk, edit tx: Tx, number: CaseNumber) -> Created<Case>? {
+  Created(try find(edit tx, number))
+}
+
+fn find(edit tx: Tx, number: CaseNumber) -> Case? {
+  heading = try tx.one<Heading>("select * from {access.cases()} where number = {number}")
+  Case {
+    number,
+    title: heading.title,
+    origin: heading.origin,
+    opened_at: heading.opened_at,
+    parcels: docket.parcels_in(edit tx, number),
+  }
+}

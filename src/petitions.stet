@@ -1,0 +1,19 @@
+// A petition brings parcels onto the docket, in a case of their own.
+import json { Json }
+import server/db { Tx }
+import server/http
+import server/verbs { Verbs }
+import ./access { CaseNumber, Clerk }
+import ./cases
+import ./docket { ParcelList }
+import ./names { Name }
+
+pub fn add_routes(edit router: http.Router<Text>) {
+  router.change_then("POST /petitions", file, cases.show_opened)
+}
+
+data Petition is Json { title: Name, parcels: ParcelList }
+
+fn file(clerk: Clerk, edit tx: Tx, petition: Petition) -> cases.Opened {
+  cases.opened(docket.open_petition(edit tx, clerk, petition.title, petition.parcels))
+}
