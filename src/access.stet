@@ -81,3 +81,15 @@ Placements is tables.Shared { name = "placement" }
 pub fn placements() -> sql.Rows<Placements> { Placements.rows().read_only() }
 pub fn current_placements() -> sql.Rows<Placements> { placements().where("went_to is null") }
 pub fn placements_for(_: Clerk) -> sql.Writable<Placements, sql.Everyone> { Placements.rows() }
+
+// ## Positions
+
+pub type Positions {}
+
+Positions is tables.Shared {
+  name = "party_position"
+  fixed = ["parcel", "party_id"]
+}
+
+pub fn positions() -> sql.Rows<Positions> { Positions.rows().read_only() }
+pub fn positions_for(_: Clerk) -> sql.Writable<Positions, sql.Everyone> { Positions.rows() }

@@ -8,6 +8,7 @@ import server/verbs { Verbs }
 import ./access { CaseNumber, Clerk }
 import ./docket { Origin }
 import ./names { ParcelNumber }
+import ./positions
 
 pub fn add_routes(edit router: http.Router<Text>) { router.query("GET /cases/:number", show) }
 
@@ -19,6 +20,7 @@ pub data Case {
   origin: Origin,
   opened_at: Moment,
   parcels: List<ParcelNumber>,
+  parties: List<positions.PartyInCase>,
 }
 
 pub Case is Json { writes_null = true }
@@ -37,11 +39,13 @@ pub fn show_opened(_: Clerk, edit tx: Tx, number: CaseNumber) -> Created<Case>? 
 
 fn find(edit tx: Tx, number: CaseNumber) -> Case? {
   heading = try tx.one<Heading>("select * from {access.cases()} where number = {number}")
+  parcels = docket.parcels_in(edit tx, number)
   Case {
     number,
     title: heading.title,
     origin: heading.origin,
     opened_at: heading.opened_at,
-    parcels: docket.parcels_in(edit tx, number),
+    parcels,
+    parties: positions.parties_to(edit tx, parcels),
   }
 }

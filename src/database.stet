@@ -59,5 +59,21 @@ pub Migrations is db.Schema {
       "old.went_to is null and new.case_number = old.case_number and new.parcel = old.parcel",
     ),
     db_rules.on_delete("placement_is_kept", "placement", "false"),
+    db.step(
+      "create_party_position",
+      """
+        create table party_position (
+          parcel text collate "C" not null references parcel,
+          party_id bigint not null references party,
+          stance text not null check (stance in ('support', 'oppose', 'neutral')),
+          is_petitioner boolean not null default false check (stance = 'support' or not is_petitioner),
+          primary key (parcel, party_id))
+        """,
+    ),
+    db_rules.on_update(
+      "position_stays_with_parcel",
+      "party_position",
+      "new.parcel = old.parcel and new.party_id = old.party_id",
+    ),
   ]
 }

@@ -66,3 +66,10 @@ pub fn parcels_in(edit tx: Tx, case_number: CaseNumber) -> List<ParcelNumber> {
     order by parcel
     """)
 }
+
+// The open case that a parcel is in, or none if it isn't on the docket.
+pub fn case_holding(edit tx: Tx, parcel: ParcelNumber) -> CaseNumber? {
+  tx.one<CaseNumber>(
+    "select case_number from {access.current_placements()} where parcel = {parcel}"
+  )
+}

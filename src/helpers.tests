@@ -25,13 +25,33 @@ pub fn add_clerk(name: Str) -> TestClient {
 
 pub fn add_party(name: Str) -> Int { admin().post("/parties", named(name)).int_at("id") }
 
-pub fn petition(parcels: List<Text>) -> Reply {
-  admin()
-    .post("/petitions", json.object().put("title", "To urban").put("parcels", parcels).finish())
+pub fn petition(petitioner: Int, parcels: List<Text>) -> Reply {
+  body =
+    json.object().put("title", "To urban").put("petitioner", petitioner).put("parcels", parcels)
+  admin().post("/petitions", body.finish())
 }
 
-// Files a petition, and returns its case's number.
-pub fn add_case(parcels: List<Text>) -> Int { petition(parcels).int_at("number") }
+// Files a petition by a new party, and returns its case's number.
+pub fn add_case(parcels: List<Text>) -> Int {
+  petition(add_party("Owner of {parcels.join(", ")}"), parcels).int_at("number")
+}
+
+pub fn take_position(party: Int, stance: Str, parcel: Str) -> Reply {
+  admin().put("/parcels/{parcel}/positions/{party}", json.object().put("stance", stance).finish())
+}
+
+// A case's positions, such as "Kai oppose P-1", in the order that it lists them.
+pub fn positions_in(case: Reply) -> List<Text> {
+  var lines = List<Text>()
+  doc = json.parse(case.body)
+  for party in doc.at("parties").items() {
+    for held in party.at("positions").items() {
+      lines.push("{party.at("name").text()} {held.at("stance").text()} {held.at("parcel").text()}")
+    }
+  }
+
+  lines
+}
 
 pub fn look_up(case_number: Int) -> Reply { anonymous().get("/cases/{case_number}") }
 

@@ -15,12 +15,14 @@ import ./clerks
 import ./database
 import ./parties
 import ./petitions
+import ./positions
 
 fn add_routes(edit router: http.Router<Text>) {
   parties.add_routes(edit router)
   clerks.add_routes(edit router)
   cases.add_routes(edit router)
   petitions.add_routes(edit router)
+  positions.add_routes(edit router)
   router.health("/healthz", () => true)
 }
 

@@ -4,7 +4,10 @@ import tasks
 import server/db { Schema }
 import server/scenarios { anonymous }
 import server/test_db
-import ./helpers { add_case, add_clerk, add_party, admin, look_up, named, petition, refusal }
+import ./helpers {
+  add_case, add_clerk, add_party, admin, look_up, named, petition, positions_in, refusal,
+  take_position,
+}
 
 with scenarios
 with Keys, KeyChecks = helpers.fake_keys()
@@ -60,7 +63,7 @@ test "anyone can find a party by part of its name" {
 
 test "a petition opens a case that anyone can look up" {
   with_server(() => {
-    filed = petition(["p-2", "P-1"])
+    filed = petition(add_party("Mauka Farms"), ["p-2", "P-1"])
     expect filed.status() == 201 and filed.text_at("origin") == "petition"
     expect filed.json_at("parcels") == `["P-1","P-2"]`
     expect look_up(1).body == filed.body and look_up(2).status() == 404
@@ -70,16 +73,17 @@ test "a petition opens a case that anyone can look up" {
 test "a parcel can't be petitioned for twice, however it's spelled" {
   with_server(() => {
     _ = add_case(["P-1"])
-    second = petition(["P-2", "p-1"])
+    second = petition(1, ["P-2", "p-1"])
     expect refusal(second) == "409 parcel_taken" and second.text_at("field") == "parcels[1]"
-    expect petition(["P-2", "p-2"]).status() == 400 and petition([]).status() == 400
-    expect petition(["P-2"]).status() == 201
+    expect petition(1, ["P-2", "p-2"]).status() == 400 and petition(1, []).status() == 400
+    expect petition(1, ["P-2"]).status() == 201
   })
 }
 
 test "of two petitions for one parcel at once, only one is filed" {
   with_server(() => {
-    statuses = tasks.map_index(2, i => petition(["OWN-{i}", "P-1"]).status())
+    party = add_party("Mauka Farms")
+    statuses = tasks.map_index(2, i => petition(party, ["OWN-{i}", "P-1"]).status())
     expect statuses.sorted() == [201, 409]
   })
 }
@@ -93,5 +97,43 @@ test "the database keeps each parcel in exactly one case" {
     expect is_refused("update placement set case_number = 2 where parcel = 'P-1'")
     expect is_refused("delete from placement")
     expect not is_refused("update docket_case set title = 'To rural'")
+  })
+}
+
+// ## Positions
+
+test "a party takes, changes and withdraws a position on each parcel separately" {
+  with_server(() => {
+    case = petition(add_party("Mauka"), ["P-1", "P-2"]).int_at("number")
+    kai = add_party("Kai")
+    for parcel in ["P-1", "p-2"] { expect take_position(kai, "oppose", parcel).status() == 204 }
+    expect take_position(kai, "support", "P-2").status() == 204
+    expect positions_in(look_up(case))
+      == ["Mauka support P-1", "Mauka support P-2", "Kai oppose P-1", "Kai support P-2"]
+
+    expect admin().delete("/parcels/P-1/positions/{kai}").status() == 204
+    expect admin().delete("/parcels/P-1/positions/{kai}").status() == 404
+    expect look_up(case).json_at("parties.1.positions")
+      == `[{"parcel":"P-2","stance":"support","is_petitioner":false}]`
+  })
+}
+
+test "a petitioner can't oppose or leave their own petition" {
+  with_server(() => {
+    case = add_case(["P-1"])
+    expect refusal(take_position(1, "oppose", "P-1")) == "409 is_petitioner"
+    expect refusal(admin().delete("/parcels/P-1/positions/1")) == "409 is_petitioner"
+    expect take_position(1, "support", "P-1").status() == 204
+    expect look_up(case).json_at("parties.0.positions.0.is_petitioner") == "true"
+  })
+}
+
+test "a position needs a known party and parcel, and can't be moved to another" {
+  with_server(() => {
+    _ = (add_case(["P-1"]), add_case(["P-2"]))
+    expect refusal(petition(9, ["P-3"])) == "422 unknown_party"
+    expect take_position(9, "oppose", "P-1").status() == 404
+    expect take_position(1, "oppose", "P-9").status() == 404
+    expect is_refused("update party_position set parcel = 'P-2' where party_id = 1")
   })
 }

@@ -15,7 +15,7 @@ pub fn add_routes(edit router: http.Router<Text>) {
   router.change("POST /parties", register)
 }
 
-data Party is Json, Row { id: PartyId, name: Text }
+pub data Party is Json, Row { id: PartyId, name: Text }
 data Search is http.Query { name: Name? = none }
 
 fn search(_: Anyone, wanted: Search, paging: owned.Wanted<100>) -> Page<Party> {
@@ -38,4 +38,17 @@ fn register(clerk: Clerk, edit tx: Tx, new: NewParty) -> Created<Party> {
     else fail error.conflict("a party already has that name", code: "name_taken")
 
   Created(party)
+}
+
+pub fn with_ids(edit tx: Tx, ids: [PartyId]) -> List<Party> {
+  tx.all<Party>("select id, name from {access.parties()} where id = any({ids}) order by id")
+}
+
+pub fn exists(edit tx: Tx, id: PartyId) -> Bool { not with_ids(edit tx, [id]).is_empty() }
+
+// Refuses a request whose `field` has an id that isn't a party's.
+pub fn check_exists(edit tx: Tx, id: PartyId, field: Str) {
+  if not exists(edit tx, id) {
+    fail error.with_field(error.new(422, "there's no such party", code: "unknown_party"), field)
+  }
 }

@@ -3,17 +3,22 @@ import json { Json }
 import server/db { Tx }
 import server/http
 import server/verbs { Verbs }
-import ./access { CaseNumber, Clerk }
+import ./access { CaseNumber, Clerk, PartyId }
 import ./cases
 import ./docket { ParcelList }
 import ./names { Name }
+import ./parties
+import ./positions
 
 pub fn add_routes(edit router: http.Router<Text>) {
   router.change_then("POST /petitions", file, cases.show_opened)
 }
 
-data Petition is Json { title: Name, parcels: ParcelList }
+data Petition is Json { title: Name, petitioner: PartyId, parcels: ParcelList }
 
 fn file(clerk: Clerk, edit tx: Tx, petition: Petition) -> cases.Opened {
-  cases.opened(docket.open_petition(edit tx, clerk, petition.title, petition.parcels))
+  parties.check_exists(edit tx, petition.petitioner, "petitioner")
+  number = docket.open_petition(edit tx, clerk, petition.title, petition.parcels)
+  positions.add_petitioner(edit tx, clerk, petition.petitioner, petition.parcels)
+  cases.opened(number)
 }

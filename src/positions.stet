@@ -1,0 +1,77 @@
+// Where each party stands on each parcel. A position names a parcel and never a case, so it follows
+// its parcel by itself, and a case's parties are whoever has a position on one of its parcels.
+import error
+import json { Json }
+import sql { Row }
+import server/db { Tx }
+import server/http
+import server/verbs { Verbs }
+import ./access { Clerk, PartyId }
+import ./docket
+import ./names { ParcelNumber }
+import ./parties
+
+pub fn add_routes(edit router: http.Router<Text>) {
+  router.change("PUT /parcels/:parcel/positions/:party", record)
+  router.change("DELETE /parcels/:parcel/positions/:party", withdraw)
+}
+
+pub type Stance = support | oppose | neutral
+pub Stance is Json
+pub Stance is Row
+
+data Stored is Row { parcel: ParcelNumber, party_id: PartyId, stance: Stance, is_petitioner: Bool }
+
+// A petitioner supports each parcel of their own petition.
+pub fn add_petitioner(edit tx: Tx, clerk: Clerk, party_id: PartyId, parcels: [ParcelNumber]) {
+  rows = parcels.map(parcel => Stored { parcel, party_id, stance: :support, is_petitioner: true })
+  _ = tx.insert_all(access.positions_for(clerk), rows)
+}
+
+data NewPosition is Json { stance: Stance }
+
+fn record(clerk: Clerk, edit tx: Tx, parcel: ParcelNumber, party: PartyId, new: NewPosition) {
+  _ = error.found(docket.case_holding(edit tx, parcel))
+  if not parties.exists(edit tx, party) { fail error.not_found() }
+  if new.stance != :support { refuse_petitioner(edit tx, parcel, party) }
+
+  tx.execute("""
+    insert into {access.positions_for(clerk)} (parcel, party_id, stance)
+    values ({parcel}, {party}, {new.stance})
+    on conflict (parcel, party_id) do update set stance = excluded.stance
+    """)
+}
+
+fn withdraw(clerk: Clerk, edit tx: Tx, parcel: ParcelNumber, party: PartyId) {
+  refuse_petitioner(edit tx, parcel, party)
+  tx.must_change(
+    "delete from {access.positions_for(clerk)} where parcel = {parcel} and party_id = {party}"
+  )
+}
+
+fn refuse_petitioner(edit tx: Tx, parcel: ParcelNumber, party: PartyId) {
+  is_petitioner = tx.one<Bool>("""
+    select is_petitioner from {access.positions()} where parcel = {parcel} and party_id = {party}
+    """)
+
+  if is_petitioner == true {
+    fail error.conflict("a parcel's petitioner always supports it", code: "is_petitioner")
+  }
+}
+
+pub data Position is Json, Row { parcel: ParcelNumber, stance: Stance, is_petitioner: Bool }
+pub data PartyInCase is Json { id: PartyId, name: Text, positions: List<Position> }
+
+data Held is Row { party_id: PartyId, position: Position }
+
+// Lists each party once, with its positions on these parcels and on no others.
+pub fn parties_to(edit tx: Tx, parcels: [ParcelNumber]) -> List<PartyInCase> {
+  by_party = tx.all<Held>(
+    "select * from {access.positions()} where parcel = any({parcels}) order by parcel"
+  ).group_by(held => held.party_id)
+
+  parties.with_ids(edit tx, by_party.keys()).map(party => {
+    held = by_party.get(party.id) else panic("only parties with a position were asked for")
+    PartyInCase { id: party.id, name: party.name, positions: held.map(one => one.position) }
+  })
+}
