@@ -93,3 +93,30 @@ Positions is tables.Shared {
 
 pub fn positions() -> sql.Rows<Positions> { Positions.rows().read_only() }
 pub fn positions_for(_: Clerk) -> sql.Writable<Positions, sql.Everyone> { Positions.rows() }
+
+// ## Exhibits
+
+pub type Exhibits {}
+pub type ExhibitId = Id<Exhibits>
+Exhibits is tables.Shared { name = "exhibit" }
+
+pub Exhibits is row_ids.Table {
+  Key = Int
+  fn column() -> row_ids.Column { Exhibits.whole().ids_in("id") }
+}
+
+pub fn exhibits() -> sql.Rows<Exhibits> { Exhibits.rows().read_only() }
+pub fn exhibits_for(_: Clerk) -> sql.Writable<Exhibits, sql.Everyone> { Exhibits.rows() }
+
+// Which parcels each exhibit concerns.
+pub type Concerns {}
+Concerns is tables.Shared { name = "exhibit_parcel" }
+
+pub fn concerns() -> sql.Rows<Concerns> { Concerns.rows().read_only() }
+pub fn concerns_for(_: Clerk) -> sql.Writable<Concerns, sql.Everyone> { Concerns.rows() }
+
+pub type Labels {}
+Labels is tables.Shared { name = "exhibit_label" }
+
+pub fn labels() -> sql.Rows<Labels> { Labels.rows().read_only() }
+pub fn labels_for(_: Clerk) -> sql.Writable<Labels, sql.Everyone> { Labels.rows() }

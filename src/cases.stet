@@ -9,6 +9,7 @@ import ./access { CaseNumber, Clerk }
 import ./docket { Origin }
 import ./names { ParcelNumber }
 import ./positions
+import ./exhibits
 
 pub fn add_routes(edit router: http.Router<Text>) { router.query("GET /cases/:number", show) }
 
@@ -21,6 +22,7 @@ pub data Case {
   opened_at: Moment,
   parcels: List<ParcelNumber>,
   parties: List<positions.PartyInCase>,
+  exhibits: List<exhibits.ExhibitInCase>,
 }
 
 pub Case is Json { writes_null = true }
@@ -47,5 +49,6 @@ fn find(edit tx: Tx, number: CaseNumber) -> Case? {
     opened_at: heading.opened_at,
     parcels,
     parties: positions.parties_to(edit tx, parcels),
+    exhibits: exhibits.in_case(edit tx, number),
   }
 }

@@ -75,5 +75,30 @@ pub Migrations is db.Schema {
       "party_position",
       "new.parcel = old.parcel and new.party_id = old.party_id",
     ),
+    db.step(
+      "create_exhibit",
+      """
+        create table exhibit (
+          id bigserial primary key,
+          title text not null,
+          filed_in bigint not null references docket_case,
+          filed_as text not null,
+          filed_at timestamptz not null default now());
+        create table exhibit_parcel (
+          exhibit_id bigint not null references exhibit,
+          parcel text collate "C" not null references parcel,
+          primary key (exhibit_id, parcel));
+        create index exhibit_by_parcel on exhibit_parcel (parcel, exhibit_id);
+        create table exhibit_label (
+          case_number bigint not null references docket_case,
+          exhibit_id bigint not null references exhibit,
+          label text not null,
+          primary key (case_number, exhibit_id),
+          constraint label_is_unique_in_case unique (label, case_number));
+        create index label_by_exhibit on exhibit_label (exhibit_id, case_number)
+        """,
+    ),
+    db_rules.on_update("label_is_final", "exhibit_label", "false"),
+    db_rules.on_delete("label_is_kept", "exhibit_label", "false"),
   ]
 }

@@ -73,3 +73,16 @@ pub fn case_holding(edit tx: Tx, parcel: ParcelNumber) -> CaseNumber? {
     "select case_number from {access.current_placements()} where parcel = {parcel}"
   )
 }
+
+// Like `parcels_in`, for a case that's about to be changed. Fails unless that case is open.
+pub fn parcels_in_open_case(edit tx: Tx, case_number: CaseNumber) -> List<ParcelNumber> {
+  parcels = parcels_in(edit tx, case_number)
+  if parcels.is_empty() { fail error.not_found("there's no case {case_number.value}") }
+  parcels
+}
+
+// Refuses a request that names a parcel which isn't among those that its case holds.
+pub fn check_all_held(named: [ParcelNumber], held: [ParcelNumber]) {
+  index = named.find_where(parcel => not held.has(parcel)) else return
+  fail about_parcel(error.conflict("that parcel isn't in this case", code: "not_in_case"), index)
+}

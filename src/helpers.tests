@@ -53,6 +53,19 @@ pub fn positions_in(case: Reply) -> List<Text> {
   lines
 }
 
+// With no parcels, the exhibit concerns all of the case's.
+pub fn file_exhibit(case_number: Int, label: Str, title: Str, parcels: List<Text> = []) -> Reply {
+  var body = json.object().put("label", label).put("title", title)
+  if not parcels.is_empty() { body = body.put("parcels", parcels) }
+  admin().post("/cases/{case_number}/exhibits", body.finish())
+}
+
+// A case's exhibits, such as "A Survey", in the order that it lists them.
+pub fn exhibits_in(case: Reply, field: Str = "exhibits") -> List<Text> {
+  doc = json.parse(case.body)
+  doc.at(field).items().map(exhibit => "{exhibit.at("label").text()} {exhibit.at("title").text()}")
+}
+
 pub fn look_up(case_number: Int) -> Reply { anonymous().get("/cases/{case_number}") }
 
 // A refusal's status and code, such as "409 name_taken".

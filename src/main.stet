@@ -13,6 +13,7 @@ import ./access { Role }
 import ./cases
 import ./clerks
 import ./database
+import ./exhibits
 import ./parties
 import ./petitions
 import ./positions
@@ -23,6 +24,7 @@ fn add_routes(edit router: http.Router<Text>) {
   cases.add_routes(edit router)
   petitions.add_routes(edit router)
   positions.add_routes(edit router)
+  exhibits.add_routes(edit router)
   router.health("/healthz", () => true)
 }
 

@@ -5,8 +5,8 @@ import server/db { Schema }
 import server/scenarios { anonymous }
 import server/test_db
 import ./helpers {
-  add_case, add_clerk, add_party, admin, look_up, named, petition, positions_in, refusal,
-  take_position,
+  add_case, add_clerk, add_party, admin, exhibits_in, file_exhibit, look_up, named, petition,
+  positions_in, refusal, take_position,
 }
 
 with scenarios
@@ -135,5 +135,48 @@ test "a position needs a known party and parcel, and can't be moved to another" 
     expect take_position(9, "oppose", "P-1").status() == 404
     expect take_position(1, "oppose", "P-9").status() == 404
     expect is_refused("update party_position set parcel = 'P-2' where party_id = 1")
+  })
+}
+
+// ## Exhibits
+
+test "an exhibit concerns the parcels that are named, or else all of its case's" {
+  with_server(() => {
+    (case, _) = (add_case(["P-1", "P-2"]), add_case(["P-3"]))
+    expect file_exhibit(case, "a", "Survey").body == `{"id":1,"label":"A","title":"Survey"}`
+    expect file_exhibit(case, "B", "Deed", ["P-2"]).status() == 201
+    expect refusal(file_exhibit(case, "C", "Deed", ["P-2", "P-3"])) == "409 not_in_case"
+    expect file_exhibit(9, "C", "Deed").status() == 404
+
+    expect exhibits_in(look_up(case)) == ["A Survey", "B Deed"]
+    expect anonymous().get("/exhibits/1").json_at("parcels") == `["P-1","P-2"]`
+    expect anonymous().get("/cases/{case}/exhibits/b").json_at("parcels") == `["P-2"]`
+  })
+}
+
+test "a label is used once in a case, even by two clerks at once, and may be used in another" {
+  with_server(() => {
+    (first, second) = (add_case(["P-1"]), add_case(["P-2"]))
+    statuses = tasks.map_index(2, i => file_exhibit(first, "A", "Survey {i}").status())
+    expect statuses.sorted() == [201, 409]
+    expect refusal(file_exhibit(first, "a", "Deed")) == "409 label_taken"
+    expect file_exhibit(second, "A", "Deed").status() == 201
+
+    expect anonymous().get("/exhibits?label=a").int_at("items.size") == 2
+    narrowed = anonymous().get("/exhibits?label=a&case={second}")
+    expect narrowed.int_at("items.size") == 1 and narrowed.text_at("items.0.title") == "Deed"
+  })
+}
+
+test "the database keeps labels unique, and never loses one" {
+  with_server(() => {
+    _ = (
+      file_exhibit(add_case(["P-1"]), "A", "Survey"),
+      file_exhibit(add_case(["P-2"]), "B", "Deed"),
+    )
+    expect is_refused("insert into exhibit_label values (1, 2, 'A')")
+    expect is_refused("update exhibit_label set label = 'C'")
+    expect is_refused("delete from exhibit_label")
+    expect not is_refused("insert into exhibit_label values (1, 2, 'B')")
   })
 }

@@ -21,6 +21,9 @@ expect key("Mauka\u{a0}Far\u{200b}ms") == key("Mauka Farms")
 expect key("Mauka Farms") != key("Makai Farms")
 expect Name.of("  ") is none and Name.of("two\nlines") is none
 
+pub const code_format: Str =
+  "must be 1 to 40 letters, digits, hyphens, periods or colons, starting with a letter or digit"
+
 // Returns a short identifier in upper case, so that it has only one spelling, or none if the text
 // isn't one. Its characters need no escaping in a URL.
 pub fn read_code(text: Str) -> Text? {
@@ -35,8 +38,7 @@ pub fn read_code(text: Str) -> Text? {
 pub type ParcelNumber { code: Text }
 
 pub ParcelNumber is Shown, FromText {
-  misfit =
-    "must be 1 to 40 letters, digits, hyphens, periods or colons, starting with a letter or digit"
+  misfit = code_format
 
   fn text(self) -> Text { @code }
   fn read(text: Str) -> ParcelNumber? { ParcelNumber { code: try read_code(text) } }

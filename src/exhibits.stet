@@ -1,0 +1,127 @@
+// Exhibits. Each concerns some parcels, and is in every case that holds one of those. It has a
+// label in each case that it has ever been in, and that label is never changed or given to another.
+import error
+import json { Json }
+import sql { Row }
+import server/db { Page, Tx }
+import server/http { Anyone, Created }
+import server/owned
+import server/row
+import server/verbs { Verbs }
+import ./access { CaseNumber, Clerk, ExhibitId }
+import ./docket { ParcelList }
+import ./labels { Label }
+import ./names { Name, ParcelNumber }
+
+pub fn add_routes(edit router: http.Router<Text>) {
+  router.change("POST /cases/:number/exhibits", file)
+  router.query("GET /cases/:number/exhibits/:label", show_by_label)
+  router.query("GET /exhibits/:id", show)
+  router.query("GET /exhibits", search)
+}
+
+// ## Filing
+
+// Without `parcels`, it concerns all that the case holds now.
+data NewExhibit is Json { label: Label, title: Name, parcels: ParcelList? = none }
+
+pub data ExhibitInCase is Json, Row { id: ExhibitId, label: Label, title: Text }
+
+data Concern is Row { exhibit_id: ExhibitId, parcel: ParcelNumber }
+data StoredLabel is Row { case_number: CaseNumber, exhibit_id: ExhibitId, label: Label }
+
+fn file(clerk: Clerk, edit tx: Tx, number: CaseNumber, new: NewExhibit) -> Created<ExhibitInCase> {
+  held = docket.parcels_in_open_case(edit tx, number)
+  parcels: [ParcelNumber] = if new.parcels is some(named) { named } else { held }
+  docket.check_all_held(parcels, held)
+  if labeled(edit tx, number, new.label) is not none {
+    fail error.conflict("that label has already been used in this case", code: "label_taken")
+  }
+
+  id = row.required(tx.execute_one<ExhibitId>("""
+    insert into {access.exhibits_for(clerk)} (title, filed_in, filed_as)
+    values ({new.title}, {number}, {new.label}) returning id
+    """))
+
+  _ = tx.insert_all(
+    access.concerns_for(clerk),
+    parcels.map(parcel => Concern { exhibit_id: id, parcel }),
+  )
+  tx.insert(access.labels_for(clerk), StoredLabel {
+    case_number: number,
+    exhibit_id: id,
+    label: new.label,
+  })
+
+  Created(ExhibitInCase { id, label: new.label, title: new.title })
+}
+
+// ## Looking up
+
+// The exhibit that has or had this label in a case.
+fn labeled(edit tx: Tx, number: CaseNumber, label: Label) -> ExhibitId? {
+  tx.one<ExhibitId>(
+    "select exhibit_id from {access.labels()} where case_number = {number} and label = {label}"
+  )
+}
+
+// A case's exhibits, in the order that they were filed.
+pub fn in_case(edit tx: Tx, number: CaseNumber) -> List<ExhibitInCase> {
+  tx.all<ExhibitInCase>("""
+    select id, label, title from {access.labels()} join {access.exhibits()} on id = exhibit_id
+    where case_number = {number} order by id
+    """)
+}
+
+data Heading is Row { id: ExhibitId, title: Text, filed_at: Moment }
+data Citation is Json, Row { case: CaseNumber, label: Label }
+
+data Exhibit is Json {
+  id: ExhibitId,
+  title: Text,
+  filed_at: Moment,
+  parcels: List<ParcelNumber>,
+  labels: List<Citation>,
+}
+
+fn show(_: Anyone, edit tx: Tx, id: ExhibitId) -> Exhibit { with_id(edit tx, id) }
+
+fn show_by_label(_: Anyone, edit tx: Tx, number: CaseNumber, label: Label) -> Exhibit {
+  with_id(edit tx, error.found(labeled(edit tx, number, label)))
+}
+
+fn with_id(edit tx: Tx, id: ExhibitId) -> Exhibit {
+  describe(edit tx, error.found(tx.find<Heading>(access.exhibits(), id)))
+}
+
+fn describe(edit tx: Tx, heading: Heading) -> Exhibit {
+  id = heading.id
+  parcels = tx.all<ParcelNumber>(
+    "select parcel from {access.concerns()} where exhibit_id = {id} order by parcel"
+  )
+  citations = tx.all<Citation>("""
+    select case_number as case, label from {access.labels()} where exhibit_id = {id}
+    order by case_number
+    """)
+
+  Exhibit { id, title: heading.title, filed_at: heading.filed_at, parcels, labels: citations }
+}
+
+data Search is http.Query { label: Label, case: CaseNumber? = none }
+
+// Finds the exhibits that have ever had a label, in any case. `case` narrows that to those which
+// are or were in that case, under whatever label.
+fn search(_: Anyone, edit tx: Tx, wanted: Search, paging: owned.Wanted<20>) -> Page<Exhibit> {
+  var found = access.exhibits().where("""
+    id in (select given.exhibit_id from {access.labels()} given where given.label = {wanted.label})
+    """)
+
+  if wanted.case is some(number) {
+    found = found.where("""
+      id in (select given.exhibit_id from {access.labels()} given where given.case_number = {number})
+      """)
+  }
+
+  page = tx.page<Heading>(found, "id", paging.page())
+  Page { items: page.items.map(heading => describe(edit tx, heading)), next: page.next }
+}
