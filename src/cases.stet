@@ -1,4 +1,4 @@
-// The public's view of a case.
+// The public's view of a case, and of where each parcel went.
 import error
 import json { Json }
 import sql { Row }
@@ -11,7 +11,10 @@ import ./names { ParcelNumber }
 import ./positions
 import ./exhibits
 
-pub fn add_routes(edit router: http.Router<Text>) { router.query("GET /cases/:number", show) }
+pub fn add_routes(edit router: http.Router<Text>) {
+  router.query("GET /cases/:number", show)
+  router.query("GET /parcels/:parcel", show_parcel)
+}
 
 data Heading is Row { number: CaseNumber, title: Text, origin: Origin, opened_at: Moment }
 
@@ -20,9 +23,12 @@ pub data Case {
   title: Text,
   origin: Origin,
   opened_at: Moment,
+  formed_from: List<CaseNumber>,
   parcels: List<ParcelNumber>,
+  former_parcels: List<docket.Departure>,
   parties: List<positions.PartyInCase>,
   exhibits: List<exhibits.ExhibitInCase>,
+  former_exhibits: List<exhibits.ExhibitInCase>,
 }
 
 pub Case is Json { writes_null = true }
@@ -42,13 +48,26 @@ pub fn show_opened(_: Clerk, edit tx: Tx, number: CaseNumber) -> Created<Case>? 
 fn find(edit tx: Tx, number: CaseNumber) -> Case? {
   heading = try tx.one<Heading>("select * from {access.cases()} where number = {number}")
   parcels = docket.parcels_in(edit tx, number)
+  every_exhibit = exhibits.ever_in(edit tx, number)
+  current = Set.of(exhibits.concerning(edit tx, parcels))
+
   Case {
     number,
     title: heading.title,
     origin: heading.origin,
     opened_at: heading.opened_at,
+    formed_from: docket.sources_of(edit tx, number),
     parcels,
+    former_parcels: docket.departures_from(edit tx, number),
     parties: positions.parties_to(edit tx, parcels),
-    exhibits: exhibits.in_case(edit tx, number),
+    exhibits: every_exhibit.filter(exhibit => current.has(exhibit.id)),
+    former_exhibits: every_exhibit.filter(exhibit => not current.has(exhibit.id)),
   }
+}
+
+data Parcel is Json { parcel: ParcelNumber, now_in: CaseNumber, trail: List<CaseNumber> }
+
+fn show_parcel(_: Anyone, edit tx: Tx, parcel: ParcelNumber) -> Parcel {
+  trail = docket.trail_of(edit tx, parcel)
+  Parcel { parcel, now_in: error.found(trail.last()), trail }
 }

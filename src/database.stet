@@ -100,5 +100,16 @@ pub Migrations is db.Schema {
     ),
     db_rules.on_update("label_is_final", "exhibit_label", "false"),
     db_rules.on_delete("label_is_kept", "exhibit_label", "false"),
+    db_rules.on_insert(
+      "exhibits_follow_parcel",
+      "placement",
+      """
+        not exists (
+          select 1 from exhibit_parcel concern
+          where concern.parcel = new.parcel and not exists (
+            select 1 from exhibit_label given
+            where given.case_number = new.case_number and given.exhibit_id = concern.exhibit_id))
+        """,
+    ),
   ]
 }

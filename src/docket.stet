@@ -8,7 +8,7 @@ import ./access { CaseNumber, Clerk }
 import ./names { ParcelNumber }
 
 // How a case came to be opened.
-pub type Origin = petition
+pub type Origin = petition | severance
 pub Origin is Json
 pub Origin is Row
 
@@ -43,6 +43,24 @@ pub fn open_petition(edit tx: Tx, clerk: Clerk, title: Str, parcels: [ParcelNumb
   )
   place(edit tx, clerk, parcels, petition)
   petition
+}
+
+// Opens a case for parcels that are in other cases now, and records where they went.
+pub fn move_to_new_case(
+  edit tx: Tx,
+  clerk: Clerk,
+  title: Str,
+  origin: Origin,
+  parcels: [ParcelNumber],
+) -> CaseNumber {
+  opened = add_case(edit tx, clerk, title, origin)
+  tx.execute("""
+    update {access.placements_for(clerk)} set went_to = {opened}
+    where parcel = any({parcels}) and went_to is null
+    """)
+
+  place(edit tx, clerk, parcels, opened)
+  opened
 }
 
 fn add_case(edit tx: Tx, clerk: Clerk, title: Str, origin: Origin) -> CaseNumber {
@@ -85,4 +103,32 @@ pub fn parcels_in_open_case(edit tx: Tx, case_number: CaseNumber) -> List<Parcel
 pub fn check_all_held(named: [ParcelNumber], held: [ParcelNumber]) {
   index = named.find_where(parcel => not held.has(parcel)) else return
   fail about_parcel(error.conflict("that parcel isn't in this case", code: "not_in_case"), index)
+}
+
+// A parcel that has left a case: the case that it went to next, and the open one that it's in now.
+pub data Departure is Json, Row { parcel: ParcelNumber, went_to: CaseNumber, now_in: CaseNumber }
+
+pub fn departures_from(edit tx: Tx, case_number: CaseNumber) -> List<Departure> {
+  tx.all<Departure>("""
+    select past.parcel, past.went_to, present.case_number as now_in
+    from {access.placements()} past
+    join {access.current_placements()} present on present.parcel = past.parcel
+    where past.case_number = {case_number} and past.went_to is not null
+    order by past.parcel
+    """)
+}
+
+// The cases whose parcels a case was opened with.
+pub fn sources_of(edit tx: Tx, case_number: CaseNumber) -> List<CaseNumber> {
+  tx.all<CaseNumber>("""
+    select distinct case_number from {access.placements()} where went_to = {case_number}
+    order by case_number
+    """)
+}
+
+// Every case that a parcel has been in, from its petition to the one that it's in now.
+pub fn trail_of(edit tx: Tx, parcel: ParcelNumber) -> List<CaseNumber> {
+  tx.all<CaseNumber>(
+    "select case_number from {access.placements()} where parcel = {parcel} order by case_number"
+  )
 }

@@ -56,7 +56,36 @@ fn file(clerk: Clerk, edit tx: Tx, number: CaseNumber, new: NewExhibit) -> Creat
   Created(ExhibitInCase { id, label: new.label, title: new.title })
 }
 
+// ## Moving
+
+pub data Carried is Row { exhibit_id: ExhibitId, label: Label }
+
+// Returns the exhibits that a new case would get with these parcels, which are in the cases `from`.
+pub fn labels_for_new_case(
+  edit tx: Tx,
+  from: [CaseNumber],
+  parcels: [ParcelNumber],
+) -> List<Carried> {
+  tx.all<Carried>("""
+    select exhibit_id, label from {access.labels()}
+    where case_number = any({from}) and exhibit_id = any({concerning(edit tx, parcels)})
+    """)
+}
+
+pub fn enter(edit tx: Tx, clerk: Clerk, case_number: CaseNumber, carried: [Carried]) {
+  rows =
+    carried.map(one => StoredLabel { case_number, exhibit_id: one.exhibit_id, label: one.label })
+  _ = tx.insert_all(access.labels_for(clerk), rows)
+}
+
 // ## Looking up
+
+// The exhibits that concern any of these parcels.
+pub fn concerning(edit tx: Tx, parcels: [ParcelNumber]) -> List<ExhibitId> {
+  tx.all<ExhibitId>(
+    "select distinct exhibit_id from {access.concerns()} where parcel = any({parcels})"
+  )
+}
 
 // The exhibit that has or had this label in a case.
 fn labeled(edit tx: Tx, number: CaseNumber, label: Label) -> ExhibitId? {
@@ -65,8 +94,8 @@ fn labeled(edit tx: Tx, number: CaseNumber, label: Label) -> ExhibitId? {
   )
 }
 
-// A case's exhibits, in the order that they were filed.
-pub fn in_case(edit tx: Tx, number: CaseNumber) -> List<ExhibitInCase> {
+// The exhibits that are or were in a case, in the order that they were filed.
+pub fn ever_in(edit tx: Tx, number: CaseNumber) -> List<ExhibitInCase> {
   tx.all<ExhibitInCase>("""
     select id, label, title from {access.labels()} join {access.exhibits()} on id = exhibit_id
     where case_number = {number} order by id
@@ -74,7 +103,7 @@ pub fn in_case(edit tx: Tx, number: CaseNumber) -> List<ExhibitInCase> {
 }
 
 data Heading is Row { id: ExhibitId, title: Text, filed_at: Moment }
-data Citation is Json, Row { case: CaseNumber, label: Label }
+data Citation is Json, Row { case: CaseNumber, label: Label, is_current: Bool }
 
 data Exhibit is Json {
   id: ExhibitId,
@@ -100,8 +129,10 @@ fn describe(edit tx: Tx, heading: Heading) -> Exhibit {
     "select parcel from {access.concerns()} where exhibit_id = {id} order by parcel"
   )
   citations = tx.all<Citation>("""
-    select case_number as case, label from {access.labels()} where exhibit_id = {id}
-    order by case_number
+    select given.case_number as case, given.label, given.case_number in (
+      select held.case_number from {access.current_placements()} held
+      where held.parcel = any({parcels})) as is_current
+    from {access.labels()} given where given.exhibit_id = {id} order by given.case_number
     """)
 
   Exhibit { id, title: heading.title, filed_at: heading.filed_at, parcels, labels: citations }

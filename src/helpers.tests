@@ -66,6 +66,10 @@ pub fn exhibits_in(case: Reply, field: Str = "exhibits") -> List<Text> {
   doc.at(field).items().map(exhibit => "{exhibit.at("label").text()} {exhibit.at("title").text()}")
 }
 
+pub fn sever(case_number: Int, parcels: List<Text>) -> Reply {
+  admin().post("/cases/{case_number}/severances", json.object().put("parcels", parcels).finish())
+}
+
 pub fn look_up(case_number: Int) -> Reply { anonymous().get("/cases/{case_number}") }
 
 // A refusal's status and code, such as "409 name_taken".

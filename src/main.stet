@@ -17,6 +17,7 @@ import ./exhibits
 import ./parties
 import ./petitions
 import ./positions
+import ./regrouping
 
 fn add_routes(edit router: http.Router<Text>) {
   parties.add_routes(edit router)
@@ -25,6 +26,7 @@ fn add_routes(edit router: http.Router<Text>) {
   petitions.add_routes(edit router)
   positions.add_routes(edit router)
   exhibits.add_routes(edit router)
+  regrouping.add_routes(edit router)
   router.health("/healthz", () => true)
 }
 

@@ -6,7 +6,7 @@ import server/scenarios { anonymous }
 import server/test_db
 import ./helpers {
   add_case, add_clerk, add_party, admin, exhibits_in, file_exhibit, look_up, named, petition,
-  positions_in, refusal, take_position,
+  positions_in, refusal, sever, take_position,
 }
 
 with scenarios
@@ -179,4 +179,74 @@ test "the database keeps labels unique, and never loses one" {
     expect is_refused("delete from exhibit_label")
     expect not is_refused("insert into exhibit_label values (1, 2, 'B')")
   })
+}
+
+// ## Severance
+
+test "a severed parcel takes its own parties and exhibits, and shares those of the whole case" {
+  with_server(() => {
+    case = petition(add_party("Mauka"), ["P-1", "P-2"]).int_at("number")
+    _ = take_position(add_party("Kai"), "oppose", "P-2")
+    _ = file_exhibit(case, "A", "Survey")
+    _ = file_exhibit(case, "B", "First deed", ["P-1"])
+    _ = file_exhibit(case, "C", "Second deed", ["P-2"])
+
+    severed = sever(case, ["P-2"])
+    expect severed.status() == 201 and severed.text_at("title") == "Severed from case 1"
+    expect severed.json_at("parcels") == `["P-2"]` and severed.json_at("formed_from") == "[1]"
+    expect positions_in(severed) == ["Mauka support P-2", "Kai oppose P-2"]
+    expect exhibits_in(severed) == ["A Survey", "C Second deed"]
+
+    rest = look_up(case)
+    expect rest.json_at("parcels") == `["P-1"]` and positions_in(rest) == ["Mauka support P-1"]
+    expect exhibits_in(rest) == ["A Survey", "B First deed"]
+    expect exhibits_in(rest, "former_exhibits") == ["C Second deed"]
+  })
+}
+
+test "a label that left with a parcel still finds its exhibit, and isn't given to another" {
+  with_server(() => {
+    case = add_case(["P-1", "P-2"])
+    _ = (file_exhibit(case, "A", "Deed", ["P-2"]), sever(case, ["P-2"]))
+    expect refusal(file_exhibit(case, "A", "Survey")) == "409 label_taken"
+    expect anonymous().get("/cases/{case}/exhibits/A").json_at("labels")
+      == `[{"case":1,"label":"A","is_current":false},{"case":2,"label":"A","is_current":true}]`
+  })
+}
+
+test "a case shows where each parcel went next, and where it is now" {
+  with_server(() => {
+    _ = add_case(["P-1", "P-2", "P-3"])
+    _ = (sever(1, ["P-2", "P-3"]), sever(2, ["P-3"]))
+    expect look_up(1).json_at("former_parcels")
+      == `[{"parcel":"P-2","went_to":2,"now_in":2},{"parcel":"P-3","went_to":2,"now_in":3}]`
+    expect anonymous().get("/parcels/p-3").body == `{"parcel":"P-3","now_in":3,"trail":[1,2,3]}`
+    expect anonymous().get("/parcels/P-4").status() == 404
+  })
+}
+
+test "a severance can't take another case's parcel or empty its own, even with another at once" {
+  with_server(() => {
+    (case, _) = (add_case(["P-0", "P-1"]), add_case(["Q-1"]))
+    expect refusal(sever(case, ["Q-1"])) == "409 not_in_case"
+    expect refusal(sever(case, ["P-0", "P-1"])) == "409 nothing_left"
+    expect sever(9, ["P-1"]).status() == 404
+    expect tasks.map_index(2, i => sever(case, ["P-{i}"]).status()).sorted() == [201, 409]
+    expect look_up(case).int_at("parcels.size") == 1
+  })
+}
+
+test "the database won't move a parcel without its exhibits" {
+  with_server(() => {
+    _ = (add_case(["P-1", "P-2"]), add_case(["P-3"]), file_exhibit(1, "A", "Deed", ["P-1"]))
+    expect is_refused(move_to_second_case("P-1"))
+    expect not is_refused(move_to_second_case("P-2"))
+  })
+}
+
+fn move_to_second_case(parcel: Str) -> sql.Statement {
+  """
+    with moved as (update placement set went_to = 2 where parcel = {parcel} returning parcel)
+    insert into placement (case_number, parcel) select 2, parcel from moved
+    """
 }
