@@ -120,3 +120,42 @@ Labels is tables.Shared { name = "exhibit_label" }
 
 pub fn labels() -> sql.Rows<Labels> { Labels.rows().read_only() }
 pub fn labels_for(_: Clerk) -> sql.Writable<Labels, sql.Everyone> { Labels.rows() }
+
+// ## The commission
+
+pub type Commission {}
+Commission is tables.Shared { name = "commission" }
+
+pub fn commission() -> sql.Rows<Commission> { Commission.rows().read_only() }
+pub fn commission_for(_: Admin) -> sql.Writable<Commission, sql.Everyone> { Commission.rows() }
+
+pub type Commissioners {}
+pub type CommissionerId = Id<Commissioners>
+Commissioners is tables.Shared { name = "commissioner" }
+
+pub Commissioners is row_ids.Table {
+  Key = Int
+  fn column() -> row_ids.Column { Commissioners.whole().ids_in("id") }
+}
+
+pub fn commissioners() -> sql.Rows<Commissioners> { Commissioners.rows().read_only() }
+
+pub fn commissioners_for(_: Admin) -> sql.Writable<Commissioners, sql.Everyone> {
+  Commissioners.rows()
+}
+
+pub type Interests {}
+pub type InterestId = Id<Interests>
+
+Interests is tables.Shared {
+  name = "interest"
+  fixed = ["commissioner", "parcel", "party"]
+}
+
+pub Interests is row_ids.Table {
+  Key = Int
+  fn column() -> row_ids.Column { Interests.whole().ids_in("id") }
+}
+
+pub fn interests() -> sql.Rows<Interests> { Interests.rows().read_only() }
+pub fn interests_for(_: Clerk) -> sql.Writable<Interests, sql.Everyone> { Interests.rows() }

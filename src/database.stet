@@ -111,5 +111,29 @@ pub Migrations is db.Schema {
             where given.case_number = new.case_number and given.exhibit_id = concern.exhibit_id))
         """,
     ),
+    db.step(
+      "create_commission",
+      """
+        create table commission (
+          is_the_only_row boolean primary key default true check (is_the_only_row),
+          quorum bigint not null check (quorum >= 1));
+        insert into commission (quorum) values (5);
+        create table commissioner (
+          id bigserial primary key,
+          name text not null,
+          name_key text not null unique,
+          is_sitting boolean not null default true);
+        create table interest (
+          id bigserial primary key,
+          commissioner bigint not null references commissioner,
+          parcel text collate "C",
+          party bigint references party,
+          nature text not null,
+          declared_at timestamptz not null default now(),
+          withdrawn_at timestamptz,
+          check ((parcel is null) <> (party is null)));
+        create index interest_by_commissioner on interest (commissioner, id)
+        """,
+    ),
   ]
 }

@@ -72,5 +72,24 @@ pub fn sever(case_number: Int, parcels: List<Text>) -> Reply {
 
 pub fn look_up(case_number: Int) -> Reply { anonymous().get("/cases/{case_number}") }
 
+// Appoints commissioners, whose ids count from 1, and sets the quorum.
+pub fn seat_commission(names: [Str], quorum: Int) {
+  for name in names {
+    expect admin().post("/commissioners", named(name)).status() == 201
+  }
+
+  expect admin().put("/quorum", json.object().put("quorum", quorum).finish()).status() == 204
+}
+
+pub fn declare_in_parcel(commissioner: Int, parcel: Str) -> Reply {
+  body = json.object().put("parcel", parcel).put("nature", "Owns it").finish()
+  admin().post("/commissioners/{commissioner}/interests", body)
+}
+
+pub fn declare_in_party(commissioner: Int, party: Int) -> Reply {
+  body = json.object().put("party", party).put("nature", "Works for it").finish()
+  admin().post("/commissioners/{commissioner}/interests", body)
+}
+
 // A refusal's status and code, such as "409 name_taken".
 pub fn refusal(reply: Reply) -> Text { "{reply.status()} {reply.text_at("code")}" }

@@ -12,8 +12,10 @@ import server/http
 import ./access { Role }
 import ./cases
 import ./clerks
+import ./commission
 import ./database
 import ./exhibits
+import ./interests
 import ./parties
 import ./petitions
 import ./positions
@@ -27,6 +29,8 @@ fn add_routes(edit router: http.Router<Text>) {
   positions.add_routes(edit router)
   exhibits.add_routes(edit router)
   regrouping.add_routes(edit router)
+  commission.add_routes(edit router)
+  interests.add_routes(edit router)
   router.health("/healthz", () => true)
 }
 

@@ -5,8 +5,8 @@ import server/db { Schema }
 import server/scenarios { anonymous }
 import server/test_db
 import ./helpers {
-  add_case, add_clerk, add_party, admin, exhibits_in, file_exhibit, look_up, named, petition,
-  positions_in, refusal, sever, take_position,
+  add_case, add_clerk, add_party, admin, declare_in_parcel, declare_in_party, seat_commission,
+  exhibits_in, file_exhibit, look_up, named, petition, positions_in, refusal, sever, take_position,
 }
 
 with scenarios
@@ -249,4 +249,45 @@ fn move_to_second_case(parcel: Str) -> sql.Statement {
     with moved as (update placement set went_to = 2 where parcel = {parcel} returning parcel)
     insert into placement (case_number, parcel) select 2, parcel from moved
     """
+}
+
+// ## The commission
+
+test "only the admin seats commissioners and sets the quorum" {
+  with_server(() => {
+    expect anonymous().get("/quorum").body == `{"quorum":5}`
+    seat_commission(["Ana", "Ben"], quorum: 2)
+    expect refusal(admin().post("/commissioners", named("ana"))) == "409 name_taken"
+    expect admin().put("/quorum", `{"quorum":0}`).status() == 400
+    expect admin().patch("/commissioners/2", `{"is_sitting":false}`).status() == 204
+
+    clerk = add_clerk("ann")
+    expect clerk.post("/commissioners", named("Cy")).status() == 403
+    expect clerk.patch("/commissioners/2", `{"is_sitting":true}`).status() == 403
+    expect clerk.put("/quorum", `{"quorum":1}`).status() == 403
+
+    expect anonymous().get("/quorum").body == `{"quorum":2}`
+    expect anonymous().get("/commissioners").json_at("items")
+      == `[{"id":1,"name":"Ana","is_sitting":true},{"id":2,"name":"Ben","is_sitting":false}]`
+  })
+}
+
+test "an interest is in one parcel or one party, and stays on record once it's withdrawn" {
+  with_server(() => {
+    seat_commission(["Ana", "Ben"], quorum: 1)
+    expect declare_in_parcel(1, "p-1").text_at("parcel") == "P-1"
+    expect declare_in_party(1, add_party("Mauka")).status() == 201
+    expect refusal(declare_in_party(1, 9)) == "422 unknown_party"
+    expect declare_in_parcel(9, "P-1").status() == 404
+    for body in [`{"nature":"Neither"}`, `{"parcel":"P-1","party":1,"nature":"Both"}`] {
+      expect admin().post("/commissioners/1/interests", body).status() == 400
+    }
+
+    expect admin().delete("/commissioners/2/interests/1").status() == 404
+    expect admin().delete("/commissioners/1/interests/1").status() == 204
+    declared = anonymous().get("/commissioners/1/interests")
+    expect declared.json_at("items.0").contains("withdrawn_at")
+    expect not declared.json_at("items.1").contains("withdrawn_at")
+    expect anonymous().get("/commissioners/2/interests").int_at("items.size") == 0
+  })
 }
