@@ -10,6 +10,8 @@ import ./docket { Origin }
 import ./names { ParcelNumber }
 import ./positions
 import ./exhibits
+import ./recusal
+import ./commission
 
 pub fn add_routes(edit router: http.Router<Text>) {
   router.query("GET /cases/:number", show)
@@ -29,6 +31,7 @@ pub data Case {
   parties: List<positions.PartyInCase>,
   exhibits: List<exhibits.ExhibitInCase>,
   former_exhibits: List<exhibits.ExhibitInCase>,
+  panel: recusal.Panel,
 }
 
 pub Case is Json { writes_null = true }
@@ -62,6 +65,7 @@ fn find(edit tx: Tx, number: CaseNumber) -> Case? {
     parties: positions.parties_to(edit tx, parcels),
     exhibits: every_exhibit.filter(exhibit => current.has(exhibit.id)),
     former_exhibits: every_exhibit.filter(exhibit => not current.has(exhibit.id)),
+    panel: commission.panel_for(edit tx, parcels),
   }
 }
 

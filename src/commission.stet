@@ -7,8 +7,9 @@ import server/http { Anyone, Created }
 import server/owned
 import server/row
 import server/verbs { Verbs }
-import ./access { Admin, CommissionerId }
-import ./names { Name }
+import ./access { Admin, CommissionerId, PartyId }
+import ./names { Name, ParcelNumber }
+import ./recusal { Panel }
 
 pub fn add_routes(edit router: http.Router<Text>) {
   router.query("GET /quorum", show_quorum)
@@ -63,4 +64,21 @@ fn set_sitting(admin: Admin, edit tx: Tx, id: CommissionerId, seat: Seat) {
   tx.must_change(
     "update {access.commissioners_for(admin)} set is_sitting = {seat.is_sitting} where id = {id}"
   )
+}
+
+// Who could hear a case with these parcels, as things stand now.
+pub fn panel_for(edit tx: Tx, parcels: [ParcelNumber]) -> Panel {
+  sitting = tx.all<recusal.Member>(
+    "select id, name from {access.commissioners()} where is_sitting order by id"
+  )
+  interests = tx.all<recusal.Interest>("""
+    select id, commissioner, parcel, party from {access.interests()} where withdrawn_at is null
+    order by id
+    """)
+
+  parties = tx.all<PartyId>(
+    "select distinct party_id from {access.positions()} where parcel = any({parcels})"
+  )
+  matter = recusal.Matter { parcels: Set.of(parcels), parties: Set.of(parties) }
+  recusal.convene(sitting, interests, matter, quorum(edit tx))
 }

@@ -91,5 +91,11 @@ pub fn declare_in_party(commissioner: Int, party: Int) -> Reply {
   admin().post("/commissioners/{commissioner}/interests", body)
 }
 
+// The names of those who can decide a case.
+pub fn eligible_in(case: Reply) -> List<Text> {
+  doc = json.parse(case.body)
+  doc.at("panel").at("eligible").items().map(member => member.at("name").text())
+}
+
 // A refusal's status and code, such as "409 name_taken".
 pub fn refusal(reply: Reply) -> Text { "{reply.status()} {reply.text_at("code")}" }

@@ -6,7 +6,8 @@ import server/scenarios { anonymous }
 import server/test_db
 import ./helpers {
   add_case, add_clerk, add_party, admin, declare_in_parcel, declare_in_party, seat_commission,
-  exhibits_in, file_exhibit, look_up, named, petition, positions_in, refusal, sever, take_position,
+  eligible_in, exhibits_in, file_exhibit, look_up, named, petition, positions_in, refusal, sever,
+  take_position,
 }
 
 with scenarios
@@ -289,5 +290,43 @@ test "an interest is in one parcel or one party, and stays on record once it's w
     expect declared.json_at("items.0").contains("withdrawn_at")
     expect not declared.json_at("items.1").contains("withdrawn_at")
     expect anonymous().get("/commissioners/2/interests").int_at("items.size") == 0
+  })
+}
+
+// ## Stepping aside
+
+test "an interest in a parcel, a petitioner or an opponent disqualifies, but only from that case" {
+  with_server(() => {
+    seat_commission(["Ana", "Ben", "Cy", "Di"], quorum: 2)
+    _ = declare_in_parcel(1, "p-1")
+    (mauka, kai) = (add_party("Mauka"), add_party("Kai"))
+    (case, other) = (petition(mauka, ["P-1"]).int_at("number"), add_case(["P-2"]))
+    _ = (declare_in_party(2, mauka), declare_in_party(3, kai))
+    expect eligible_in(look_up(case)) == ["Cy", "Di"]
+    expect look_up(case).json_at("panel.has_quorum") == "true"
+    expect look_up(case).json_at("panel.recused.1.interests")
+      == `[{"id":2,"commissioner":2,"party":1}]`
+
+    _ = take_position(kai, "oppose", "P-1")
+    expect eligible_in(look_up(case)) == ["Di"]
+    expect look_up(case).json_at("panel.has_quorum") == "false"
+    expect eligible_in(look_up(other)) == ["Ana", "Ben", "Cy", "Di"]
+  })
+}
+
+test "the panel follows a severance, a withdrawn interest and a commissioner who leaves" {
+  with_server(() => {
+    seat_commission(["Ana", "Ben", "Cy"], quorum: 2)
+    case = add_case(["P-1", "P-2"])
+    _ = (declare_in_parcel(1, "P-2"), declare_in_parcel(2, "P-2"))
+    expect eligible_in(look_up(case)) == ["Cy"]
+
+    // A severance isn't refused, though the new case has no quorum.
+    expect eligible_in(sever(case, ["P-2"])) == ["Cy"]
+    expect eligible_in(look_up(case)) == ["Ana", "Ben", "Cy"]
+
+    _ = admin().delete("/commissioners/1/interests/1")
+    _ = admin().patch("/commissioners/3", `{"is_sitting":false}`)
+    expect eligible_in(look_up(2)) == ["Ana"]
   })
 }
