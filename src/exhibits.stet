@@ -10,7 +10,7 @@ import server/row
 import server/verbs { Verbs }
 import ./access { CaseNumber, Clerk, ExhibitId }
 import ./docket { ParcelList }
-import ./labels { Label }
+import ./labels { Label, PlainLabel }
 import ./names { Name, ParcelNumber }
 
 pub fn add_routes(edit router: http.Router<Text>) {
@@ -23,7 +23,7 @@ pub fn add_routes(edit router: http.Router<Text>) {
 // ## Filing
 
 // Without `parcels`, it concerns all that the case holds now.
-data NewExhibit is Json { label: Label, title: Name, parcels: ParcelList? = none }
+data NewExhibit is Json { label: PlainLabel, title: Name, parcels: ParcelList? = none }
 
 pub data ExhibitInCase is Json, Row { id: ExhibitId, label: Label, title: Text }
 
@@ -58,23 +58,25 @@ fn file(clerk: Clerk, edit tx: Tx, number: CaseNumber, new: NewExhibit) -> Creat
 
 // ## Moving
 
-pub data Carried is Row { exhibit_id: ExhibitId, label: Label }
-
-// Returns the exhibits that a new case would get with these parcels, which are in the cases `from`.
+// Returns the exhibits that a new case would get with these parcels, which are in the cases `from`,
+// and the label that each would have there.
 pub fn labels_for_new_case(
   edit tx: Tx,
   from: [CaseNumber],
   parcels: [ParcelNumber],
-) -> List<Carried> {
-  tx.all<Carried>("""
-    select exhibit_id, label from {access.labels()}
-    where case_number = any({from}) and exhibit_id = any({concerning(edit tx, parcels)})
-    """)
+) -> Map<ExhibitId, Label> {
+  // A plain label sorts before its qualified form, so an exhibit that has both prefers the plain
+  // one.
+  labels.reconcile(tx.all<labels.Held>("""
+    select distinct id as exhibit, filed_in, label
+    from {access.labels()} join {access.exhibits()} on id = exhibit_id
+    where case_number = any({from}) and id = any({concerning(edit tx, parcels)})
+    order by id, label
+    """))
 }
 
-pub fn enter(edit tx: Tx, clerk: Clerk, case_number: CaseNumber, carried: [Carried]) {
-  rows =
-    carried.map(one => StoredLabel { case_number, exhibit_id: one.exhibit_id, label: one.label })
+pub fn enter(edit tx: Tx, clerk: Clerk, case_number: CaseNumber, carried: Map<ExhibitId, Label>) {
+  rows = carried.map((exhibit_id, label) => StoredLabel { case_number, exhibit_id, label })
   _ = tx.insert_all(access.labels_for(clerk), rows)
 }
 

@@ -1,10 +1,107 @@
-// Exhibits' labels.
+// Exhibits' labels, and how they're kept apart when cases are joined.
+//
+// A clerk gives an exhibit a plain label, such as A. If that would clash, it's qualified by the
+// case that the exhibit was filed in, as in A@12. Only one exhibit was ever filed there as A, and a
+// clerk can't file a label with an @, so a qualified label never clashes or needs to change again.
+import sql { Row }
+import ./access { CaseNumber, ExhibitId }
 import ./names
 
-pub data Label { name: Text }
+pub data Label { name: Text, qualifier: CaseNumber? = none }
 
 pub Label is Shown, FromText {
   misfit = names.code_format
-  fn text(self) -> Text { @name }
-  fn read(text: Str) -> Label? { Label { name: try names.read_code(text) } }
+
+  fn text(self) -> Text {
+    if @qualifier is some(case) { "{@name}@{case.value}" } else { @name }
+  }
+
+  fn read(text: Str) -> Label? {
+    (before, after) = text.cut('@')
+    name = try names.read_code(before)
+    digits = after else return Label { name }
+    Label { name, qualifier: CaseNumber(try Int.of(try digits.to_u64())) }
+  }
+}
+
+pub type PlainLabel = Label where it.qualifier is none, "can't have an @"
+
+// The label that an exhibit has in one of the cases that a new case is formed from.
+pub data Held is Row { exhibit: ExhibitId, filed_in: CaseNumber, label: Label }
+
+// What's true of any labels that the docket holds, since a case never gives one out twice.
+spec fn is_from_docket(held: [Held]) -> Bool {
+  (every one in held {
+    one.label.qualifier is none or one.label.qualifier == some(one.filed_in)
+  })
+    and every a in held {
+      every b in held {
+        if a.filed_in == b.filed_in and a.label.name == b.label.name { a.exhibit == b.exhibit }
+      }
+    }
+}
+
+// Returns each exhibit's label in the new case. If two exhibits have the same label then both are
+// qualified, so that the old label can't be taken to mean the wrong one. An exhibit that's in
+// several of the cases goes by its first entry.
+pub fn reconcile(held: [Held]) -> Map<ExhibitId, Label> {
+  // No exhibit is lost or made up.
+  claim every exhibit: ExhibitId {
+    result.has(exhibit) == held.any(one => one.exhibit == exhibit)
+  }
+
+  // No two share a label.
+  claim if is_from_docket(held) {
+    every a, a_label in result {
+      every b, b_label in result {
+        if a_label == b_label { a == b }
+      }
+    }
+  }
+
+  // A label that meant one exhibit doesn't come to mean another.
+  claim if is_from_docket(held) {
+    every exhibit, label in result {
+      every one in held {
+        if one.label == label { one.exhibit == exhibit }
+      }
+    }
+  }
+
+  // An exhibit keeps its label if it had only that one, and no other exhibit had it.
+  claim every one in held {
+    if held.all(other => (other.exhibit == one.exhibit) == (other.label == one.label)) {
+      result.get(one.exhibit) == some(one.label)
+    }
+  }
+
+  contested = shared_labels(held)
+  var labels = Map<ExhibitId, Label>()
+  for at, one in held {
+    invariant every done in held[..at] { labels.has(done.exhibit) }
+    invariant every exhibit, label in labels {
+      any source in held {
+        source.exhibit == exhibit and label == source.new_label(contested)
+      }
+    }
+
+    if not labels.has(one.exhibit) { labels[one.exhibit] = one.new_label(contested) }
+  }
+
+  labels
+}
+
+fn Held.new_label(self, contested: Set<Label>) -> Label {
+  if contested.has(@label) { Label { name: @label.name, qualifier: @filed_in } } else { @label }
+}
+
+// The labels that more than one exhibit has.
+fn shared_labels(held: [Held]) -> Set<Label> {
+  claim every one in held {
+    result.has(one.label)
+      == held.any(other => other.label == one.label and other.exhibit != one.exhibit)
+  }
+
+  holders = Map.of(held, one => (one.label, one.exhibit))
+  Set.of(held.filter(one => holders.get(one.label) != some(one.exhibit)).map(one => one.label))
 }

@@ -147,6 +147,7 @@ test "an exhibit concerns the parcels that are named, or else all of its case's"
     expect file_exhibit(case, "a", "Survey").body == `{"id":1,"label":"A","title":"Survey"}`
     expect file_exhibit(case, "B", "Deed", ["P-2"]).status() == 201
     expect refusal(file_exhibit(case, "C", "Deed", ["P-2", "P-3"])) == "409 not_in_case"
+    expect file_exhibit(case, "C@2", "Deed").status() == 400
     expect file_exhibit(9, "C", "Deed").status() == 404
 
     expect exhibits_in(look_up(case)) == ["A Survey", "B Deed"]
