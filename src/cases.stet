@@ -20,18 +20,24 @@ pub fn add_routes(edit router: http.Router<Text>) {
 
 data Heading is Row { number: CaseNumber, title: Text, origin: Origin, opened_at: Moment }
 
+pub type Status = open | consolidated
+pub Status is Json
+
+// A consolidated case has only former parcels and exhibits, and no parties or panel.
 pub data Case {
   number: CaseNumber,
   title: Text,
   origin: Origin,
   opened_at: Moment,
+  status: Status,
   formed_from: List<CaseNumber>,
+  consolidated_into: CaseNumber?,
   parcels: List<ParcelNumber>,
   former_parcels: List<docket.Departure>,
   parties: List<positions.PartyInCase>,
   exhibits: List<exhibits.ExhibitInCase>,
   former_exhibits: List<exhibits.ExhibitInCase>,
-  panel: recusal.Panel,
+  panel: recusal.Panel?,
 }
 
 pub Case is Json { writes_null = true }
@@ -51,6 +57,7 @@ pub fn show_opened(_: Clerk, edit tx: Tx, number: CaseNumber) -> Created<Case>? 
 fn find(edit tx: Tx, number: CaseNumber) -> Case? {
   heading = try tx.one<Heading>("select * from {access.cases()} where number = {number}")
   parcels = docket.parcels_in(edit tx, number)
+  is_open = not parcels.is_empty()
   every_exhibit = exhibits.ever_in(edit tx, number)
   current = Set.of(exhibits.concerning(edit tx, parcels))
 
@@ -59,13 +66,15 @@ fn find(edit tx: Tx, number: CaseNumber) -> Case? {
     title: heading.title,
     origin: heading.origin,
     opened_at: heading.opened_at,
+    status: if is_open { :open } else { :consolidated },
     formed_from: docket.sources_of(edit tx, number),
+    consolidated_into: if is_open { none } else { docket.last_destination(edit tx, number) },
     parcels,
     former_parcels: docket.departures_from(edit tx, number),
     parties: positions.parties_to(edit tx, parcels),
     exhibits: every_exhibit.filter(exhibit => current.has(exhibit.id)),
     former_exhibits: every_exhibit.filter(exhibit => not current.has(exhibit.id)),
-    panel: commission.panel_for(edit tx, parcels),
+    panel: if is_open { commission.panel_for(edit tx, parcels) } else { none },
   }
 }
 

@@ -135,5 +135,24 @@ pub Migrations is db.Schema {
         create index interest_by_commissioner on interest (commissioner, id)
         """,
     ),
+
+    // This repeats what recusal.stet works out, so that a slip in the queries which feed that can't
+    // let a consolidation through.
+    db_rules.on_insert(
+      "consolidation_has_quorum",
+      "docket_case",
+      """
+        new.origin <> 'consolidation' or (select quorum from commission) <= (
+          select count(*) from commissioner member
+          where member.is_sitting and not exists (
+            select 1 from interest
+            where interest.commissioner = member.id and interest.withdrawn_at is null and (
+              interest.parcel in (select parcel from placement where case_number = new.number)
+              or interest.party in (
+                select stand.party_id from party_position stand
+                join placement on placement.parcel = stand.parcel
+                where placement.case_number = new.number))))
+        """,
+    ),
   ]
 }

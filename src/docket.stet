@@ -8,7 +8,7 @@ import ./access { CaseNumber, Clerk }
 import ./names { ParcelNumber }
 
 // How a case came to be opened.
-pub type Origin = petition | severance
+pub type Origin = petition | consolidation | severance
 pub Origin is Json
 pub Origin is Row
 
@@ -95,8 +95,24 @@ pub fn case_holding(edit tx: Tx, parcel: ParcelNumber) -> CaseNumber? {
 // Like `parcels_in`, for a case that's about to be changed. Fails unless that case is open.
 pub fn parcels_in_open_case(edit tx: Tx, case_number: CaseNumber) -> List<ParcelNumber> {
   parcels = parcels_in(edit tx, case_number)
-  if parcels.is_empty() { fail error.not_found("there's no case {case_number.value}") }
-  parcels
+  if not parcels.is_empty() { return parcels }
+
+  successor = last_destination(edit tx, case_number)
+    else fail error.not_found("there's no case {case_number.value}")
+  fail error.conflict(
+    "case {case_number.value} was consolidated into case {successor.value}",
+    code: "case_closed",
+  )
+}
+
+// Where the last parcels to leave a case went. A severance never takes them all, so for a closed
+// case this is the one that it was consolidated into.
+pub fn last_destination(edit tx: Tx, case_number: CaseNumber) -> CaseNumber? {
+  row.required(
+    tx.one<CaseNumber?>(
+      "select max(went_to) from {access.placements()} where case_number = {case_number}"
+    )
+  )
 }
 
 // Refuses a request that names a parcel which isn't among those that its case holds.

@@ -66,6 +66,10 @@ pub fn exhibits_in(case: Reply, field: Str = "exhibits") -> List<Text> {
   doc.at(field).items().map(exhibit => "{exhibit.at("label").text()} {exhibit.at("title").text()}")
 }
 
+pub fn consolidate(cases: List<Int>) -> Reply {
+  admin().post("/consolidations", json.object().put("cases", cases).finish())
+}
+
 pub fn sever(case_number: Int, parcels: List<Text>) -> Reply {
   admin().post("/cases/{case_number}/severances", json.object().put("parcels", parcels).finish())
 }

@@ -5,9 +5,9 @@ import server/db { Schema }
 import server/scenarios { anonymous }
 import server/test_db
 import ./helpers {
-  add_case, add_clerk, add_party, admin, declare_in_parcel, declare_in_party, seat_commission,
-  eligible_in, exhibits_in, file_exhibit, look_up, named, petition, positions_in, refusal, sever,
-  take_position,
+  add_case, add_clerk, add_party, admin, consolidate, declare_in_parcel, declare_in_party,
+  seat_commission, eligible_in, exhibits_in, file_exhibit, look_up, named, petition, positions_in,
+  refusal, sever, take_position,
 }
 
 with scenarios
@@ -329,5 +329,103 @@ test "the panel follows a severance, a withdrawn interest and a commissioner who
     _ = admin().delete("/commissioners/1/interests/1")
     _ = admin().patch("/commissioners/3", `{"is_sitting":false}`)
     expect eligible_in(look_up(2)) == ["Ana"]
+  })
+}
+
+// ## Consolidation
+
+test "a consolidated case lists each party once, with its own stance on each parcel" {
+  with_server(() => {
+    seat_commission(["Ana"], quorum: 1)
+    (mauka, makai) = (add_party("Mauka"), add_party("Makai"))
+    _ = (petition(mauka, ["P-1"]), petition(makai, ["P-2", "P-3"]))
+    _ = take_position(mauka, "oppose", "P-2")
+
+    joined = consolidate([2, 1])
+    expect joined.status() == 201 and joined.text_at("title") == "Consolidation of cases 1, 2"
+    expect joined.json_at("parcels") == `["P-1","P-2","P-3"]`
+    expect joined.json_at("formed_from") == "[1,2]" and joined.int_at("parties.size") == 2
+    expect positions_in(joined)
+      == ["Mauka support P-1", "Mauka oppose P-2", "Makai support P-2", "Makai support P-3"]
+  })
+}
+
+test "a former case shows where its parcels went, and can't be changed" {
+  with_server(() => {
+    seat_commission(["Ana"], quorum: 1)
+    _ = (add_case(["P-1", "P-2", "P-3"]), add_case(["Q-1"]))
+    _ = (sever(1, ["P-1"]), consolidate([1, 2]), sever(4, ["P-3"]))
+
+    former = look_up(1)
+    expect former.text_at("status") == "consolidated" and former.int_at("consolidated_into") == 4
+    expect former.json_at("parcels") == "[]" and former.json_at("panel") == "null"
+    expect former.json_at("former_parcels.0") == `{"parcel":"P-1","went_to":3,"now_in":3}`
+    expect former.json_at("former_parcels.1") == `{"parcel":"P-2","went_to":4,"now_in":4}`
+    expect former.json_at("former_parcels.2") == `{"parcel":"P-3","went_to":4,"now_in":5}`
+
+    expect refusal(consolidate([1, 3])) == "409 case_closed"
+    expect refusal(sever(1, ["P-2"])) == "409 case_closed"
+    expect refusal(file_exhibit(1, "A", "Survey")) == "409 case_closed"
+    expect consolidate([3, 9]).status() == 404
+    expect consolidate([3, 3]).status() == 400 and consolidate([3]).status() == 400
+  })
+}
+
+test "a consolidation is refused one short of the quorum, though each case has one" {
+  with_server(() => {
+    seat_commission(["Ana", "Ben", "Cy"], quorum: 2)
+    _ = (add_case(["P-1"]), add_case(["P-2"]), add_case(["P-3"]))
+    _ = (declare_in_parcel(1, "P-1"), declare_in_party(2, 2), declare_in_party(1, 3))
+    before = [look_up(1).body, look_up(2).body]
+    expect each(before[0], before[1]).contains(`"has_quorum":true`)
+
+    expect refusal(consolidate([1, 2])) == "409 no_quorum"
+    expect [look_up(1).body, look_up(2).body] == before
+
+    // Ana has an interest in both of these, and steps aside only once.
+    expect eligible_in(consolidate([1, 3])) == ["Ben", "Cy"]
+  })
+}
+
+test "the database refuses a consolidation without a quorum" {
+  with_server(() => {
+    seat_commission(["Ana", "Ben"], quorum: 2)
+    _ = (add_case(["P-1"]), add_case(["P-2"]), add_case(["P-3"]))
+    _ = (declare_in_parcel(1, "P-1"), declare_in_party(2, 2))
+    expect is_refused(consolidate_by_hand("P-1")) and is_refused(consolidate_by_hand("P-2"))
+    expect not is_refused(consolidate_by_hand("P-3"))
+  })
+}
+
+fn consolidate_by_hand(parcel: Str) -> sql.Statement {
+  """
+    with opened as (insert into docket_case values (9, 'Joined', 'consolidation')),
+      moved as (update placement set went_to = 9 where parcel = {parcel} returning parcel)
+    insert into placement (case_number, parcel) select 9, parcel from moved
+    """
+}
+
+test "exhibits whose labels clash get new ones, and the former labels still find them" {
+  with_server(() => {
+    seat_commission(["Ana"], quorum: 1)
+    _ = (add_case(["P-1"]), add_case(["P-2"]))
+    _ = (file_exhibit(1, "A", "Survey"), file_exhibit(2, "A", "Deed"), file_exhibit(2, "B", "Map"))
+    expect exhibits_in(consolidate([1, 2])) == ["A@1 Survey", "A@2 Deed", "B Map"]
+
+    cited = anonymous().get("/cases/2/exhibits/A")
+    expect cited.json_at("labels")
+      == `[{"case":2,"label":"A","is_current":false},{"case":3,"label":"A@2","is_current":true}]`
+    expect anonymous().get("/cases/3/exhibits/a@2").body == cited.body
+    expect anonymous().get("/exhibits?label=A&case=3").int_at("items.size") == 2
+    expect exhibits_in(look_up(1), "former_exhibits") == ["A Survey"]
+  })
+}
+
+test "an exhibit that both halves of a severed case kept is there once when they're rejoined" {
+  with_server(() => {
+    seat_commission(["Ana"], quorum: 1)
+    _ = (file_exhibit(add_case(["P-1", "P-2"]), "A", "Survey"), sever(1, ["P-2"]))
+    _ = (file_exhibit(1, "B", "Deed"), file_exhibit(2, "B", "Map"))
+    expect exhibits_in(consolidate([1, 2])) == ["A Survey", "B@1 Deed", "B@2 Map"]
   })
 }

@@ -1,5 +1,5 @@
-// Severance, which moves parcels into a new case. Their exhibits are carried along, and their
-// parties follow by themselves (see positions.stet).
+// Consolidation and severance, which both move parcels into a new case. Their exhibits are carried
+// along, and their parties follow by themselves (see positions.stet).
 import error
 import json { Json }
 import server/db { Tx }
@@ -10,14 +10,50 @@ import ./cases
 import ./docket { ParcelList }
 import ./exhibits
 import ./names { Name }
+import ./commission
 
 pub fn add_routes(edit router: http.Router<Text>) {
+  router.change_then("POST /consolidations", consolidate, cases.show_opened)
   router.change_then("POST /cases/:number/severances", sever, cases.show_opened)
 }
 
+// ## Consolidation
+
+type CaseList = List<CaseNumber>
+  where it.size >= 2 and Set.of(it).size == it.size, "must name at least two cases, and none twice"
+
+data Consolidation is Json { cases: CaseList, title: Name? = none }
+
+// The cases close, and a new one has all of their parcels.
+fn consolidate(clerk: Clerk, edit tx: Tx, wanted: Consolidation) -> cases.Opened {
+  // Parcels only move once enough commissioners were found eligible to hear those same parcels.
+  claim before docket.move_to_new_case(_, _, _, _, moved) {
+    last commission.panel_for(_, moved) returned panel and panel.eligible.size >= panel.quorum
+  }
+
+  parcels = wanted.cases.flat_map(number => docket.parcels_in_open_case(edit tx, number))
+  panel = commission.panel_for(edit tx, parcels)
+  if not panel.has_quorum {
+    fail error.conflict(
+      "too few eligible commissioners would remain: {panel.eligible.size}, for a quorum of {panel.quorum}",
+      code: "no_quorum",
+    )
+  }
+
+  numbers = wanted.cases.map(number => number.value).sorted().map(number => "{number}")
+  title: Text = wanted.title else "Consolidation of cases {numbers.join(", ")}"
+  carried = exhibits.labels_for_new_case(edit tx, wanted.cases, parcels)
+  opened = docket.move_to_new_case(edit tx, clerk, title, :consolidation, parcels)
+  exhibits.enter(edit tx, clerk, opened, carried)
+  cases.opened(opened)
+}
+
+// ## Severance
+
 data Severance is Json { parcels: ParcelList, title: Name? = none }
 
-// The case keeps its number and its other parcels.
+// The case keeps its number and its other parcels. No quorum is needed, since neither part can have
+// a conflict that the whole didn't.
 fn sever(clerk: Clerk, edit tx: Tx, number: CaseNumber, wanted: Severance) -> cases.Opened {
   held = docket.parcels_in_open_case(edit tx, number)
   docket.check_all_held(wanted.parcels, held)
