@@ -429,3 +429,22 @@ test "an exhibit that both halves of a severed case kept is there once when they
     expect exhibits_in(consolidate([1, 2])) == ["A Survey", "B@1 Deed", "B@2 Map"]
   })
 }
+
+test "a clerk can preview who would step aside and which labels would change" {
+  with_server(() => {
+    seat_commission(["Ana", "Ben"], quorum: 2)
+    _ = (
+      file_exhibit(add_case(["P-1"]), "A", "Survey"),
+      file_exhibit(add_case(["P-2"]), "A", "Deed"),
+    )
+    _ = declare_in_parcel(2, "P-2")
+
+    preview = add_clerk("ann").get("/consolidations/preview?cases=1&cases=2")
+    expect preview.json_at("panel.has_quorum") == "false"
+    expect preview.text_at("panel.recused.0.commissioner.name") == "Ben"
+    expect preview.json_at("exhibits") == `[{"id":1,"label":"A@1"},{"id":2,"label":"A@2"}]`
+    expect preview.int_at("parties.size") == 2 and look_up(3).status() == 404
+    expect admin().get("/consolidations/preview?cases=1&cases=1").status() == 400
+    expect admin().get("/consolidations/preview").status() == 400
+  })
+}

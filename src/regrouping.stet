@@ -5,14 +5,18 @@ import json { Json }
 import server/db { Tx }
 import server/http
 import server/verbs { Verbs }
-import ./access { CaseNumber, Clerk }
+import ./access { CaseNumber, Clerk, ExhibitId }
 import ./cases
 import ./docket { ParcelList }
 import ./exhibits
-import ./names { Name }
+import ./labels { Label }
+import ./names { Name, ParcelNumber }
 import ./commission
+import ./positions
+import ./recusal
 
 pub fn add_routes(edit router: http.Router<Text>) {
+  router.query("GET /consolidations/preview", preview)
   router.change_then("POST /consolidations", consolidate, cases.show_opened)
   router.change_then("POST /cases/:number/severances", sever, cases.show_opened)
 }
@@ -21,6 +25,30 @@ pub fn add_routes(edit router: http.Router<Text>) {
 
 type CaseList = List<CaseNumber>
   where it.size >= 2 and Set.of(it).size == it.size, "must name at least two cases, and none twice"
+
+fn joined_parcels(edit tx: Tx, numbers: [CaseNumber]) -> List<ParcelNumber> {
+  numbers.flat_map(number => docket.parcels_in_open_case(edit tx, number))
+}
+
+data Proposal is http.Query { cases: CaseList }
+data PlannedLabel is Json { id: ExhibitId, label: Label }
+
+data Preview is Json {
+  parties: List<positions.PartyInCase>,
+  exhibits: List<PlannedLabel>,
+  panel: recusal.Panel,
+}
+
+// Shows what a consolidation would give, even one that would be refused for want of a quorum.
+fn preview(_: Clerk, edit tx: Tx, proposal: Proposal) -> Preview {
+  parcels = joined_parcels(edit tx, proposal.cases)
+  carried = exhibits.labels_for_new_case(edit tx, proposal.cases, parcels)
+  Preview {
+    parties: positions.parties_to(edit tx, parcels),
+    exhibits: carried.map((id, label) => PlannedLabel { id, label }),
+    panel: commission.panel_for(edit tx, parcels),
+  }
+}
 
 data Consolidation is Json { cases: CaseList, title: Name? = none }
 
@@ -31,7 +59,7 @@ fn consolidate(clerk: Clerk, edit tx: Tx, wanted: Consolidation) -> cases.Opened
     last commission.panel_for(_, moved) returned panel and panel.eligible.size >= panel.quorum
   }
 
-  parcels = wanted.cases.flat_map(number => docket.parcels_in_open_case(edit tx, number))
+  parcels = joined_parcels(edit tx, wanted.cases)
   panel = commission.panel_for(edit tx, parcels)
   if not panel.has_quorum {
     fail error.conflict(
