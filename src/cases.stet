@@ -2,8 +2,9 @@
 import error
 import json { Json }
 import sql { Row }
-import server/db { Tx }
+import server/db { Page, Tx }
 import server/http { Anyone, Created }
+import server/owned
 import server/verbs { Verbs }
 import ./access { CaseNumber, Clerk }
 import ./docket { Origin }
@@ -14,14 +15,40 @@ import ./recusal
 import ./commission
 
 pub fn add_routes(edit router: http.Router<Text>) {
+  router.read("GET /cases", list)
   router.query("GET /cases/:number", show)
   router.query("GET /parcels/:parcel", show_parcel)
 }
 
-data Heading is Row { number: CaseNumber, title: Text, origin: Origin, opened_at: Moment }
-
 pub type Status = open | consolidated
 pub Status is Json
+pub Status is Row
+
+data Heading is Json, Row {
+  number: CaseNumber,
+  title: Text,
+  origin: Origin,
+  opened_at: Moment,
+  status: Status,
+}
+
+fn headings() -> sql.Rows<Heading> {
+  """
+    select number, title, origin, opened_at,
+      case when exists (
+        select 1 from {access.current_placements()} held where held.case_number = docket_case.number)
+      then 'open' else 'consolidated' end as status
+    from {access.cases()}
+    """
+}
+
+data Filter is http.Query { status: Status? = none }
+
+fn list(_: Anyone, filter: Filter, paging: owned.Wanted<100>) -> Page<Heading> {
+  var rows = headings()
+  if filter.status is some(status) { rows = rows.where("status = {status}") }
+  db.page<Heading>(rows, "number", paging.page())
+}
 
 // A consolidated case has only former parcels and exhibits, and no parties or panel.
 pub data Case {
@@ -55,9 +82,9 @@ pub fn show_opened(_: Clerk, edit tx: Tx, number: CaseNumber) -> Created<Case>? 
 }
 
 fn find(edit tx: Tx, number: CaseNumber) -> Case? {
-  heading = try tx.one<Heading>("select * from {access.cases()} where number = {number}")
+  heading = try tx.one<Heading>("select * from {headings()} heading where number = {number}")
   parcels = docket.parcels_in(edit tx, number)
-  is_open = not parcels.is_empty()
+  is_open = heading.status == :open
   every_exhibit = exhibits.ever_in(edit tx, number)
   current = Set.of(exhibits.concerning(edit tx, parcels))
 
@@ -66,7 +93,7 @@ fn find(edit tx: Tx, number: CaseNumber) -> Case? {
     title: heading.title,
     origin: heading.origin,
     opened_at: heading.opened_at,
-    status: if is_open { :open } else { :consolidated },
+    status: heading.status,
     formed_from: docket.sources_of(edit tx, number),
     consolidated_into: if is_open { none } else { docket.last_destination(edit tx, number) },
     parcels,

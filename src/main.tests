@@ -448,3 +448,17 @@ test "a clerk can preview who would step aside and which labels would change" {
     expect admin().get("/consolidations/preview").status() == 400
   })
 }
+
+test "anyone can page through the cases, or just the open ones" {
+  with_server(() => {
+    seat_commission(["Ana"], quorum: 1)
+    _ = (add_case(["P-1"]), add_case(["P-2"]), add_case(["P-3"]), consolidate([1, 3]))
+    expect anonymous().get("/cases").int_at("items.size") == 4
+    expect anonymous().get("/cases?status=consolidated").int_at("items.1.number") == 3
+
+    first = anonymous().get("/cases?status=open&limit=1")
+    rest = anonymous().get("/cases?status=open&after={first.text_at("next")}")
+    expect first.int_at("items.0.number") == 2
+    expect rest.int_at("items.size") == 1 and rest.int_at("items.0.number") == 4
+  })
+}
