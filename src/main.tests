@@ -9,6 +9,7 @@ import ./helpers {
   seat_commission, eligible_in, exhibits_in, file_exhibit, look_up, named, petition, positions_in,
   refusal, sever, take_position,
 }
+import ./model
 
 with scenarios
 with Keys, KeyChecks = helpers.fake_keys()
@@ -461,4 +462,43 @@ test "anyone can page through the cases, or just the open ones" {
     expect first.int_at("items.0.number") == 2
     expect rest.int_at("items.size") == 1 and rest.int_at("items.0.number") == 4
   })
+}
+
+// ## Against a model
+
+type Steps = List<model.Step> where it.size <= 24
+
+fn compare_after(steps: [model.Step]) {
+  with_server(() => {
+    var expected = model.set_up()
+    for step in steps { expected.take_step(step) }
+    expected.compare()
+  })
+}
+
+test "the server agrees with a plain docket" (steps: Steps) {
+  set_time_limit(5m)
+  compare_after(steps)
+}
+
+// Generated steps seldom get this far.
+test "the server agrees with a plain docket as cases are joined, split and joined again" {
+  compare_after([
+    :file(1, :a, true),
+    :file(3, :a, true),
+    :file(4, :b, false),
+    :file(5, :b, true),
+    :stand(2, 4, :oppose),
+    :sever(1),
+    :join(2, 3),
+    :file(2, :a, true),
+    :sever(4),
+    :join(1, 2),
+    :work_for(1, 4),
+    :own(2, 5),
+    :join(1, 5),
+    :join(4, 5),
+    :stand(2, 4, :withdrawn),
+    :join(1, 5),
+  ])
 }
