@@ -22,6 +22,11 @@ import ./positions
 import ./regrouping
 
 fn add_routes(edit router: http.Router<Text>) {
+  // Only someone who is signed in can call a route that writes.
+  claim before http.Router.adds(_, route, _) {
+    if route.writes { route.entry is :credential | :staff }
+  }
+
   parties.add_routes(edit router)
   clerks.add_routes(edit router)
   cases.add_routes(edit router)

@@ -1,8 +1,10 @@
 // These tests run the real server beside an empty database, on a simulated network and clock.
 import sql
 import tasks
+import server/access_test { Customer }
 import server/db { Schema }
-import server/scenarios { anonymous }
+import server/request_search
+import server/scenarios { anonymous, kill, start }
 import server/test_db
 import ./helpers {
   add_case, add_clerk, add_party, admin, consolidate, declare_in_parcel, declare_in_party,
@@ -501,4 +503,105 @@ test "the server agrees with a plain docket as cases are joined, split and joine
     :stand(2, 4, :withdrawn),
     :join(1, 5),
   ])
+}
+
+// ## Races and faults
+
+// Three cases of one parcel each, and two commissioners, who are both needed.
+fn set_up_three_cases() {
+  seat_commission(["Ana", "Ben"], quorum: 2)
+  for parcel in ["P-1", "P-2", "P-3"] {
+    _ = file_exhibit(add_case([parcel]), "A", "Deed to {parcel}")
+  }
+}
+
+fn now_in(parcel: Str) -> Int { anonymous().get("/parcels/{parcel}").int_at("now_in") }
+
+test "of two consolidations that want the same case at once, only one gets it" {
+  with_server(() => {
+    set_up_three_cases()
+    statuses = simulate(only: [], () => tasks.map_index(2, i => consolidate([i + 1, 3]).status()))
+    expect statuses.sorted() == [201, 409]
+
+    (winner, loser) = if statuses[0] == 201 { (1, 2) } else { (2, 1) }
+    expect look_up(now_in("P-3")).json_at("formed_from") == "[{winner},3]"
+    expect now_in("P-{loser}") == loser
+  })
+}
+
+test "an exhibit that's filed during a consolidation is carried along or refused" {
+  with_server(() => {
+    set_up_three_cases()
+    statuses = simulate(only: [], () => tasks.map_index(2, i => {
+      if i == 0 { consolidate([1, 2]).status() } else { file_exhibit(1, "B", "Map").status() }
+    }))
+
+    is_carried = exhibits_in(look_up(now_in("P-1"))).has("B Map")
+    expect statuses == [201, if is_carried { 201 } else { 409 }]
+  })
+}
+
+test "whatever fails, a consolidation that's sent again with its key happens once, and whole" {
+  set_time_limit(5m)
+  with_server(() => {
+    set_up_three_cases()
+    client = admin().with_header("idempotency-key", "join-1-2")
+    _ = simulate(() => client.post("/consolidations", `{"cases":[1,2]}`))
+
+    joined = client.post("/consolidations", `{"cases":[1,2]}`)
+    expect joined.status() == 201 and joined.json_at("parcels") == `["P-1","P-2"]`
+    expect exhibits_in(joined) == ["A@1 Deed to P-1", "A@2 Deed to P-2"]
+
+    kill()
+    start([])
+    expect look_up(now_in("P-1")).body == joined.body
+    expect anonymous().get("/cases").int_at("items.size") == 4
+  })
+}
+
+// ## Every route
+
+// Gives each route something to work on.
+fn set_up_clerk(name: Str) -> Customer {
+  clerk = add_clerk(name)
+  member = admin().post("/commissioners", named(name)).int_at("id")
+  _ = admin().put("/quorum", `{"quorum":1}`)
+  (first, second) = (add_case(["{name}-1", "{name}-2"]), add_case(["{name}-3", "{name}-4"]))
+  _ = take_position(add_party(name), "oppose", "{name}-1")
+  _ = (file_exhibit(first, "A", "Survey"), file_exhibit(second, "A", "Deed"))
+  _ = (declare_in_parcel(member, "{name}-9"), sever(first, ["{name}-2"]))
+  _ = clerk.get("/consolidations/preview?cases={first}&cases={second}")
+  _ = consolidate([first, second])
+  Customer { people: [admin(), clerk] }
+}
+
+test "no sequence of requests gets a 500 or breaks one of the database's rules" (
+  seed: request_search.Seed,
+) {
+  set_time_limit(5m)
+  request_search.run(with_server, seed, set_up_clerk)
+}
+
+test "the public can't change anything" {
+  with_server(() => {
+    set_up_three_cases()
+    for client in [anonymous(), helpers.with_token("stranger", "a token that was never issued")] {
+      for path in [
+        "/clerks", "/clerks/1/token", "/parties", "/petitions", "/consolidations",
+        "/cases/1/severances", "/cases/1/exhibits", "/commissioners", "/commissioners/1/interests",
+      ] {
+        expect client.post(path, `{}`).status() == 401
+      }
+
+      for path in ["/quorum", "/parcels/P-1/positions/2"] {
+        expect client.put(path, `{}`).status() == 401
+      }
+
+      for path in ["/clerks/1/token", "/parcels/P-1/positions/2", "/commissioners/1/interests/1"] {
+        expect client.delete(path).status() == 401
+      }
+
+      expect client.patch("/commissioners/1", `{}`).status() == 401
+    }
+  })
 }
