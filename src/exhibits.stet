@@ -12,6 +12,7 @@ import ./access { CaseNumber, Clerk, ExhibitId }
 import ./docket { ParcelList }
 import ./labels { Label, PlainLabel }
 import ./names { Name, ParcelNumber }
+import ./quotas
 
 pub fn add_routes(edit router: http.Router<Text>) {
   router.change("POST /cases/:number/exhibits", file)
@@ -53,6 +54,7 @@ fn file(clerk: Clerk, edit tx: Tx, number: CaseNumber, new: NewExhibit) -> Creat
     label: new.label,
   })
 
+  quotas.check_exhibits(edit tx, number)
   Created(ExhibitInCase { id, label: new.label, title: new.title })
 }
 

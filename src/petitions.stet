@@ -9,6 +9,7 @@ import ./docket { ParcelList }
 import ./names { Name }
 import ./parties
 import ./positions
+import ./quotas
 
 pub fn add_routes(edit router: http.Router<Text>) {
   router.change_then("POST /petitions", file, cases.show_opened)
@@ -17,6 +18,7 @@ pub fn add_routes(edit router: http.Router<Text>) {
 data Petition is Json { title: Name, petitioner: PartyId, parcels: ParcelList }
 
 fn file(clerk: Clerk, edit tx: Tx, petition: Petition) -> cases.Opened {
+  quotas.check(:parcels, petition.parcels.size)
   parties.check_exists(edit tx, petition.petitioner, "petitioner")
   number = docket.open_petition(edit tx, clerk, petition.title, petition.parcels)
   positions.add_petitioner(edit tx, clerk, petition.petitioner, petition.parcels)

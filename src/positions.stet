@@ -10,6 +10,7 @@ import ./access { Clerk, PartyId }
 import ./docket
 import ./names { ParcelNumber }
 import ./parties
+import ./quotas
 
 pub fn add_routes(edit router: http.Router<Text>) {
   router.change("PUT /parcels/:parcel/positions/:party", record)
@@ -31,7 +32,7 @@ pub fn add_petitioner(edit tx: Tx, clerk: Clerk, party_id: PartyId, parcels: [Pa
 data NewPosition is Json { stance: Stance }
 
 fn record(clerk: Clerk, edit tx: Tx, parcel: ParcelNumber, party: PartyId, new: NewPosition) {
-  _ = error.found(docket.case_holding(edit tx, parcel))
+  number = error.found(docket.case_holding(edit tx, parcel))
   if not parties.exists(edit tx, party) { fail error.not_found() }
   if new.stance != :support { refuse_petitioner(edit tx, parcel, party) }
 
@@ -40,6 +41,8 @@ fn record(clerk: Clerk, edit tx: Tx, parcel: ParcelNumber, party: PartyId, new: 
     values ({parcel}, {party}, {new.stance})
     on conflict (parcel, party_id) do update set stance = excluded.stance
     """)
+
+  quotas.check_positions(edit tx, docket.parcels_in(edit tx, number))
 }
 
 fn withdraw(clerk: Clerk, edit tx: Tx, parcel: ParcelNumber, party: PartyId) {

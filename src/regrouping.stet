@@ -14,6 +14,7 @@ import ./names { Name, ParcelNumber }
 import ./commission
 import ./positions
 import ./recusal
+import ./quotas
 
 pub fn add_routes(edit router: http.Router<Text>) {
   router.query("GET /consolidations/preview", preview)
@@ -27,7 +28,9 @@ type CaseList = List<CaseNumber>
   where it.size >= 2 and Set.of(it).size == it.size, "must name at least two cases, and none twice"
 
 fn joined_parcels(edit tx: Tx, numbers: [CaseNumber]) -> List<ParcelNumber> {
-  numbers.flat_map(number => docket.parcels_in_open_case(edit tx, number))
+  parcels = numbers.flat_map(number => docket.parcels_in_open_case(edit tx, number))
+  quotas.check_new_case(edit tx, parcels)
+  parcels
 }
 
 data Proposal is http.Query { cases: CaseList }

@@ -1,0 +1,135 @@
+#!/usr/bin/env python3
+"""Takes the largest case that the quotas allow through the built server, and then has clerks race."""
+import json
+import os
+import subprocess
+import time
+import urllib.error
+import urllib.request
+from concurrent.futures import ThreadPoolExecutor
+
+URL, DATABASE = os.environ["URL"], os.environ["DATABASE_URL"]
+TOKEN = "the-admin-token-for-this-script"
+PARCELS, EXHIBITS, POSITIONS = 500, 2_000, 20_000
+
+
+def send(method, path, body=None):
+    data = None if body is None else json.dumps(body).encode()
+    headers = {"content-type": "application/json"}
+    if method != "GET" or "preview" in path:
+        headers["authorization"] = f"Bearer {TOKEN}"
+    try:
+        reply = urllib.request.urlopen(urllib.request.Request(URL + path, data, headers, method=method))
+    except urllib.error.HTTPError as refusal:
+        reply = refusal
+    return reply.status, json.loads(reply.read() or "null")
+
+
+def call(status, method, path, body=None):
+    started = time.monotonic()
+    got, reply = send(method, path, body)
+    took = time.monotonic() - started
+    if took > 0.2:
+        print(f"{method} {path[:60]}: {took:.1f} s", flush=True)
+    assert got == status, (method, path, got, reply)
+    return reply
+
+
+def is_too_large(method, path, body):
+    return call(409, method, path, body)["code"] == "case_too_large"
+
+
+def petition(parcels):
+    return {"title": "T" * 200, "petitioner": 1, "parcels": parcels}
+
+
+def file_petition(parcels):
+    return call(201, "POST", "/petitions", petition(parcels))["number"]
+
+
+def fill_cases():
+    """Fills cases 1 and 2 to half of each quota. Through the API that would take minutes."""
+    others = POSITIONS // PARCELS - 1
+    subprocess.run(["psql", "-q", "-v", "ON_ERROR_STOP=1", DATABASE], check=True, text=True, input=f"""
+        insert into party (name, name_key)
+          select rpad('party ' || n, 200, '.'), 'party ' || n from generate_series(1, {PARCELS * others}) n;
+        insert into party_position (parcel, party_id, stance)
+          select number, 1 + row_number() over (), 'oppose' from parcel, generate_series(1, {others});
+        insert into exhibit (title, filed_in, filed_as)
+          select repeat('t', 200), filed_in, lpad(n::text, 40, '0')
+          from generate_series(1, 2) filed_in, generate_series(1, {EXHIBITS // 2}) n;
+        insert into exhibit_label select filed_in, id, filed_as from exhibit;
+        insert into exhibit_parcel select id, number from exhibit join parcel on petition = filed_in;
+        insert into interest (commissioner, party, nature) select 1, id, 'Knows them' from party limit 5000;
+        analyze party, party_position, parcel, placement, exhibit, exhibit_label, exhibit_parcel;
+        """)
+
+
+def largest_case():
+    parcels = [f"{n:040}" for n in range(PARCELS)]
+    assert is_too_large("POST", "/petitions", petition(parcels + ["EXTRA"]))
+    assert [file_petition(parcels[:PARCELS // 2]), file_petition(parcels[PARCELS // 2:])] == [1, 2]
+    fill_cases()
+
+    call(200, "GET", "/consolidations/preview?cases=1&cases=2")
+    joined = call(201, "POST", "/consolidations", {"cases": [1, 2]})
+    number = joined["number"]
+    assert joined["parcels"] == parcels and call(200, "GET", f"/cases/{number}") == joined
+    assert len({exhibit["label"] for exhibit in joined["exhibits"]}) == EXHIBITS
+    assert sum(len(party["positions"]) for party in joined["parties"]) == POSITIONS
+    assert len(joined["panel"]["eligible"]) == 5
+    assert {gone["now_in"] for gone in call(200, "GET", "/cases/1")["former_parcels"]} == {number}
+    assert len(call(200, "GET", f"/exhibits?label={1:040}&case={number}")["items"]) == 2
+
+    assert is_too_large("POST", f"/cases/{number}/exhibits", {"label": "A", "title": "One more"})
+    extra_party = call(201, "POST", "/parties", {"name": "One more"})["id"]
+    assert is_too_large("PUT", f"/parcels/{parcels[0]}/positions/{extra_party}", {"stance": "oppose"})
+    extra = file_petition(["EXTRA"])
+    assert is_too_large("POST", "/consolidations", {"cases": [number, extra]})
+
+    severed = call(201, "POST", f"/cases/{number}/severances", {"parcels": parcels[1:]})
+    assert severed["exhibits"] == joined["exhibits"]
+
+    # These have room for another parcel, but not for its exhibit.
+    call(201, "POST", f"/cases/{extra}/exhibits", {"label": "A", "title": "One more"})
+    assert is_too_large("POST", "/consolidations", {"cases": [severed["number"], extra]})
+
+
+def most_cases_at_once():
+    numbers = [file_petition([f"M-{n}"]) for n in range(PARCELS)]
+    assert call(201, "POST", "/consolidations", {"cases": numbers})["formed_from"] == numbers
+
+
+def clerks_race():
+    """Each clerk tries to join a case with the next, around a ring."""
+    ring = [file_petition([f"R-{n}"]) for n in range(16)]
+    pairs = [[ring[n - 1], ring[n]] for n in range(len(ring))]
+    with ThreadPoolExecutor(len(pairs)) as clerks:
+        replies = list(clerks.map(lambda pair: send("POST", "/consolidations", {"cases": pair}), pairs))
+
+    assert all(status == 201 or reply.get("code") == "case_closed" for status, reply in replies), replies
+    joined = [number for status, reply in replies if status == 201 for number in reply["formed_from"]]
+    assert len(joined) == len(set(joined)) and all(a in joined or b in joined for a, b in pairs)
+
+
+def wait_until_up():
+    for _ in range(300):
+        try:
+            return urllib.request.urlopen(URL + "/healthz")
+        except OSError:
+            time.sleep(0.1)
+    raise SystemExit("the server didn't start")
+
+
+server = subprocess.Popen([os.environ["PROGRAM"]], env={**os.environ, "ADMIN_TOKEN": TOKEN})
+try:
+    wait_until_up()
+    call(201, "POST", "/parties", {"name": "Petitioner"})
+    for seat in range(6):
+        call(201, "POST", "/commissioners", {"name": f"Commissioner {seat}"})
+    largest_case()
+    most_cases_at_once()
+    clerks_race()
+finally:
+    server.terminate()
+    server.wait()
