@@ -21,3 +21,27 @@
 6. A former case number always shows where each parcel went, and a former label always finds its
    exhibit.
 7. Only clerks and the admin change the docket.
+
+## Other rules
+- A consolidation closes its cases and opens one with a new number. A severance opens a case for the
+  parcels that are named, and the rest keep their number. At least one parcel has to stay.
+- Case numbers rise, but may have gaps.
+- Only a consolidation is refused for want of a quorum. A petition, a severance, a position or a
+  declaration is accepted, and the case then shows that it has none.
+- A panel is always worked out as things stand now. A withdrawn interest or position no longer
+  disqualifies anyone, and a commissioner who isn't sitting is neither eligible nor recused.
+- An interest may be declared in a parcel that isn't on the docket yet. It stays on record once it's
+  withdrawn. Only a party's latest position on a parcel is kept.
+- A petitioner always supports each parcel of their own petition, and can't withdraw.
+- An exhibit's parcels are fixed when it's filed. It's in both halves of a severed case if it concerns
+  both, and appears once if they're joined again.
+- When exhibits with the same label meet in a consolidation, each gets the number of the case that
+  it was filed in, as in `A@12`. A severance changes no label. An exhibit that arrives as both `A` and
+  `A@12` is `A` again, unless that would clash.
+- A case never gives a label out twice, even after its exhibit has left. A new case may use any
+  label that it doesn't have, including the plain `A` beside `A@12`.
+- Parcel numbers and labels are 1 to 40 ASCII letters, digits, hyphens, periods or colons, and are
+  kept in upper case. Otherwise they're compared exactly, so `4-1` and `04-1` are different parcels.
+- Names, titles and an interest's nature are one line of up to 200 characters. Two parties, or two
+  commissioners, can't have names that differ only in case or spacing.
+- A case holds at most 500 parcels, 2,000 exhibits (counting former ones) and 20,000 positions.

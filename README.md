@@ -1,4 +1,95 @@
 # Land use docket
 
-A commission's docket service, which joins and severs petitions to reclassify land. It's an HTTP API
-on Postgres. SPEC.md describes it, and NOTES.md lists its rules.
+A commission's docket service, as an HTTP API on Postgres. Clerks consolidate petitions to reclassify
+land, or sever parcels for a hearing of their own. The service rebuilds each case's parties,
+positions and exhibits, and works out which commissioners must step aside. Anyone can look up a
+former case number or exhibit label. NOTES.md has the rules, and the questions that SPEC.md leaves open.
+
+## Running it
+Postgres 14 or later has to be installed. This builds the server and runs it on a development database:
+
+    export ADMIN_TOKEN=$(openssl rand -hex 16)
+    stet build
+    kit/bin/with-database tmp/main &
+
+For production, build with `stet release` and set DATABASE_URL, ADMIN_TOKEN and HOSTS (the names that
+it answers to). It listens on HOST and PORT, which are 127.0.0.1 and 8080 by default.
+
+Once it's ready, join two petitions and then sever a parcel:
+
+    send() { curl -s -X "$1" "127.0.0.1:8080$2" --json "$3" -H "Authorization: Bearer $ADMIN_TOKEN"; echo; }
+    send PUT /quorum '{"quorum": 2}'
+    for name in Ana Ben Cy; do send POST /commissioners "{\"name\": \"$name\"}"; done
+    send POST /parties '{"name": "Mauka Farms"}'
+    send POST /parties '{"name": "Makai Homes"}'
+    send POST /petitions '{"title": "Upper fields", "petitioner": 1, "parcels": ["4-1", "4-2"]}'
+    send POST /petitions '{"title": "Shore lots", "petitioner": 2, "parcels": ["4-3"]}'
+    send PUT /parcels/4-2/positions/2 '{"stance": "oppose"}'
+    send POST /cases/1/exhibits '{"label": "A", "title": "Soil survey"}'
+    send POST /cases/2/exhibits '{"label": "A", "title": "Traffic study"}'
+    send POST /commissioners/1/interests '{"parcel": "4-3", "nature": "Holds a lease"}'
+    send POST /consolidations '{"cases": [1, 2]}'         # case 3: exhibits A@1 and A@2, and Ana steps aside
+    send POST /cases/3/severances '{"parcels": ["4-2"]}'  # case 4
+    curl 127.0.0.1:8080/cases/1                           # 4-1 is now in case 3, and 4-2 in case 4
+    curl 127.0.0.1:8080/cases/2/exhibits/A                # the traffic study, now A@2 in case 3
+
+## Routes
+| Anyone | |
+|-|-|
+| `GET /cases?status=` | The cases, or just those that are `open` or `consolidated` |
+| `GET /cases/:number` | Its `parcels`, `parties`, `exhibits` and `panel` of commissioners. Each of its `former_parcels` has the case that it `went_to`, and the one that it's `now_in` |
+| `GET /parcels/:parcel` | Every case that a parcel has been in |
+| `GET /cases/:number/exhibits/:label`, `GET /exhibits/:id` | An exhibit, with its parcels and every label that it has had |
+| `GET /exhibits?label=&case=` | The exhibits that ever had a label. `case` keeps those that are or were in that case |
+| `GET /parties?name=` | The parties, or those with that in their name |
+| `GET /quorum`, `GET /commissioners`, `GET /commissioners/:id/interests` | The commission |
+
+| A clerk, or the admin | Body |
+|-|-|
+| `POST /parties` | `name` |
+| `POST /petitions` | `title`, `petitioner` (a party's id), `parcels` |
+| `PUT` or `DELETE /parcels/:parcel/positions/:party` | `stance`: `support`, `oppose` or `neutral` |
+| `POST /cases/:number/exhibits` | `label`, `title`, and `parcels` unless it concerns them all |
+| `POST /commissioners/:id/interests` | `nature`, and either `parcel` or `party` |
+| `DELETE /commissioners/:id/interests/:id` | |
+| `GET /consolidations/preview?cases=1&cases=2` | None. It shows the parties, labels and panel that would result |
+| `POST /consolidations` | `cases`, and an optional `title` |
+| `POST /cases/:number/severances` | `parcels`, and an optional `title` |
+
+| The admin | Body |
+|-|-|
+| `PUT /quorum` | `quorum` |
+| `POST /commissioners` | `name` |
+| `PATCH /commissioners/:id` | `is_sitting` |
+| `GET` or `POST /clerks` | `name` |
+| `POST` or `DELETE /clerks/:id/token` | None. It issues or revokes the clerk's bearer token |
+
+A list has `items`, and a `next` to pass as `after` if there are more. A write that's sent again with
+the same `Idempotency-Key` header isn't done twice. An error has an `error` sentence, and a `code` if
+the docket refused: `no_quorum`, `case_closed`, `case_too_large`, `parcel_taken`, `not_in_case`,
+`nothing_left`, `label_taken`, `name_taken` or `is_petitioner` (409), or `unknown_party` (422).
+
+## How the rules are checked
+**Proved**
+- Of the commissioners, interests, parcels and parties that were read from the database, exactly
+  those commissioners with an interest in one of the parcels or parties step aside, and the panel has
+  a quorum exactly when enough remain (src/recusal.stet).
+- A consolidation only moves parcels after the panel for those same parcels was found to have a
+  quorum (src/regrouping.stet).
+- Each exhibit that was found for a new case gets a label there. It keeps its label if it had just one
+  and no other of those exhibits had that too. Given that no case ever gave out a label twice, no two
+  of them share a label, and none gets another's (src/labels.stet).
+- Every route that writes needs a token (src/main.stet).
+
+**Checked by the database at every commit** (src/database.stet)
+- Each parcel is in exactly one case, and the record of where it has been is never erased.
+- A position can't be moved to another parcel or party.
+- Labels are unique in a case, and are never changed or deleted. A parcel can't move without its exhibits.
+- A consolidation has a quorum, which is worked out a second time, in SQL.
+
+**Only tested**
+- All of the queries, including those that find what the proved functions are given, and so the
+  public's lookups and the lists of parties. Generated histories are compared with a plain model.
+- How labels are written and read, which role may use which route, and the limits on a case's size.
+- Clerks who act at once, and a consolidation that's retried after a crash or a lost reply.
+- The largest case, which test/largest.py takes through the built server (it needs Python and psql).
