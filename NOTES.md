@@ -38,6 +38,8 @@
 - When exhibits with the same label meet in a consolidation, each gets the number of the case that
   it was filed in, as in `A@12`. A severance changes no label. An exhibit that arrives as both `A` and
   `A@12` is `A` again, unless that would clash.
+- Only current labels meet in a consolidation. One that an exhibit left behind when it was severed
+  from a case doesn't come back and clashes with nothing, but still finds it under that case's number.
 - A case never gives a label out twice, even after its exhibit has left. A new case may use any
   label that it doesn't have, including the plain `A` beside `A@12`.
 - Parcel numbers and labels are 1 to 40 ASCII letters, digits, hyphens, periods or colons, and are

@@ -60,19 +60,20 @@ fn file(clerk: Clerk, edit tx: Tx, number: CaseNumber, new: NewExhibit) -> Creat
 
 // ## Moving
 
-// Returns the exhibits that a new case would get with these parcels, which are in the cases `from`,
-// and the label that each would have there.
-pub fn labels_for_new_case(
-  edit tx: Tx,
-  from: [CaseNumber],
-  parcels: [ParcelNumber],
-) -> Map<ExhibitId, Label> {
+// Returns the exhibits that a new case would get with these parcels, which haven't moved yet, and
+// the label that each would have there. An exhibit brings its label from each case that it leaves
+// with a parcel, and none from a case that it left earlier.
+pub fn labels_for_new_case(edit tx: Tx, parcels: [ParcelNumber]) -> Map<ExhibitId, Label> {
   // A plain label sorts before its qualified form, so an exhibit that has both prefers the plain
   // one.
   labels.reconcile(tx.all<labels.Held>("""
     select distinct id as exhibit, filed_in, label
-    from {access.labels()} join {access.exhibits()} on id = exhibit_id
-    where case_number = any({from}) and id = any({concerning(edit tx, parcels)})
+    from (
+      select distinct case_number, exhibit_id
+      from {access.current_placements()} join {access.concerns()} using (parcel)
+      where parcel = any({parcels})) leaving
+    join {access.labels()} using (case_number, exhibit_id)
+    join {access.exhibits()} on id = exhibit_id
     order by id, label
     """))
 }

@@ -433,6 +433,29 @@ test "an exhibit that both halves of a severed case kept is there once when they
   })
 }
 
+test "a label that an exhibit left behind in one of the cases doesn't come back" {
+  with_server(() => {
+    seat_commission(["Ana"], quorum: 1)
+    _ = (add_case(["P-1", "P-2"]), add_case(["P-3"]))
+    _ = (file_exhibit(1, "A", "Deed", ["P-2"]), file_exhibit(2, "A", "Survey"))
+    _ = (sever(1, ["P-2"]), consolidate([2, 3]))
+
+    // Case 1 lists the deed as its former A.
+    expect exhibits_in(consolidate([1, 4])) == ["A@1 Deed", "A@2 Survey"]
+    expect anonymous().get("/cases/1/exhibits/A").text_at("title") == "Deed"
+  })
+}
+
+test "a label that an exhibit left behind doesn't clash with a current one" {
+  with_server(() => {
+    seat_commission(["Ana"], quorum: 1)
+    _ = (add_case(["P-1", "P-2"]), add_case(["P-3"]))
+    _ = (file_exhibit(1, "A", "Deed", ["P-2"]), file_exhibit(2, "A", "Survey"))
+    _ = (sever(1, ["P-2"]), consolidate([2, 3]), file_exhibit(4, "A", "Map"))
+    expect exhibits_in(consolidate([1, 4])) == ["A@1 Deed", "A@2 Survey", "A Map"]
+  })
+}
+
 test "a clerk can preview who would step aside and which labels would change" {
   with_server(() => {
     seat_commission(["Ana", "Ben"], quorum: 2)
@@ -503,6 +526,10 @@ test "the server agrees with a plain docket as cases are joined, split and joine
     :stand(2, 4, :withdrawn),
     :join(1, 5),
   ])
+}
+
+test "the server agrees with a plain docket when an exhibit returns to a case that it left" {
+  compare_after([:file(2, :a, false), :file(3, :a, true), :sever(2), :join(2, 3), :join(1, 2)])
 }
 
 // ## Races and faults

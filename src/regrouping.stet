@@ -45,7 +45,7 @@ data Preview is Json {
 // Shows what a consolidation would give, even one that would be refused for want of a quorum.
 fn preview(_: Clerk, edit tx: Tx, proposal: Proposal) -> Preview {
   parcels = joined_parcels(edit tx, proposal.cases)
-  carried = exhibits.labels_for_new_case(edit tx, proposal.cases, parcels)
+  carried = exhibits.labels_for_new_case(edit tx, parcels)
   Preview {
     parties: positions.parties_to(edit tx, parcels),
     exhibits: carried.map((id, label) => PlannedLabel { id, label }),
@@ -73,7 +73,7 @@ fn consolidate(clerk: Clerk, edit tx: Tx, wanted: Consolidation) -> cases.Opened
 
   numbers = wanted.cases.map(number => number.value).sorted().map(number => "{number}")
   title: Text = wanted.title else "Consolidation of cases {numbers.join(", ")}"
-  carried = exhibits.labels_for_new_case(edit tx, wanted.cases, parcels)
+  carried = exhibits.labels_for_new_case(edit tx, parcels)
   opened = docket.move_to_new_case(edit tx, clerk, title, :consolidation, parcels)
   exhibits.enter(edit tx, clerk, opened, carried)
   cases.opened(opened)
@@ -93,7 +93,7 @@ fn sever(clerk: Clerk, edit tx: Tx, number: CaseNumber, wanted: Severance) -> ca
   }
 
   title: Text = wanted.title else "Severed from case {number.value}"
-  carried = exhibits.labels_for_new_case(edit tx, [number], wanted.parcels)
+  carried = exhibits.labels_for_new_case(edit tx, wanted.parcels)
   opened = docket.move_to_new_case(edit tx, clerk, title, :severance, wanted.parcels)
   exhibits.enter(edit tx, clerk, opened, carried)
   cases.opened(opened)
