@@ -82,7 +82,16 @@ pub fn seat_commission(names: [Str], quorum: Int) {
     expect admin().post("/commissioners", named(name)).status() == 201
   }
 
-  expect admin().put("/quorum", json.object().put("quorum", quorum).finish()).status() == 204
+  expect set_quorum(quorum).status() == 204
+}
+
+pub fn set_quorum(quorum: Int) -> Reply {
+  admin().put("/quorum", json.object().put("quorum", quorum).finish())
+}
+
+pub fn set_sitting(commissioner: Int, is_sitting: Bool) -> Reply {
+  body = json.object().put("is_sitting", is_sitting).finish()
+  admin().patch("/commissioners/{commissioner}", body)
 }
 
 pub fn declare_in_parcel(commissioner: Int, parcel: Str) -> Reply {
@@ -93,6 +102,10 @@ pub fn declare_in_parcel(commissioner: Int, parcel: Str) -> Reply {
 pub fn declare_in_party(commissioner: Int, party: Int) -> Reply {
   body = json.object().put("party", party).put("nature", "Works for it").finish()
   admin().post("/commissioners/{commissioner}/interests", body)
+}
+
+pub fn withdraw_interest(commissioner: Int, id: Int) -> Reply {
+  admin().delete("/commissioners/{commissioner}/interests/{id}")
 }
 
 // The names of those who can decide a case.

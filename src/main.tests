@@ -6,6 +6,7 @@ import server/db { Schema }
 import server/request_search
 import server/scenarios { anonymous, kill, start }
 import server/test_db
+import ./comparison
 import ./helpers {
   add_case, add_clerk, add_party, admin, consolidate, declare_in_parcel, declare_in_party,
   seat_commission, eligible_in, exhibits_in, file_exhibit, look_up, named, petition, positions_in,
@@ -493,13 +494,7 @@ test "anyone can page through the cases, or just the open ones" {
 
 type Steps = List<model.Step> where it.size <= 24
 
-fn compare_after(steps: [model.Step]) {
-  with_server(() => {
-    var expected = model.set_up()
-    for step in steps { expected.take_step(step) }
-    expected.compare()
-  })
-}
+fn compare_after(steps: [model.Step]) { with_server(() => comparison.run(steps)) }
 
 test "the server agrees with a plain docket" (steps: Steps) {
   set_time_limit(5m)
@@ -530,6 +525,25 @@ test "the server agrees with a plain docket as cases are joined, split and joine
 
 test "the server agrees with a plain docket when an exhibit returns to a case that it left" {
   compare_after([:file(2, :a, false), :file(3, :a, true), :sever(2), :join(2, 3), :join(1, 2)])
+}
+
+test "the server agrees with a plain docket as petitions arrive and the commission changes" {
+  compare_after([
+    :own(1, 6),
+    :petition(4, [6, 7]),
+    :file_for([1, 2], :a),
+    :file(5, :a, true),
+    :file(7, :a, false),
+    :seat(2, false),
+    :join_several([1, 5, 6]),
+    :withdraw_interest(1),
+    :join_several([1, 5, 6]),
+    :sever_several([2, 7]),
+    :set_quorum(3),
+    :join(2, 3),
+    :seat(2, true),
+    :join(2, 3),
+  ])
 }
 
 // ## Races and faults

@@ -1,30 +1,46 @@
-// A slow, plain docket, written from SPEC.md and NOTES.md, for main.tests to compare the server
-// with. It calls none of the server's code. Where the server derives a case's contents from its
-// parcels, this moves them from case to case as a clerk would move papers between folders.
-import json
-import server/scenarios { Reply, anonymous }
-import ./helpers
+// A slow, plain docket, written from SPEC.md and NOTES.md, for comparison.tests to compare the
+// server with. It calls none of the server's code. Where the server derives a case's contents from
+// its parcels, this moves them from case to case as a clerk would move papers between folders.
 
-// There are few of each, so that steps often meet.
-pub type Parcel = Int where 1 <= it <= 5
+// There are few of each, so that steps often meet. Parcels 6 to 8 are left for later petitions.
+pub type Parcel = Int where 1 <= it <= 8
+pub type Parcels = List<Parcel> where 1 <= it.size <= 4
 pub type Party = Int where 1 <= it <= 4
 pub type Member = Int where 1 <= it <= 3
+pub type Quorum = Int where 1 <= it <= 3
+pub type InterestId = Int where it >= 1
 pub type Letter = a | b
-pub type Stance = support | oppose | withdrawn
+pub type Stance = support | oppose | neutral | withdrawn
 
-// A step names a case by a parcel that's in it, so that most steps are possible.
+// A step names a case by a parcel that's in it, so that most steps are possible. Where it has a
+// list of one case's parcels, that's the first.
 pub type Step =
   | join(Parcel, Parcel)
+  | join_several(Parcels)
   | sever(Parcel)
+  | sever_several(Parcels)
   | file(Parcel, Letter, is_for_whole_case: Bool)
+  | file_for(Parcels, Letter)
+  | petition(Party, Parcels)
   | stand(Parcel, Party, Stance)
   | own(Member, Parcel)
   | work_for(Member, Party)
+  | withdraw_interest(InterestId)
+  | seat(Member, is_sitting: Bool)
+  | set_quorum(Quorum)
 
-data Position { party: Int, parcel: Int, stance: Text, is_petitioner: Bool }
-data Exhibit { id: Int, label: Text, qualified: Text, parcels: List<Int> }
+pub data Position { party: Int, parcel: Int, stance: Text, is_petitioner: Bool }
+pub data Exhibit { id: Int, label: Text, qualified: Text, parcels: List<Int> }
 
-data Case {
+pub data Interest {
+  id: Int,
+  member: Int,
+  parcel: Int? = none,
+  party: Int? = none,
+  is_withdrawn: Bool = false,
+}
+
+pub data Case {
   parcels: List<Int> = [],
   positions: List<Position> = [],
   exhibits: List<Exhibit> = [],
@@ -32,102 +48,109 @@ data Case {
   labels_given: List<(Text, Int)> = [],
 }
 
-pub type Docket {
+pub data Docket {
   cases: List<Case> = [],  // Case n is at index n - 1.
   exhibit_count: Int = 0,
-  owns: List<(Int, Int)> = [],
-  works_for: List<(Int, Int)> = [],
+  interests: List<Interest> = [],
+  sitting: List<Int> = [1, 2, 3],
+  quorum: Int = 2,
 }
 
-const quorum = 2
+// Every history starts with these.
+pub const first_steps: List<Step> = [:petition(1, [1, 2]), :petition(2, [3, 4]), :petition(3, [5])]
 
-fn code(parcel: Int) -> Text { "P-{parcel}" }
+pub fn Letter.label(self) -> Text { @name.upper_ascii() }
 
-// Starts both the server and the model with three petitions.
-pub fn set_up() -> Docket {
-  helpers.seat_commission(["1", "2", "3"], quorum)
-  for party in 1..=4 { _ = helpers.add_party("{party}") }
-
-  var docket = Docket {}
-  petitions: List<List<Int>> = [[1, 2], [3, 4], [5]]
-  for index, parcels in petitions {
-    party = index + 1
-    _ = helpers.petition(party, parcels.map(code))
-    positions =
-      parcels.map(parcel => Position { party, parcel, stance: "support", is_petitioner: true })
-    docket.cases.push(Case { parcels, positions })
-  }
-
-  docket
+// The number of the case that a parcel is in. If there's none, it's 0, which no case has.
+pub fn Docket.holder(self, parcel: Int) -> Int {
+  expect @cases.count(case => case.parcels.has(parcel)) <= 1
+  1 + (@cases.find_where(case => case.parcels.has(parcel)) else return 0)
 }
 
-fn Docket.holder(self, parcel: Int) -> Int {
-  holders = @cases.count(case => case.parcels.has(parcel))
-  expect holders == 1
-  1 + (@cases.find_where(case => case.parcels.has(parcel)) else panic("it was just counted"))
+pub fn Docket.holders(self, parcels: [Int]) -> List<Int> { parcels.map(parcel => @holder(parcel)) }
+
+// The interests that make a commissioner step aside from a case.
+pub fn Docket.conflicts(self, member: Int, case: Case) -> List<Interest> {
+  @interests
+    .filter(interest => interest.member == member and not interest.is_withdrawn)
+    .filter(interest => {
+      case.parcels.any(parcel => interest.parcel == parcel)
+        or case.positions.any(held => interest.party == held.party)
+    })
 }
 
-fn Docket.eligible(self, case: Case) -> List<Text> {
-  [1, 2, 3]
-    .filter(member => not case.parcels.any(parcel => @owns.has((member, parcel))))
-    .filter(member => not case.positions.any(held => @works_for.has((member, held.party))))
-    .map(member => "{member}")
+pub fn Docket.eligible(self, case: Case) -> List<Int> {
+  @sitting.filter(member => @conflicts(member, case).is_empty())
 }
 
-// Takes a step in both, and expects them to agree on whether it's allowed.
-pub fn Docket.take_step(edit self, step: Step) {
+// Takes a step, and returns the status that it should get, with the code of a 409.
+pub fn Docket.apply(edit self, step: Step) -> Text {
   match step {
-    :join(left, right) => {
-      (first, second) = (@holder(left), @holder(right))
-      expect helpers.consolidate([first, second]).status() == @join(first, second)
-    }
-    :sever(parcel) => {
-      number = @holder(parcel)
-      expect helpers.sever(number, [code(parcel)]).status() == @sever(number, parcel)
-    }
+    :join(left, right) => @join(@holders([left, right]))
+    :join_several(parcels) => @join(@holders(parcels))
+    :sever(parcel) => @sever([parcel])
+    :sever_several(parcels) => @sever(parcels)
     :file(parcel, letter, is_for_whole_case) => {
-      (number, label) = (@holder(parcel), letter.name.upper_ascii())
-      named: List<Text> = if is_for_whole_case { [] } else { [code(parcel)] }
-      parcels: List<Int> = if is_for_whole_case { @cases[number - 1].parcels } else { [parcel] }
-      reply = helpers.file_exhibit(number, label, "{@exhibit_count + 1}", named)
-      expect reply.status() == @file(number, label, parcels)
+      whole = @cases.get(@holder(parcel) - 1) else return "404"
+      parcels: List<Int> = if is_for_whole_case { whole.parcels } else { [parcel] }
+      @file(parcels, letter.label())
     }
-    :stand(parcel, party, stance) => {
-      reply = if stance == :withdrawn {
-        helpers.admin().delete("/parcels/{code(parcel)}/positions/{party}")
-      } else {
-        helpers.take_position(party, stance.name, code(parcel))
-      }
-
-      expect reply.status() == @stand(parcel, party, stance)
-    }
+    :file_for(parcels, letter) => @file(parcels, letter.label())
+    :petition(party, parcels) => @petition(party, parcels)
+    :stand(parcel, party, stance) => @stand(parcel, party, stance)
     :own(member, parcel) => {
-      expect helpers.declare_in_parcel(member, code(parcel)).status() == 201
-      @owns.push((member, parcel))
+      @interests.push(Interest { id: @interests.size + 1, member, parcel })
+      "201"
     }
     :work_for(member, party) => {
-      expect helpers.declare_in_party(member, party).status() == 201
-      @works_for.push((member, party))
+      @interests.push(Interest { id: @interests.size + 1, member, party })
+      "201"
+    }
+    :withdraw_interest(id) => {
+      edit interest = @interests.get(id - 1) else return "404"
+      interest.is_withdrawn = true
+      "204"
+    }
+    :seat(member, is_sitting) => {
+      @sitting = [1, 2, 3].filter(one => if one == member { is_sitting } else { @sitting.has(one) })
+      "204"
+    }
+    :set_quorum(quorum) => {
+      @quorum = quorum
+      "204"
     }
   }
 }
+
+fn has_repeat(numbers: [Int]) -> Bool { Set.of(numbers).size < numbers.size }
 
 fn Docket.open(edit self, take case: Case) {
   case.labels_given = case.exhibits.map(exhibit => (copy exhibit.label, exhibit.id))
   @cases.push(case)
 }
 
-fn Docket.join(edit self, first: Int, second: Int) -> Int {
-  if first == second { return 400 }
-  (left, right) = (@cases[first - 1], @cases[second - 1])
+fn Docket.petition(edit self, party: Int, parcels: [Int]) -> Text {
+  if has_repeat(parcels) { return "400" }
+  if parcels.any(parcel => @holder(parcel) != 0) { return "409 parcel_taken" }
+  positions =
+    parcels.map(parcel => Position { party, parcel, stance: "support", is_petitioner: true })
+  @open(Case { parcels, positions })
+  "201"
+}
+
+fn Docket.join(edit self, numbers: [Int]) -> Text {
+  if numbers.size < 2 or has_repeat(numbers) { return "400" }
+  if numbers.has(0) { return "404" }
+  sources = numbers.map(number => @cases[number - 1])
   var joined = Case {
-    parcels: left.parcels + right.parcels,
-    positions: left.positions + right.positions,
+    parcels: sources.flat_map(case => case.parcels),
+    positions: sources.flat_map(case => case.positions),
   }
 
-  if @eligible(joined).size < quorum { return 409 }
+  if @eligible(joined).size < @quorum { return "409 no_quorum" }
 
-  brought = (left.exhibits + right.exhibits).sorted_by(exhibit => (exhibit.id, exhibit.label.size))
+  brought =
+    sources.flat_map(case => case.exhibits).sorted_by(exhibit => (exhibit.id, exhibit.label.size))
   for exhibit in brought {
     if joined.exhibits.any(other => other.id == exhibit.id) { continue }
     clashes = brought.any(other => other.label == exhibit.label and other.id != exhibit.id)
@@ -138,90 +161,73 @@ fn Docket.join(edit self, first: Int, second: Int) -> Int {
   }
 
   opened = @cases.size + 1
-  for number in [first, second] {
+  for number in numbers {
     edit closed = @cases[number - 1]
     went_to = closed.went_to + closed.parcels.map(parcel => (parcel, opened))
     closed = Case { went_to, labels_given: closed.labels_given }
   }
 
   @open(joined)
-  201
+  "201"
 }
 
-fn Docket.sever(edit self, number: Int, parcel: Int) -> Int {
-  opened = @cases.size + 1
+// Why these can't be named as parcels of one case, if they can't.
+fn Docket.misfit(self, parcels: [Int]) -> Text? {
+  number = @holder(parcels[0])
+  if has_repeat(parcels) { return "400" }
+  if number == 0 { return "404" }
+  if parcels.any(parcel => @holder(parcel) != number) { "409 not_in_case" } else { none }
+}
+
+fn Docket.sever(edit self, parcels: [Int]) -> Text {
+  if @misfit(parcels) is some(refusal) { return refusal }
+  (number, opened) = (@holder(parcels[0]), @cases.size + 1)
   edit rest = @cases[number - 1]
-  if rest.parcels.size == 1 { return 409 }
+  if rest.parcels.all(parcel => parcels.has(parcel)) { return "409 nothing_left" }
 
   severed = Case {
-    parcels: [parcel],
-    positions: rest.positions.filter(held => held.parcel == parcel),
-    exhibits: rest.exhibits.filter(exhibit => exhibit.parcels.has(parcel)),
+    parcels,
+    positions: rest.positions.filter(held => parcels.has(held.parcel)),
+    exhibits: rest.exhibits.filter(exhibit => exhibit.parcels.any(one => parcels.has(one))),
   }
 
-  rest.parcels.retain(other => other != parcel)
-  rest.positions.retain(held => held.parcel != parcel)
+  rest.parcels.retain(other => not parcels.has(other))
+  rest.positions.retain(held => not parcels.has(held.parcel))
   rest.exhibits =
     rest.exhibits.filter(exhibit => exhibit.parcels.any(other => rest.parcels.has(other)))
-  rest.went_to.push((parcel, opened))
+  rest.went_to += parcels.map(parcel => (parcel, opened))
   @open(severed)
-  201
+  "201"
 }
 
-fn Docket.file(edit self, number: Int, label: Str, parcels: [Int]) -> Int {
+fn Docket.file(edit self, parcels: [Int], label: Str) -> Text {
+  if @misfit(parcels) is some(refusal) { return refusal }
+  number = @holder(parcels[0])
   edit case = @cases[number - 1]
-  if case.labels_given.any(given => given.0 == label) { return 409 }
+  if case.labels_given.any(given => given.0 == label) { return "409 label_taken" }
   @exhibit_count += 1
   case.exhibits.push(Exhibit { id: @exhibit_count, label, qualified: "{label}@{number}", parcels })
   case.labels_given.push((label, @exhibit_count))
-  201
+  "201"
 }
 
-fn Docket.stand(edit self, parcel: Int, party: Int, stance: Stance) -> Int {
+fn Docket.stand(edit self, parcel: Int, party: Int, stance: Stance) -> Text {
   number = @holder(parcel)
+  if number == 0 { return "404" }
   edit positions = @cases[number - 1].positions
   if positions.find_where(held => held.party == party and held.parcel == parcel) is some(at) {
     if positions[at].is_petitioner {
-      return if stance == :support { 204 } else { 409 }
+      return if stance == :support { "204" } else { "409 is_petitioner" }
     }
 
     _ = positions.remove(at)
   } else if stance == :withdrawn {
-    return 404
+    return "404"
   }
 
   if stance != :withdrawn {
     positions.push(Position { party, parcel, stance: stance.name, is_petitioner: false })
   }
 
-  204
-}
-
-// Expects the public to see every case, open or not, as the model has it.
-pub fn Docket.compare(self) {
-  for index, case in @cases {
-    number = index + 1
-    seen = helpers.look_up(number)
-    expect seen.json_at("parcels") == json.encode(case.parcels.sorted().map(code))
-    expect seen.text_at("status") == if case.parcels.is_empty() { "consolidated" } else { "open" }
-    expect helpers.positions_in(seen).sorted()
-      == case.positions.map(held => "{held.party} {held.stance} {code(held.parcel)}").sorted()
-    expect helpers.exhibits_in(seen) == case.exhibits.map(exhibit => "{exhibit.label} {exhibit.id}")
-    if not case.parcels.is_empty() { expect helpers.eligible_in(seen) == @eligible(case) }
-
-    departures = case.went_to.sorted().map(((parcel, next)) => {
-      json.object()
-        .put("parcel", code(parcel))
-        .put("went_to", next)
-        .put("now_in", @holder(parcel))
-        .finish()
-    })
-
-    expect seen.json_at("former_parcels") == "[{departures.join(",")}]"
-    for (label, id) in case.labels_given {
-      expect anonymous().get("/cases/{number}/exhibits/{label}").int_at("id") == id
-    }
-  }
-
-  expect helpers.look_up(@cases.size + 1).status() == 404
+  "204"
 }
