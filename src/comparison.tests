@@ -1,11 +1,9 @@
-// Takes the same steps in the server and in the model, and expects them to agree. A party's or a
-// commissioner's name is its id, and so is an exhibit's title.
-import json
+// Takes the same steps in the server and in the model, and expects them to agree.
+import json { Json }
 import server/scenarios { Reply, anonymous }
 import ./helpers { admin }
 import ./model { Docket, Step }
-
-fn code(parcel: Int) -> Text { "P-{parcel}" }
+import ./views { code }
 
 // The server has to be new.
 pub fn run(steps: [Step]) {
@@ -13,20 +11,49 @@ pub fn run(steps: [Step]) {
   helpers.seat_commission(["1", "2", "3"], docket.quorum)
   for party in 1..=4 { _ = helpers.add_party("{party}") }
 
-  for step in model.first_steps + steps {
-    reply = send(docket, step)
-    answer = if reply.status() == 409 { helpers.refusal(reply) } else { "{reply.status()}" }
-    expect answer == docket.apply(step)
-  }
+  for step in model.first_steps + steps { take_step(edit docket, step) }
 
-  compare(docket)
+  compare_cases(docket)
+  compare_parcels(docket)
+  compare_exhibits(docket)
 }
 
+fn take_step(edit docket: Docket, step: Step) {
+  before = docket
+  reply = send(before, step)
+  answer = if reply.status() == 409 { helpers.refusal(reply) } else { "{reply.status()}" }
+  expect answer == docket.apply(step)
+
+  opened = docket.cases.size
+  if opened > before.cases.size {
+    expect decode<views.Case>(reply) == views.case(docket, opened)
+  }
+}
+
+fn decode<T: Json + Owned>(reply: Reply) -> T { json.decode<T>(reply.body) }
+
+fn get<T: Json + Owned>(path: Str) -> T { decode<T>(anonymous().get(path)) }
+
+data Page<T> { items: List<T>, next: Text? }
+Page<T: Json> is Json
+
+fn get_pages<T: Json + Owned + Copy>(path: Str) -> List<T> {
+  var page = get<Page<T>>(path), items = copy page.items
+  while page.next is some(next) {
+    page = get<Page<T>>("{path}&after={next}")
+    items += page.items
+  }
+
+  items
+}
+
+// ## Steps
+
 fn send(docket: Docket, step: Step) -> Reply {
-  title = "{docket.exhibit_count + 1}"
+  title = "{docket.filed.size + 1}"
   match step {
-    :join(left, right) => helpers.consolidate(docket.holders([left, right]))
-    :join_several(parcels) => helpers.consolidate(docket.holders(parcels))
+    :join(left, right) => preview_and_join(docket, docket.holders([left, right]))
+    :join_several(parcels) => preview_and_join(docket, docket.holders(parcels))
     :sever(parcel) => helpers.sever(docket.holder(parcel), [code(parcel)])
     :sever_several(parcels) => helpers.sever(docket.holder(parcels[0]), parcels.map(code))
     :file(parcel, letter, is_for_whole_case) => {
@@ -47,33 +74,63 @@ fn send(docket: Docket, step: Step) -> Reply {
   }
 }
 
-// Expects the public to see every case, open or not, as the model has it.
-fn compare(docket: Docket) {
-  for index, case in docket.cases {
-    number = index + 1
-    seen = helpers.look_up(number)
-    expect seen.json_at("parcels") == json.encode(case.parcels.sorted().map(code))
-    expect seen.text_at("status") == if case.parcels.is_empty() { "consolidated" } else { "open" }
-    expect helpers.positions_in(seen).sorted()
-      == case.positions.map(held => "{held.party} {held.stance} {code(held.parcel)}").sorted()
-    expect helpers.exhibits_in(seen) == case.exhibits.map(exhibit => "{exhibit.label} {exhibit.id}")
-    if not case.parcels.is_empty() {
-      expect helpers.eligible_in(seen) == docket.eligible(case).map(member => "{member}")
+fn preview_and_join(docket: Docket, numbers: List<Int>) -> Reply {
+  query = numbers.map(number => "cases={number}").join("&")
+  preview = admin().get("/consolidations/preview?{query}")
+  reply = helpers.consolidate(numbers)
+  if reply.status() is 400 | 404 {
+    expect preview.status() == reply.status()
+  } else {
+    expect decode<views.Preview>(preview) == views.preview(docket, numbers)
+  }
+
+  reply
+}
+
+// ## The public's lookups
+
+fn compare_cases(docket: Docket) {
+  expected = List.filled_by(docket.cases.size, index => views.case(docket, index + 1))
+  for case in expected { expect get<views.Case>("/cases/{case.number}") == case }
+  expect helpers.look_up(expected.size + 1).status() == 404
+
+  for status in ["open", "consolidated"] {
+    expect get_pages<views.Heading>("/cases?status={status}").map(heading => heading.number)
+      == expected.filter(case => case.status == status).map(case => case.number)
+  }
+}
+
+fn compare_parcels(docket: Docket) {
+  for parcel in 1..=8 {
+    reply = anonymous().get("/parcels/{code(parcel)}")
+    if docket.holder(parcel) == 0 {
+      expect reply.status() == 404
+    } else {
+      expect decode<views.Parcel>(reply) == views.parcel(docket, parcel)
     }
+  }
+}
 
-    departures = case.went_to.sorted().map(((parcel, next)) => {
-      json.object()
-        .put("parcel", code(parcel))
-        .put("went_to", next)
-        .put("now_in", docket.holder(parcel))
-        .finish()
-    })
-
-    expect seen.json_at("former_parcels") == "[{departures.join(",")}]"
-    for (label, id) in case.labels_given {
-      expect anonymous().get("/cases/{number}/exhibits/{label}").int_at("id") == id
+fn compare_exhibits(docket: Docket) {
+  expected = docket.filed.map(filed => views.exhibit(docket, filed))
+  for exhibit in expected {
+    expect get<views.Exhibit>("/exhibits/{exhibit.id}") == exhibit
+    for cited in exhibit.labels {
+      expect get<views.Exhibit>("/cases/{cited.case}/exhibits/{cited.label}") == exhibit
     }
   }
 
-  expect helpers.look_up(docket.cases.size + 1).status() == 404
+  // This includes the qualified labels that were never given, which should find nothing.
+  for label in Set.of(docket.filed.flat_map(filed => [filed.label, filed.qualified])) {
+    found = expected.filter(exhibit => exhibit.labels.any(cited => cited.label == label))
+    expect get_pages<views.Exhibit>("/exhibits?label={label}") == found
+  }
+
+  for number in 1..=docket.cases.size {
+    expect get_pages<views.Exhibit>("/exhibits?label=A&case={number}")
+      == expected.filter(exhibit => {
+        exhibit.labels.any(cited => cited.label == "A")
+          and exhibit.labels.any(cited => cited.case == number)
+      })
+  }
 }

@@ -41,6 +41,9 @@ pub data Interest {
 }
 
 pub data Case {
+  origin: Text,
+  formed_from: List<Int> = [],
+  consolidated_into: Int? = none,
   parcels: List<Int> = [],
   positions: List<Position> = [],
   exhibits: List<Exhibit> = [],
@@ -49,8 +52,8 @@ pub data Case {
 }
 
 pub data Docket {
-  cases: List<Case> = [],  // Case n is at index n - 1.
-  exhibit_count: Int = 0,
+  cases: List<Case> = [],     // Case n is at index n - 1.
+  filed: List<Exhibit> = [],  // Each exhibit, as it was when it was filed.
   interests: List<Interest> = [],
   sitting: List<Int> = [1, 2, 3],
   quorum: Int = 2,
@@ -134,20 +137,19 @@ fn Docket.petition(edit self, party: Int, parcels: [Int]) -> Text {
   if parcels.any(parcel => @holder(parcel) != 0) { return "409 parcel_taken" }
   positions =
     parcels.map(parcel => Position { party, parcel, stance: "support", is_petitioner: true })
-  @open(Case { parcels, positions })
+  @open(Case { origin: "petition", parcels, positions })
   "201"
 }
 
-fn Docket.join(edit self, numbers: [Int]) -> Text {
-  if numbers.size < 2 or has_repeat(numbers) { return "400" }
-  if numbers.has(0) { return "404" }
+// The case that these would make, whether or not it would have a quorum.
+pub fn Docket.joined(self, numbers: [Int]) -> Case {
   sources = numbers.map(number => @cases[number - 1])
   var joined = Case {
+    origin: "consolidation",
+    formed_from: numbers.sorted(),
     parcels: sources.flat_map(case => case.parcels),
     positions: sources.flat_map(case => case.positions),
   }
-
-  if @eligible(joined).size < @quorum { return "409 no_quorum" }
 
   brought =
     sources.flat_map(case => case.exhibits).sorted_by(exhibit => (exhibit.id, exhibit.label.size))
@@ -160,11 +162,23 @@ fn Docket.join(edit self, numbers: [Int]) -> Text {
     })
   }
 
+  joined
+}
+
+fn Docket.join(edit self, numbers: [Int]) -> Text {
+  if numbers.size < 2 or has_repeat(numbers) { return "400" }
+  if numbers.has(0) { return "404" }
+  joined = @joined(numbers)
+  if @eligible(joined).size < @quorum { return "409 no_quorum" }
+
   opened = @cases.size + 1
   for number in numbers {
     edit closed = @cases[number - 1]
-    went_to = closed.went_to + closed.parcels.map(parcel => (parcel, opened))
-    closed = Case { went_to, labels_given: closed.labels_given }
+    closed.consolidated_into = opened
+    closed.went_to += closed.parcels.map(parcel => (parcel, opened))
+    closed.parcels.clear()
+    closed.positions.clear()
+    closed.exhibits.clear()
   }
 
   @open(joined)
@@ -186,6 +200,8 @@ fn Docket.sever(edit self, parcels: [Int]) -> Text {
   if rest.parcels.all(parcel => parcels.has(parcel)) { return "409 nothing_left" }
 
   severed = Case {
+    origin: "severance",
+    formed_from: [number],
     parcels,
     positions: rest.positions.filter(held => parcels.has(held.parcel)),
     exhibits: rest.exhibits.filter(exhibit => exhibit.parcels.any(one => parcels.has(one))),
@@ -205,9 +221,10 @@ fn Docket.file(edit self, parcels: [Int], label: Str) -> Text {
   number = @holder(parcels[0])
   edit case = @cases[number - 1]
   if case.labels_given.any(given => given.0 == label) { return "409 label_taken" }
-  @exhibit_count += 1
-  case.exhibits.push(Exhibit { id: @exhibit_count, label, qualified: "{label}@{number}", parcels })
-  case.labels_given.push((label, @exhibit_count))
+  exhibit = Exhibit { id: @filed.size + 1, label, qualified: "{label}@{number}", parcels }
+  case.exhibits.push(exhibit)
+  case.labels_given.push((label, exhibit.id))
+  @filed.push(exhibit)
   "201"
 }
 

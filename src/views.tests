@@ -1,0 +1,138 @@
+// What the API should show of the model's docket, apart from times and the titles of cases. A
+// party's or a commissioner's name is its id, and so is an exhibit's title.
+import json { Json }
+import ./model { Docket }
+
+pub fn code(parcel: Int) -> Text { "P-{parcel}" }
+
+// ## Cases
+
+pub data Heading is Json { number: Int }
+pub data Departure is Json { parcel: Text, went_to: Int, now_in: Int }
+pub data ExhibitInCase is Json { id: Int, label: Text, title: Text }
+
+pub data Case is Json {
+  number: Int,
+  origin: Text,
+  status: Text,
+  formed_from: List<Int>,
+  consolidated_into: Int?,
+  parcels: List<Text>,
+  former_parcels: List<Departure>,
+  parties: List<Party>,
+  exhibits: List<ExhibitInCase>,
+  former_exhibits: List<ExhibitInCase>,
+  panel: Panel?,
+}
+
+pub fn case(docket: Docket, number: Int) -> Case {
+  folder = docket.cases[number - 1]
+  is_open = folder.consolidated_into is none
+  Case {
+    number,
+    origin: folder.origin,
+    status: if is_open { "open" } else { "consolidated" },
+    formed_from: folder.formed_from,
+    consolidated_into: folder.consolidated_into,
+    parcels: folder.parcels.sorted().map(code),
+    former_parcels: folder.went_to.sorted().map(((gone, went_to)) => {
+      Departure { parcel: code(gone), went_to, now_in: docket.holder(gone) }
+    }),
+    parties: parties(folder),
+    exhibits: folder.exhibits.map(held => in_case(held.id, held.label)),
+    former_exhibits: folder.labels_given
+      .filter(((_, id)) => not folder.exhibits.any(held => held.id == id))
+      .map(((label, id)) => in_case(id, label)),
+    panel: if is_open { panel(docket, folder) } else { none },
+  }
+}
+
+fn in_case(id: Int, label: Str) -> ExhibitInCase { ExhibitInCase { id, label, title: "{id}" } }
+
+pub data PlannedLabel is Json { id: Int, label: Text }
+pub data Preview is Json { parties: List<Party>, exhibits: List<PlannedLabel>, panel: Panel }
+
+pub fn preview(docket: Docket, numbers: [Int]) -> Preview {
+  joined = docket.joined(numbers)
+  Preview {
+    parties: parties(joined),
+    exhibits: joined.exhibits.map(held => PlannedLabel { id: held.id, label: held.label }),
+    panel: panel(docket, joined),
+  }
+}
+
+// ## Parties
+
+pub data Position is Json { parcel: Text, stance: Text, is_petitioner: Bool }
+pub data Party is Json { id: Int, name: Text, positions: List<Position> }
+
+fn parties(folder: model.Case) -> List<Party> {
+  in_order = folder.positions.sorted_by(held => (held.party, held.parcel))
+  in_order.group_by(held => held.party).map((id, own) => {
+    positions = own.map(held => Position {
+      parcel: code(held.parcel),
+      stance: held.stance,
+      is_petitioner: held.is_petitioner,
+    })
+
+    Party { id, name: "{id}", positions }
+  })
+}
+
+// ## Panels
+
+pub data Member is Json { id: Int, name: Text }
+pub data Interest is Json { id: Int, parcel: Text?, party: Int? }
+pub data Recusal is Json { commissioner: Member, interests: List<Interest> }
+
+pub data Panel is Json {
+  quorum: Int,
+  has_quorum: Bool,
+  eligible: List<Member>,
+  recused: List<Recusal>,
+}
+
+fn panel(docket: Docket, folder: model.Case) -> Panel {
+  eligible = docket.eligible(folder)
+  recused = docket.sitting.filter(id => not eligible.has(id)).map(id => {
+    interests = docket.conflicts(id, folder).map(interest => {
+      Interest { id: interest.id, parcel: interest.parcel.map(code), party: interest.party }
+    })
+
+    Recusal { commissioner: member(id), interests }
+  })
+
+  has_quorum = eligible.size >= docket.quorum
+  Panel { quorum: docket.quorum, has_quorum, eligible: eligible.map(member), recused }
+}
+
+fn member(id: Int) -> Member { Member { id, name: "{id}" } }
+
+// ## Parcels and exhibits
+
+pub data Parcel is Json { parcel: Text, now_in: Int, trail: List<Int> }
+
+pub fn parcel(docket: Docket, number: Int) -> Parcel {
+  var trail = List<Int>()
+  for index, folder in docket.cases {
+    if folder.parcels.has(number) or folder.went_to.any(((gone, _)) => gone == number) {
+      trail.push(index + 1)
+    }
+  }
+
+  Parcel { parcel: code(number), now_in: docket.holder(number), trail }
+}
+
+pub data Citation is Json { case: Int, label: Text, is_current: Bool }
+pub data Exhibit is Json { id: Int, title: Text, parcels: List<Text>, labels: List<Citation> }
+
+pub fn exhibit(docket: Docket, filed: model.Exhibit) -> Exhibit {
+  var labels = List<Citation>()
+  for index, folder in docket.cases {
+    (label, _) = folder.labels_given.first_where(((_, id)) => id == filed.id) else continue
+    is_current = folder.exhibits.any(held => held.id == filed.id)
+    labels.push(Citation { case: index + 1, label, is_current })
+  }
+
+  Exhibit { id: filed.id, title: "{filed.id}", parcels: filed.parcels.sorted().map(code), labels }
+}
