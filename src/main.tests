@@ -12,6 +12,7 @@ import ./helpers {
   seat_commission, eligible_in, exhibits_in, file_exhibit, look_up, named, petition, positions_in,
   refusal, sever, take_position,
 }
+import ./histories
 import ./model
 
 with scenarios
@@ -501,7 +502,16 @@ test "the server agrees with a plain docket" (steps: Steps) {
   compare_after(steps)
 }
 
-// Generated steps seldom get this far.
+test "the server agrees with a plain docket through a long history" (seed: Int) {
+  set_time_limit(5m)
+  compare_after(histories.generate(seed).steps)
+}
+
+test "the server agrees with a plain docket through histories that reach each rare situation" {
+  set_time_limit(5m)
+  compare_after(histories.generate(each(histories.fixed_seeds)).steps)
+}
+
 test "the server agrees with a plain docket as cases are joined, split and joined again" {
   compare_after([
     :file(1, :a, true),
