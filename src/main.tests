@@ -20,13 +20,19 @@ with Keys, KeyChecks = helpers.fake_keys()
 
 fn with_server(scene: fn()) { test_db.run(main, database.Migrations.steps, scene) }
 
-// Whether the database refuses a write that no route would send.
-fn is_refused(statement: sql.Statement) -> Bool {
+// Sends a write that no route would, and returns the name of the rule or constraint that refuses
+// it, or none if it's saved. Any other error fails the test, so a typo can't pass for a refusal.
+fn refused_by(statement: sql.Statement) -> Text? {
   with db.Pool = db.new_pool(), db.Db = test_db.of_scene() {
-    db.transaction(tx => tx.execute(statement)) catch _ { return true }
+    db.transaction(tx => tx.execute(statement)) catch e {
+      match e.cause {
+        :duplicate(name) | :foreign_key(name) | :constraint(name) => return name
+        else => return "{e}".strip_prefix("it broke the rule ") else fail e
+      }
+    }
   }
 
-  false
+  none
 }
 
 // ## Clerks
@@ -97,12 +103,16 @@ test "of two petitions for one parcel at once, only one is filed" {
 test "the database keeps each parcel in exactly one case" {
   with_server(() => {
     _ = (add_case(["P-1"]), add_case(["P-2"]))
-    expect is_refused("insert into placement (case_number, parcel) values (2, 'P-1')")
-    expect is_refused("insert into parcel (number, petition) values ('P-3', 1)")
-    expect is_refused("update placement set went_to = 2 where parcel = 'P-1'")
-    expect is_refused("update placement set case_number = 2 where parcel = 'P-1'")
-    expect is_refused("delete from placement")
-    expect not is_refused("update docket_case set title = 'To rural'")
+    expect refused_by("insert into placement (case_number, parcel) values (2, 'P-1')")
+      == "parcel_in_one_case"
+    expect refused_by("insert into parcel (number, petition) values ('P-3', 1)")
+      == "parcel_petition_number_fkey"
+    expect refused_by("update placement set went_to = 2 where parcel = 'P-1'")
+      == "placement_went_to_parcel_fkey"
+    expect refused_by("update placement set case_number = 2 where parcel = 'P-1'")
+      == "parcel_petition_number_fkey"
+    expect refused_by("delete from placement") == "parcel_petition_number_fkey"
+    expect refused_by("update docket_case set title = 'To rural'") is none
   })
 }
 
@@ -140,7 +150,8 @@ test "a position needs a known party and parcel, and can't be moved to another" 
     expect refusal(petition(9, ["P-3"])) == "422 unknown_party"
     expect take_position(9, "oppose", "P-1").status() == 404
     expect take_position(1, "oppose", "P-9").status() == 404
-    expect is_refused("update party_position set parcel = 'P-2' where party_id = 1")
+    expect refused_by("update party_position set parcel = 'P-2' where party_id = 1")
+      == "position_stays_with_parcel"
   })
 }
 
@@ -181,10 +192,10 @@ test "the database keeps labels unique, and never loses one" {
       file_exhibit(add_case(["P-1"]), "A", "Survey"),
       file_exhibit(add_case(["P-2"]), "B", "Deed"),
     )
-    expect is_refused("insert into exhibit_label values (1, 2, 'A')")
-    expect is_refused("update exhibit_label set label = 'C'")
-    expect is_refused("delete from exhibit_label")
-    expect not is_refused("insert into exhibit_label values (1, 2, 'B')")
+    expect refused_by("insert into exhibit_label values (1, 2, 'A')") == "label_is_unique_in_case"
+    expect refused_by("update exhibit_label set label = 'C'") == "label_is_final"
+    expect refused_by("delete from exhibit_label") == "label_is_kept"
+    expect refused_by("insert into exhibit_label values (1, 2, 'B')") is none
   })
 }
 
@@ -243,11 +254,24 @@ test "a severance can't take another case's parcel or empty its own, even with a
   })
 }
 
+test "the database won't rewrite or erase where a parcel went" {
+  with_server(() => {
+    _ = (add_case(["P-1", "P-2", "P-3"]), sever(1, ["P-2", "P-3"]), sever(2, ["P-3"]))
+    expect refused_by("update placement set went_to = 3 where case_number = 1 and parcel = 'P-3'")
+      == "placement_only_ends"
+    expect refused_by("""
+      with refiled as (update parcel set petition = 2 where number = 'P-2')
+      delete from placement where case_number = 1 and parcel = 'P-2'
+      """)
+      == "placement_is_kept"
+  })
+}
+
 test "the database won't move a parcel without its exhibits" {
   with_server(() => {
     _ = (add_case(["P-1", "P-2"]), add_case(["P-3"]), file_exhibit(1, "A", "Deed", ["P-1"]))
-    expect is_refused(move_to_second_case("P-1"))
-    expect not is_refused(move_to_second_case("P-2"))
+    expect refused_by(move_to_second_case("P-1")) == "exhibits_follow_parcel"
+    expect refused_by(move_to_second_case("P-2")) is none
   })
 }
 
@@ -397,8 +421,8 @@ test "the database refuses a consolidation without a quorum" {
     seat_commission(["Ana", "Ben"], quorum: 2)
     _ = (add_case(["P-1"]), add_case(["P-2"]), add_case(["P-3"]))
     _ = (declare_in_parcel(1, "P-1"), declare_in_party(2, 2))
-    expect is_refused(consolidate_by_hand("P-1")) and is_refused(consolidate_by_hand("P-2"))
-    expect not is_refused(consolidate_by_hand("P-3"))
+    expect refused_by(consolidate_by_hand(each("P-1", "P-2"))) == "consolidation_has_quorum"
+    expect refused_by(consolidate_by_hand("P-3")) is none
   })
 }
 
