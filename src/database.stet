@@ -154,5 +154,33 @@ pub Migrations is db.Schema {
                 where placement.case_number = new.number))))
         """,
     ),
+
+    // A petitioner is part of the petition, so their position is never given up or handed on.
+    db_rules.on_update(
+      "petitioner_is_final",
+      "party_position",
+      "new.is_petitioner = old.is_petitioner",
+    ),
+    db_rules.on_delete("petitioner_is_kept", "party_position", "not old.is_petitioner"),
+    db.step(
+      "index_petitioner",
+      """
+        create unique index concurrently if not exists parcel_has_one_petitioner
+          on party_position (parcel) where is_petitioner
+        """,
+    ),
+
+    // An interest can be withdrawn, once, and is otherwise left as it was declared.
+    db_rules.on_update(
+      "interest_only_ends",
+      "interest",
+      """
+        (new.id, new.commissioner, new.parcel, new.party, new.nature, new.declared_at)
+          is not distinct from
+          (old.id, old.commissioner, old.parcel, old.party, old.nature, old.declared_at)
+        and (old.withdrawn_at is null or new.withdrawn_at = old.withdrawn_at)
+        """,
+    ),
+    db_rules.on_delete("interest_is_kept", "interest", "false"),
   ]
 }

@@ -10,7 +10,7 @@ import ./comparison
 import ./helpers {
   add_case, add_clerk, add_party, admin, consolidate, declare_in_parcel, declare_in_party,
   seat_commission, eligible_in, exhibits_in, file_exhibit, look_up, named, petition, positions_in,
-  refusal, sever, take_position,
+  refusal, sever, take_position, withdraw_interest,
 }
 import ./histories
 import ./model
@@ -151,7 +151,25 @@ test "a position needs a known party and parcel, and can't be moved to another" 
     expect take_position(9, "oppose", "P-1").status() == 404
     expect take_position(1, "oppose", "P-9").status() == 404
     expect refused_by("update party_position set parcel = 'P-2' where party_id = 1")
+      == "parcel_has_one_petitioner"
+
+    _ = take_position(add_party("Kai"), "oppose", "P-2")
+    expect refused_by("update party_position set parcel = 'P-1' where party_id = 3")
       == "position_stays_with_parcel"
+    expect refused_by("update party_position set party_id = 3 where party_id = 1")
+      == "position_stays_with_parcel"
+  })
+}
+
+test "the database keeps each parcel's one petitioner, and their support" {
+  with_server(() => {
+    _ = (add_case(["P-1"]), take_position(add_party("Kai"), "support", "P-1"), add_party("Lani"))
+    expect refused_by("delete from party_position where party_id = 1") == "petitioner_is_kept"
+    expect refused_by("update party_position set is_petitioner = false") == "petitioner_is_final"
+    expect refused_by("update party_position set stance = 'oppose'") == "party_position_check"
+    expect refused_by("insert into party_position values ('P-1', 3, 'support', true)")
+      == "parcel_has_one_petitioner"
+    expect refused_by("delete from party_position where party_id = 2") is none
   })
 }
 
@@ -320,6 +338,28 @@ test "an interest is in one parcel or one party, and stays on record once it's w
     expect declared.json_at("items.0").contains("withdrawn_at")
     expect not declared.json_at("items.1").contains("withdrawn_at")
     expect anonymous().get("/commissioners/2/interests").int_at("items.size") == 0
+  })
+}
+
+test "the database lets an interest be withdrawn, but not deleted, changed or revived" {
+  with_server(() => {
+    seat_commission(["Ana", "Ben"], quorum: 1)
+    _ = (declare_in_parcel(1, "P-1"), declare_in_party(1, add_party("Mauka")), add_party("Kai"))
+    expect withdraw_interest(1, 1).status() == 204 and withdraw_interest(1, 1).status() == 204
+
+    expect refused_by("delete from interest where id = {each(1, 2)}") == "interest_is_kept"
+    changes: List<sql.Statement> = [
+      "update interest set id = 3 where id = 2",
+      "update interest set commissioner = 2",
+      "update interest set parcel = 'P-2' where id = 1",
+      "update interest set party = 2 where id = 2",
+      "update interest set nature = 'None'",
+      "update interest set declared_at = declared_at + interval '1 day'",
+      "update interest set withdrawn_at = null",
+      "update interest set withdrawn_at = declared_at where id = 1",
+    ]
+
+    for change in changes { expect refused_by(change) == "interest_only_ends" }
   })
 }
 
