@@ -182,5 +182,40 @@ pub Migrations is db.Schema {
         """,
     ),
     db_rules.on_delete("interest_is_kept", "interest", "false"),
+
+    // An exhibit's parcels are fixed when it's filed. `now()` is when the transaction began, so
+    // only the one that files an exhibit can give it parcels.
+    db_rules.on_update(
+      "filing_is_final",
+      "exhibit",
+      "new.filed_in = old.filed_in and new.filed_as = old.filed_as and new.filed_at = old.filed_at",
+    ),
+    db_rules.on_insert(
+      "concern_is_filed_with_exhibit",
+      "exhibit_parcel",
+      "exists (select 1 from exhibit where exhibit.id = new.exhibit_id and exhibit.filed_at = now())",
+    ),
+    db_rules.on_update("concern_is_final", "exhibit_parcel", "false"),
+    db_rules.on_delete("concern_is_kept", "exhibit_parcel", "false"),
+
+    // An exhibit starts out in the case that has its parcels. `exhibits_follow_parcel` takes over
+    // from there.
+    db_rules.on_insert(
+      "exhibit_starts_with_its_parcels",
+      "exhibit",
+      """
+        exists (
+          select 1 from exhibit_label given
+          where given.exhibit_id = new.id and given.case_number = new.filed_in
+            and given.label = new.filed_as)
+        and exists (select 1 from exhibit_parcel concern where concern.exhibit_id = new.id)
+        and not exists (
+          select 1 from exhibit_parcel concern
+          where concern.exhibit_id = new.id and not exists (
+            select 1 from placement
+            where placement.parcel = concern.parcel and placement.case_number = new.filed_in
+              and placement.went_to is null))
+        """,
+    ),
   ]
 }

@@ -217,6 +217,47 @@ test "the database keeps labels unique, and never loses one" {
   })
 }
 
+test "the database won't change an exhibit's parcels, or where and how it was filed" {
+  with_server(() => {
+    _ = (add_case(["P-1", "P-2", "P-3"]), add_case(["Q-1"]))
+    _ = file_exhibit(1, "A", "Deed", ["P-1", "P-2"])
+    expect refused_by("insert into exhibit_parcel values (1, 'P-3')")
+      == "concern_is_filed_with_exhibit"
+    expect refused_by("update exhibit_parcel set parcel = 'P-3' where parcel = 'P-2'")
+      == "concern_is_final"
+    expect refused_by("delete from exhibit_parcel where parcel = 'P-2'") == "concern_is_kept"
+
+    expect refused_by("update exhibit set filed_in = 2") == "filing_is_final"
+    expect refused_by("update exhibit set filed_as = 'B'") == "filing_is_final"
+    expect refused_by("update exhibit set filed_at = now()") == "filing_is_final"
+    expect refused_by("update exhibit set title = 'Warranty deed'") is none
+  })
+}
+
+test "the database only takes an exhibit that's labeled in the case that has all of its parcels" {
+  with_server(() => {
+    _ = (add_case(["P-1", "P-2"]), sever(1, ["P-2"]))
+    for statement in [
+      file_by_hand([], labeled_in: 1),
+      file_by_hand(["P-1", "P-2"], labeled_in: 1),
+      file_by_hand(["P-1"], labeled_in: 2),
+    ] {
+      expect refused_by(statement) == "exhibit_starts_with_its_parcels"
+    }
+
+    expect refused_by(file_by_hand(["P-1"], labeled_in: 1)) is none
+  })
+}
+
+// Files an exhibit in case 1.
+fn file_by_hand(parcels: List<Text>, labeled_in: Int) -> sql.Statement {
+  """
+    with filed as (insert into exhibit values (9, 'Deed', 1, 'A')),
+      labeled as (insert into exhibit_label values ({labeled_in}, 9, 'A'))
+    insert into exhibit_parcel select 9, unnest({parcels}::text[])
+    """
+}
+
 // ## Severance
 
 test "a severed parcel takes its own parties and exhibits, and shares those of the whole case" {

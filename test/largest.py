@@ -55,11 +55,13 @@ def fill_cases():
           select rpad('party ' || n, 200, '.'), 'party ' || n from generate_series(1, {PARCELS * others}) n;
         insert into party_position (parcel, party_id, stance)
           select number, 1 + row_number() over (), 'oppose' from parcel, generate_series(1, {others});
+        begin;
         insert into exhibit (title, filed_in, filed_as)
           select repeat('t', 200), filed_in, lpad(n::text, 40, '0')
           from generate_series(1, 2) filed_in, generate_series(1, {EXHIBITS // 2}) n;
         insert into exhibit_label select filed_in, id, filed_as from exhibit;
         insert into exhibit_parcel select id, number from exhibit join parcel on petition = filed_in;
+        commit;
         insert into interest (commissioner, party, nature) select 1, id, 'Knows them' from party limit 5000;
         analyze party, party_position, parcel, placement, exhibit, exhibit_label, exhibit_parcel;
         """)
