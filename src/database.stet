@@ -217,5 +217,29 @@ pub Migrations is db.Schema {
               and placement.went_to is null))
         """,
     ),
+
+    // With `label_is_unique_in_case`, these give what labels.stet relies on: an exhibit's label is
+    // only ever the one it was filed as, plain or qualified, and no other was filed there as that.
+    db.step(
+      "add_exhibit_is_filed_plain",
+      """
+        alter table exhibit add constraint exhibit_is_filed_plain
+          check (filed_as collate "C" ~ '^[A-Z0-9][-A-Z0-9.:]*$' and length(filed_as) <= 40) not valid
+        """,
+    ),
+    db.step(
+      "validate_exhibit_is_filed_plain",
+      "alter table exhibit validate constraint exhibit_is_filed_plain",
+    ),
+    db_rules.on_insert(
+      "label_is_as_filed",
+      "exhibit_label",
+      """
+        exists (
+          select 1 from exhibit
+          where exhibit.id = new.exhibit_id
+            and new.label in (exhibit.filed_as, exhibit.filed_as || '@' || exhibit.filed_in))
+        """,
+    ),
   ]
 }

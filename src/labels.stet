@@ -3,6 +3,7 @@
 // A clerk gives an exhibit a plain label, such as A. If that would clash, it's qualified by the
 // case that the exhibit was filed in, as in A@12. Only one exhibit was ever filed there as A, and a
 // clerk can't file a label with an @, so a qualified label never clashes or needs to change again.
+import error
 import sql { Row }
 import ./access { CaseNumber, ExhibitId }
 import ./names
@@ -29,29 +30,47 @@ pub type PlainLabel = Label where it.qualifier is none, "can't have an @"
 // The label that an exhibit has in one of the cases that a new case is formed from.
 pub data Held is Row { exhibit: ExhibitId, filed_in: CaseNumber, label: Label }
 
-// What's true of any labels that the docket holds, since a case never gives one out twice.
+// What's true of any labels that the docket holds. A qualifier is the case that the exhibit was
+// filed in, and that case and the label's name belong to just the one exhibit.
 spec fn is_from_docket(held: [Held]) -> Bool {
   (every one in held {
     one.label.qualifier is none or one.label.qualifier == some(one.filed_in)
   })
     and every a in held {
       every b in held {
-        if a.filed_in == b.filed_in and a.label.name == b.label.name { a.exhibit == b.exhibit }
+        (a.filed_in == b.filed_in and a.label.name == b.label.name) == (a.exhibit == b.exhibit)
       }
     }
+}
+
+// The database's rules keep that true of the tables. This also covers the query that reads them.
+fn is_consistent(held: [Held]) -> Bool {
+  claim result == is_from_docket(held)
+
+  filings = Map.of(held, one => (one.exhibit, one.qualified()))
+  owners = Map.of(held, one => (one.qualified(), one.exhibit))
+  held.all(one => {
+    (one.label.qualifier is none or one.label == one.qualified())
+      and filings.get(one.exhibit) == some(one.qualified())
+      and owners.get(one.qualified()) == some(one.exhibit)
+  })
 }
 
 // Returns each exhibit's label in the new case. If two exhibits have the same label then both are
 // qualified, so that the old label can't be taken to mean the wrong one. An exhibit that's in
 // several of the cases goes by its first entry.
 pub fn reconcile(held: [Held]) -> Map<ExhibitId, Label> {
+  claim succeeds == is_from_docket(held)
+
   // No exhibit is lost or made up.
-  claim every exhibit: ExhibitId {
-    result.has(exhibit) == held.any(one => one.exhibit == exhibit)
+  claim if succeeds {
+    every exhibit: ExhibitId {
+      result.has(exhibit) == held.any(one => one.exhibit == exhibit)
+    }
   }
 
   // No two share a label.
-  claim if is_from_docket(held) {
+  claim if succeeds {
     every a, a_label in result {
       every b, b_label in result {
         if a_label == b_label { a == b }
@@ -60,7 +79,7 @@ pub fn reconcile(held: [Held]) -> Map<ExhibitId, Label> {
   }
 
   // A label that meant one exhibit doesn't come to mean another.
-  claim if is_from_docket(held) {
+  claim if succeeds {
     every exhibit, label in result {
       every one in held {
         if one.label == label { one.exhibit == exhibit }
@@ -70,9 +89,14 @@ pub fn reconcile(held: [Held]) -> Map<ExhibitId, Label> {
 
   // An exhibit keeps its label if it had only that one, and no other exhibit had it.
   claim every one in held {
-    if held.all(other => (other.exhibit == one.exhibit) == (other.label == one.label)) {
+    if succeeds
+        and held.all(other => (other.exhibit == one.exhibit) == (other.label == one.label)) {
       result.get(one.exhibit) == some(one.label)
     }
+  }
+
+  if not is_consistent(held) {
+    fail error.new(500, "the exhibits' stored labels are inconsistent")
   }
 
   contested = shared_labels(held)
@@ -91,8 +115,10 @@ pub fn reconcile(held: [Held]) -> Map<ExhibitId, Label> {
   labels
 }
 
+fn Held.qualified(self) -> Label { Label { name: @label.name, qualifier: @filed_in } }
+
 fn Held.new_label(self, contested: Set<Label>) -> Label {
-  if contested.has(@label) { Label { name: @label.name, qualifier: @filed_in } } else { @label }
+  if contested.has(@label) { @qualified() } else { @label }
 }
 
 // The labels that more than one exhibit has.

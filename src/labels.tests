@@ -23,6 +23,13 @@ test "a qualified label is kept, even beside the plain one" {
   expect reconciled([held(1, 1, "A@1"), held(2, 2, "A@2"), held(3, 3, "A")]) == ["A@1", "A@2", "A"]
 }
 
+test "labels that no docket could hold are refused" {
+  expect reconcile([held(1, 1, "A@2")]) fails error.Error { status: 500, .. }
+  for other in [held(2, 1, "A"), held(2, 1, "A@1"), held(1, 1, "B"), held(1, 2, "A")] {
+    expect reconcile([held(1, 1, "A"), other]) fails error.Error { status: 500, .. }
+  }
+}
+
 test "a label reads back as itself, so two labels never print alike" (case: u32?) {
   label = Label {
     name: each("A", "1", "P-1.2:3"),

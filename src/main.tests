@@ -217,6 +217,23 @@ test "the database keeps labels unique, and never loses one" {
   })
 }
 
+test "the database only gives an exhibit the label that it was filed as, plain or qualified" {
+  with_server(() => {
+    _ = (file_exhibit(add_case(["P-1"]), "A", "Survey"), add_case(["P-2"]))
+    for label in ["B", "a", "A@2", "B@1", "A@01"] {
+      expect refused_by("insert into exhibit_label values (2, 1, {label})") == "label_is_as_filed"
+    }
+
+    for label in ["A@1", "a", ""] {
+      expect refused_by("insert into exhibit values (9, 'Deed', 1, {label})")
+        == "exhibit_is_filed_plain"
+    }
+
+    expect refused_by("insert into exhibit_label values (2, 1, 'A@1')") is none
+    expect file_exhibit(1, "p-1.2:{"3".repeat(34)}", "Deed").status() == 201
+  })
+}
+
 test "the database won't change an exhibit's parcels, or where and how it was filed" {
   with_server(() => {
     _ = (add_case(["P-1", "P-2", "P-3"]), add_case(["Q-1"]))
