@@ -64,8 +64,6 @@ fn file(clerk: Clerk, edit tx: Tx, number: CaseNumber, new: NewExhibit) -> Creat
 // the label that each would have there. An exhibit brings its label from each case that it leaves
 // with a parcel, and none from a case that it left earlier.
 pub fn labels_for_new_case(edit tx: Tx, parcels: [ParcelNumber]) -> Map<ExhibitId, Label> {
-  // A plain label sorts before its qualified form, so an exhibit that has both prefers the plain
-  // one.
   labels.reconcile(tx.all<labels.Held>("""
     select distinct id as exhibit, filed_in, label
     from (
@@ -74,7 +72,7 @@ pub fn labels_for_new_case(edit tx: Tx, parcels: [ParcelNumber]) -> Map<ExhibitI
       where parcel = any({parcels})) leaving
     join {access.labels()} using (case_number, exhibit_id)
     join {access.exhibits()} on id = exhibit_id
-    order by id, label
+    order by id
     """))
 }
 

@@ -56,9 +56,18 @@ fn is_consistent(held: [Held]) -> Bool {
   })
 }
 
+// Whether an exhibit comes with a plain label that no other exhibit comes with.
+spec fn has_own_plain_label(held: [Held], exhibit: ExhibitId) -> Bool {
+  any own in held {
+    own.exhibit == exhibit and own.label.qualifier is none and every other in held {
+      if other.label == own.label { other.exhibit == exhibit }
+    }
+  }
+}
+
 // Returns each exhibit's label in the new case. If two exhibits have the same label then both are
-// qualified, so that the old label can't be taken to mean the wrong one. An exhibit that's in
-// several of the cases goes by its first entry.
+// qualified, so that the old label can't be taken to mean the wrong one. An exhibit that comes
+// with both forms of its label prefers the plain one.
 pub fn reconcile(held: [Held]) -> Map<ExhibitId, Label> {
   claim succeeds == is_from_docket(held)
 
@@ -66,6 +75,16 @@ pub fn reconcile(held: [Held]) -> Map<ExhibitId, Label> {
   claim if succeeds {
     every exhibit: ExhibitId {
       result.has(exhibit) == held.any(one => one.exhibit == exhibit)
+    }
+  }
+
+  // Each keeps its label's name, which is qualified unless the plain form is its alone.
+  claim every one in held {
+    if succeeds {
+      result.get(one.exhibit) == some(Label {
+        name: one.label.name,
+        qualifier: if has_own_plain_label(held, one.exhibit) { none } else { some(one.filed_in) },
+      })
     }
   }
 
@@ -103,13 +122,21 @@ pub fn reconcile(held: [Held]) -> Map<ExhibitId, Label> {
   var labels = Map<ExhibitId, Label>()
   for at, one in held {
     invariant every done in held[..at] { labels.has(done.exhibit) }
+    invariant every done in held[..at] {
+      if done.label.qualifier is none {
+        labels.get(done.exhibit) == some(done.new_label(contested))
+      }
+    }
+
     invariant every exhibit, label in labels {
       any source in held {
         source.exhibit == exhibit and label == source.new_label(contested)
       }
     }
 
-    if not labels.has(one.exhibit) { labels[one.exhibit] = one.new_label(contested) }
+    if one.label.qualifier is none or not labels.has(one.exhibit) {
+      labels[one.exhibit] = one.new_label(contested)
+    }
   }
 
   labels

@@ -17,6 +17,8 @@ test "labels that clash are all qualified, and the rest are kept" {
 test "an exhibit that's in both cases doesn't clash with itself" {
   expect reconciled([held(1, 1, "A"), held(1, 1, "A")]) == ["A"]
   expect reconciled([held(1, 1, "A"), held(1, 1, "A@1")]) == ["A"]
+  expect reconciled([held(1, 1, "A@1"), held(1, 1, "A")]) == ["A"]
+  expect reconciled([held(1, 1, "A@1"), held(1, 1, "A"), held(2, 2, "A")]) == ["A@1", "A@2"]
 }
 
 test "a qualified label is kept, even beside the plain one" {
