@@ -241,5 +241,30 @@ pub Migrations is db.Schema {
             and new.label in (exhibit.filed_as, exhibit.filed_as || '@' || exhibit.filed_in))
         """,
     ),
+
+    // `consolidation_has_quorum` only looks at a new case that calls itself a consolidation. These
+    // leave no other way to bring two cases' parcels together.
+    db_rules.on_update(
+      "opening_is_final",
+      "docket_case",
+      "new.origin = old.origin and new.opened_at = old.opened_at",
+    ),
+    db_rules.on_insert(
+      "case_opens_with_its_parcels",
+      "placement",
+      """
+        exists (
+          select 1 from docket_case
+          where docket_case.number = new.case_number and docket_case.opened_at = now())
+        """,
+    ),
+    db_rules.on_insert(
+      "only_consolidation_joins",
+      "docket_case",
+      """
+        new.origin = 'consolidation'
+          or (select count(distinct case_number) from placement where went_to = new.number) <= 1
+        """,
+    ),
   ]
 }

@@ -346,15 +346,16 @@ test "the database won't rewrite or erase where a parcel went" {
 test "the database won't move a parcel without its exhibits" {
   with_server(() => {
     _ = (add_case(["P-1", "P-2"]), add_case(["P-3"]), file_exhibit(1, "A", "Deed", ["P-1"]))
-    expect refused_by(move_to_second_case("P-1")) == "exhibits_follow_parcel"
-    expect refused_by(move_to_second_case("P-2")) is none
+    expect refused_by(open_by_hand("severance", ["P-1"])) == "exhibits_follow_parcel"
+    expect refused_by(open_by_hand("severance", ["P-2"])) is none
   })
 }
 
-fn move_to_second_case(parcel: Str) -> sql.Statement {
+fn open_by_hand(origin: Str, parcels: List<Text>) -> sql.Statement {
   """
-    with moved as (update placement set went_to = 2 where parcel = {parcel} returning parcel)
-    insert into placement (case_number, parcel) select 2, parcel from moved
+    with opened as (insert into docket_case values (9, 'By hand', {origin})),
+      moved as (update placement set went_to = 9 where parcel = any({parcels}) returning parcel)
+    insert into placement (case_number, parcel) select 9, parcel from moved
     """
 }
 
@@ -519,17 +520,25 @@ test "the database refuses a consolidation without a quorum" {
     seat_commission(["Ana", "Ben"], quorum: 2)
     _ = (add_case(["P-1"]), add_case(["P-2"]), add_case(["P-3"]))
     _ = (declare_in_parcel(1, "P-1"), declare_in_party(2, 2))
-    expect refused_by(consolidate_by_hand(each("P-1", "P-2"))) == "consolidation_has_quorum"
-    expect refused_by(consolidate_by_hand("P-3")) is none
+    expect refused_by(open_by_hand("consolidation", [each("P-1", "P-2")]))
+      == "consolidation_has_quorum"
+    expect refused_by(open_by_hand("consolidation", ["P-3"])) is none
   })
 }
 
-fn consolidate_by_hand(parcel: Str) -> sql.Statement {
-  """
-    with opened as (insert into docket_case values (9, 'Joined', 'consolidation')),
-      moved as (update placement set went_to = 9 where parcel = {parcel} returning parcel)
-    insert into placement (case_number, parcel) select 9, parcel from moved
-    """
+test "the database has no way to join cases that skips the quorum" {
+  with_server(() => {
+    _ = (add_case(["P-1"]), add_case(["P-2"]))
+    expect refused_by(open_by_hand("severance", ["P-1", "P-2"])) == "only_consolidation_joins"
+    expect refused_by("""
+      with moved as (update placement set went_to = 2 where parcel = 'P-1' returning parcel)
+      insert into placement (case_number, parcel) select 2, parcel from moved
+      """)
+      == "case_opens_with_its_parcels"
+
+    expect refused_by("update docket_case set opened_at = now()") == "opening_is_final"
+    expect refused_by("update docket_case set origin = 'consolidation'") == "opening_is_final"
+  })
 }
 
 test "exhibits whose labels clash get new ones, and the former labels still find them" {
