@@ -137,7 +137,8 @@ pub Migrations is db.Schema {
     ),
 
     // This repeats what recusal.stet works out, so that a slip in the queries which feed that can't
-    // let a consolidation through.
+    // let a consolidation through. It also makes a consolidation run again if an interest, a seat
+    // or the quorum has changed since it began. Being serializable doesn't do that.
     db_rules.on_insert(
       "consolidation_has_quorum",
       "docket_case",

@@ -4,7 +4,7 @@ import tasks
 import server/access_test { Customer }
 import server/db { Schema }
 import server/request_search
-import server/scenarios { anonymous, kill, start }
+import server/scenarios { anonymous, kill, start, wait }
 import server/test_db
 import ./comparison
 import ./helpers {
@@ -738,6 +738,108 @@ test "whatever fails, a consolidation that's sent again with its key happens onc
     start([])
     expect look_up(now_in("P-1")).body == joined.body
     expect anonymous().get("/cases").int_at("items.size") == 4
+  })
+}
+
+// ## Races for the quorum
+
+// The changes that can cost a consolidation of cases 1 and 2 its quorum.
+type Setback = parcel_declared | party_declared | position_taken | member_unseated | quorum_raised
+
+// Ben works for Kai, who is party 4 and has no position yet.
+fn set_up_for_setback() {
+  set_up_three_cases()
+  _ = declare_in_party(2, add_party("Kai"))
+}
+
+// None of them is ever refused.
+fn Setback.send(self) {
+  match self {
+    :parcel_declared => expect declare_in_parcel(1, "P-2").status() == 201
+    :party_declared => expect declare_in_party(1, 2).status() == 201
+    :position_taken => expect take_position(4, "oppose", "P-2").status() == 204
+    :member_unseated => expect helpers.set_sitting(1, false).status() == 204
+    :quorum_raised => expect helpers.set_quorum(3).status() == 204
+  }
+}
+
+// Starts `held`, which has to wait for `lock` at its first write, and runs `meanwhile` before
+// letting it go on. So it has made its decisions from rows that are out of date by its commit.
+fn overtake(lock: sql.Statement, held: fn(), meanwhile: concurrent fn()) {
+  with db.Pool = db.new_pool(), db.Db = test_db.of_scene() {
+    _ = tasks.all(
+      () => {
+        wait(500ms)
+        held()
+      },
+      () => db.transaction_no_retry(tx => {
+        _ = tx.execute_and_count(lock)
+        wait(1500ms)
+        expect test_db.rows(waiting_for_lock) == [["1"]]
+        meanwhile()
+      }),
+    )
+  }
+}
+
+const waiting_for_lock: Sql = """
+  select count(*) from pg_locks
+  where not granted and database = (select oid from pg_database where datname = current_database())
+  """
+
+test "a consolidation that loses its quorum between its count and its commit is refused" {
+  setback = each(Setback.all)
+  with_server(() => {
+    set_up_for_setback()
+    overtake(
+      "lock table docket_case in share mode",
+      () => { expect refusal(consolidate([1, 2])) == "409 no_quorum" },
+      () => setback.send(),
+    )
+
+    expect now_in("P-1") == 1 and now_in("P-2") == 2
+    expect anonymous().get("/cases").int_at("items.size") == 3
+  })
+}
+
+test "a change that a consolidation overtakes is kept, and the new case shows no quorum" {
+  setback = each(Setback.all)
+  with_server(() => {
+    set_up_for_setback()
+    overtake(
+      "lock table interest, party_position, commissioner, commission in share mode",
+      () => setback.send(),
+      () => {
+        expect consolidate([1, 2]).json_at("panel.has_quorum") == "true"
+      },
+    )
+
+    expect look_up(now_in("P-2")).json_at("panel.has_quorum") == "false"
+  })
+}
+
+test "in any order, cases aren't joined once the public has seen them apart and short of a quorum" {
+  (setback, head_start) = (each(Setback.all), each(0ms, 50ms, 100ms, 200ms))
+  with_server(() => {
+    set_up_for_setback()
+    (joined, was_apart) = simulate(
+      only: [],
+      () => tasks.all(
+        () => consolidate([1, 2]),
+        () => {
+          wait(head_start)
+          setback.send()
+          now_in("P-2") == 2
+        },
+      ),
+    )
+
+    if joined.status() == 201 {
+      expect not was_apart
+      expect look_up(now_in("P-2")).json_at("panel.has_quorum") == "false"
+    } else {
+      expect refusal(joined) == "409 no_quorum" and now_in("P-2") == 2
+    }
   })
 }
 
