@@ -204,6 +204,15 @@ test "a label is used once in a case, even by two clerks at once, and may be use
   })
 }
 
+test "a search matches the whole label" {
+  with_server(() => {
+    case = add_case(["P-1"])
+    for label in ["A", "A-1", "BA"] { _ = file_exhibit(case, label, "Filed as {label}") }
+    found = anonymous().get("/exhibits?label=A")
+    expect found.int_at("items.size") == 1 and found.text_at("items.0.title") == "Filed as A"
+  })
+}
+
 test "the database keeps labels unique, and never loses one" {
   with_server(() => {
     _ = (
@@ -443,6 +452,19 @@ test "an interest in a parcel, a petitioner or an opponent disqualifies, but onl
   })
 }
 
+test "an interest in a party disqualifies whatever its stance, until it withdraws" {
+  with_server(() => {
+    seat_commission(["Ana", "Ben"], quorum: 2)
+    _ = (add_case(["P-1"]), add_case(["P-2"]), declare_in_party(1, add_party("Kai")))
+    _ = take_position(3, each("support", "oppose", "neutral"), "P-1")
+    expect eligible_in(look_up(1)) == ["Ben"] and refusal(consolidate([1, 2])) == "409 no_quorum"
+    expect refused_by(open_by_hand("consolidation", ["P-1", "P-2"])) == "consolidation_has_quorum"
+
+    _ = admin().delete("/parcels/P-1/positions/3")
+    expect eligible_in(consolidate([1, 2])) == ["Ana", "Ben"]
+  })
+}
+
 test "the panel follows a severance, a withdrawn interest and a commissioner who leaves" {
   with_server(() => {
     seat_commission(["Ana", "Ben", "Cy"], quorum: 2)
@@ -523,6 +545,14 @@ test "the database refuses a consolidation without a quorum" {
     expect refused_by(open_by_hand("consolidation", [each("P-1", "P-2")]))
       == "consolidation_has_quorum"
     expect refused_by(open_by_hand("consolidation", ["P-3"])) is none
+  })
+}
+
+test "the database doesn't count a commissioner who isn't sitting" {
+  with_server(() => {
+    seat_commission(["Ana", "Ben"], quorum: 2)
+    _ = (add_case(["P-1"]), add_case(["P-2"]), helpers.set_sitting(2, false))
+    expect refused_by(open_by_hand("consolidation", ["P-1", "P-2"])) == "consolidation_has_quorum"
   })
 }
 
@@ -864,6 +894,32 @@ test "no sequence of requests gets a 500 or breaks one of the database's rules" 
 ) {
   set_time_limit(5m)
   request_search.run(with_server, seed, set_up_clerk)
+}
+
+// The helpers all act as the admin, so they wouldn't notice a route that turned clerks away.
+test "a clerk can do all of the docket's work, but can't manage other clerks" {
+  with_server(() => {
+    set_up_three_cases()
+    clerk = add_clerk("ann")
+    for (path, body) in [
+      ("/parties", `{"name":"Kai"}`),
+      ("/petitions", `{"title":"To urban","petitioner":4,"parcels":["P-4"]}`),
+      ("/cases/4/exhibits", `{"label":"A","title":"Deed"}`),
+      ("/consolidations", `{"cases":[1,4]}`),
+      ("/cases/5/severances", `{"parcels":["P-4"]}`),
+      ("/commissioners/1/interests", `{"parcel":"P-4","nature":"Owns it"}`),
+    ] {
+      expect clerk.post(path, body).status() == 201
+    }
+
+    expect clerk.put("/parcels/P-1/positions/4", `{"stance":"oppose"}`).status() == 204
+    for path in ["/parcels/P-1/positions/4", "/commissioners/1/interests/1"] {
+      expect clerk.delete(path).status() == 204
+    }
+
+    expect clerk.post("/clerks", named("bo")).status() == 403
+    expect clerk.delete("/clerks/1/token").status() == 403
+  })
 }
 
 test "the public can't change anything" {
