@@ -71,25 +71,47 @@ the docket refused: `no_quorum`, `case_closed`, `case_too_large`, `parcel_taken`
 
 ## How the rules are checked
 **Proved**
+
+A proof doesn't see what a SQL statement does, so these start from the rows that the queries return.
 - Of the commissioners, interests, parcels and parties that were read from the database, exactly
   those commissioners with an interest in one of the parcels or parties step aside, and the panel has
   a quorum exactly when enough remain (src/recusal.stet).
 - A consolidation only moves parcels after the panel for those same parcels was found to have a
   quorum (src/regrouping.stet).
-- Each exhibit that was found for a new case gets a label there. It keeps its label if it had just one
-  and no other of those exhibits had that too. Given that no case ever gave out a label twice, no two
-  of them share a label, and none gets another's (src/labels.stet).
+- Each exhibit that was found for a new case gets a label there. It's the plain one if the exhibit
+  comes with that and no other does, and otherwise the qualified one. No two of them share a label,
+  and none gets a label that another came with (src/labels.stet).
 - Every route that writes needs a token (src/main.stet).
 
+**Checked on every consolidation, severance and preview**
+- The labels that were read are ones that a docket could hold: each exhibit has one name and one case
+  of filing, which no other has, and is only qualified by that case. If not, the request fails with
+  500 and changes nothing. It's proved that exactly those labels are refused (src/labels.stet).
+
 **Checked by the database at every commit** (src/database.stet)
-- Each parcel is in exactly one case, and the record of where it has been is never erased.
-- A position can't be moved to another parcel or party.
-- Labels are unique in a case, and are never changed or deleted. A parcel can't move without its exhibits.
-- A consolidation has a quorum, which is worked out a second time, in SQL.
+
+A rule that was added to a database in use covers its writes from then on.
+- Each parcel is in exactly one case, and the record of where it has been is never rewritten or erased.
+- A case only gets parcels as it opens, and only a consolidation gets them from several cases.
+- A consolidation has a quorum, which is worked out a second time, in SQL. This is also what stops one
+  that loses its quorum while it's under way.
+- A position can't be moved to another parcel or party. A parcel has at most one petitioner, whose
+  support can't be changed or deleted.
+- A declared interest can be withdrawn, but not deleted, changed or revived.
+- An exhibit's parcels are fixed when it's filed, and it has a label in each case that has one of them.
+- Labels are unique in a case, and are never changed or deleted. Each is the label that its exhibit
+  was filed as, plain or qualified.
 
 **Only tested**
-- All of the queries, including those that find what the proved functions are given, and so the
-  public's lookups and the lists of parties. Generated histories are compared with a plain model.
-- How labels are written and read, which role may use which route, and the limits on a case's size.
-- Clerks who act at once, and a consolidation that's retried after a crash or a lost reply.
+- All of the queries, including those that find what the proved functions are given, such as which
+  labels are current. So are the public's lookups, the lists of parties and the interests that a
+  recusal cites.
+- Those are compared with a plain model (src/model.tests), over generated histories of petitions,
+  exhibits, positions, interests, seats, quorums, consolidations and severances. That covers each
+  preview, case, parcel's trail and exhibit, and the search by label, but not times or cases' titles.
+  src/histories.tests lists the rare situations that the histories have to reach.
+- That a petition records its petitioner, how labels are written and read, which role may use which
+  route, and the limits on a case's size.
+- Clerks who act at once, including a consolidation that races a declaration, a position, an unseating
+  or a higher quorum, and one that's retried after a crash or a lost reply.
 - The largest case, which test/largest.py takes through the built server (it needs Python and psql).
