@@ -86,7 +86,7 @@ A proof doesn't see what a SQL statement does, so these start from the rows that
 **Checked on every consolidation, severance and preview**
 - The labels that were read are ones that a docket could hold: each exhibit has one name and one case
   of filing, which no other has, and is only qualified by that case. If not, the request fails with
-  500 and changes nothing. It's proved that exactly those labels are refused (src/labels.stet).
+  500 and changes nothing. The check is proved to pass all such labels, and no others (src/labels.stet).
 
 **Checked by the database at every commit** (src/database.stet)
 
