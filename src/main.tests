@@ -50,6 +50,21 @@ test "only the admin hands out tokens, and one that's replaced or revoked stops 
   })
 }
 
+test "a write whose body arrives after its token was revoked is refused" {
+  with_server(() => {
+    ann = add_clerk("ann")
+    (late, _) = tasks.all(
+      () => ann.with_slow_body(2s).post("/parties", named("Mauka Farms")),
+      () => {
+        wait(1s)
+        expect admin().delete("/clerks/1/token").status() == 204
+      },
+    )
+
+    expect late.status() == 401 and anonymous().get("/parties").int_at("items.size") == 0
+  })
+}
+
 // ## Parties
 
 test "a party is registered once, however its name is typed" {
