@@ -888,6 +888,89 @@ test "in any order, cases aren't joined once the public has seen them apart and 
   })
 }
 
+// ## Races with the end of a token
+
+// Each kind of write that a clerk can make, with the status that it gets after `set_up_for_writes`.
+const clerk_writes: List<(Text, Text, Text, Int)> = [
+  ("POST", "/parties", `{"name":"Lani"}`, 201),
+  ("POST", "/petitions", `{"title":"To urban","petitioner":1,"parcels":["P-9"]}`, 201),
+  ("PUT", "/parcels/P-2/positions/1", `{"stance":"oppose"}`, 204),
+  ("DELETE", "/parcels/P-1/positions/2", "", 204),
+  ("POST", "/cases/1/exhibits", `{"label":"B","title":"Map"}`, 201),
+  ("POST", "/commissioners/1/interests", `{"parcel":"P-1","nature":"Owns it"}`, 201),
+  ("DELETE", "/commissioners/1/interests/1", "", 204),
+  ("POST", "/consolidations", `{"cases":[1,2]}`, 201),
+  ("POST", "/cases/4/severances", `{"parcels":["P-4"]}`, 201),
+]
+
+fn set_up_for_writes() {
+  set_up_three_cases()
+  _ = (add_case(["P-4", "P-5"]), take_position(2, "oppose", "P-1"), declare_in_parcel(1, "P-9"))
+}
+
+// Each of those writes changes one of these.
+const docket_sizes: Sql = """
+  select (select count(*) from party), (select count(*) from docket_case),
+    (select count(*) from party_position), (select count(*) from exhibit),
+    (select count(*) from interest where withdrawn_at is null)
+  """
+
+// Revokes or replaces the first clerk's token, and returns the docket as the admin then finds it.
+fn end_token(method: Str) -> List<List<Text?>> {
+  expect admin().call(method, "/clerks/1/token", "").status() < 300
+  test_db.rows(docket_sizes)
+}
+
+test "no write that's still being sent when its token ends is saved" {
+  (method, path, body, _) = each(clerk_writes.filter(write => write.0 != "DELETE"))
+  ending = each("DELETE", "POST")
+  with_server(() => {
+    set_up_for_writes()
+    ann = add_clerk("ann").with_slow_body(2s)
+    (late, found) = tasks.all(
+      () => ann.call(method, path, body),
+      () => {
+        wait(1s)
+        end_token(ending)
+      },
+    )
+
+    expect late.status() == 401 and test_db.rows(docket_sizes) == found
+  })
+}
+
+test "a write that's under way is saved before the admin is told that its token has ended" {
+  (method, path, body, status) = each(clerk_writes)
+  ending = each("DELETE", "POST")
+  with_server(() => {
+    set_up_for_writes()
+    (ann, before) = (add_clerk("ann"), test_db.rows(docket_sizes))
+    with db.Pool = db.new_pool(), db.Db = test_db.of_scene() {
+      (_, held, found) = tasks.all(
+        () => db.transaction_no_retry(tx => {
+          _ = tx.execute_and_count(
+            "lock table party, docket_case, party_position, exhibit, interest in share mode"
+          )
+          wait(2s)
+        }),
+        () => {
+          wait(500ms)
+          ann.call(method, path, body)
+        },
+        () => {
+          wait(1500ms)
+          end_token(ending)
+        },
+      )
+
+      expect found != before and test_db.rows(docket_sizes) == found
+
+      // A clerk whose token ends just as a case is opened is told so, but isn't shown the case.
+      expect held.status() == status or refusal(held) == "409 already_done"
+    }
+  })
+}
+
 // ## Every route
 
 // Gives each route something to work on.
