@@ -20,11 +20,13 @@
    parcels.
 6. A former case number always shows where each parcel went, and a former label always finds its
    exhibit.
-7. Only clerks and the admin change the docket.
+7. Only clerks and the admin change the docket. Once the admin is told that a token has been revoked
+   or replaced, nothing that was sent with it is saved.
 
 ## Other rules
 - A consolidation closes its cases and opens one with a new number. A severance opens a case for the
   parcels that are named, and the rest keep their number. At least one parcel has to stay.
+- One clerk's writes take turns, and revoking their token waits for those that are under way.
 - Case numbers rise, but may have gaps.
 - Only a consolidation is refused for want of a quorum. A petition, a severance, a position or a
   declaration is accepted, and the case then shows that it has none.

@@ -1,38 +1,78 @@
 // Who is calling, and which rows they may reach. The docket is a public record, so anyone may read
 // it, but a table's rows can only be had for writing by showing who is signed in.
 
+import error
 import keys
 import sql { Row }
 import server/auth
+import server/db { Tx }
 import server/http { SignedIn, Staff }
 import server/row_ids { Id }
 import server/tables
+import server/verbs
 
 // ## Callers
 
 // In order of rank, since the library knows a role by its number.
 pub type Role = clerk | admin
 
-// Whoever signs in may do a clerk's work, including the admin.
-pub type Clerk = SignedIn<Text>
-pub type Admin = Staff<Text>
+// Who sent a request. A clerk's token is kept, since it may be revoked before the request is done.
+pub type User = admin | clerk(id: Int, token_hash: [u8; 32])
+
+fn account_id(user: User) -> Text {
+  match user {
+    :admin => "admin"
+    :clerk(id, _) => "clerk:{id}"
+  }
+}
 
 data TokenOwner is Row { id: Int }
 
 // The admin's token is a setting. A clerk's is stored, as its hash.
-pub fn sign_in(request: http.SignInRequest, admin_token: keys.Key) -> auth.SignIn<Text> {
+pub fn sign_in(request: http.SignInRequest, admin_token: keys.Key) -> auth.SignIn<User> {
   proof = auth.verify_key("ADMIN_TOKEN", request.bearer(), admin_token) catch e {
     return auth.key_unavailable(e)
   }
 
   if proof is not none {
-    return auth.by_proof_lookup(proof, _ => :found("admin", Int(Role.admin)))
+    return auth.by_proof_lookup_with_id(proof, _ => :found(User.admin, Int(Role.admin)), account_id)
   }
 
-  auth.by_hash(request.bearer(), hash => {
-    owner = Clerks.whole().find_by_token<TokenOwner>("token_hash", hash) else return :unknown
-    :found("clerk:{owner.id}", Int(Role.clerk))
-  })
+  auth.by_hash_with_id(request.bearer(), find_clerk, account_id)
+}
+
+fn find_clerk(take hash: [u8; 32]) -> auth.LookupResult<User> {
+  owner = Clerks.whole().find_by_token<TokenOwner>("token_hash", hash) else return :unknown
+  :found(:clerk(owner.id, hash), Int(Role.clerk))
+}
+
+pub type Admin = Staff<User>
+
+// Someone who may do a clerk's work, including the admin. Their token lasts until the transaction
+// ends.
+pub check Clerk {}
+
+pub Clerk is verbs.Caller<User> {
+  checks = ["current_token"]
+
+  fn admit(take by: SignedIn<User>, _given: (), edit tx: Tx) -> Clerk {
+    if by.id is :clerk(id, hash) and not hold_token(edit tx, id, hash) {
+      fail error.new(401, "sign in to do this")
+    }
+
+    Clerk {}
+  }
+}
+
+// Returns whether a clerk still has this token. If the transaction can write, revoking the token
+// then has to wait for it. The lock isn't a shared one, since a clerk could keep one of those for
+// ever by overlapping their requests.
+fn hold_token(edit tx: Tx, id: Int, hash: [u8; 32]) -> Bool {
+  holder = Clerks.rows().where("id = {id} and token_hash = {hash}")
+  is_read_only = tx.one<Bool>(
+    "select current_setting('transaction_read_only') = 'on' from {holder}"
+  ) else return false
+  is_read_only or tx.one<Int>("select id from {holder} for no key update") is not none
 }
 
 // Unlike the docket, these rows aren't public.

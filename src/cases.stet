@@ -14,7 +14,7 @@ import ./exhibits
 import ./recusal
 import ./commission
 
-pub fn add_routes(edit router: http.Router<Text>) {
+pub fn add_routes(edit router: http.Router<access.User>) {
   router.read("GET /cases", list)
   router.query("GET /cases/:number", show)
   router.query("GET /parcels/:parcel", show_parcel)

@@ -10,7 +10,7 @@ import server/verbs { Verbs }
 import ./access { Admin }
 import ./names { Name }
 
-pub fn add_routes(edit router: http.Router<Text>) {
+pub fn add_routes(edit router: http.Router<access.User>) {
   router.read("GET /clerks", list)
   router.change("POST /clerks", add)
   router.change("DELETE /clerks/:id/token", revoke_token)

@@ -11,7 +11,7 @@ import ./access { Admin, CommissionerId, PartyId }
 import ./names { Name, ParcelNumber }
 import ./recusal { Panel }
 
-pub fn add_routes(edit router: http.Router<Text>) {
+pub fn add_routes(edit router: http.Router<access.User>) {
   router.query("GET /quorum", show_quorum)
   router.change("PUT /quorum", set_quorum)
   router.read("GET /commissioners", list)

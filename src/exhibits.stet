@@ -14,7 +14,7 @@ import ./labels { Label, PlainLabel }
 import ./names { Name, ParcelNumber }
 import ./quotas
 
-pub fn add_routes(edit router: http.Router<Text>) {
+pub fn add_routes(edit router: http.Router<access.User>) {
   router.change("POST /cases/:number/exhibits", file)
   router.query("GET /cases/:number/exhibits/:label", show_by_label)
   router.query("GET /exhibits/:id", show)

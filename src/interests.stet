@@ -12,7 +12,7 @@ import ./commission
 import ./names { Name, ParcelNumber }
 import ./parties
 
-pub fn add_routes(edit router: http.Router<Text>) {
+pub fn add_routes(edit router: http.Router<access.User>) {
   router.query("GET /commissioners/:commissioner/interests", list)
   router.change("POST /commissioners/:commissioner/interests", declare)
   router.change("DELETE /commissioners/:commissioner/interests/:id", withdraw)

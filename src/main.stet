@@ -21,7 +21,7 @@ import ./petitions
 import ./positions
 import ./regrouping
 
-fn add_routes(edit router: http.Router<Text>) {
+fn add_routes(edit router: http.Router<access.User>) {
   // Only someone who is signed in can call a route that writes.
   claim before http.Router.adds(_, route, _) {
     if route.writes { route.entry is :credential | :staff }

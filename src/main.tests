@@ -939,35 +939,64 @@ test "no write that's still being sent when its token ends is saved" {
   })
 }
 
+// Makes each of those writes wait in the database for the next two seconds.
+fn hold_up_writes() {
+  with db.Pool = db.new_pool(), db.Db = test_db.of_scene() {
+    db.transaction_no_retry(tx => {
+      _ = tx.execute_and_count(
+        "lock table party, docket_case, party_position, exhibit, interest in share mode"
+      )
+      wait(2s)
+    })
+  }
+}
+
+fn later<T>(delay: Duration, step: fn() -> T) -> T {
+  wait(delay)
+  step()
+}
+
 test "a write that's under way is saved before the admin is told that its token has ended" {
   (method, path, body, status) = each(clerk_writes)
   ending = each("DELETE", "POST")
   with_server(() => {
     set_up_for_writes()
     (ann, before) = (add_clerk("ann"), test_db.rows(docket_sizes))
-    with db.Pool = db.new_pool(), db.Db = test_db.of_scene() {
-      (_, held, found) = tasks.all(
-        () => db.transaction_no_retry(tx => {
-          _ = tx.execute_and_count(
-            "lock table party, docket_case, party_position, exhibit, interest in share mode"
-          )
-          wait(2s)
-        }),
-        () => {
-          wait(500ms)
-          ann.call(method, path, body)
-        },
-        () => {
-          wait(1500ms)
-          end_token(ending)
-        },
-      )
+    (_, held, found) = tasks.all(
+      () => hold_up_writes(),
+      () => later(500ms, () => ann.call(method, path, body)),
+      () => later(1500ms, () => end_token(ending)),
+    )
 
-      expect found != before and test_db.rows(docket_sizes) == found
+    expect found != before and test_db.rows(docket_sizes) == found
 
-      // A clerk whose token ends just as a case is opened is told so, but isn't shown the case.
-      expect held.status() == status or refusal(held) == "409 already_done"
-    }
+    // A clerk whose token ends just as a case is opened is told so, but isn't shown the case.
+    expect held.status() == status or refusal(held) == "409 already_done"
+  })
+}
+
+test "a clerk can't put off the end of their token by overlapping their writes" {
+  with_server(() => {
+    ann = add_clerk("ann")
+    (_, first, _, second) = tasks.all(
+      () => hold_up_writes(),
+      () => later(500ms, () => ann.post("/parties", named("Kai"))),
+      () => later(1s, () => end_token("DELETE")),
+      () => later(1500ms, () => ann.post("/parties", named("Lani"))),
+    )
+
+    expect first.status() == 201 and second.status() == 401
+  })
+}
+
+test "a clerk's writes are all saved if they're sent at once" {
+  with_server(() => {
+    (ann, _) = (add_clerk("ann"), add_case(["P-1"]))
+    statuses = tasks.map_index(8, i => {
+      ann.post("/cases/1/exhibits", `{"title":"Deed","label":"N"}`.replace("N", "{i}")).status()
+    })
+
+    expect statuses.all(status => status == 201) and look_up(1).int_at("exhibits.size") == 8
   })
 }
 

@@ -10,7 +10,7 @@ import server/verbs { Verbs }
 import ./access { Clerk, PartyId }
 import ./names { Name }
 
-pub fn add_routes(edit router: http.Router<Text>) {
+pub fn add_routes(edit router: http.Router<access.User>) {
   router.read("GET /parties", search)
   router.change("POST /parties", register)
 }

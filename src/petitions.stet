@@ -11,7 +11,7 @@ import ./parties
 import ./positions
 import ./quotas
 
-pub fn add_routes(edit router: http.Router<Text>) {
+pub fn add_routes(edit router: http.Router<access.User>) {
   router.change_then("POST /petitions", file, cases.show_opened)
 }
 

@@ -12,7 +12,7 @@ import ./names { ParcelNumber }
 import ./parties
 import ./quotas
 
-pub fn add_routes(edit router: http.Router<Text>) {
+pub fn add_routes(edit router: http.Router<access.User>) {
   router.change("PUT /parcels/:parcel/positions/:party", record)
   router.change("DELETE /parcels/:parcel/positions/:party", withdraw)
 }

@@ -16,7 +16,7 @@ import ./positions
 import ./recusal
 import ./quotas
 
-pub fn add_routes(edit router: http.Router<Text>) {
+pub fn add_routes(edit router: http.Router<access.User>) {
   router.query("GET /consolidations/preview", preview)
   router.change_then("POST /consolidations", consolidate, cases.show_opened)
   router.change_then("POST /cases/:number/severances", sever, cases.show_opened)
