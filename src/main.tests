@@ -515,6 +515,15 @@ test "a consolidated case lists each party once, with its own stance on each par
   })
 }
 
+test "a consolidation is titled by its cases' numbers if they fit, and otherwise by their count" {
+  with_server(() => {
+    seat_commission(["Ana"], quorum: 1)
+    numbers = List.filled_by(93, i => add_case(["P-{i}"]))
+    expect consolidate(numbers[..47]).text_at("title").ends_with("45, 46, 47")
+    expect consolidate(numbers[47..]).text_at("title") == "Consolidation of 46 cases"
+  })
+}
+
 test "a former case shows where its parcels went, and can't be changed" {
   with_server(() => {
     seat_commission(["Ana"], quorum: 1)
