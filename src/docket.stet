@@ -5,7 +5,7 @@ import sql { Row }
 import server/db { Tx }
 import server/row
 import ./access { CaseNumber, Clerk }
-import ./names { ParcelNumber }
+import ./names { Name, ParcelNumber }
 
 // How a case came to be opened.
 pub type Origin = petition | consolidation | severance
@@ -26,7 +26,12 @@ data NewParcel is Row { number: ParcelNumber, petition: CaseNumber }
 data Placement is Row { case_number: CaseNumber, parcel: ParcelNumber }
 
 // Opens a case for parcels that aren't on the docket yet.
-pub fn open_petition(edit tx: Tx, clerk: Clerk, title: Str, parcels: [ParcelNumber]) -> CaseNumber {
+pub fn open_petition(
+  edit tx: Tx,
+  clerk: Clerk,
+  title: Name,
+  parcels: [ParcelNumber],
+) -> CaseNumber {
   taken =
     tx.all<ParcelNumber>("select number from {access.parcels()} where number = any({parcels})")
   if parcels.find_where(parcel => taken.has(parcel)) is some(index) {
@@ -49,7 +54,7 @@ pub fn open_petition(edit tx: Tx, clerk: Clerk, title: Str, parcels: [ParcelNumb
 pub fn move_to_new_case(
   edit tx: Tx,
   clerk: Clerk,
-  title: Str,
+  title: Name,
   origin: Origin,
   parcels: [ParcelNumber],
 ) -> CaseNumber {
@@ -63,7 +68,7 @@ pub fn move_to_new_case(
   opened
 }
 
-fn add_case(edit tx: Tx, clerk: Clerk, title: Str, origin: Origin) -> CaseNumber {
+fn add_case(edit tx: Tx, clerk: Clerk, title: Name, origin: Origin) -> CaseNumber {
   row.required(tx.execute_one<CaseNumber>("""
     insert into {access.cases_for(clerk)} (title, origin) values ({title}, {origin})
     returning number

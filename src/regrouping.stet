@@ -72,7 +72,7 @@ fn consolidate(clerk: Clerk, edit tx: Tx, wanted: Consolidation) -> cases.Opened
   }
 
   numbers = wanted.cases.map(number => number.value).sorted().map(number => "{number}")
-  title: Text = wanted.title else "Consolidation of cases {numbers.join(", ")}"
+  title: Name = wanted.title else "Consolidation of cases {numbers.join(", ")}"
   carried = exhibits.labels_for_new_case(edit tx, parcels)
   opened = docket.move_to_new_case(edit tx, clerk, title, :consolidation, parcels)
   exhibits.enter(edit tx, clerk, opened, carried)
@@ -92,7 +92,7 @@ fn sever(clerk: Clerk, edit tx: Tx, number: CaseNumber, wanted: Severance) -> ca
     fail error.conflict("at least one parcel has to stay in the case", code: "nothing_left")
   }
 
-  title: Text = wanted.title else "Severed from case {number.value}"
+  title: Name = wanted.title else "Severed from case {number.value}"
   carried = exhibits.labels_for_new_case(edit tx, wanted.parcels)
   opened = docket.move_to_new_case(edit tx, clerk, title, :severance, wanted.parcels)
   exhibits.enter(edit tx, clerk, opened, carried)
