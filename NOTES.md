@@ -26,6 +26,7 @@
 ## Other rules
 - A consolidation closes its cases and opens one with a new number. A severance opens a case for the
   parcels that are named, and the rest keep their number. At least one parcel has to stay.
+- A consolidation with no title is named for its cases' numbers, or for their count if those don't fit.
 - One clerk's writes take turns, and revoking their token waits for those that are under way.
 - Case numbers rise, but may have gaps.
 - Only a consolidation is refused for want of a quorum. A petition, a severance, a position or a

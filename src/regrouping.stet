@@ -71,12 +71,17 @@ fn consolidate(clerk: Clerk, edit tx: Tx, wanted: Consolidation) -> cases.Opened
     )
   }
 
-  numbers = wanted.cases.map(number => number.value).sorted().map(number => "{number}")
-  title: Name = wanted.title else "Consolidation of cases {numbers.join(", ")}"
+  title = wanted.title else default_title(wanted.cases)
   carried = exhibits.labels_for_new_case(edit tx, parcels)
   opened = docket.move_to_new_case(edit tx, clerk, title, :consolidation, parcels)
   exhibits.enter(edit tx, clerk, opened, carried)
   cases.opened(opened)
+}
+
+// Lists the cases, unless that would be too long for a title.
+fn default_title(joined: [CaseNumber]) -> Name {
+  numbers = joined.map(number => number.value).sorted().map(number => "{number}")
+  Name.of("Consolidation of cases {numbers.join(", ")}") else "Consolidation of {joined.size} cases"
 }
 
 // ## Severance
