@@ -1,0 +1,123 @@
+#!/usr/bin/env python3
+"""Splits and rejoins a case in which each of the most exhibits concerns each of the most parcels.
+
+    stet build && kit/bin/with-database slow/moves.py
+
+Postgres plans a statement from statistics that are older than the rows that a move has just written,
+and a plan that compares every row with every other can take minutes. So each call has a time limit.
+"""
+import json
+import os
+import subprocess
+import time
+import urllib.error
+import urllib.request
+
+DATABASE, PORT = os.environ["DATABASE_URL"], os.environ.get("PORT", "8091")
+SCHEMA, TOKEN = f"moves_{os.getpid()}", "the-admin-token-for-this-script"
+PARCELS, EXHIBITS = 500, 2_000
+TABLES = ["docket_case", "parcel", "placement", "party_position", "exhibit", "exhibit_parcel", "exhibit_label"]
+TIME_LIMIT = 10  # seconds, which is a third of what the server allows
+too_slow = []
+
+
+def psql(statements):
+    start = f"set client_min_messages = warning; set search_path = {SCHEMA};"
+    subprocess.run(["psql", "-q", "-v", "ON_ERROR_STOP=1", DATABASE], check=True, text=True, input=start + statements)
+
+
+def call(method, path, body=None):
+    data = None if body is None else json.dumps(body).encode()
+    headers = {"content-type": "application/json", "authorization": f"Bearer {TOKEN}"}
+    request = urllib.request.Request(f"http://127.0.0.1:{PORT}{path}", data, headers, method=method)
+    started = time.monotonic()
+    try:
+        return json.loads(urllib.request.urlopen(request).read() or "null")
+    finally:
+        took = time.monotonic() - started
+        if took > 1:
+            print(f"  {method} {path[:40]}: {took:.1f} s", flush=True)
+        if took > TIME_LIMIT:
+            too_slow.append(path[:40])
+
+
+def file_petition(parcels):
+    return call("POST", "/petitions", {"title": "To urban", "petitioner": 1, "parcels": parcels})["number"]
+
+
+def sever(number, parcels):
+    return call("POST", f"/cases/{number}/severances", {"parcels": parcels})["number"]
+
+
+def consolidate(numbers):
+    preview = call("GET", "/consolidations/preview?" + "&".join(f"cases={number}" for number in numbers))
+    joined = call("POST", "/consolidations", {"cases": numbers})
+    assert len(joined["parcels"]) == PARCELS
+    for shown in (preview, joined):
+        assert [exhibit["label"] for exhibit in shown["exhibits"]] == [f"E{n + 1}" for n in range(EXHIBITS)]
+    return joined["number"]
+
+
+def add_small_cases():
+    call("POST", "/parties", {"name": "Petitioner"})
+    for seat in range(5):
+        call("POST", "/commissioners", {"name": f"Commissioner {seat}"})
+    for n in range(300):
+        number = file_petition([f"KEPT-{n}", f"SEVERED-{n}"])
+        call("POST", f"/cases/{number}/exhibits", {"label": "A", "title": "Deed"})
+        sever(number, [f"SEVERED-{n}"])
+
+
+def add_largest_case(parcels):
+    number = file_petition(parcels)
+    psql(f"""
+        begin;
+        insert into exhibit (title, filed_in, filed_as)
+          select 'Survey', {number}, 'E' || n from generate_series(1, {EXHIBITS}) n;
+        insert into exhibit_label select filed_in, id, filed_as from exhibit where filed_in = {number};
+        insert into exhibit_parcel
+          select id, number from exhibit join parcel on petition = filed_in where filed_in = {number};
+        commit;
+        """)
+    return number
+
+
+def split_and_rejoin():
+    psql("".join(f"alter table {table} set (autovacuum_enabled = false);" for table in TABLES))
+    add_small_cases()
+    parcels = [f"{n:040}" for n in range(PARCELS)]
+    number = add_largest_case(parcels)
+    psql(f"analyze {', '.join(TABLES)}")
+
+    number = consolidate([number, sever(number, parcels[1:])])
+    parts = [sever(number, [parcel]) for parcel in parcels[1:]]
+    consolidate([number] + parts)
+
+
+def wait_until_up():
+    for _ in range(300):
+        try:
+            return urllib.request.urlopen(f"http://127.0.0.1:{PORT}/healthz")
+        except OSError:
+            time.sleep(0.1)
+    raise SystemExit("the server didn't start")
+
+
+def on_new_docket(steps):
+    """Runs the server in a schema of its own, so the rest of the database is left as it was."""
+    address = f"{DATABASE}{'&' if '?' in DATABASE else '?'}schema={SCHEMA}"
+    settings = {"ADMIN_TOKEN": TOKEN, "PORT": PORT, "DATABASE_URL": address}
+    server = subprocess.Popen(
+        [os.environ.get("PROGRAM", "tmp/main")],
+        env={**os.environ, **settings}, stdout=subprocess.DEVNULL, stderr=subprocess.DEVNULL)
+    try:
+        wait_until_up()
+        steps()
+    finally:
+        server.terminate()
+        server.wait()
+        psql(f"drop schema if exists {SCHEMA} cascade")
+
+
+on_new_docket(split_and_rejoin)
+assert not too_slow, too_slow
