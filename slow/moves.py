@@ -4,7 +4,8 @@
     stet build && kit/bin/with-database slow/moves.py
 
 Postgres plans a statement from statistics that are older than the rows that a move has just written,
-and a plan that compares every row with every other can take minutes. So each call has a time limit.
+and a plan that compares every row with every other can take minutes. So each call has a time limit,
+and it's all done again for each moment at which the statistics could have been gathered.
 """
 import json
 import os
@@ -17,6 +18,7 @@ DATABASE, PORT = os.environ["DATABASE_URL"], os.environ.get("PORT", "8091")
 SCHEMA, TOKEN = f"moves_{os.getpid()}", "the-admin-token-for-this-script"
 PARCELS, EXHIBITS = 500, 2_000
 TABLES = ["docket_case", "parcel", "placement", "party_position", "exhibit", "exhibit_parcel", "exhibit_label"]
+MOMENTS = ["never", "before the large case", "before it's moved", "after it's split"]
 TIME_LIMIT = 10  # seconds, which is a third of what the server allows
 too_slow = []
 
@@ -82,16 +84,31 @@ def add_largest_case(parcels):
     return number
 
 
-def split_and_rejoin():
+def look_up(number, parcel):
+    for path in ["", "/exhibits/E1"]:
+        call("GET", f"/cases/{number}{path}")
+    for path in [f"/exhibits?label=E1&case={number}", f"/parcels/{parcel}", "/cases?status=open"]:
+        call("GET", path)
+
+
+def split_and_rejoin(analyzed_at):
+    def reach(moment):
+        if moment == analyzed_at:
+            psql(f"analyze {', '.join(TABLES)}")
+
     psql("".join(f"alter table {table} set (autovacuum_enabled = false);" for table in TABLES))
     add_small_cases()
+    reach("before the large case")
     parcels = [f"{n:040}" for n in range(PARCELS)]
     number = add_largest_case(parcels)
-    psql(f"analyze {', '.join(TABLES)}")
+    reach("before it's moved")
 
     number = consolidate([number, sever(number, parcels[1:])])
     parts = [sever(number, [parcel]) for parcel in parcels[1:]]
-    consolidate([number] + parts)
+    reach("after it's split")
+    joined = consolidate([number] + parts)
+    for case in (number, joined):
+        look_up(case, parcels[0])
 
 
 def wait_until_up():
@@ -119,5 +136,7 @@ def on_new_docket(steps):
         psql(f"drop schema if exists {SCHEMA} cascade")
 
 
-on_new_docket(split_and_rejoin)
+for when in MOMENTS:
+    print(f"Statistics gathered {when}:", flush=True)
+    on_new_docket(lambda: split_and_rejoin(when))
 assert not too_slow, too_slow
