@@ -117,23 +117,23 @@ def wait_until_up():
             return urllib.request.urlopen(f"http://127.0.0.1:{PORT}/healthz")
         except OSError:
             time.sleep(0.1)
-    raise SystemExit("the server didn't start")
+    raise SystemExit("the server didn't start: see tmp/moves.log")
 
 
 def on_new_docket(steps):
     """Runs the server in a schema of its own, so the rest of the database is left as it was."""
     address = f"{DATABASE}{'&' if '?' in DATABASE else '?'}schema={SCHEMA}"
     settings = {"ADMIN_TOKEN": TOKEN, "PORT": PORT, "DATABASE_URL": address}
-    server = subprocess.Popen(
-        [os.environ.get("PROGRAM", "tmp/main")],
-        env={**os.environ, **settings}, stdout=subprocess.DEVNULL, stderr=subprocess.DEVNULL)
+    psql(f"create schema {SCHEMA}")
+    with open("tmp/moves.log", "w") as log:
+        server = subprocess.Popen(["tmp/main"], env={**os.environ, **settings}, stdout=log, stderr=log)
     try:
         wait_until_up()
         steps()
     finally:
         server.terminate()
         server.wait()
-        psql(f"drop schema if exists {SCHEMA} cascade")
+        psql(f"drop schema {SCHEMA} cascade")
 
 
 for when in MOMENTS:

@@ -199,8 +199,8 @@ pub Migrations is db.Schema {
     db_rules.on_update("concern_is_final", "exhibit_parcel", "false"),
     db_rules.on_delete("concern_is_kept", "exhibit_parcel", "false"),
 
-    // An exhibit starts out in the case that has its parcels. `exhibits_follow_parcel` takes over
-    // from there.
+    // An exhibit starts out in the case that has its parcels. `exhibits_come_with_parcel` takes
+    // over from there.
     db_rules.on_insert(
       "exhibit_starts_with_its_parcels",
       "exhibit",
@@ -267,5 +267,18 @@ pub Migrations is db.Schema {
           or (select count(distinct case_number) from placement where went_to = new.number) <= 1
         """,
     ),
+
+    // This takes over from `exhibits_follow_parcel`, and says the same without a join. Postgres has
+    // no statistics on a new case, so it would join by comparing each exhibit with each label.
+    db_rules.on_insert(
+      "exhibits_come_with_parcel",
+      "placement",
+      """
+        not exists (
+          select exhibit_id from exhibit_parcel where parcel = new.parcel
+          except select exhibit_id from exhibit_label where case_number = new.case_number)
+        """,
+    ),
+    db_rules.drop("exhibits_follow_parcel"),
   ]
 }

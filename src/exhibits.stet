@@ -60,20 +60,38 @@ fn file(clerk: Clerk, edit tx: Tx, number: CaseNumber, new: NewExhibit) -> Creat
 
 // ## Moving
 
+// An exhibit, and the cases that it's leaving with a parcel.
+data Leaving is Row { exhibit: ExhibitId, cases: List<CaseNumber> }
+
+// One of an exhibit's labels, and the cases that gave it that.
+data Given is Row { held: labels.Held, cases: List<CaseNumber> }
+
 // Returns the exhibits that a new case would get with these parcels, which haven't moved yet, and
 // the label that each would have there. An exhibit brings its label from each case that it leaves
 // with a parcel, and none from a case that it left earlier.
 pub fn labels_for_new_case(edit tx: Tx, parcels: [ParcelNumber]) -> Map<ExhibitId, Label> {
-  labels.reconcile(tx.all<labels.Held>("""
-    select distinct id as exhibit, filed_in, label
-    from (
-      select distinct case_number, exhibit_id
-      from {access.current_placements()} join {access.concerns()} using (parcel)
-      where parcel = any({parcels})) leaving
-    join {access.labels()} using (case_number, exhibit_id)
-    join {access.exhibits()} on id = exhibit_id
-    order by id
-    """))
+  // Each query may read a million rows where Postgres expects one, so it could take minutes to join
+  // them there (see slow/moves.py).
+  leaving = tx.all<Leaving>("""
+    select exhibit_id as exhibit, array_agg(distinct case_number) as cases
+    from {access.current_placements()} join {access.concerns()} using (parcel)
+    where parcel = any({parcels}) group by exhibit_id
+    """)
+
+  sources = Set.of(leaving.flat_map(one => one.cases)).keys()
+  given = tx.all<Given>("""
+    select given.exhibit_id as exhibit, given.label, array_agg(given.case_number) as cases,
+      (select filed.filed_in from {access.exhibits()} filed where filed.id = given.exhibit_id)
+    from {access.labels()} given where given.case_number = any({sources})
+    group by given.exhibit_id, given.label order by given.exhibit_id
+    """)
+
+  leaves = Map.of(leaving, one => (one.exhibit, Set.of(one.cases)))
+  brought = given.filter(one => {
+    leaves.get(one.held.exhibit) is some(cases) and one.cases.any(case => cases.has(case))
+  })
+
+  labels.reconcile(brought.map(one => one.held))
 }
 
 pub fn enter(edit tx: Tx, clerk: Clerk, case_number: CaseNumber, carried: Map<ExhibitId, Label>) {

@@ -370,7 +370,7 @@ test "the database won't rewrite or erase where a parcel went" {
 test "the database won't move a parcel without its exhibits" {
   with_server(() => {
     _ = (add_case(["P-1", "P-2"]), add_case(["P-3"]), file_exhibit(1, "A", "Deed", ["P-1"]))
-    expect refused_by(open_by_hand("severance", ["P-1"])) == "exhibits_follow_parcel"
+    expect refused_by(open_by_hand("severance", ["P-1"])) == "exhibits_come_with_parcel"
     expect refused_by(open_by_hand("severance", ["P-2"])) is none
   })
 }
