@@ -68,6 +68,16 @@ fn set_sitting(admin: Admin, edit tx: Tx, id: CommissionerId, seat: Seat) {
 
 // Who could hear a case with these parcels, as things stand now.
 pub fn panel_for(edit tx: Tx, parcels: [ParcelNumber]) -> Panel {
+  // The panel is convened for these parcels, from all of the rows that were read.
+  claim if succeeds { last recusal.convene returned panel and panel == result }
+  claim before recusal.convene(members, declared, about, needed) {
+    about.parcels == Set.of(parcels)
+      and (last Tx.all<PartyId> returned found and about.parties == Set.of(found))
+      and (last Tx.all<recusal.Member> returned seated and members == seated)
+      and (last Tx.all<recusal.Interest> returned standing and declared == standing)
+      and (last quorum returned setting and needed == setting)
+  }
+
   sitting = tx.all<recusal.Member>(
     "select id, name from {access.commissioners()} where is_sitting order by id"
   )
