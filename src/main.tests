@@ -524,6 +524,20 @@ test "a consolidation is titled by its cases' numbers if they fit, and otherwise
   })
 }
 
+test "a case has the title that its clerk gave it, and the time at which it was opened" {
+  with_server(() => {
+    seat_commission(["Ana"], quorum: 1)
+    _ = (add_case(["P-1"]), add_case(["P-2"]))
+    wait(24h)
+    _ = admin().post("/consolidations", `{"cases":[1,2],"title":"Both"}`)
+    _ = admin().post("/cases/3/severances", `{"parcels":["P-2"],"title":"Shore"}`)
+    expect [1, 3, 4].map(number => look_up(number).text_at("title"))
+      == ["To urban", "Both", "Shore"]
+    expect look_up(1).text_at("opened_at").starts_with("2027-03-01T09:00")
+    expect look_up(3).text_at("opened_at").starts_with("2027-03-02T09:00")
+  })
+}
+
 test "a former case shows where its parcels went, and can't be changed" {
   with_server(() => {
     seat_commission(["Ana"], quorum: 1)
