@@ -10,6 +10,15 @@
   who has a position on one of them, on either side. It always disqualifies, with no waiver.
 - **Must consolidated petitions be neighbors?** The service has no map, so that's left to the clerk.
 - **Is the whole docket public?** It's taken to be, including parties' names and declared interests.
+- **How are parcel numbers written?** They're compared exactly, and an interest may name a parcel that
+  isn't on the docket. So one that's declared in `04-1` is accepted, and doesn't disqualify anyone from
+  the case that has `4-1`. With the assessor's format, the service could refuse other spellings.
+- **What identifies a party?** Only its name. So two people called John Smith can't both be entered as
+  that, while `O'Neil` and `O’Neil` are two parties, and an interest in one doesn't cover the other.
+- **May a clerk correct a mistake?** No route renames or merges parties, or takes back a petition or an
+  exhibit, so a parcel that was mistyped stays on the docket.
+- **Should the public's lookups be rate limited?** They aren't. The largest case is a reply of up to
+  20 MB, and 200 clients who keep asking for it make other lookups wait about 10 s.
 
 ## Rules that must always hold
 1. Each parcel belongs to exactly one open case.
@@ -48,5 +57,5 @@
 - Parcel numbers and labels are 1 to 40 ASCII letters, digits, hyphens, periods or colons, and are
   kept in upper case. Otherwise they're compared exactly, so `4-1` and `04-1` are different parcels.
 - Names, titles and an interest's nature are one line of up to 200 characters. Two parties, or two
-  commissioners, can't have names that differ only in case or spacing.
+  commissioners, can't have names that differ only in case or in how much space is between words.
 - A case holds at most 500 parcels, 2,000 exhibits (counting former ones) and 20,000 positions.

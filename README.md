@@ -75,12 +75,13 @@ the docket refused: `no_quorum`, `case_closed`, `case_too_large`, `parcel_taken`
 A proof doesn't see what a SQL statement does, so these start from the rows that the queries return.
 - Of the commissioners, interests, parcels and parties that were read from the database, exactly
   those commissioners with an interest in one of the parcels or parties step aside, and the panel has
-  a quorum exactly when enough remain (src/recusal.stet).
+  a quorum exactly when enough remain (src/recusal.stet and src/commission.stet).
 - A consolidation only moves parcels after the panel for those same parcels was found to have a
   quorum (src/regrouping.stet).
-- Each exhibit that was found for a new case gets a label there. It's the plain one if the exhibit
+- A label is chosen for each exhibit that was found for a new case. It's the plain one if the exhibit
   comes with that and no other does, and otherwise the qualified one. No two of them share a label,
-  and none gets a label that another came with (src/labels.stet).
+  and none gets a label that another came with (src/labels.stet). Finding the exhibits and their
+  current labels, and saving the ones that were chosen, are only tested.
 - Every route that writes needs a token (src/main.stet).
 
 **Checked on every consolidation, severance and preview**
@@ -91,7 +92,8 @@ A proof doesn't see what a SQL statement does, so these start from the rows that
 **Checked by the database at every commit** (src/database.stet)
 
 A rule that was added to a database in use covers its writes from then on.
-- Each parcel is in exactly one case, and the record of where it has been is never rewritten or erased.
+- Each parcel is in exactly one case, and its stay in a case is never changed or erased once it has
+  left. A write by hand could still add an earlier stay that never happened.
 - A case only gets parcels as it opens, and only a consolidation gets them from several cases.
 - A consolidation has a quorum, which is worked out a second time, in SQL. This is also what stops one
   that loses its quorum while it's under way.
@@ -103,15 +105,17 @@ A rule that was added to a database in use covers its writes from then on.
   was filed as, plain or qualified.
 
 **Only tested**
-- All of the queries, including those that find what the proved functions are given, such as which
-  labels are current. So are the public's lookups, the lists of parties and the interests that a
-  recusal cites.
+- All of the queries, including those that find what the proved functions are given. So are the
+  public's lookups, the lists of parties and the interests that a recusal cites.
 - Those are compared with a plain model (src/model.tests), over generated histories of petitions,
   exhibits, positions, interests, seats, quorums, consolidations and severances. That covers each
   preview, case, parcel's trail and exhibit, and the search by label, but not times or cases' titles.
   src/histories.tests lists the rare situations that the histories have to reach.
-- That a petition records its petitioner, how labels are written and read, which role may use which
-  route, and the limits on a case's size.
+- That a petition records its petitioner, how labels are written and read, cases' titles, which role
+  may use which route, and the limits on a case's size.
+- That nothing is saved with a clerk's token once the admin is told that it's revoked or replaced.
 - Clerks who act at once, including a consolidation that races a declaration, a position, an unseating
   or a higher quorum, and one that's retried after a crash or a lost reply.
 - The largest case, which test/largest.py takes through the built server (it needs Python and psql).
+- That the largest moves take under 10 s, however old Postgres's statistics are. slow/moves.py takes
+  about five minutes, so the gate leaves it out. Run it after changing a query or a database rule.
