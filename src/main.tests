@@ -690,6 +690,44 @@ test "anyone can page through the cases, or just the open ones" {
   })
 }
 
+// ## Spellings of a parcel
+
+// O'Neil, who is party 1, has cases 1 and 2. Kai is party 2, and both commissioners are needed.
+fn set_up_neighbors() {
+  seat_commission(["Ana", "Ben"], quorum: 2)
+  _ = (add_party("O'Neil"), add_party("Kai"))
+  _ = (petition(1, ["4-8-003:034"]), petition(1, ["4-8-003:035"]))
+}
+
+test "an interest in another spelling of a parcel disqualifies, and can cost the quorum" {
+  with_server(() => {
+    set_up_neighbors()
+    _ = declare_in_parcel(1, "4-8-03:35")
+    expect eligible_in(look_up(1)) == ["Ana", "Ben"] and eligible_in(look_up(2)) == ["Ben"]
+    expect look_up(2).text_at("panel.recused.0.interests.0.parcel") == "4-8-03:35"
+    expect look_up(2).json_at("panel.has_quorum") == "false"
+    expect eligible_in(admin().get("/consolidations/preview?cases=1&cases=2")) == ["Ben"]
+
+    expect refusal(consolidate([1, 2])) == "409 no_quorum"
+    expect look_up(1).text_at("status") == "open" and look_up(2).text_at("status") == "open"
+  })
+}
+
+test "a petition can't bring a parcel onto the docket again under another spelling" {
+  with_server(() => {
+    set_up_neighbors()
+    for again in ["4-8-3:34", "4-8-3-34"] {
+      expect refusal(petition(1, [again])) == "409 parcel_taken"
+    }
+
+    expect petition(1, ["7-0", "7-000"]).status() == 400
+    expect anonymous().get("/cases").int_at("items.size") == 2
+
+    expect petition(1, ["7-a01"]).json_at("parcels") == `["7-A01"]`
+    expect refusal(petition(1, ["7.A1"])) == "409 parcel_taken"
+  })
+}
+
 // ## Against a model
 
 type Steps = List<model.Step> where it.size <= 24
