@@ -10,9 +10,6 @@
   who has a position on one of them, on either side. It always disqualifies, with no waiver.
 - **Must consolidated petitions be neighbors?** The service has no map, so that's left to the clerk.
 - **Is the whole docket public?** It's taken to be, including parties' names and declared interests.
-- **How are parcel numbers written?** They're compared exactly, and an interest may name a parcel that
-  isn't on the docket. So one that's declared in `04-1` is accepted, and doesn't disqualify anyone from
-  the case that has `4-1`. With the assessor's format, the service could refuse other spellings.
 - **What identifies a party?** Only its name. So two people called John Smith can't both be entered as
   that, while `O'Neil` and `O’Neil` are two parties, and an interest in one doesn't cover the other.
 - **May a clerk correct a mistake?** No route renames or merges parties, or takes back a petition or an
@@ -21,9 +18,11 @@
   20 MB, and 200 clients who keep asking for it make other lookups wait about 10 s.
 
 ## Rules that must always hold
-1. Each parcel belongs to exactly one open case.
+1. Each parcel belongs to exactly one open case. No petition brings it onto the docket a second time
+   under another spelling.
 2. A party's support or opposition stays tied to its parcel, wherever that parcel goes.
-3. A commissioner with a declared interest in a case is never counted among those who can decide it.
+3. A commissioner with a declared interest in a case is never counted among those who can decide it,
+   or toward its quorum, however the parcel was spelled.
 4. A consolidation is refused, and changes nothing, if too few eligible commissioners would remain.
 5. No two exhibits in a case share a label, and an exhibit is in every case that has one of its
    parcels.
@@ -31,6 +30,7 @@
    exhibit.
 7. Only clerks and the admin change the docket. Once the admin is told that a token has been revoked
    or replaced, nothing that was sent with it is saved.
+8. Every case, parcel, party and exhibit on a docket from an earlier version is still found as it was.
 
 ## Other rules
 - A consolidation closes its cases and opens one with a new number. A severance opens a case for the
@@ -55,7 +55,14 @@
 - A case never gives a label out twice, even after its exhibit has left. A new case may use any
   label that it doesn't have, including the plain `A` beside `A@12`.
 - Parcel numbers and labels are 1 to 40 ASCII letters, digits, hyphens, periods or colons, and are
-  kept in upper case. Otherwise they're compared exactly, so `4-1` and `04-1` are different parcels.
+  kept in upper case. Labels are otherwise compared exactly, so `A1` and `A01` are two labels.
+- Two numbers are the same parcel if they differ only in case, in leading zeros in any run of digits,
+  or in which of hyphen, period and colon stands in a place. A run of zeros is `0`.
+- Every route takes any spelling of a parcel, but a list can't name one twice. A parcel is shown as its
+  petition spelled it, and an interest as it was declared.
+- An older docket may hold two spellings as two parcels. Each is named by its exact spelling, so a list
+  may name both. A third spelling finds neither and can't be petitioned for, and an interest in any
+  spelling covers both. Consolidations that were made before an interest counted still stand.
 - Names, titles and an interest's nature are one line of up to 200 characters. Two parties, or two
   commissioners, can't have names that differ only in case or in how much space is between words.
 - A case holds at most 500 parcels, 2,000 exhibits (counting former ones) and 20,000 positions.

@@ -3,7 +3,7 @@ import json { Json }
 import server/scenarios { Reply, anonymous }
 import ./helpers { admin }
 import ./model { Docket, Step }
-import ./views { code }
+import ./views
 
 // The server has to be new.
 pub fn run(steps: [Step]) {
@@ -54,18 +54,20 @@ fn send(docket: Docket, step: Step) -> Reply {
   match step {
     :join(left, right) => preview_and_join(docket, docket.holders([left, right]))
     :join_several(parcels) => preview_and_join(docket, docket.holders(parcels))
-    :sever(parcel) => helpers.sever(docket.holder(parcel), [code(parcel)])
-    :sever_several(parcels) => helpers.sever(docket.holder(parcels[0]), parcels.map(code))
+    :sever(parcel) => helpers.sever(docket.holder(parcel), docket.typed([parcel]))
+    :sever_several(parcels) => helpers.sever(docket.holder(parcels[0]), docket.typed(parcels))
     :file(parcel, letter, is_for_whole_case) => {
-      named: List<Text> = if is_for_whole_case { [] } else { [code(parcel)] }
+      named: List<Text> = if is_for_whole_case { [] } else { docket.typed([parcel]) }
       helpers.file_exhibit(docket.holder(parcel), letter.label(), title, named)
     }
     :file_for(parcels, letter) =>
-      helpers.file_exhibit(docket.holder(parcels[0]), letter.label(), title, parcels.map(code))
-    :petition(party, parcels) => helpers.petition(party, parcels.map(code))
-    :stand(parcel, party, :withdrawn) => admin().delete("/parcels/{code(parcel)}/positions/{party}")
-    :stand(parcel, party, stance) => helpers.take_position(party, stance.name, code(parcel))
-    :own(member, parcel) => helpers.declare_in_parcel(member, code(parcel))
+      helpers.file_exhibit(docket.holder(parcels[0]), letter.label(), title, docket.typed(parcels))
+    :petition(party, parcels) => helpers.petition(party, docket.typed(parcels))
+    :stand(parcel, party, :withdrawn) =>
+      admin().delete("/parcels/{docket.typed_one(parcel)}/positions/{party}")
+    :stand(parcel, party, stance) =>
+      helpers.take_position(party, stance.name, docket.typed_one(parcel))
+    :own(member, parcel) => helpers.declare_in_parcel(member, docket.typed_one(parcel))
     :work_for(member, party) => helpers.declare_in_party(member, party)
     :withdraw_interest(id) =>
       helpers.withdraw_interest(docket.interests.get(id - 1)?.member else 1, id)
@@ -102,7 +104,7 @@ fn compare_cases(docket: Docket) {
 
 fn compare_parcels(docket: Docket) {
   for parcel in 1..=8 {
-    reply = anonymous().get("/parcels/{code(parcel)}")
+    reply = anonymous().get("/parcels/{docket.typed_one(parcel)}")
     if docket.holder(parcel) == 0 {
       expect reply.status() == 404
     } else {

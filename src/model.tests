@@ -1,6 +1,8 @@
 // A slow, plain docket, written from SPEC.md and NOTES.md, for comparison.tests to compare the
 // server with. It calls none of the server's code. Where the server derives a case's contents from
 // its parcels, this moves them from case to case as a clerk would move papers between folders.
+import random
+import ./spellings
 
 // There are few of each, so that steps often meet. Parcels 6 to 8 are left for later petitions.
 pub type Parcel = Int where 1 <= it <= 8
@@ -36,6 +38,7 @@ pub data Interest {
   id: Int,
   member: Int,
   parcel: Int? = none,
+  declared_as: Text? = none,
   party: Int? = none,
   is_withdrawn: Bool = false,
 }
@@ -57,12 +60,29 @@ pub data Docket {
   interests: List<Interest> = [],
   sitting: List<Int> = [1, 2, 3],
   quorum: Int = 2,
+  petitioned_as: Map<Int, Text> = Map(),
+  steps_taken: Int = 0,
 }
 
 // Every history starts with these.
 pub const first_steps: List<Step> = [:petition(1, [1, 2]), :petition(2, [3, 4]), :petition(3, [5])]
 
 pub fn Letter.label(self) -> Text { @name.upper_ascii() }
+
+// Each is a different parcel, though a comparison that's too loose would take one for another.
+const plain_numbers: List<Text> = ["4-1", "41", "4-10", "4-1-0", "4-A1", "4A1", "4-1A", "4-0"]
+
+// How these parcels are typed in the next step. That changes from step to step, and within a list.
+pub fn Docket.typed(self, parcels: [Int]) -> List<Text> {
+  var rng = random.new(@steps_taken)
+  parcels.map(parcel => spellings.respell_parcel(edit rng, plain_numbers[parcel - 1]))
+}
+
+pub fn Docket.typed_one(self, parcel: Int) -> Text { @typed([parcel])[0] }
+
+pub fn Docket.shown(self, parcel: Int) -> Text {
+  @petitioned_as.get(parcel) else panic("only a parcel that's on the docket is shown")
+}
 
 // The number of the case that a parcel is in. If there's none, it's 0, which no case has.
 pub fn Docket.holder(self, parcel: Int) -> Int {
@@ -88,6 +108,12 @@ pub fn Docket.eligible(self, case: Case) -> List<Int> {
 
 // Takes a step, and returns the status that it should get, with the code of a 409.
 pub fn Docket.apply(edit self, step: Step) -> Text {
+  answer = @answer(step)
+  @steps_taken += 1
+  answer
+}
+
+fn Docket.answer(edit self, step: Step) -> Text {
   match step {
     :join(left, right) => @join(@holders([left, right]))
     :join_several(parcels) => @join(@holders(parcels))
@@ -102,7 +128,8 @@ pub fn Docket.apply(edit self, step: Step) -> Text {
     :petition(party, parcels) => @petition(party, parcels)
     :stand(parcel, party, stance) => @stand(parcel, party, stance)
     :own(member, parcel) => {
-      @interests.push(Interest { id: @interests.size + 1, member, parcel })
+      declared_as = @typed_one(parcel).upper_ascii()
+      @interests.push(Interest { id: @interests.size + 1, member, parcel, declared_as })
       "201"
     }
     :work_for(member, party) => {
@@ -135,6 +162,7 @@ fn Docket.open(edit self, take case: Case) {
 fn Docket.petition(edit self, party: Int, parcels: [Int]) -> Text {
   if has_repeat(parcels) { return "400" }
   if parcels.any(parcel => @holder(parcel) != 0) { return "409 parcel_taken" }
+  for at, typed in @typed(parcels) { @petitioned_as[parcels[at]] = typed.upper_ascii() }
   positions =
     parcels.map(parcel => Position { party, parcel, stance: "support", is_petitioner: true })
   @open(Case { origin: "petition", parcels, positions })

@@ -3,7 +3,9 @@
 import json { Json }
 import ./model { Docket }
 
-pub fn code(parcel: Int) -> Text { "P-{parcel}" }
+fn shown(docket: Docket, parcels: [Int]) -> List<Text> {
+  parcels.map(parcel => docket.shown(parcel)).sorted()
+}
 
 // ## Cases
 
@@ -34,11 +36,13 @@ pub fn case(docket: Docket, number: Int) -> Case {
     status: if is_open { "open" } else { "consolidated" },
     formed_from: folder.formed_from,
     consolidated_into: folder.consolidated_into,
-    parcels: folder.parcels.sorted().map(code),
-    former_parcels: folder.went_to.sorted().map(((gone, went_to)) => {
-      Departure { parcel: code(gone), went_to, now_in: docket.holder(gone) }
-    }),
-    parties: parties(folder),
+    parcels: shown(docket, folder.parcels),
+    former_parcels: folder.went_to
+      .sorted_by(((gone, _)) => docket.shown(gone))
+      .map(((gone, went_to)) => {
+        Departure { parcel: docket.shown(gone), went_to, now_in: docket.holder(gone) }
+      }),
+    parties: parties(docket, folder),
     exhibits: folder.exhibits.map(held => in_case(held.id, held.label)),
     former_exhibits: folder.labels_given
       .filter(((_, id)) => not folder.exhibits.any(held => held.id == id))
@@ -55,7 +59,7 @@ pub data Preview is Json { parties: List<Party>, exhibits: List<PlannedLabel>, p
 pub fn preview(docket: Docket, numbers: [Int]) -> Preview {
   joined = docket.joined(numbers)
   Preview {
-    parties: parties(joined),
+    parties: parties(docket, joined),
     exhibits: joined.exhibits.map(held => PlannedLabel { id: held.id, label: held.label }),
     panel: panel(docket, joined),
   }
@@ -66,11 +70,11 @@ pub fn preview(docket: Docket, numbers: [Int]) -> Preview {
 pub data Position is Json { parcel: Text, stance: Text, is_petitioner: Bool }
 pub data Party is Json { id: Int, name: Text, positions: List<Position> }
 
-fn parties(folder: model.Case) -> List<Party> {
-  in_order = folder.positions.sorted_by(held => (held.party, held.parcel))
+fn parties(docket: Docket, folder: model.Case) -> List<Party> {
+  in_order = folder.positions.sorted_by(held => (held.party, docket.shown(held.parcel)))
   in_order.group_by(held => held.party).map((id, own) => {
     positions = own.map(held => Position {
-      parcel: code(held.parcel),
+      parcel: docket.shown(held.parcel),
       stance: held.stance,
       is_petitioner: held.is_petitioner,
     })
@@ -96,7 +100,7 @@ fn panel(docket: Docket, folder: model.Case) -> Panel {
   eligible = docket.eligible(folder)
   recused = docket.sitting.filter(id => not eligible.has(id)).map(id => {
     interests = docket.conflicts(id, folder).map(interest => {
-      Interest { id: interest.id, parcel: interest.parcel.map(code), party: interest.party }
+      Interest { id: interest.id, parcel: interest.declared_as, party: interest.party }
     })
 
     Recusal { commissioner: member(id), interests }
@@ -120,7 +124,7 @@ pub fn parcel(docket: Docket, number: Int) -> Parcel {
     }
   }
 
-  Parcel { parcel: code(number), now_in: docket.holder(number), trail }
+  Parcel { parcel: docket.shown(number), now_in: docket.holder(number), trail }
 }
 
 pub data Citation is Json { case: Int, label: Text, is_current: Bool }
@@ -134,5 +138,5 @@ pub fn exhibit(docket: Docket, filed: model.Exhibit) -> Exhibit {
     labels.push(Citation { case: index + 1, label, is_current })
   }
 
-  Exhibit { id: filed.id, title: "{filed.id}", parcels: filed.parcels.sorted().map(code), labels }
+  Exhibit { id: filed.id, title: "{filed.id}", parcels: shown(docket, filed.parcels), labels }
 }
