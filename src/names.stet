@@ -24,8 +24,8 @@ expect Name.of("  ") is none and Name.of("two\nlines") is none
 pub const code_format: Str =
   "must be 1 to 40 letters, digits, hyphens, periods or colons, starting with a letter or digit"
 
-// Returns a short identifier in upper case, so that it has only one spelling, or none if the text
-// isn't one. Its characters need no escaping in a URL.
+// Returns a short identifier in upper case, or none if the text isn't one. Its characters need no
+// escaping in a URL.
 pub fn read_code(text: Str) -> Text? {
   first = try text.bytes.first()
   is_code = text.size <= 40
@@ -34,7 +34,8 @@ pub fn read_code(text: Str) -> Text? {
   if is_code { text.upper_ascii() } else { none }
 }
 
-// The assessor's number for a parcel.
+// One spelling of the assessor's number for a parcel. To ask whether two are the same land, compare
+// their keys.
 pub type ParcelNumber { code: Text }
 
 pub ParcelNumber is Shown, FromText {
@@ -42,6 +43,22 @@ pub ParcelNumber is Shown, FromText {
 
   fn text(self) -> Text { @code }
   fn read(text: Str) -> ParcelNumber? { ParcelNumber { code: try read_code(text) } }
+}
+
+// What all spellings of a parcel's number have in common.
+pub type ParcelKey { pub readonly text: Text }
+
+// Makes each separator a hyphen, and drops the leading zeros from each run of digits.
+pub fn ParcelNumber.key(self) -> ParcelKey {
+  var text = "", is_in_number = false
+  for at, c in @code.bytes {
+    is_padding = c == '0' and not is_in_number and @code.get(at + 1) is some('0'..='9')
+    if is_padding { continue }
+    text.push_char(Char(if c is '.' | ':' { '-' } else { c }))
+    is_in_number = c.is_digit()
+  }
+
+  ParcelKey { text }
 }
 
 expect read_code("3-8-004:002a") == "3-8-004:002A"

@@ -42,11 +42,11 @@ pub fn convene(sitting: [Member], interests: [Interest], matter: Matter, quorum:
     == sitting.filter(member => has_interest(member, interests, matter))
   claim result.quorum == quorum and result.has_quorum == (result.eligible.size >= quorum)
 
-  // Nobody sits in judgment on their own land or their own associate.
+  // Nobody sits in judgment on their own land, however it's spelled, or their own associate.
   claim every member in result.eligible {
     every interest in interests {
       if interest.commissioner == member.id {
-        (every parcel in matter.parcels { interest.parcel != some(parcel) })
+        (every parcel in matter.parcels { interest.parcel?.key() != some(parcel.key()) })
           and (every party in matter.parties { interest.party != some(party) })
       }
     }

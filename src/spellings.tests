@@ -2,6 +2,20 @@
 // code.
 import random { Rng }
 
+// Every number of up to five of these characters that isn't padded. No two are the same parcel.
+pub fn short_parcel_numbers() -> List<Text> {
+  var longest: List<Text> = ["0", "1", "A"], numbers = copy longest
+  for _ in 2..=5 {
+    longest = longest.flat_map(start => ["0", "1", "A", "-"].map(last => "{start}{last}"))
+    numbers += longest
+  }
+
+  numbers.filter(number => {
+    runs = number.replace("A", "-").split('-').list()
+    runs.all(digits => digits == "0" or not digits.starts_with("0"))
+  })
+}
+
 // Changes the case of letters, pads runs of digits with zeros and swaps separators, all at random.
 pub fn respell_parcel(edit rng: Rng, plain: Str) -> Text {
   var typed = ""
