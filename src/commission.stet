@@ -71,7 +71,7 @@ pub fn panel_for(edit tx: Tx, parcels: [ParcelNumber]) -> Panel {
   // The panel is convened for these parcels, from all of the rows that were read.
   claim if succeeds { last recusal.convene returned panel and panel == result }
   claim before recusal.convene(members, declared, about, needed) {
-    about.parcels == Set.of(parcels)
+    about.parcels == Set.of(parcels.map(parcel => parcel.key()))
       and (last Tx.all<PartyId> returned found and about.parties == Set.of(found))
       and (last Tx.all<recusal.Member> returned seated and members == seated)
       and (last Tx.all<recusal.Interest> returned standing and declared == standing)
@@ -89,6 +89,10 @@ pub fn panel_for(edit tx: Tx, parcels: [ParcelNumber]) -> Panel {
   parties = tx.all<PartyId>(
     "select distinct party_id from {access.positions()} where parcel = any({parcels})"
   )
-  matter = recusal.Matter { parcels: Set.of(parcels), parties: Set.of(parties) }
+  matter = recusal.Matter {
+    parcels: Set.of(parcels.map(parcel => parcel.key())),
+    parties: Set.of(parties),
+  }
+
   recusal.convene(sitting, interests, matter, quorum(edit tx))
 }

@@ -280,5 +280,28 @@ pub Migrations is db.Schema {
         """,
     ),
     db_rules.drop("exhibits_follow_parcel"),
+
+    // This takes over from `consolidation_has_quorum`, and compares parcels as `ParcelNumber.key`
+    // does. A rule can't call a function of ours, so that's written out.
+    db_rules.on_insert(
+      "consolidation_keeps_quorum",
+      "docket_case",
+      """
+        new.origin <> 'consolidation' or (select quorum from commission) <= (
+          select count(*) from commissioner member
+          where member.is_sitting and not exists (
+            select 1 from interest
+            where interest.commissioner = member.id and interest.withdrawn_at is null and (
+              regexp_replace(translate(interest.parcel, '.:', '--'), '(?<![0-9])0+(?=[0-9])', '', 'g')
+                in (
+                  select regexp_replace(translate(parcel, '.:', '--'), '(?<![0-9])0+(?=[0-9])', '', 'g')
+                  from placement where case_number = new.number)
+              or interest.party in (
+                select stand.party_id from party_position stand
+                join placement on placement.parcel = stand.parcel
+                where placement.case_number = new.number))))
+        """,
+    ),
+    db_rules.drop("consolidation_has_quorum"),
   ]
 }

@@ -473,7 +473,7 @@ test "an interest in a party disqualifies whatever its stance, until it withdraw
     _ = (add_case(["P-1"]), add_case(["P-2"]), declare_in_party(1, add_party("Kai")))
     _ = take_position(3, each("support", "oppose", "neutral"), "P-1")
     expect eligible_in(look_up(1)) == ["Ben"] and refusal(consolidate([1, 2])) == "409 no_quorum"
-    expect refused_by(open_by_hand("consolidation", ["P-1", "P-2"])) == "consolidation_has_quorum"
+    expect refused_by(open_by_hand("consolidation", ["P-1", "P-2"])) == "consolidation_keeps_quorum"
 
     _ = admin().delete("/parcels/P-1/positions/3")
     expect eligible_in(consolidate([1, 2])) == ["Ana", "Ben"]
@@ -581,7 +581,7 @@ test "the database refuses a consolidation without a quorum" {
     _ = (add_case(["P-1"]), add_case(["P-2"]), add_case(["P-3"]))
     _ = (declare_in_parcel(1, "P-1"), declare_in_party(2, 2))
     expect refused_by(open_by_hand("consolidation", [each("P-1", "P-2")]))
-      == "consolidation_has_quorum"
+      == "consolidation_keeps_quorum"
     expect refused_by(open_by_hand("consolidation", ["P-3"])) is none
   })
 }
@@ -590,7 +590,7 @@ test "the database doesn't count a commissioner who isn't sitting" {
   with_server(() => {
     seat_commission(["Ana", "Ben"], quorum: 2)
     _ = (add_case(["P-1"]), add_case(["P-2"]), helpers.set_sitting(2, false))
-    expect refused_by(open_by_hand("consolidation", ["P-1", "P-2"])) == "consolidation_has_quorum"
+    expect refused_by(open_by_hand("consolidation", ["P-1", "P-2"])) == "consolidation_keeps_quorum"
   })
 }
 
@@ -710,6 +710,25 @@ test "an interest in another spelling of a parcel disqualifies, and can cost the
 
     expect refusal(consolidate([1, 2])) == "409 no_quorum"
     expect look_up(1).text_at("status") == "open" and look_up(2).text_at("status") == "open"
+  })
+}
+
+test "the database counts an interest in any spelling of a parcel, and in no other parcel" {
+  with_server(() => {
+    seat_commission(["Ana"], quorum: 1)
+    _ = (add_case(["04.0:A010"]), add_case(["P-2"]))
+    for other in ["4-0-A1", "4--A10", "40-A10", "4-0-A-10", "4-0-A10-0"] {
+      _ = declare_in_parcel(1, other)
+    }
+
+    join = open_by_hand("consolidation", ["04.0:A010", "P-2"])
+    for same in ["4-0-a10", "004:000.A0010"] {
+      id = declare_in_parcel(1, same).int_at("id")
+      expect refused_by(join) == "consolidation_keeps_quorum"
+      _ = withdraw_interest(1, id)
+    }
+
+    expect refused_by(join) is none
   })
 }
 
@@ -850,7 +869,13 @@ test "whatever fails, a consolidation that's sent again with its key happens onc
 // ## Races for the quorum
 
 // The changes that can cost a consolidation of cases 1 and 2 its quorum.
-type Setback = parcel_declared | party_declared | position_taken | member_unseated | quorum_raised
+type Setback =
+  | parcel_declared
+  | respelled_parcel_declared
+  | party_declared
+  | position_taken
+  | member_unseated
+  | quorum_raised
 
 // Ben works for Kai, who is party 4 and has no position yet.
 fn set_up_for_setback() {
@@ -862,6 +887,7 @@ fn set_up_for_setback() {
 fn Setback.send(self) {
   match self {
     :parcel_declared => expect declare_in_parcel(1, "P-2").status() == 201
+    :respelled_parcel_declared => expect declare_in_parcel(1, "p.02").status() == 201
     :party_declared => expect declare_in_party(1, 2).status() == 201
     :position_taken => expect take_position(4, "oppose", "P-2").status() == 204
     :member_unseated => expect helpers.set_sitting(1, false).status() == 204

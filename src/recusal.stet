@@ -2,7 +2,7 @@
 import json { Json }
 import sql { Row }
 import ./access { CommissionerId, InterestId, PartyId }
-import ./names { ParcelNumber }
+import ./names { ParcelKey, ParcelNumber }
 
 // A sitting commissioner.
 pub data Member is Json, Row { id: CommissionerId, name: Text }
@@ -16,7 +16,7 @@ pub data Interest is Json, Row {
 }
 
 // What a case is about: its parcels, and whoever has a position on one of them.
-pub data Matter { parcels: Set<ParcelNumber>, parties: Set<PartyId> }
+pub data Matter { parcels: Set<ParcelKey>, parties: Set<PartyId> }
 
 pub data Recusal is Json { commissioner: Member, interests: List<Interest> }
 
@@ -30,7 +30,7 @@ pub data Panel is Json {
 spec fn has_interest(member: Member, interests: [Interest], matter: Matter) -> Bool {
   any interest in interests {
     interest.commissioner == member.id
-      and ((interest.parcel is some(parcel) and matter.parcels.has(parcel))
+      and ((interest.parcel is some(parcel) and matter.parcels.has(parcel.key()))
         or (interest.party is some(party) and matter.parties.has(party)))
   }
 }
@@ -46,7 +46,7 @@ pub fn convene(sitting: [Member], interests: [Interest], matter: Matter, quorum:
   claim every member in result.eligible {
     every interest in interests {
       if interest.commissioner == member.id {
-        (every parcel in matter.parcels { interest.parcel?.key() != some(parcel.key()) })
+        (every parcel in matter.parcels { interest.parcel?.key() != some(parcel) })
           and (every party in matter.parties { interest.party != some(party) })
       }
     }
@@ -54,8 +54,13 @@ pub fn convene(sitting: [Member], interests: [Interest], matter: Matter, quorum:
 
   conflicts = interests.filter(interest => interest.touches(matter))
   var eligible = List<Member>(), recused = List<Recusal>()
-  for member in sitting {
+  for at, member in sitting {
+    invariant eligible == sitting[..at].filter(one => not has_interest(one, interests, matter))
+    invariant recused.map(recusal => recusal.commissioner)
+      == sitting[..at].filter(one => has_interest(one, interests, matter))
+
     own = conflicts.filter(interest => interest.commissioner == member.id)
+    prove own.is_empty() == not has_interest(member, interests, matter)
     if own.is_empty() {
       eligible.push(member)
     } else {
@@ -67,6 +72,6 @@ pub fn convene(sitting: [Member], interests: [Interest], matter: Matter, quorum:
 }
 
 fn Interest.touches(self, matter: Matter) -> Bool {
-  if @parcel is some(parcel) and matter.parcels.has(parcel) { return true }
+  if @parcel is some(parcel) and matter.parcels.has(parcel.key()) { return true }
   @party is some(party) and matter.parties.has(party)
 }
