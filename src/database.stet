@@ -303,5 +303,25 @@ pub Migrations is db.Schema {
         """,
     ),
     db_rules.drop("consolidation_has_quorum"),
+
+    // No two parcels have the same `ParcelNumber.key`, except those that did before it was
+    // compared. They stay, and `twin` counts how many of them came earlier. For any new parcel
+    // it's 0.
+    db.step(
+      "index_parcel_by_key",
+      """
+        create function parcel_key(number text) returns text language sql immutable parallel safe
+          return regexp_replace(translate(number, '.:', '--'), '(?<![0-9])0+(?=[0-9])', '', 'g');
+        alter table parcel add column twin bigint not null default 0;
+        update parcel set twin = ranked.twin
+          from (
+            select number,
+              row_number() over (partition by parcel_key(number) order by petition, number) - 1 as twin
+            from parcel) ranked
+          where ranked.number = parcel.number and ranked.twin > 0;
+        create unique index parcel_has_one_spelling on parcel (parcel_key(number), twin);
+        analyze parcel
+        """,
+    ),
   ]
 }

@@ -5,17 +5,54 @@ import sql { Row }
 import server/db { Tx }
 import server/row
 import ./access { CaseNumber, Clerk }
-import ./names { Name, ParcelNumber }
+import ./names { Name, ParcelKey, ParcelNumber }
 
 // How a case came to be opened.
 pub type Origin = petition | consolidation | severance
 pub Origin is Json
 pub Origin is Row
 
-// The parcels that a request names.
+// The parcels that a request names, as they were typed. Pass them through `identify_all`.
 pub type ParcelList = List<ParcelNumber>
   where not it.is_empty() and Set.of(it).size == it.size,
     "must name at least one parcel, and none twice"
+
+// Spells each parcel as the docket does, and leaves a number that names none as it was typed. Two
+// spellings are refused as a repeat, unless the docket holds them as two parcels, which is why
+// ParcelList can't tell.
+pub fn identify_all(edit tx: Tx, typed: ParcelList) -> List<ParcelNumber> {
+  docketed = docketed_by_key(edit tx, typed)
+  var seen = Set<(ParcelKey, ParcelNumber?)>(), parcels = List<ParcelNumber>()
+  for number in typed {
+    key = number.key()
+    found = if docketed.get(key) is some(alike) { choose(number, alike) } else { none }
+    if not seen.add((key, found)) {
+      fail error.with_field(
+        error.bad_request("must name at least one parcel, and none twice"),
+        "parcels",
+      )
+    }
+
+    parcels.push(found else number)
+  }
+
+  parcels
+}
+
+// Which parcel a number names, of those on the docket that have its key. Only an older docket can
+// have several.
+fn choose(typed: ParcelNumber, alike: [ParcelNumber]) -> ParcelNumber? {
+  if alike is [only] { only } else if alike.has(typed) { typed } else { none }
+}
+
+// The docket's parcels that have the same key as one of these.
+fn docketed_by_key(edit tx: Tx, typed: [ParcelNumber]) -> Map<ParcelKey, List<ParcelNumber>> {
+  keys = typed.map(number => number.key().text)
+  found = tx.all<ParcelNumber>(
+    "select number from {access.parcels()} where parcel_key(number) = any({keys})"
+  )
+  found.group_by(number => number.key())
+}
 
 // Says which of a request's `parcels` an error is about.
 pub fn about_parcel(take refusal: error.Error, index: Int) -> error.Error {
@@ -25,16 +62,15 @@ pub fn about_parcel(take refusal: error.Error, index: Int) -> error.Error {
 data NewParcel is Row { number: ParcelNumber, petition: CaseNumber }
 data Placement is Row { case_number: CaseNumber, parcel: ParcelNumber }
 
-// Opens a case for parcels that aren't on the docket yet.
+// Opens a case for parcels that aren't on the docket yet, under any spelling.
 pub fn open_petition(
   edit tx: Tx,
   clerk: Clerk,
   title: Name,
   parcels: [ParcelNumber],
 ) -> CaseNumber {
-  taken =
-    tx.all<ParcelNumber>("select number from {access.parcels()} where number = any({parcels})")
-  if parcels.find_where(parcel => taken.has(parcel)) is some(index) {
+  taken = docketed_by_key(edit tx, parcels)
+  if parcels.find_where(parcel => taken.has(parcel.key())) is some(index) {
     fail about_parcel(
       error.conflict("that parcel is already in an open case", code: "parcel_taken"),
       index,
@@ -42,9 +78,13 @@ pub fn open_petition(
   }
 
   petition = add_case(edit tx, clerk, title, :petition)
+
+  // A conflict can only be with a petition that this transaction can't see. With `on_conflict`,
+  // Postgres always has it run again, and it's then refused above.
   _ = tx.insert_all(
     access.parcels_for(clerk),
     parcels.map(number => NewParcel { number, petition }),
+    on_conflict: "do nothing",
   )
   place(edit tx, clerk, parcels, petition)
   petition

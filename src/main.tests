@@ -1,4 +1,5 @@
 // These tests run the real server beside an empty database, on a simulated network and clock.
+import random
 import sql
 import tasks
 import server/access_test { Customer }
@@ -14,6 +15,7 @@ import ./helpers {
 }
 import ./histories
 import ./model
+import ./spellings
 
 with scenarios
 with Keys, KeyChecks = helpers.fake_keys()
@@ -740,10 +742,30 @@ test "a petition can't bring a parcel onto the docket again under another spelli
     }
 
     expect petition(1, ["7-0", "7-000"]).status() == 400
+    expect petition(1, ["7-0", "7-000"]).body == petition(1, ["7-0", "7-0"]).body
     expect anonymous().get("/cases").int_at("items.size") == 2
 
     expect petition(1, ["7-a01"]).json_at("parcels") == `["7-A01"]`
     expect refusal(petition(1, ["7.A1"])) == "409 parcel_taken"
+  })
+}
+
+test "the database won't take a second spelling of a parcel" {
+  with_server(() => {
+    _ = add_case(["4-1"])
+    expect refused_by("insert into parcel (number, petition) values ('04.1', 1)")
+      == "parcel_has_one_spelling"
+  })
+}
+
+test "the database's key for a parcel is also its plainest spelling" {
+  var rng = random.new(0)
+  plain = spellings.short_parcel_numbers()
+  typed = plain.map(number => spellings.respell_parcel(edit rng, number).upper_ascii())
+  with_server(() => {
+    with db.Pool = db.new_pool(), db.Db = test_db.of_scene() {
+      expect db.all<Text>("select parcel_key(unnest({each(plain, typed)}::text[]))") == plain
+    }
   })
 }
 
@@ -972,6 +994,25 @@ test "in any order, cases aren't joined once the public has seen them apart and 
     } else {
       expect refusal(joined) == "409 no_quorum" and now_in("P-2") == 2
     }
+  })
+}
+
+// ## Races for a parcel
+
+test "of two petitions that both found a parcel free, in any spelling, one is refused" {
+  second = each("4-1", "04.1")
+  with_server(() => {
+    // Postgres only reads by an index, and notices fewer conflicts, once there are many rows.
+    _ = (add_party("Mauka"), add_party("Kai"))
+    for batch in 0..4 { _ = petition(1, List.filled_by(500, i => "P-{batch}-{i}")) }
+    (_, first, other) = tasks.all(
+      () => hold_up_writes(),
+      () => later(500ms, () => petition(1, ["4-1"])),
+      () => later(1s, () => petition(2, [second])),
+    )
+
+    (filed, refused) = if first.status() == 201 { (first, other) } else { (other, first) }
+    expect filed.status() == 201 and refusal(refused) == "409 parcel_taken"
   })
 }
 

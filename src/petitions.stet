@@ -18,9 +18,10 @@ pub fn add_routes(edit router: http.Router<access.User>) {
 data Petition is Json { title: Name, petitioner: PartyId, parcels: ParcelList }
 
 fn file(clerk: Clerk, edit tx: Tx, petition: Petition) -> cases.Opened {
-  quotas.check(:parcels, petition.parcels.size)
+  parcels = docket.identify_all(edit tx, petition.parcels)
+  quotas.check(:parcels, parcels.size)
   parties.check_exists(edit tx, petition.petitioner, "petitioner")
-  number = docket.open_petition(edit tx, clerk, petition.title, petition.parcels)
-  positions.add_petitioner(edit tx, clerk, petition.petitioner, petition.parcels)
+  number = docket.open_petition(edit tx, clerk, petition.title, parcels)
+  positions.add_petitioner(edit tx, clerk, petition.petitioner, parcels)
   cases.opened(number)
 }

@@ -114,6 +114,17 @@ def clerks_race():
     assert len(joined) == len(set(joined)) and all(a in joined or b in joined for a, b in pairs)
 
 
+def petitioners_race():
+    """Clerks petition for one parcel at once, when there are enough for Postgres to use its indexes."""
+    for batch in range(10):
+        file_petition([f"BULK-{batch}-{n}" for n in range(PARCELS)])
+    for n in range(40):
+        spellings = [f"S-{n}", f"s.0{n}" if n % 2 else f"S-{n}"] * 2
+        with ThreadPoolExecutor(len(spellings)) as clerks:
+            replies = list(clerks.map(lambda one: send("POST", "/petitions", petition([one])), spellings))
+        assert sorted(reply.get("code", str(status)) for status, reply in replies) == ["201"] + ["parcel_taken"] * 3, replies
+
+
 def wait_until_up():
     for _ in range(300):
         try:
@@ -132,6 +143,7 @@ try:
     largest_case()
     most_cases_at_once()
     clerks_race()
+    petitioners_race()
 finally:
     server.terminate()
     server.wait()
