@@ -108,6 +108,7 @@ fn find(edit tx: Tx, number: CaseNumber) -> Case? {
 data Parcel is Json { parcel: ParcelNumber, now_in: CaseNumber, trail: List<CaseNumber> }
 
 fn show_parcel(_: Anyone, edit tx: Tx, parcel: ParcelNumber) -> Parcel {
-  trail = docket.trail_of(edit tx, parcel)
-  Parcel { parcel, now_in: error.found(trail.last()), trail }
+  number = docket.identify(edit tx, parcel)
+  trail = docket.trail_of(edit tx, number)
+  Parcel { parcel: number, now_in: error.found(trail.last()), trail }
 }

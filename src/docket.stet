@@ -39,9 +39,18 @@ pub fn identify_all(edit tx: Tx, typed: ParcelList) -> List<ParcelNumber> {
   parcels
 }
 
+pub fn identify(edit tx: Tx, typed: ParcelNumber) -> ParcelNumber {
+  identify_all(edit tx, [typed])[0]
+}
+
 // Which parcel a number names, of those on the docket that have its key. Only an older docket can
 // have several.
 fn choose(typed: ParcelNumber, alike: [ParcelNumber]) -> ParcelNumber? {
+  // An exact spelling finds its own parcel, and any other finds one only if there's no doubt which.
+  claim if alike.has(typed) { result == typed }
+  claim (result is none) == (alike.size != 1 and not alike.has(typed))
+  claim if result is some(parcel) { alike.has(parcel) }
+
   if alike is [only] { only } else if alike.has(typed) { typed } else { none }
 }
 

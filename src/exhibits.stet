@@ -32,8 +32,9 @@ data Concern is Row { exhibit_id: ExhibitId, parcel: ParcelNumber }
 data StoredLabel is Row { case_number: CaseNumber, exhibit_id: ExhibitId, label: Label }
 
 fn file(clerk: Clerk, edit tx: Tx, number: CaseNumber, new: NewExhibit) -> Created<ExhibitInCase> {
+  named = new.parcels.map(typed => docket.identify_all(edit tx, typed))
   held = docket.parcels_in_open_case(edit tx, number)
-  parcels: [ParcelNumber] = if new.parcels is some(named) { named } else { held }
+  parcels = named else held
   docket.check_all_held(parcels, held)
   if labeled(edit tx, number, new.label) is not none {
     fail error.conflict("that label has already been used in this case", code: "label_taken")

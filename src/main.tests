@@ -750,6 +750,58 @@ test "a petition can't bring a parcel onto the docket again under another spelli
   })
 }
 
+test "an interest that's declared before the petition counts in any spelling, but in no other parcel" {
+  with_server(() => {
+    set_up_neighbors()
+    _ = declare_in_parcel(2, "9.01")
+    for other in ["9-10", "91", "9-1-0"] { _ = declare_in_parcel(1, other) }
+    filed = petition(1, ["9-1", "9-2"])
+    expect eligible_in(filed) == ["Ana"]
+      and filed.text_at("panel.recused.0.commissioner.name") == "Ben"
+  })
+}
+
+test "anyone can look a parcel up by any of its spellings" {
+  with_server(() => {
+    set_up_neighbors()
+    expect anonymous().get("/parcels/{each("04.8.3.34", "4-8-003:034")}").body
+      == `{"parcel":"4-8-003:034","now_in":1,"trail":[1]}`
+    expect anonymous().get("/parcels/4-8-3-340").status() == 404
+  })
+}
+
+test "positions, exhibits and severances take any spelling of a parcel, but labels stay exact" {
+  with_server(() => {
+    set_up_neighbors()
+    _ = (declare_in_parcel(2, "9.01"), petition(1, ["9-1", "9-2"]))
+    expect take_position(2, "oppose", "09-02").status() == 204
+    for label in ["A1", "A01"] {
+      expect file_exhibit(3, label, "Deed", ["9:2"]).status() == 201
+    }
+
+    severed = sever(3, ["9.2"])
+    expect severed.json_at("parcels") == `["9-2"]` and eligible_in(severed) == ["Ana", "Ben"]
+    expect positions_in(severed) == ["O'Neil support 9-2", "Kai oppose 9-2"]
+    expect exhibits_in(severed) == ["A1 Deed", "A01 Deed"]
+    expect look_up(3).text_at("former_parcels.0.parcel") == "9-2"
+
+    expect admin().delete("/parcels/9-002/positions/2").status() == 204
+    expect positions_in(look_up(4)) == ["O'Neil support 9-2"]
+  })
+}
+
+test "a list that spells a parcel twice is refused as a repeat, before anything else is looked at" {
+  with_server(() => {
+    _ = add_case(["9-1", "9-2"])
+    (case, parcel) = (each(1, 9), each("9-1", "8-1"))
+    (repeated, respelled): (List<Text>, List<Text>) = ([parcel, parcel], [parcel, "0{parcel}"])
+    expect sever(case, respelled).status() == 400
+    expect sever(case, respelled).body == sever(case, repeated).body
+    expect file_exhibit(case, "A", "Deed", respelled).body == sever(case, repeated).body
+    expect petition(case, respelled).body == sever(case, repeated).body
+  })
+}
+
 test "the database won't take a second spelling of a parcel" {
   with_server(() => {
     _ = add_case(["4-1"])

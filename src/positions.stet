@@ -32,13 +32,14 @@ pub fn add_petitioner(edit tx: Tx, clerk: Clerk, party_id: PartyId, parcels: [Pa
 data NewPosition is Json { stance: Stance }
 
 fn record(clerk: Clerk, edit tx: Tx, parcel: ParcelNumber, party: PartyId, new: NewPosition) {
-  number = error.found(docket.case_holding(edit tx, parcel))
+  docketed = docket.identify(edit tx, parcel)
+  number = error.found(docket.case_holding(edit tx, docketed))
   if not parties.exists(edit tx, party) { fail error.not_found() }
-  if new.stance != :support { refuse_petitioner(edit tx, parcel, party) }
+  if new.stance != :support { refuse_petitioner(edit tx, docketed, party) }
 
   tx.execute("""
     insert into {access.positions_for(clerk)} (parcel, party_id, stance)
-    values ({parcel}, {party}, {new.stance})
+    values ({docketed}, {party}, {new.stance})
     on conflict (parcel, party_id) do update set stance = excluded.stance
     """)
 
@@ -46,9 +47,10 @@ fn record(clerk: Clerk, edit tx: Tx, parcel: ParcelNumber, party: PartyId, new: 
 }
 
 fn withdraw(clerk: Clerk, edit tx: Tx, parcel: ParcelNumber, party: PartyId) {
-  refuse_petitioner(edit tx, parcel, party)
+  docketed = docket.identify(edit tx, parcel)
+  refuse_petitioner(edit tx, docketed, party)
   tx.must_change(
-    "delete from {access.positions_for(clerk)} where parcel = {parcel} and party_id = {party}"
+    "delete from {access.positions_for(clerk)} where parcel = {docketed} and party_id = {party}"
   )
 }
 

@@ -91,15 +91,16 @@ data Severance is Json { parcels: ParcelList, title: Name? = none }
 // The case keeps its number and its other parcels. No quorum is needed, since neither part can have
 // a conflict that the whole didn't.
 fn sever(clerk: Clerk, edit tx: Tx, number: CaseNumber, wanted: Severance) -> cases.Opened {
+  parcels = docket.identify_all(edit tx, wanted.parcels)
   held = docket.parcels_in_open_case(edit tx, number)
-  docket.check_all_held(wanted.parcels, held)
-  if wanted.parcels.size == held.size {
+  docket.check_all_held(parcels, held)
+  if parcels.size == held.size {
     fail error.conflict("at least one parcel has to stay in the case", code: "nothing_left")
   }
 
   title: Name = wanted.title else "Severed from case {number.value}"
-  carried = exhibits.labels_for_new_case(edit tx, wanted.parcels)
-  opened = docket.move_to_new_case(edit tx, clerk, title, :severance, wanted.parcels)
+  carried = exhibits.labels_for_new_case(edit tx, parcels)
+  opened = docket.move_to_new_case(edit tx, clerk, title, :severance, parcels)
   exhibits.enter(edit tx, clerk, opened, carried)
   cases.opened(opened)
 }
