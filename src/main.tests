@@ -821,6 +821,82 @@ test "the database's key for a parcel is also its plainest spelling" {
   })
 }
 
+// ## A docket from before spellings were compared
+
+const exact_migrations = database.Migrations.steps[..33]
+
+// Case 1 has 4-1, and case 2 has 04-1 and 05-1. Ana has an interest in a third spelling of the
+// first two. The block makes it one transaction.
+const older_rows: Sql = """
+  do $$ begin
+  update commission set quorum = 1;
+  insert into commissioner (name, name_key) values ('Ana', 'ana'), ('Ben', 'ben');
+  insert into party (name, name_key) values ('O''Neil', 'o''neil'), ('O’Neil', 'o’neil');
+  insert into docket_case (title, origin) values ('To urban', 'petition'), ('To rural', 'petition');
+  insert into parcel values ('4-1', 1), ('04-1', 2), ('05-1', 2);
+  insert into placement select petition, number from parcel;
+  insert into party_position select number, petition, 'support', true from parcel;
+  insert into exhibit (title, filed_in, filed_as) values ('Deed', 2, 'A');
+  insert into exhibit_parcel values (1, '04-1');
+  insert into exhibit_label values (2, 1, 'A');
+  insert into interest (commissioner, parcel, nature) values (1, '004-1', 'Owns it');
+  end $$
+  """
+
+fn with_older_docket(scene: fn()) {
+  test_db.run(main, exact_migrations, inserts: [older_rows], scene)
+}
+
+test "two spellings on an older docket stay two parcels, and a third finds neither" {
+  with_older_docket(() => {
+    expect now_in("4-1") == 1 and now_in("04-1") == 2 and now_in("5.01") == 2
+    expect anonymous().get("/cases/2/exhibits/A").json_at("parcels") == `["04-1"]`
+    expect eligible_in(look_up(1)) == ["Ben"] and eligible_in(look_up(2)) == ["Ben"]
+
+    expect anonymous().get("/parcels/004-1").status() == 404
+    expect take_position(2, "oppose", "004-1").status() == 404
+    expect refusal(sever(2, ["004-1"])) == "409 not_in_case"
+    expect refusal(file_exhibit(1, "B", "Map", ["04-1"])) == "409 not_in_case"
+    for again in ["004-1", "4-1", "04-1", "5-1"] {
+      expect refusal(petition(1, [again])) == "409 parcel_taken"
+    }
+
+    expect refused_by("insert into parcel (number, petition) values ('004-1', 1)")
+      == "parcel_has_one_spelling"
+  })
+}
+
+test "two such parcels can be joined, named in one list, and severed together or apart" {
+  with_older_docket(() => {
+    expect consolidate([1, 2]).json_at("parcels") == `["04-1","05-1","4-1"]`
+    expect file_exhibit(3, "B", "Map", ["4-1", "04-1"]).status() == 201
+    expect sever(3, ["4-1", "04-1"]).json_at("parcels") == `["04-1","4-1"]`
+    expect take_position(1, "oppose", "04-1").status() == 204
+
+    severed = sever(4, ["04-1"])
+    expect positions_in(severed) == ["O'Neil oppose 04-1", "O’Neil support 04-1"]
+    expect exhibits_in(severed) == ["A Deed", "B Map"]
+    expect look_up(4).json_at("parcels") == `["4-1"]` and exhibits_in(look_up(4)) == ["B Map"]
+  })
+}
+
+const older_consolidation: Sql = """
+  do $$ begin
+  insert into docket_case (title, origin) values ('Both', 'consolidation');
+  update placement set went_to = 3;
+  insert into placement select 3, number from parcel;
+  insert into exhibit_label values (3, 1, 'A');
+  insert into interest (commissioner, parcel, nature) values (2, '5-1', 'Owns it');
+  end $$
+  """
+
+test "an older consolidation stands, though its commissioners' interests now count" {
+  test_db.run(main, exact_migrations, inserts: [older_rows, older_consolidation], () => {
+    expect look_up(3).text_at("status") == "open" and eligible_in(look_up(3)).is_empty()
+    expect sever(3, ["4-1"]).status() == 201
+  })
+}
+
 // ## Against a model
 
 type Steps = List<model.Step> where it.size <= 24
