@@ -1,4 +1,5 @@
 // These tests run the real server beside an empty database, on a simulated network and clock.
+import json
 import random
 import sql
 import tasks
@@ -818,6 +819,26 @@ test "the database's key for a parcel is also its plainest spelling" {
     with db.Pool = db.new_pool(), db.Db = test_db.of_scene() {
       expect db.all<Text>("select parcel_key(unnest({each(plain, typed)}::text[]))") == plain
     }
+  })
+}
+
+// ## Apostrophes
+
+// The names that a search for parties finds.
+fn parties_found(part: Str) -> List<Text> {
+  doc = json.parse(anonymous().get("/parties?name={part.percent_encode()}").body)
+  doc.at("items").items().map(party => party.at("name").text())
+}
+
+test "a party can't be registered again with another apostrophe" {
+  with_server(() => {
+    set_up_neighbors()
+    for again in ["O’Neil", "oʻneil"] {
+      expect refusal(admin().post("/parties", named(again))) == "409 name_taken"
+    }
+
+    expect admin().post("/parties", named("ONeil")).status() == 201
+    expect parties_found("O’Neil") == ["O'Neil"]
   })
 }
 
