@@ -10,8 +10,6 @@
   who has a position on one of them, on either side. It always disqualifies, with no waiver.
 - **Must consolidated petitions be neighbors?** The service has no map, so that's left to the clerk.
 - **Is the whole docket public?** It's taken to be, including parties' names and declared interests.
-- **What identifies a party?** Only its name. So two people called John Smith can't both be entered as
-  that, while `O'Neil` and `O’Neil` are two parties, and an interest in one doesn't cover the other.
 - **May a clerk correct a mistake?** No route renames or merges parties, or takes back a petition or an
   exhibit, so a parcel that was mistyped stays on the docket.
 - **Should the public's lookups be rate limited?** They aren't. The largest case is a reply of up to
@@ -64,5 +62,9 @@
   may name both. A third spelling finds neither and can't be petitioned for, and an interest in any
   spelling covers both. Consolidations that were made before an interest counted still stand.
 - Names, titles and an interest's nature are one line of up to 200 characters. Two parties, or two
-  commissioners, can't have names that differ only in case or in how much space is between words.
+  commissioners, can't have names that differ only in case, in how much space is between words, or in
+  which of U+0027, U+0060, U+2018, U+2019, U+02BB and U+02BC is the apostrophe. The search for parties
+  ignores the same differences, and each name is shown as it was typed.
+- Names on an older docket that differ only in their apostrophes stay separate, and a search finds
+  them all.
 - A case holds at most 500 parcels, 2,000 exhibits (counting former ones) and 20,000 positions.

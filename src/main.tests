@@ -842,6 +842,46 @@ test "a party can't be registered again with another apostrophe" {
   })
 }
 
+test "a name is taken whichever apostrophes it's typed with, and is shown as it was first typed" {
+  (path, first) = (each("/parties", "/commissioners"), each(spellings.apostrophes))
+  with_server(() => {
+    name = "Ka{first}iu O{first}Neil"
+    expect admin().post(path, named(name)).text_at("name") == name
+    for left in spellings.apostrophes {
+      for right in spellings.apostrophes {
+        expect refusal(admin().post(path, named("KA{left}IU o{right}neil"))) == "409 name_taken"
+      }
+    }
+
+    for mark in spellings.other_marks {
+      expect admin().post(path, named("Ka{first}iu O{mark}Neil")).status() == 201
+    }
+  })
+}
+
+test "a search with any apostrophe finds the names with any of them, and no others" {
+  with_server(() => {
+    alike = spellings.apostrophes.map(mark => "O{mark}Neil {Int(mark.char_list()[0])}")
+    others = spellings.other_marks.map(mark => "O{mark}Neil")
+    for name in alike + others { _ = add_party(name) }
+    for mark in spellings.apostrophes {
+      expect parties_found("o{mark}neil") == alike and parties_found(mark) == alike
+    }
+
+    for name in others { expect parties_found(name) == [name] }
+    expect parties_found("neil") == alike + others and parties_found("o_neil").is_empty()
+  })
+}
+
+test "of several spellings of a name that are sent at once, only one is entered" {
+  path = each("/parties", "/commissioners")
+  with_server(() => {
+    replies = tasks.map(spellings.apostrophes, mark => admin().post(path, named("O{mark}Neil")))
+    expect replies.filter(reply => reply.status() != 201).map(refusal)
+      == List.filled(5, "409 name_taken")
+  })
+}
+
 // ## A docket from before spellings were compared
 
 const exact_migrations = database.Migrations.steps[..33]

@@ -28,3 +28,23 @@ pub fn respell_parcel(edit rng: Rng, plain: Str) -> Text {
 
   typed
 }
+
+pub const apostrophes: List<Text> = [
+  "\u{27}",
+  "\u{60}",
+  "\u{2018}",
+  "\u{2019}",
+  "\u{2bb}",
+  "\u{2bc}",
+]
+
+// These look much the same, but each makes another name.
+pub const other_marks: List<Text> = [
+  "",
+  "\"",
+  "\u{b4}",
+  "\u{2b9}",
+  "\u{2bd}",
+  "\u{201b}",
+  "\u{2032}",
+]
