@@ -51,7 +51,7 @@ fn appoint(admin: Admin, edit tx: Tx, new: Appointment) -> Created<Commissioner>
   appointed = tx.execute_one<Commissioner>("""
     insert into {access.commissioners_for(admin)} (name, name_key)
     values ({new.name}, {names.key(new.name)})
-    on conflict (name_key) do nothing returning *
+    on conflict do nothing returning *
     """)
     else fail error.conflict("a commissioner already has that name", code: "name_taken")
 

@@ -323,5 +323,41 @@ pub Migrations is db.Schema {
         analyze parcel
         """,
     ),
+
+    // In a name, all of these are one character with U+0027. Names that were already entered
+    // twice stay separate, with a `twin` as for parcels.
+    db.step(
+      "create_plain_apostrophes",
+      """
+        create function plain_apostrophes(name text) returns text language sql immutable parallel safe
+          return translate(name, U&'\\0060\\2018\\2019\\02BB\\02BC', repeat(U&'\\0027', 5))
+        """,
+    ),
+    db.step(
+      "index_party_by_plain_name",
+      """
+        alter table party add column twin bigint not null default 0;
+        update party set twin = ranked.twin
+          from (
+            select id,
+              row_number() over (partition by plain_apostrophes(name_key) order by id) - 1 as twin
+            from party) ranked
+          where ranked.id = party.id and ranked.twin > 0;
+        create unique index party_has_one_spelling on party (plain_apostrophes(name_key), twin)
+        """,
+    ),
+    db.step(
+      "index_commissioner_by_plain_name",
+      """
+        alter table commissioner add column twin bigint not null default 0;
+        update commissioner set twin = ranked.twin
+          from (
+            select id,
+              row_number() over (partition by plain_apostrophes(name_key) order by id) - 1 as twin
+            from commissioner) ranked
+          where ranked.id = commissioner.id and ranked.twin > 0;
+        create unique index commissioner_has_one_spelling on commissioner (plain_apostrophes(name_key), twin)
+        """,
+    ),
   ]
 }

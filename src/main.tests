@@ -941,6 +941,22 @@ test "two such parcels can be joined, named in one list, and severed together or
   })
 }
 
+test "names on an older docket that now match stay separate, and a search finds them all" {
+  seats: Sql =
+    "insert into commissioner values (8, 'Ka’i', 'ka’i', false), (9, 'Kaʻi', 'kaʻi', false)"
+  test_db.run(main, exact_migrations, inserts: [older_rows, seats], () => {
+    for mark in spellings.apostrophes {
+      expect parties_found("O{mark}Neil") == ["O'Neil", "O’Neil"]
+      expect refusal(admin().post("/parties", named("O{mark}Neil"))) == "409 name_taken"
+      expect refusal(admin().post("/commissioners", named("Ka{mark}i"))) == "409 name_taken"
+    }
+
+    _ = (helpers.set_sitting(8, true), helpers.set_sitting(9, true), declare_in_party(9, 2))
+    expect eligible_in(look_up(1)) == ["Ben", "Ka’i", "Kaʻi"]
+    expect eligible_in(look_up(2)) == ["Ben", "Ka’i"]
+  })
+}
+
 const older_consolidation: Sql = """
   do $$ begin
   insert into docket_case (title, origin) values ('Both', 'consolidation');

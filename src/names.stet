@@ -9,7 +9,8 @@ fn is_one_line(text: Str) -> Bool {
 }
 
 // Two names have the same key if they differ only in case, in spacing, in invisible characters or
-// in how accents were typed.
+// in how accents were typed. The database compares keys by `plain_apostrophes`, which also covers
+// those that it stored before apostrophes were treated alike.
 pub fn key(name: Str) -> Text {
   visible = unicode.split_where(name, unicode.is_default_ignorable).join("")
   words = unicode.split_where(visible, c => c.is_space()).filter(word => not word.is_empty())

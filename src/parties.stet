@@ -21,7 +21,8 @@ data Search is http.Query { name: Name? = none }
 fn search(_: Anyone, wanted: Search, paging: owned.Wanted<100>) -> Page<Party> {
   var found = access.parties()
   if wanted.name is some(part) {
-    found = found.where("name_key like '%' || {db.escape_like(names.key(part))} || '%'")
+    pattern = "%{db.escape_like(names.key(part))}%"
+    found = found.where("plain_apostrophes(name_key) like plain_apostrophes({pattern})")
   }
 
   db.page<Party>(found, "id", paging.page())
@@ -33,7 +34,7 @@ fn register(clerk: Clerk, edit tx: Tx, new: NewParty) -> Created<Party> {
   party = tx.execute_one<Party>("""
     insert into {access.parties_for(clerk)} (name, name_key)
     values ({new.name}, {names.key(new.name)})
-    on conflict (name_key) do nothing returning *
+    on conflict do nothing returning *
     """)
     else fail error.conflict("a party already has that name", code: "name_taken")
 
