@@ -21,8 +21,13 @@ data Search is http.Query { name: Name? = none }
 fn search(_: Anyone, wanted: Search, paging: owned.Wanted<100>) -> Page<Party> {
   var found = access.parties()
   if wanted.name is some(part) {
+    // The first test is only for speed. It lets any character stand for an apostrophe, so that few
+    // keys have to be converted for the second.
     pattern = "%{db.escape_like(names.key(part))}%"
-    found = found.where("plain_apostrophes(name_key) like plain_apostrophes({pattern})")
+    found = found.where("""
+      name_key like replace(plain_apostrophes({pattern}), '''', '_')
+      and plain_apostrophes(name_key) like plain_apostrophes({pattern})
+      """)
   }
 
   db.page<Party>(found, "id", paging.page())
