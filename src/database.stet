@@ -320,7 +320,7 @@ pub Migrations is db.Schema {
             from parcel) ranked
           where ranked.number = parcel.number and ranked.twin > 0;
         create unique index parcel_has_one_spelling on parcel (parcel_key(number), twin);
-        analyze parcel
+        do $$ begin if exists (select 1 from parcel) then analyze parcel; end if; end $$
         """,
     ),
 
