@@ -1,19 +1,7 @@
 # Notes
 
 ## Open questions for the owner
-- **How many commissioners are enough?** The spec doesn't say. The quorum is a fixed number that
-  the admin sets, and it starts at 5. It doesn't shrink when commissioners step aside or leave.
-- **What happens when a case is decided or withdrawn?** The spec says that each parcel belongs to
-  exactly one open case, and names no way off the docket. So there is none: a case closes only by
-  being consolidated, and a parcel can't be petitioned for twice.
-- **What counts as an interest?** Here it's an interest in one of a case's parcels, or in any party
-  who has a position on one of them, on either side. It always disqualifies, with no waiver.
-- **Must consolidated petitions be neighbors?** The service has no map, so that's left to the clerk.
-- **Is the whole docket public?** It's taken to be, including parties' names and declared interests.
-- **May a clerk correct a mistake?** No route renames or merges parties, or takes back a petition or an
-  exhibit, so a parcel that was mistyped stays on the docket.
-- **Should the public's lookups be rate limited?** They aren't. The largest case is a reply of up to
-  20 MB, and 200 clients who keep asking for it make other lookups wait about 10 s.
+None.
 
 ## Rules that must always hold
 1. Each parcel belongs to exactly one open case. No petition brings it onto the docket a second time
@@ -31,6 +19,11 @@
 8. Every case, parcel, party and exhibit on a docket from an earlier version is still found as it was.
 
 ## Other rules
+- The quorum is a fixed number that the admin sets, and it starts at 5.
+- An interest in one of a case's parcels, or in any party with a position on one of them, on either
+  side, disqualifies without waiver.
+- Whether petitions are neighbors is for the clerk to judge.
+- The whole docket is public, including parties' names and declared interests.
 - A consolidation closes its cases and opens one with a new number. A severance opens a case for the
   parcels that are named, and the rest keep their number. At least one parcel has to stay.
 - A consolidation with no title is named for its cases' numbers, or for their count if those don't fit.

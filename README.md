@@ -3,7 +3,7 @@
 A commission's docket service, as an HTTP API on Postgres. Clerks consolidate petitions to reclassify
 land, or sever parcels for a hearing of their own. The service rebuilds each case's parties,
 positions and exhibits, and works out which commissioners must step aside. Anyone can look up a
-former case number or exhibit label. NOTES.md has the rules, and the questions that SPEC.md leaves open.
+former case number or exhibit label. NOTES.md has the rules that SPEC.md leaves open.
 
 ## Running it
 Postgres 14 or later has to be installed. This builds the server and runs it on a development database:
@@ -69,13 +69,37 @@ the same `Idempotency-Key` header isn't done twice. An error has an `error` sent
 the docket refused: `no_quorum`, `case_closed`, `case_too_large`, `parcel_taken`, `not_in_case`,
 `nothing_left`, `label_taken`, `name_taken` or `is_petitioner` (409), or `unknown_party` (422).
 
+## Spellings
+Every route takes any spelling of a parcel. Two numbers are the same parcel if they differ only in case,
+in leading zeros in any run of digits, or in which of hyphen, period and colon stands in a place, as
+`4-8-003:034` and `04.8.3.34` do. **Any other difference makes another parcel,** and nothing warns of it:
+`4-1` isn't `41`, `4-10` or `4-1-0`, and an interest in one doesn't cover the others.
+
+A party is known by its name, so the clerk tells two John Smiths apart by adding to it, as in
+`John Smith (Hilo)`. Parties' and commissioners' names are compared without regard to case, the amount of
+space, invisible characters, how an accent was typed, or which of U+0027, U+0060, U+2018, U+2019, U+02BB
+and U+02BC is the apostrophe. **Any other difference makes another party** or commissioner: `ONeil`,
+`O Neil` and `O´Neil` (U+00B4) aren't `O'Neil`.
+
+Two spellings that an older docket already holds stay separate. Each such parcel is named by its exact
+spelling, and an interest in any spelling covers both. An interest in one such party doesn't cover the
+other, so declare it in each.
+
+## What it doesn't do
+- Deciding a case, withdrawing it and correcting a mistake aren't offered yet.
+- It has no rate limits. They belong in front of the service.
+- `/healthz` says only that the server is running, and not that the database is.
+
 ## How the rules are checked
 **Proved**
 
 A proof doesn't see what a SQL statement does, so these start from the rows that the queries return.
 - Of the commissioners, interests, parcels and parties that were read from the database, exactly
   those commissioners with an interest in one of the parcels or parties step aside, and the panel has
-  a quorum exactly when enough remain (src/recusal.stet and src/commission.stet).
+  a quorum exactly when enough remain (src/recusal.stet and src/commission.stet). Parcels are compared
+  there by a key. That all spellings of a parcel have one key, which no other has, is only tested.
+- Of the parcels that were found with a number's key, an exact spelling names its own, and any other
+  names one only if there's just one (src/docket.stet). Finding them is only tested.
 - A consolidation only moves parcels after the panel for those same parcels was found to have a
   quorum (src/regrouping.stet).
 - A label is chosen for each exhibit that was found for a new case. It's the plain one if the exhibit
@@ -94,9 +118,11 @@ A proof doesn't see what a SQL statement does, so these start from the rows that
 A rule that was added to a database in use covers its writes from then on.
 - Each parcel is in exactly one case, and its stay in a case is never changed or erased once it has
   left. A write by hand could still add an earlier stay that never happened.
+- A new parcel, party or commissioner isn't another spelling of one that's there. A write by hand could
+  still add one, by setting the `twin` column that keeps an older docket's spellings apart.
 - A case only gets parcels as it opens, and only a consolidation gets them from several cases.
-- A consolidation has a quorum, which is worked out a second time, in SQL. This is also what stops one
-  that loses its quorum while it's under way.
+- A consolidation has a quorum, which is worked out a second time, in SQL, for any spelling of its
+  parcels. This is also what stops one that loses its quorum while it's under way.
 - A position can't be moved to another parcel or party. A parcel has at most one petitioner, whose
   support can't be changed or deleted.
 - A declared interest can be withdrawn, but not deleted, changed or revived.
@@ -110,12 +136,17 @@ A rule that was added to a database in use covers its writes from then on.
 - Those are compared with a plain model (src/model.tests), over generated histories of petitions,
   exhibits, positions, interests, seats, quorums, consolidations and severances. That covers each
   preview, case, parcel's trail and exhibit, and the search by label, but not times or cases' titles.
+  Each step spells its parcels a new way.
   src/histories.tests lists the rare situations that the histories have to reach.
+- Which spellings are the same: parcels' keys, in the server and in SQL, on every number of up to five
+  characters from a small alphabet, and every pair of apostrophes.
+- That an older docket's cases, parcels, parties and exhibits are still found, on examples.
 - That a petition records its petitioner, how labels are written and read, cases' titles, which role
   may use which route, and the limits on a case's size.
 - That nothing is saved with a clerk's token once the admin is told that it's revoked or replaced.
-- Clerks who act at once, including a consolidation that races a declaration, a position, an unseating
-  or a higher quorum, and one that's retried after a crash or a lost reply.
+- Clerks who act at once, including two who enter different spellings, a consolidation that races a
+  declaration, a position, an unseating or a higher quorum, and one that's retried after a crash or a
+  lost reply.
 - The largest case, which test/largest.py takes through the built server (it needs Python and psql).
 - That the largest moves take under 10 s, however old Postgres's statistics are. slow/moves.py takes
   about five minutes, so the gate leaves it out. Run it after changing a query or a database rule.
