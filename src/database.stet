@@ -306,7 +306,7 @@ pub Migrations is db.Schema {
 
     // No two parcels have the same `ParcelNumber.key`, except those that did before it was
     // compared. They stay, and `twin` counts how many of them came earlier. For any new parcel
-    // it's 0.
+    // it's 0. Postgres needs statistics to choose the index, but plans badly from an empty table's.
     db.step(
       "index_parcel_by_key",
       """
@@ -324,7 +324,7 @@ pub Migrations is db.Schema {
         """,
     ),
 
-    // In a name, all of these are one character with U+0027. Names that were already entered
+    // In a name, these five characters are the same as U+0027. Names that were already entered
     // twice stay separate, with a `twin` as for parcels.
     db.step(
       "create_plain_apostrophes",

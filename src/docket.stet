@@ -39,6 +39,7 @@ pub fn identify_all(edit tx: Tx, typed: ParcelList) -> List<ParcelNumber> {
   parcels
 }
 
+// Like `identify_all`, for the parcel in a path.
 pub fn identify(edit tx: Tx, typed: ParcelNumber) -> ParcelNumber {
   identify_all(edit tx, [typed])[0]
 }
