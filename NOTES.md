@@ -4,19 +4,24 @@
 None.
 
 ## Rules that must always hold
-1. Each parcel belongs to exactly one open case. No petition brings it onto the docket a second time
-   under another spelling.
-2. A party's support or opposition stays tied to its parcel, wherever that parcel goes.
+1. A parcel is in exactly one open case from each petition until its case ends, and otherwise in none.
+   No petition brings it onto the docket a second time under another spelling.
+2. A party's support or opposition stays tied to its parcel, wherever that parcel goes, until its case
+   ends. It never passes to a later petition.
 3. A commissioner with a declared interest in a case is never counted among those who can decide it,
    or toward its quorum, however the parcel was spelled.
 4. A consolidation is refused, and changes nothing, if too few eligible commissioners would remain.
 5. No two exhibits in a case share a label, and an exhibit is in every case that has one of its
-   parcels.
+   parcels under the petition that it was filed under, and in no other.
 6. A former case number always shows where each parcel went, and a former label always finds its
    exhibit.
 7. Only clerks and the admin change the docket. Once the admin is told that a token has been revoked
    or replaced, nothing that was sent with it is saved.
 8. Every case, parcel, party and exhibit on a docket from an earlier version is still found as it was.
+9. No motion is recorded without a quorum present, or with anyone who wasn't eligible as the case ended,
+   even when clerks act at once.
+10. Nothing done later changes an ended case's votes, outcomes, parcels, parties, positions, exhibits or
+    panel.
 
 ## Other rules
 - The quorum is a fixed number that the admin sets, and it starts at 5.
@@ -29,13 +34,28 @@ None.
 - A consolidation with no title is named for its cases' numbers, or for their count if those don't fit.
 - One clerk's writes take turns, and revoking their token waits for those that are under way.
 - Case numbers rise, but may have gaps.
-- Only a consolidation is refused for want of a quorum. A petition, a severance, a position or a
-  declaration is accepted, and the case then shows that it has none.
-- A panel is always worked out as things stand now. A withdrawn interest or position no longer
+- Only a consolidation or a decision is refused for want of a quorum. A petition, a severance, a
+  position, a declaration or a withdrawal is accepted, and the case then shows that it has none.
+- An open case's panel is worked out as things stand now. A withdrawn interest or position no longer
   disqualifies anyone, and a commissioner who isn't sitting is neither eligible nor recused.
+- A case ends when it's decided or withdrawn, as a whole. To end only some parcels, sever them first.
+- A decision puts each of the case's parcels in exactly one motion to approve. Those who vote or abstain
+  on a motion are present, and it's approved if more than half of them say aye. So a tie is a denial.
+- Someone who is recused from any part of a case can't be present for any of its motions.
+- A decision gets the first of these that applies to any of its motions: 400, 404 or `case_closed`,
+  `not_in_case`, `parcels_left`, `not_eligible`, `no_quorum`.
+- A motion shows its parcels and votes in the order that they were sent, with the docket's spellings.
+- An ended case's exhibits keep their labels as current there. Ending it again, filing in it, severing it,
+  consolidating it or previewing that gets `case_closed`. So does ending a consolidated case, and
+  setting or deleting any party's position on a parcel whose last case has ended.
+- Once a parcel's case has ended, anyone may petition for it again. It comes without the earlier
+  petitioner, positions and exhibits. Interests in the land still count, but one in an earlier party
+  counts only if that party has a position in the new case.
+- A parcel's `trail` and `outcomes` cover all of its petitions. In a case's `former_parcels`, `now_in` is
+  where that same petition for the parcel is now, or where it ended.
 - An interest may be declared in a parcel that isn't on the docket yet. It stays on record once it's
   withdrawn. Only a party's latest position on a parcel is kept.
-- A petitioner always supports each parcel of their own petition, and can't withdraw.
+- A petitioner always supports each parcel of their own petition, and can't withdraw that support.
 - An exhibit's parcels are fixed when it's filed. It's in both halves of a severed case if it concerns
   both, and appears once if they're joined again.
 - When exhibits with the same label meet in a consolidation, each gets the number of the case that
@@ -50,14 +70,15 @@ None.
 - Two numbers are the same parcel if they differ only in case, in leading zeros in any run of digits,
   or in which of hyphen, period and colon stands in a place. A run of zeros is `0`.
 - Every route takes any spelling of a parcel, but a list can't name one twice. A parcel is shown as its
-  petition spelled it, and an interest as it was declared.
+  first petition spelled it, and an interest as it was declared.
 - An older docket may hold two spellings as two parcels. Each is named by its exact spelling, so a list
   may name both. A third spelling finds neither and can't be petitioned for, and an interest in any
   spelling covers both. Consolidations that were made before an interest counted still stand.
-- Names, titles and an interest's nature are one line of up to 200 characters. Two parties, or two
-  commissioners, can't have names that differ only in case, in how much space is between words, or in
-  which of U+0027, U+0060, U+2018, U+2019, U+02BB and U+02BC is the apostrophe. The search for parties
-  ignores the same differences, and each name is shown as it was typed.
+  A new petition may name just one of the two, once neither is in an open case.
+- Names, titles, an interest's nature and a withdrawal's reason are one line of up to 200 characters.
+- Two parties, or two commissioners, can't have names that differ only in case, in how much space is
+  between words, or in which of U+0027, U+0060, U+2018, U+2019, U+02BB and U+02BC is the apostrophe. The
+  search for parties ignores the same differences, and each name is shown as it was typed.
 - Names on an older docket that differ only in their apostrophes stay separate, and a search finds
   them all.
 - A case holds at most 500 parcels, 2,000 exhibits (counting former ones) and 20,000 positions.
