@@ -119,8 +119,17 @@ pub type Placements {}
 Placements is tables.Shared { name = "placement" }
 
 pub fn placements() -> sql.Rows<Placements> { Placements.rows().read_only() }
-pub fn current_placements() -> sql.Rows<Placements> { placements().where("went_to is null") }
 pub fn placements_for(_: Clerk) -> sql.Writable<Placements, sql.Everyone> { Placements.rows() }
+
+// The stays that no other follows: those in open cases, and those in cases that have ended.
+pub fn last_placements() -> sql.Rows<Placements> { placements().where("went_to is null") }
+pub fn current_placements() -> sql.Rows<Placements> { last_placements().where("outcome is null") }
+
+pub type Endings {}
+Endings is tables.Shared { name = "ending" }
+
+pub fn endings() -> sql.Rows<Endings> { Endings.rows().read_only() }
+pub fn endings_for(_: Clerk) -> sql.Writable<Endings, sql.Everyone> { Endings.rows() }
 
 // ## Positions
 

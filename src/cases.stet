@@ -8,6 +8,7 @@ import server/owned
 import server/verbs { Verbs }
 import ./access { CaseNumber, Clerk }
 import ./docket { Origin }
+import ./endings
 import ./names { ParcelNumber }
 import ./positions
 import ./exhibits
@@ -20,7 +21,7 @@ pub fn add_routes(edit router: http.Router<access.User>) {
   router.query("GET /parcels/:parcel", show_parcel)
 }
 
-pub type Status = open | consolidated
+pub type Status = open | consolidated | decided | withdrawn
 pub Status is Json
 pub Status is Row
 
@@ -37,7 +38,10 @@ fn headings() -> sql.Rows<Heading> {
     select number, title, origin, opened_at,
       case when exists (
         select 1 from {access.current_placements()} held where held.case_number = docket_case.number)
-      then 'open' else 'consolidated' end as status
+      then 'open' else coalesce(
+        (select ended.status from {access.endings()} ended where ended.case_number = docket_case.number),
+        'consolidated')
+      end as status
     from {access.cases()}
     """
 }
@@ -50,7 +54,8 @@ fn list(_: Anyone, filter: Filter, paging: owned.Wanted<100>) -> Page<Heading> {
   db.page<Heading>(rows, "number", paging.page())
 }
 
-// A consolidated case has only former parcels and exhibits, and no parties or panel.
+// A consolidated case has only former parcels and exhibits, and no parties or panel. One that was
+// decided or withdrawn stays as it then stood.
 pub data Case {
   number: CaseNumber,
   title: Text,
@@ -65,26 +70,28 @@ pub data Case {
   exhibits: List<exhibits.ExhibitInCase>,
   former_exhibits: List<exhibits.ExhibitInCase>,
   panel: recusal.Panel?,
+  ended_at: Moment?,
+  reason: Text?,
 }
 
 pub Case is Json { writes_null = true }
 
 fn show(_: Anyone, edit tx: Tx, number: CaseNumber) -> Case { error.found(find(edit tx, number)) }
 
-// What a change that opens a case returns. Only the number is kept for a repeated request, since a
-// whole case can be too large to keep, and `show_opened` makes the reply from that.
-pub type Opened = http.Noted<db.NoNote, CaseNumber>
+// What a change that opens or ends a case returns. Only the number is kept for a repeated request,
+// since a whole case can be too large to keep, and `show_changed` makes the reply from that.
+pub type Changed = http.Noted<db.NoNote, CaseNumber>
 
-pub fn opened(number: CaseNumber) -> Opened { http.Noted { note: (), reply: number } }
+pub fn changed(number: CaseNumber) -> Changed { http.Noted { note: (), reply: number } }
 
-pub fn show_opened(_: Clerk, edit tx: Tx, number: CaseNumber) -> Created<Case>? {
+pub fn show_changed(_: Clerk, edit tx: Tx, number: CaseNumber) -> Created<Case>? {
   Created(try find(edit tx, number))
 }
 
 fn find(edit tx: Tx, number: CaseNumber) -> Case? {
   heading = try tx.one<Heading>("select * from {headings()} heading where number = {number}")
   parcels = docket.parcels_in(edit tx, number)
-  is_open = heading.status == :open
+  ending = if heading.status is :decided | :withdrawn { endings.of(edit tx, number) } else { none }
   every_exhibit = exhibits.ever_in(edit tx, number)
   current = Set.of(exhibits.concerning(edit tx, parcels))
 
@@ -95,20 +102,43 @@ fn find(edit tx: Tx, number: CaseNumber) -> Case? {
     opened_at: heading.opened_at,
     status: heading.status,
     formed_from: docket.sources_of(edit tx, number),
-    consolidated_into: if is_open { none } else { docket.last_destination(edit tx, number) },
+    consolidated_into: if heading.status == :consolidated {
+      docket.last_destination(edit tx, number)
+    } else {
+      none
+    },
     parcels,
     former_parcels: docket.departures_from(edit tx, number),
     parties: positions.parties_to(edit tx, parcels),
     exhibits: every_exhibit.filter(exhibit => current.has(exhibit.id)),
     former_exhibits: every_exhibit.filter(exhibit => not current.has(exhibit.id)),
-    panel: if is_open { commission.panel_for(edit tx, parcels) } else { none },
+    panel: if heading.status == :open {
+      commission.panel_for(edit tx, parcels)
+    } else {
+      ending?.panel.value
+    },
+    ended_at: ending?.ended_at,
+    reason: ending?.reason,
   }
 }
 
-data Parcel is Json { parcel: ParcelNumber, now_in: CaseNumber, trail: List<CaseNumber> }
+data Parcel {
+  parcel: ParcelNumber,
+  now_in: CaseNumber?,
+  trail: List<CaseNumber>,
+  outcomes: List<docket.Disposal>,
+}
+
+Parcel is Json { writes_null = true }
 
 fn show_parcel(_: Anyone, edit tx: Tx, parcel: ParcelNumber) -> Parcel {
   number = docket.identify(edit tx, parcel)
   trail = docket.trail_of(edit tx, number)
-  Parcel { parcel: number, now_in: error.found(trail.last()), trail }
+  if trail.is_empty() { fail error.not_found() }
+  Parcel {
+    parcel: number,
+    now_in: docket.case_holding(edit tx, number),
+    trail,
+    outcomes: docket.outcomes_of(edit tx, number),
+  }
 }

@@ -359,5 +359,33 @@ pub Migrations is db.Schema {
         create unique index commissioner_has_one_spelling on commissioner (plain_apostrophes(name_key), twin)
         """,
     ),
+
+    // A case ends when it's decided or withdrawn. Its panel is kept as it then stood, since seats,
+    // interests and the quorum go on changing. An older build would take an ended case for an open
+    // one, so it must not start.
+    db.step(
+      "create_ending",
+      """
+        create table ending (
+          case_number bigint primary key references docket_case,
+          status text not null check (status in ('decided', 'withdrawn')),
+          reason text check ((reason is not null) = (status = 'withdrawn')),
+          panel jsonb not null,
+          ended_at timestamptz not null default now())
+        """,
+    ).block_rollback(),
+
+    // A parcel stays in the case that it ended in, but with an outcome that stay is no longer open.
+    db.step(
+      "add_placement_outcome",
+      """
+        alter table placement
+          add column outcome text check (outcome in ('approved', 'denied', 'withdrawn')),
+          add constraint outcome_is_in_last_case check (outcome is null or went_to is null);
+        drop index parcel_in_one_case;
+        create unique index parcel_in_one_case on placement (parcel)
+          where went_to is null and outcome is null
+        """,
+    ),
   ]
 }

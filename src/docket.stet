@@ -1,4 +1,4 @@
-// Which case each parcel is in. A case is open for as long as it holds a parcel.
+// Which case each parcel is in. A case is open for as long as it holds a parcel with no outcome.
 import error
 import json { Json }
 import sql { Row }
@@ -11,6 +11,11 @@ import ./names { Name, ParcelKey, ParcelNumber }
 pub type Origin = petition | consolidation | severance
 pub Origin is Json
 pub Origin is Row
+
+// How a petition for a parcel ended.
+pub type Outcome = approved | denied | withdrawn
+pub Outcome is Json
+pub Outcome is Row
 
 // The parcels that a request names, as they were typed. Pass them through `identify_all`.
 pub type ParcelList = List<ParcelNumber>
@@ -132,25 +137,47 @@ fn place(edit tx: Tx, clerk: Clerk, parcels: [ParcelNumber], case_number: CaseNu
   )
 }
 
-// The parcels that are in a case now.
+// Ends these parcels' stays in the open case that they're in.
+pub fn give_outcome(edit tx: Tx, clerk: Clerk, parcels: [ParcelNumber], outcome: Outcome) {
+  tx.execute("""
+    update {access.placements_for(clerk)} set outcome = {outcome}
+    where parcel = any({parcels}) and went_to is null and outcome is null
+    """)
+}
+
+// The parcels that are in a case now, or were when it ended.
 pub fn parcels_in(edit tx: Tx, case_number: CaseNumber) -> List<ParcelNumber> {
   tx.all<ParcelNumber>("""
-    select parcel from {access.current_placements()} where case_number = {case_number}
+    select parcel from {access.last_placements()} where case_number = {case_number}
     order by parcel
     """)
 }
 
-// The open case that a parcel is in, or none if it isn't on the docket.
+// The open case that a parcel is in, or none if its last case has ended or it isn't on the docket.
 pub fn case_holding(edit tx: Tx, parcel: ParcelNumber) -> CaseNumber? {
   tx.one<CaseNumber>(
     "select case_number from {access.current_placements()} where parcel = {parcel}"
   )
 }
 
+// Like `case_holding`, for a parcel that's about to be changed. Fails unless it's in an open case.
+pub fn open_case_holding(edit tx: Tx, parcel: ParcelNumber) -> CaseNumber {
+  case_holding(edit tx, parcel) else fail has_ended(error.found(trail_of(edit tx, parcel).last()))
+}
+
+fn has_ended(case_number: CaseNumber) -> error.Error {
+  error.conflict("case {case_number.value} has ended", code: "case_closed")
+}
+
 // Like `parcels_in`, for a case that's about to be changed. Fails unless that case is open.
 pub fn parcels_in_open_case(edit tx: Tx, case_number: CaseNumber) -> List<ParcelNumber> {
-  parcels = parcels_in(edit tx, case_number)
+  parcels = tx.all<ParcelNumber>("""
+    select parcel from {access.current_placements()} where case_number = {case_number}
+    order by parcel
+    """)
+
   if not parcels.is_empty() { return parcels }
+  if not parcels_in(edit tx, case_number).is_empty() { fail has_ended(case_number) }
 
   successor = last_destination(edit tx, case_number)
     else fail error.not_found("there's no case {case_number.value}")
@@ -160,8 +187,8 @@ pub fn parcels_in_open_case(edit tx: Tx, case_number: CaseNumber) -> List<Parcel
   )
 }
 
-// Where the last parcels to leave a case went. A severance never takes them all, so for a closed
-// case this is the one that it was consolidated into.
+// Where the last parcels to leave a case went. A severance never takes them all, so for a
+// consolidated case this is the one that it was consolidated into.
 pub fn last_destination(edit tx: Tx, case_number: CaseNumber) -> CaseNumber? {
   row.required(
     tx.one<CaseNumber?>(
@@ -176,14 +203,15 @@ pub fn check_all_held(named: [ParcelNumber], held: [ParcelNumber]) {
   fail about_parcel(error.conflict("that parcel isn't in this case", code: "not_in_case"), index)
 }
 
-// A parcel that has left a case: the case that it went to next, and the open one that it's in now.
+// A parcel that has left a case: the case that it went to next, and the one that it's in now or
+// ended in.
 pub data Departure is Json, Row { parcel: ParcelNumber, went_to: CaseNumber, now_in: CaseNumber }
 
 pub fn departures_from(edit tx: Tx, case_number: CaseNumber) -> List<Departure> {
   tx.all<Departure>("""
     select past.parcel, past.went_to, present.case_number as now_in
     from {access.placements()} past
-    join {access.current_placements()} present on present.parcel = past.parcel
+    join {access.last_placements()} present on present.parcel = past.parcel
     where past.case_number = {case_number} and past.went_to is not null
     order by past.parcel
     """)
@@ -197,9 +225,19 @@ pub fn sources_of(edit tx: Tx, case_number: CaseNumber) -> List<CaseNumber> {
     """)
 }
 
-// Every case that a parcel has been in, from its petition to the one that it's in now.
+// Every case that a parcel has been in, oldest first.
 pub fn trail_of(edit tx: Tx, parcel: ParcelNumber) -> List<CaseNumber> {
   tx.all<CaseNumber>(
     "select case_number from {access.placements()} where parcel = {parcel} order by case_number"
   )
+}
+
+pub data Disposal is Json, Row { case: CaseNumber, outcome: Outcome }
+
+// What became of each petition for a parcel that has ended, oldest first.
+pub fn outcomes_of(edit tx: Tx, parcel: ParcelNumber) -> List<Disposal> {
+  tx.all<Disposal>("""
+    select case_number as case, outcome from {access.placements()}
+    where parcel = {parcel} and outcome is not null order by case_number
+    """)
 }

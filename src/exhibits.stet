@@ -152,7 +152,7 @@ fn describe(edit tx: Tx, heading: Heading) -> Exhibit {
   )
   citations = tx.all<Citation>("""
     select given.case_number as case, given.label, given.case_number in (
-      select held.case_number from {access.current_placements()} held
+      select held.case_number from {access.last_placements()} held
       where held.parcel = any({parcels})) as is_current
     from {access.labels()} given where given.exhibit_id = {id} order by given.case_number
     """)

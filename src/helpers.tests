@@ -74,6 +74,10 @@ pub fn sever(case_number: Int, parcels: List<Text>) -> Reply {
   admin().post("/cases/{case_number}/severances", json.object().put("parcels", parcels).finish())
 }
 
+pub fn withdraw_case(case_number: Int, reason: Str = "Sale fell through") -> Reply {
+  admin().post("/cases/{case_number}/withdrawal", json.object().put("reason", reason).finish())
+}
+
 pub fn look_up(case_number: Int) -> Reply { anonymous().get("/cases/{case_number}") }
 
 // Appoints commissioners, whose ids count from 1, and sets the quorum.

@@ -14,6 +14,7 @@ import ./cases
 import ./clerks
 import ./commission
 import ./database
+import ./endings
 import ./exhibits
 import ./interests
 import ./parties
@@ -34,6 +35,7 @@ fn add_routes(edit router: http.Router<access.User>) {
   positions.add_routes(edit router)
   exhibits.add_routes(edit router)
   regrouping.add_routes(edit router)
+  endings.add_routes(edit router)
   commission.add_routes(edit router)
   interests.add_routes(edit router)
   router.health("/healthz", () => true)

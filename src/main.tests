@@ -12,7 +12,7 @@ import ./comparison
 import ./helpers {
   add_case, add_clerk, add_party, admin, consolidate, declare_in_parcel, declare_in_party,
   seat_commission, eligible_in, exhibits_in, file_exhibit, look_up, named, petition, positions_in,
-  refusal, sever, take_position, withdraw_interest,
+  refusal, sever, take_position, withdraw_case, withdraw_interest,
 }
 import ./histories
 import ./model
@@ -341,7 +341,8 @@ test "a case shows where each parcel went next, and where it is now" {
     _ = (sever(1, ["P-2", "P-3"]), sever(2, ["P-3"]))
     expect look_up(1).json_at("former_parcels")
       == `[{"parcel":"P-2","went_to":2,"now_in":2},{"parcel":"P-3","went_to":2,"now_in":3}]`
-    expect anonymous().get("/parcels/p-3").body == `{"parcel":"P-3","now_in":3,"trail":[1,2,3]}`
+    expect anonymous().get("/parcels/p-3").body
+      == `{"parcel":"P-3","now_in":3,"trail":[1,2,3],"outcomes":[]}`
     expect anonymous().get("/parcels/P-4").status() == 404
   })
 }
@@ -693,6 +694,70 @@ test "anyone can page through the cases, or just the open ones" {
   })
 }
 
+// ## Withdrawal
+
+// The numbers of the cases that have a status.
+fn listed_as(status: Str) -> List<Int> {
+  doc = json.parse(anonymous().get("/cases?status={status}").body)
+  doc.at("items").items().map(heading => heading.at("number").int())
+}
+
+test "a case is withdrawn with a reason, and needs no quorum" {
+  with_server(() => {
+    _ = (add_case(["P-1", "P-2"]), sever(1, ["P-2"]))
+    for field in ["ended_at", "reason"] { expect look_up(1).json_at(field) == "null" }
+    expect admin().post("/cases/1/withdrawal", "\{}").status() == 400
+    for bad in [" ", "two\nlines", "x".repeat(201)] { expect withdraw_case(1, bad).status() == 400 }
+    expect withdraw_case(9).status() == 404
+
+    wait(24h)
+    ended = withdraw_case(1)
+    expect ended.status() == 201 and ended.body == look_up(1).body
+    expect ended.text_at("status") == "withdrawn" and ended.text_at("reason") == "Sale fell through"
+    expect ended.text_at("ended_at").starts_with("2027-03-02T09:00")
+    expect ended.json_at("parcels") == `["P-1"]` and ended.json_at("panel.has_quorum") == "false"
+    expect ended.json_at("consolidated_into") == "null"
+
+    expect listed_as("withdrawn") == [1] and listed_as("open") == [2]
+    expect listed_as("consolidated").is_empty()
+    expect anonymous().get("/parcels/p.01").body
+      == `{"parcel":"P-1","now_in":null,"trail":[1],"outcomes":[{"case":1,"outcome":"withdrawn"}]}`
+  })
+}
+
+test "a withdrawn case stays as it stood, and can't be changed" {
+  with_server(() => {
+    seat_commission(["Ana", "Ben", "Cy"], quorum: 1)
+    _ = (add_case(["P-1", "P-2"]), add_case(["P-3"]), add_case(["P-4"]), add_party("Kai"))
+    _ = (take_position(4, "oppose", "P-1"), declare_in_party(1, 4), file_exhibit(1, "A", "Deed"))
+    (open, ended) = (consolidate([1, 2]), withdraw_case(4))
+    for field in ["parcels", "parties", "exhibits", "panel"] {
+      expect ended.json_at(field) == open.json_at(field)
+    }
+
+    _ = (withdraw_interest(1, 1), declare_in_parcel(2, "P-1"), helpers.set_sitting(3, false))
+    _ = helpers.set_quorum(2)
+    for refused in [
+      withdraw_case(4),
+      withdraw_case(1),
+      file_exhibit(4, "B", "Map"),
+      sever(4, ["P-1"]),
+      consolidate([3, 4]),
+      admin().get("/consolidations/preview?cases=3&cases=4"),
+      take_position(4, "support", "P-1"),
+      take_position(1, "oppose", "P-1"),
+      admin().delete("/parcels/P-1/positions/4"),
+      admin().delete("/parcels/P-2/positions/4"),
+    ] {
+      expect refusal(refused) == "409 case_closed"
+    }
+
+    expect look_up(4).body == ended.body and look_up(1).int_at("former_parcels.0.now_in") == 4
+    expect anonymous().get("/cases/1/exhibits/A").json_at("labels")
+      == `[{"case":1,"label":"A","is_current":false},{"case":4,"label":"A","is_current":true}]`
+  })
+}
+
 // ## Spellings of a parcel
 
 // O'Neil, who is party 1, has cases 1 and 2. Kai is party 2, and both commissioners are needed.
@@ -766,7 +831,7 @@ test "anyone can look a parcel up by any of its spellings" {
   with_server(() => {
     set_up_neighbors()
     expect anonymous().get("/parcels/{each("04.8.3.34", "4-8-003:034")}").body
-      == `{"parcel":"4-8-003:034","now_in":1,"trail":[1]}`
+      == `{"parcel":"4-8-003:034","now_in":1,"trail":[1],"outcomes":[]}`
     expect anonymous().get("/parcels/4-8-3-340").status() == 404
   })
 }
@@ -1234,6 +1299,7 @@ const clerk_writes: List<(Text, Text, Text, Int)> = [
   ("DELETE", "/commissioners/1/interests/1", "", 204),
   ("POST", "/consolidations", `{"cases":[1,2]}`, 201),
   ("POST", "/cases/4/severances", `{"parcels":["P-4"]}`, 201),
+  ("POST", "/cases/4/withdrawal", `{"reason":"Sold"}`, 201),
 ]
 
 fn set_up_for_writes() {
@@ -1245,7 +1311,7 @@ fn set_up_for_writes() {
 const docket_sizes: Sql = """
   select (select count(*) from party), (select count(*) from docket_case),
     (select count(*) from party_position), (select count(*) from exhibit),
-    (select count(*) from interest where withdrawn_at is null)
+    (select count(*) from interest where withdrawn_at is null), (select count(*) from ending)
   """
 
 // Revokes or replaces the first clerk's token, and returns the docket as the admin then finds it.
@@ -1277,7 +1343,7 @@ fn hold_up_writes() {
   with db.Pool = db.new_pool(), db.Db = test_db.of_scene() {
     db.transaction_no_retry(tx => {
       _ = tx.execute_and_count(
-        "lock table party, docket_case, party_position, exhibit, interest in share mode"
+        "lock table party, docket_case, party_position, exhibit, interest, ending in share mode"
       )
       wait(2s)
     })
@@ -1345,7 +1411,7 @@ fn set_up_clerk(name: Str) -> Customer {
   _ = (file_exhibit(first, "A", "Survey"), file_exhibit(second, "A", "Deed"))
   _ = (declare_in_parcel(member, "{name}-9"), sever(first, ["{name}-2"]))
   _ = clerk.get("/consolidations/preview?cases={first}&cases={second}")
-  _ = consolidate([first, second])
+  _ = (consolidate([first, second]), withdraw_case(add_case(["{name}-5"])))
   Customer { people: [admin(), clerk] }
 }
 
@@ -1367,6 +1433,7 @@ test "a clerk can do all of the docket's work, but can't manage other clerks" {
       ("/cases/4/exhibits", `{"label":"A","title":"Deed"}`),
       ("/consolidations", `{"cases":[1,4]}`),
       ("/cases/5/severances", `{"parcels":["P-4"]}`),
+      ("/cases/6/withdrawal", `{"reason":"Sold"}`),
       ("/commissioners/1/interests", `{"parcel":"P-4","nature":"Owns it"}`),
     ] {
       expect clerk.post(path, body).status() == 201
@@ -1389,6 +1456,7 @@ test "the public can't change anything" {
       for path in [
         "/clerks", "/clerks/1/token", "/parties", "/petitions", "/consolidations",
         "/cases/1/severances", "/cases/1/exhibits", "/commissioners", "/commissioners/1/interests",
+        "/cases/1/withdrawal",
       ] {
         expect client.post(path, `{}`).status() == 401
       }

@@ -12,16 +12,16 @@ import ./positions
 import ./quotas
 
 pub fn add_routes(edit router: http.Router<access.User>) {
-  router.change_then("POST /petitions", file, cases.show_opened)
+  router.change_then("POST /petitions", file, cases.show_changed)
 }
 
 data Petition is Json { title: Name, petitioner: PartyId, parcels: ParcelList }
 
-fn file(clerk: Clerk, edit tx: Tx, petition: Petition) -> cases.Opened {
+fn file(clerk: Clerk, edit tx: Tx, petition: Petition) -> cases.Changed {
   parcels = docket.identify_all(edit tx, petition.parcels)
   quotas.check(:parcels, parcels.size)
   parties.check_exists(edit tx, petition.petitioner, "petitioner")
   number = docket.open_petition(edit tx, clerk, petition.title, parcels)
   positions.add_petitioner(edit tx, clerk, petition.petitioner, parcels)
-  cases.opened(number)
+  cases.changed(number)
 }

@@ -33,7 +33,7 @@ data NewPosition is Json { stance: Stance }
 
 fn record(clerk: Clerk, edit tx: Tx, parcel: ParcelNumber, party: PartyId, new: NewPosition) {
   docketed = docket.identify(edit tx, parcel)
-  number = error.found(docket.case_holding(edit tx, docketed))
+  number = docket.open_case_holding(edit tx, docketed)
   if not parties.exists(edit tx, party) { fail error.not_found() }
   if new.stance != :support { refuse_petitioner(edit tx, docketed, party) }
 
@@ -48,6 +48,7 @@ fn record(clerk: Clerk, edit tx: Tx, parcel: ParcelNumber, party: PartyId, new: 
 
 fn withdraw(clerk: Clerk, edit tx: Tx, parcel: ParcelNumber, party: PartyId) {
   docketed = docket.identify(edit tx, parcel)
+  _ = docket.open_case_holding(edit tx, docketed)
   refuse_petitioner(edit tx, docketed, party)
   tx.must_change(
     "delete from {access.positions_for(clerk)} where parcel = {docketed} and party_id = {party}"

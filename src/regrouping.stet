@@ -18,8 +18,8 @@ import ./quotas
 
 pub fn add_routes(edit router: http.Router<access.User>) {
   router.query("GET /consolidations/preview", preview)
-  router.change_then("POST /consolidations", consolidate, cases.show_opened)
-  router.change_then("POST /cases/:number/severances", sever, cases.show_opened)
+  router.change_then("POST /consolidations", consolidate, cases.show_changed)
+  router.change_then("POST /cases/:number/severances", sever, cases.show_changed)
 }
 
 // ## Consolidation
@@ -56,7 +56,7 @@ fn preview(_: Clerk, edit tx: Tx, proposal: Proposal) -> Preview {
 data Consolidation is Json { cases: CaseList, title: Name? = none }
 
 // The cases close, and a new one has all of their parcels.
-fn consolidate(clerk: Clerk, edit tx: Tx, wanted: Consolidation) -> cases.Opened {
+fn consolidate(clerk: Clerk, edit tx: Tx, wanted: Consolidation) -> cases.Changed {
   // Parcels only move once enough commissioners were found eligible to hear those same parcels.
   claim before docket.move_to_new_case(_, _, _, _, moved) {
     last commission.panel_for(_, moved) returned panel and panel.eligible.size >= panel.quorum
@@ -75,7 +75,7 @@ fn consolidate(clerk: Clerk, edit tx: Tx, wanted: Consolidation) -> cases.Opened
   carried = exhibits.labels_for_new_case(edit tx, parcels)
   opened = docket.move_to_new_case(edit tx, clerk, title, :consolidation, parcels)
   exhibits.enter(edit tx, clerk, opened, carried)
-  cases.opened(opened)
+  cases.changed(opened)
 }
 
 // Lists the cases, unless that would be too long for a title.
@@ -90,7 +90,7 @@ data Severance is Json { parcels: ParcelList, title: Name? = none }
 
 // The case keeps its number and its other parcels. No quorum is needed, since neither part can have
 // a conflict that the whole didn't.
-fn sever(clerk: Clerk, edit tx: Tx, number: CaseNumber, wanted: Severance) -> cases.Opened {
+fn sever(clerk: Clerk, edit tx: Tx, number: CaseNumber, wanted: Severance) -> cases.Changed {
   parcels = docket.identify_all(edit tx, wanted.parcels)
   held = docket.parcels_in_open_case(edit tx, number)
   docket.check_all_held(parcels, held)
@@ -102,5 +102,5 @@ fn sever(clerk: Clerk, edit tx: Tx, number: CaseNumber, wanted: Severance) -> ca
   carried = exhibits.labels_for_new_case(edit tx, parcels)
   opened = docket.move_to_new_case(edit tx, clerk, title, :severance, parcels)
   exhibits.enter(edit tx, clerk, opened, carried)
-  cases.opened(opened)
+  cases.changed(opened)
 }
