@@ -137,7 +137,7 @@ pub type Positions {}
 
 Positions is tables.Shared {
   name = "party_position"
-  fixed = ["parcel", "party_id"]
+  fixed = ["parcel", "round", "party_id"]
 }
 
 pub fn positions() -> sql.Rows<Positions> { Positions.rows().read_only() }

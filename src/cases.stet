@@ -93,7 +93,7 @@ fn find(edit tx: Tx, number: CaseNumber) -> Case? {
   parcels = docket.parcels_in(edit tx, number)
   ending = if heading.status is :decided | :withdrawn { endings.of(edit tx, number) } else { none }
   every_exhibit = exhibits.ever_in(edit tx, number)
-  current = Set.of(exhibits.concerning(edit tx, parcels))
+  current = Set.of(exhibits.now_in(edit tx, number))
 
   Case {
     number,
@@ -109,7 +109,7 @@ fn find(edit tx: Tx, number: CaseNumber) -> Case? {
     },
     parcels,
     former_parcels: docket.departures_from(edit tx, number),
-    parties: positions.parties_to(edit tx, parcels),
+    parties: positions.parties_to(edit tx, docket.held_by(number)),
     exhibits: every_exhibit.filter(exhibit => current.has(exhibit.id)),
     former_exhibits: every_exhibit.filter(exhibit => not current.has(exhibit.id)),
     panel: if heading.status == :open {
@@ -137,7 +137,7 @@ fn show_parcel(_: Anyone, edit tx: Tx, parcel: ParcelNumber) -> Parcel {
   if trail.is_empty() { fail error.not_found() }
   Parcel {
     parcel: number,
-    now_in: docket.case_holding(edit tx, number),
+    now_in: docket.stays_of(edit tx, [number]).first()?.case_number,
     trail,
     outcomes: docket.outcomes_of(edit tx, number),
   }

@@ -8,6 +8,7 @@ import server/owned
 import server/row
 import server/verbs { Verbs }
 import ./access { Admin, CommissionerId, PartyId }
+import ./docket
 import ./names { Name, ParcelNumber }
 import ./recusal { Panel }
 
@@ -66,7 +67,7 @@ fn set_sitting(admin: Admin, edit tx: Tx, id: CommissionerId, seat: Seat) {
   )
 }
 
-// Who could hear a case with these parcels, as things stand now.
+// Who could hear a case with these parcels, which are in open cases, as things stand now.
 pub fn panel_for(edit tx: Tx, parcels: [ParcelNumber]) -> Panel {
   // The panel is convened for these parcels, from all of the rows that were read.
   claim if succeeds { last recusal.convene returned panel and panel == result }
@@ -87,7 +88,7 @@ pub fn panel_for(edit tx: Tx, parcels: [ParcelNumber]) -> Panel {
     """)
 
   parties = tx.all<PartyId>(
-    "select distinct party_id from {access.positions()} where parcel = any({parcels})"
+    "select distinct party_id from {docket.current(parcels)} join {access.positions()} using (parcel, round)"
   )
   matter = recusal.Matter {
     parcels: Set.of(parcels.map(parcel => parcel.key())),

@@ -387,5 +387,97 @@ pub Migrations is db.Schema {
           where went_to is null and outcome is null
         """,
     ),
+
+    // A parcel can be petitioned for again once its case has ended. `round` counts its earlier
+    // petitions, so a parcel and a round name one petition for it, which is what a position or an
+    // exhibit is tied to.
+    db.step(
+      "add_placement_round",
+      """
+        alter table placement add column round bigint not null default 0;
+        create unique index round_has_one_last_stay on placement (parcel, round) where went_to is null
+        """,
+    ),
+    db_rules.on_insert(
+      "round_counts_outcomes",
+      "placement",
+      """
+        new.round = (
+          select count(*) from placement earlier
+          where earlier.parcel = new.parcel and earlier.case_number < new.case_number
+            and earlier.outcome is not null)
+        """,
+    ),
+    db.step(
+      "add_position_round",
+      """
+        alter table party_position add column round bigint not null default 0,
+          drop constraint party_position_pkey,
+          add constraint party_position_pkey primary key (parcel, round, party_id);
+        drop index parcel_has_one_petitioner;
+        create unique index parcel_has_one_petitioner on party_position (parcel, round)
+          where is_petitioner
+        """,
+    ),
+    db.step(
+      "add_concern_round",
+      "alter table exhibit_parcel add column round bigint not null default 0",
+    ),
+    db.step(
+      "index_exhibit_by_round",
+      """
+        create index concurrently if not exists exhibit_by_round
+          on exhibit_parcel (parcel, round, exhibit_id)
+        """,
+    ),
+    db.step("drop_exhibit_by_parcel", "drop index concurrently if exists exhibit_by_parcel"),
+
+    // These three each take over from the rule that's dropped after it, and also compare rounds.
+    db_rules.on_insert(
+      "exhibits_come_with_round",
+      "placement",
+      """
+        not exists (
+          select exhibit_id from exhibit_parcel where parcel = new.parcel and round = new.round
+          except select exhibit_id from exhibit_label where case_number = new.case_number)
+        """,
+    ),
+    db_rules.drop("exhibits_come_with_parcel"),
+    db_rules.on_insert(
+      "exhibit_starts_in_open_case",
+      "exhibit",
+      """
+        exists (
+          select 1 from exhibit_label given
+          where given.exhibit_id = new.id and given.case_number = new.filed_in
+            and given.label = new.filed_as)
+        and exists (select 1 from exhibit_parcel concern where concern.exhibit_id = new.id)
+        and not exists (
+          select parcel, round from exhibit_parcel where exhibit_id = new.id
+          except select parcel, round from placement
+          where case_number = new.filed_in and went_to is null and outcome is null)
+        """,
+    ),
+    db_rules.drop("exhibit_starts_with_its_parcels"),
+    db_rules.on_insert(
+      "consolidation_needs_quorum",
+      "docket_case",
+      """
+        new.origin <> 'consolidation' or (select quorum from commission) <= (
+          select count(*) from commissioner member
+          where member.is_sitting and not exists (
+            select 1 from interest
+            where interest.commissioner = member.id and interest.withdrawn_at is null and (
+              regexp_replace(translate(interest.parcel, '.:', '--'), '(?<![0-9])0+(?=[0-9])', '', 'g')
+                in (
+                  select regexp_replace(translate(parcel, '.:', '--'), '(?<![0-9])0+(?=[0-9])', '', 'g')
+                  from placement where case_number = new.number)
+              or interest.party in (
+                select stand.party_id from party_position stand
+                join placement on placement.parcel = stand.parcel and placement.round = stand.round
+                where placement.case_number = new.number))))
+        """,
+    ),
+    db_rules.drop("consolidation_keeps_quorum"),
   ]
 }

@@ -1,4 +1,5 @@
 // Which case each parcel is in. A case is open for as long as it holds a parcel with no outcome.
+// A parcel may then be petitioned for again, and its `round` counts those earlier petitions.
 import error
 import json { Json }
 import sql { Row }
@@ -75,27 +76,20 @@ pub fn about_parcel(take refusal: error.Error, index: Int) -> error.Error {
 }
 
 data NewParcel is Row { number: ParcelNumber, petition: CaseNumber }
-data Placement is Row { case_number: CaseNumber, parcel: ParcelNumber }
 
-// Opens a case for parcels that aren't on the docket yet, under any spelling.
+// Opens a case for parcels that aren't in an open one. They're spelled as `identify_all` left them.
 pub fn open_petition(
   edit tx: Tx,
   clerk: Clerk,
   title: Name,
   parcels: [ParcelNumber],
 ) -> CaseNumber {
-  taken = docketed_by_key(edit tx, parcels)
-  if parcels.find_where(parcel => taken.has(parcel.key())) is some(index) {
-    fail about_parcel(
-      error.conflict("that parcel is already in an open case", code: "parcel_taken"),
-      index,
-    )
-  }
-
+  check_all_free(edit tx, parcels)
   petition = add_case(edit tx, clerk, title, :petition)
 
-  // A conflict can only be with a petition that this transaction can't see. With `on_conflict`,
-  // Postgres always has it run again, and it's then refused above.
+  // A parcel that's on the docket already keeps its row. Any other conflict is with a petition that
+  // this transaction can't see. With `on_conflict`, Postgres always has it run again, and it's then
+  // refused above.
   _ = tx.insert_all(
     access.parcels_for(clerk),
     parcels.map(number => NewParcel { number, petition }),
@@ -103,6 +97,36 @@ pub fn open_petition(
   )
   place(edit tx, clerk, parcels, petition)
   petition
+}
+
+// Refuses a petition for land that's in an open case under any spelling. Where an older docket
+// holds that land as several parcels, the petition has to name just one of them, exactly.
+fn check_all_free(edit tx: Tx, parcels: [ParcelNumber]) {
+  docketed = docketed_by_key(edit tx, parcels)
+  if docketed.is_empty() { return }
+
+  open = stays_of(edit tx, docketed.values().flat_map(alike => alike))
+  taken = Set.of(open.map(stay => stay.parcel.key()))
+  var named = Set<ParcelKey>()
+  for index, parcel in parcels {
+    alike = docketed.get(parcel.key()) else continue
+    if taken.has(parcel.key()) {
+      fail about_parcel(
+        error.conflict("that parcel is already in an open case", code: "parcel_taken"),
+        index,
+      )
+    }
+
+    if not alike.has(parcel) or not named.add(parcel.key()) {
+      fail about_parcel(
+        error.conflict(
+          "several parcels have that number, so name just one, exactly",
+          code: "parcel_taken",
+        ),
+        index,
+      )
+    }
+  }
 }
 
 // Opens a case for parcels that are in other cases now, and records where they went.
@@ -116,7 +140,7 @@ pub fn move_to_new_case(
   opened = add_case(edit tx, clerk, title, origin)
   tx.execute("""
     update {access.placements_for(clerk)} set went_to = {opened}
-    where parcel = any({parcels}) and went_to is null
+    where parcel = any({parcels}) and went_to is null and outcome is null
     """)
 
   place(edit tx, clerk, parcels, opened)
@@ -130,11 +154,16 @@ fn add_case(edit tx: Tx, clerk: Clerk, title: Name, origin: Origin) -> CaseNumbe
     """))
 }
 
+// The parcels are in no open case, so each of their last stays is from a petition that has ended.
+// As in `open_petition`, `on conflict` makes the later of two petitions for a parcel run again.
 fn place(edit tx: Tx, clerk: Clerk, parcels: [ParcelNumber], case_number: CaseNumber) {
-  _ = tx.insert_all(
-    access.placements_for(clerk),
-    parcels.map(parcel => Placement { case_number, parcel }),
-  )
+  tx.execute("""
+    insert into {access.placements_for(clerk)} (case_number, parcel, round)
+    select {case_number}, placed.parcel, (
+      select count(*) from {access.last_placements()} ended where ended.parcel = placed.parcel)
+    from unnest({parcels}::text[]) placed (parcel)
+    on conflict do nothing
+    """)
 }
 
 // Ends these parcels' stays in the open case that they're in.
@@ -147,22 +176,31 @@ pub fn give_outcome(edit tx: Tx, clerk: Clerk, parcels: [ParcelNumber], outcome:
 
 // The parcels that are in a case now, or were when it ended.
 pub fn parcels_in(edit tx: Tx, case_number: CaseNumber) -> List<ParcelNumber> {
-  tx.all<ParcelNumber>("""
-    select parcel from {access.last_placements()} where case_number = {case_number}
-    order by parcel
-    """)
+  tx.all<ParcelNumber>("select parcel from {held_by(case_number)} order by parcel")
 }
 
-// The open case that a parcel is in, or none if its last case has ended or it isn't on the docket.
-pub fn case_holding(edit tx: Tx, parcel: ParcelNumber) -> CaseNumber? {
-  tx.one<CaseNumber>(
-    "select case_number from {access.current_placements()} where parcel = {parcel}"
-  )
+// These parcels' stays in open cases. Join them by parcel and round to get the positions or the
+// exhibits of just their current petitions.
+pub fn current(parcels: [ParcelNumber]) -> sql.Rows<access.Placements> {
+  access.current_placements().where("parcel = any({parcels})")
 }
 
-// Like `case_holding`, for a parcel that's about to be changed. Fails unless it's in an open case.
-pub fn open_case_holding(edit tx: Tx, parcel: ParcelNumber) -> CaseNumber {
-  case_holding(edit tx, parcel) else fail has_ended(error.found(trail_of(edit tx, parcel).last()))
+// Like `current`, for the parcels that are in a case now, or were when it ended.
+pub fn held_by(case_number: CaseNumber) -> sql.Rows<access.Placements> {
+  access.last_placements().where("case_number = {case_number}")
+}
+
+pub data Stay is Row { case_number: CaseNumber, parcel: ParcelNumber, round: Int }
+
+// Leaves out a parcel whose last case has ended, or that isn't on the docket.
+pub fn stays_of(edit tx: Tx, parcels: [ParcelNumber]) -> List<Stay> {
+  tx.all<Stay>("select * from {current(parcels)}")
+}
+
+// Like `stays_of`, for a parcel that's about to be changed. Fails unless it's in an open case.
+pub fn open_stay(edit tx: Tx, parcel: ParcelNumber) -> Stay {
+  stays_of(edit tx, [parcel]).first()
+    else fail has_ended(error.found(trail_of(edit tx, parcel).last()))
 }
 
 fn has_ended(case_number: CaseNumber) -> error.Error {
@@ -171,11 +209,9 @@ fn has_ended(case_number: CaseNumber) -> error.Error {
 
 // Like `parcels_in`, for a case that's about to be changed. Fails unless that case is open.
 pub fn parcels_in_open_case(edit tx: Tx, case_number: CaseNumber) -> List<ParcelNumber> {
-  parcels = tx.all<ParcelNumber>("""
-    select parcel from {access.current_placements()} where case_number = {case_number}
-    order by parcel
-    """)
-
+  parcels = tx.all<ParcelNumber>(
+    "select parcel from {held_by(case_number)} where outcome is null order by parcel"
+  )
   if not parcels.is_empty() { return parcels }
   if not parcels_in(edit tx, case_number).is_empty() { fail has_ended(case_number) }
 
@@ -203,15 +239,16 @@ pub fn check_all_held(named: [ParcelNumber], held: [ParcelNumber]) {
   fail about_parcel(error.conflict("that parcel isn't in this case", code: "not_in_case"), index)
 }
 
-// A parcel that has left a case: the case that it went to next, and the one that it's in now or
-// ended in.
+// A parcel that has left a case: the case that it went to next, and the one that the same
+// petition for it is in now, or ended in.
 pub data Departure is Json, Row { parcel: ParcelNumber, went_to: CaseNumber, now_in: CaseNumber }
 
 pub fn departures_from(edit tx: Tx, case_number: CaseNumber) -> List<Departure> {
   tx.all<Departure>("""
     select past.parcel, past.went_to, present.case_number as now_in
     from {access.placements()} past
-    join {access.last_placements()} present on present.parcel = past.parcel
+    join {access.last_placements()} present
+      on present.parcel = past.parcel and present.round = past.round
     where past.case_number = {case_number} and past.went_to is not null
     order by past.parcel
     """)
@@ -225,7 +262,7 @@ pub fn sources_of(edit tx: Tx, case_number: CaseNumber) -> List<CaseNumber> {
     """)
 }
 
-// Every case that a parcel has been in, oldest first.
+// Every case that a parcel has been in, through all of its petitions, oldest first.
 pub fn trail_of(edit tx: Tx, parcel: ParcelNumber) -> List<CaseNumber> {
   tx.all<CaseNumber>(
     "select case_number from {access.placements()} where parcel = {parcel} order by case_number"

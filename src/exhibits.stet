@@ -1,5 +1,6 @@
-// Exhibits. Each concerns some parcels, and is in every case that holds one of those. It has a
-// label in each case that it has ever been in, and that label is never changed or given to another.
+// Exhibits. Each concerns some parcels, and is in every case that holds one of those in the same
+// round. It has a label in each case that it has ever been in, and that label is never changed or
+// given to another.
 import error
 import json { Json }
 import sql { Row }
@@ -28,7 +29,7 @@ data NewExhibit is Json { label: PlainLabel, title: Name, parcels: ParcelList? =
 
 pub data ExhibitInCase is Json, Row { id: ExhibitId, label: Label, title: Text }
 
-data Concern is Row { exhibit_id: ExhibitId, parcel: ParcelNumber }
+data Concern is Row { exhibit_id: ExhibitId, parcel: ParcelNumber, round: Int }
 data StoredLabel is Row { case_number: CaseNumber, exhibit_id: ExhibitId, label: Label }
 
 fn file(clerk: Clerk, edit tx: Tx, number: CaseNumber, new: NewExhibit) -> Created<ExhibitInCase> {
@@ -47,7 +48,8 @@ fn file(clerk: Clerk, edit tx: Tx, number: CaseNumber, new: NewExhibit) -> Creat
 
   _ = tx.insert_all(
     access.concerns_for(clerk),
-    parcels.map(parcel => Concern { exhibit_id: id, parcel }),
+    docket.stays_of(edit tx, parcels)
+      .map(stay => Concern { exhibit_id: id, parcel: stay.parcel, round: stay.round }),
   )
   tx.insert(access.labels_for(clerk), StoredLabel {
     case_number: number,
@@ -75,8 +77,8 @@ pub fn labels_for_new_case(edit tx: Tx, parcels: [ParcelNumber]) -> Map<ExhibitI
   // them there (see slow/moves.py).
   leaving = tx.all<Leaving>("""
     select exhibit_id as exhibit, array_agg(distinct case_number) as cases
-    from {access.current_placements()} join {access.concerns()} using (parcel)
-    where parcel = any({parcels}) group by exhibit_id
+    from {docket.current(parcels)} join {access.concerns()} using (parcel, round)
+    group by exhibit_id
     """)
 
   sources = Set.of(leaving.flat_map(one => one.cases)).keys()
@@ -102,11 +104,12 @@ pub fn enter(edit tx: Tx, clerk: Clerk, case_number: CaseNumber, carried: Map<Ex
 
 // ## Looking up
 
-// The exhibits that concern any of these parcels.
-pub fn concerning(edit tx: Tx, parcels: [ParcelNumber]) -> List<ExhibitId> {
-  tx.all<ExhibitId>(
-    "select distinct exhibit_id from {access.concerns()} where parcel = any({parcels})"
-  )
+// The exhibits that are in a case now, or were when it ended.
+pub fn now_in(edit tx: Tx, number: CaseNumber) -> List<ExhibitId> {
+  tx.all<ExhibitId>("""
+    select distinct exhibit_id
+    from {docket.held_by(number)} join {access.concerns()} using (parcel, round)
+    """)
 }
 
 // The exhibit that has or had this label in a case.
@@ -153,7 +156,8 @@ fn describe(edit tx: Tx, heading: Heading) -> Exhibit {
   citations = tx.all<Citation>("""
     select given.case_number as case, given.label, given.case_number in (
       select held.case_number from {access.last_placements()} held
-      where held.parcel = any({parcels})) as is_current
+      join {access.concerns()} concern using (parcel, round)
+      where concern.exhibit_id = {id}) as is_current
     from {access.labels()} given where given.exhibit_id = {id} order by given.case_number
     """)
 

@@ -286,7 +286,7 @@ test "the database only takes an exhibit that's labeled in the case that has all
       file_by_hand(["P-1", "P-2"], labeled_in: 1),
       file_by_hand(["P-1"], labeled_in: 2),
     ] {
-      expect refused_by(statement) == "exhibit_starts_with_its_parcels"
+      expect refused_by(statement) == "exhibit_starts_in_open_case"
     }
 
     expect refused_by(file_by_hand(["P-1"], labeled_in: 1)) is none
@@ -374,7 +374,7 @@ test "the database won't rewrite or erase where a parcel went" {
 test "the database won't move a parcel without its exhibits" {
   with_server(() => {
     _ = (add_case(["P-1", "P-2"]), add_case(["P-3"]), file_exhibit(1, "A", "Deed", ["P-1"]))
-    expect refused_by(open_by_hand("severance", ["P-1"])) == "exhibits_come_with_parcel"
+    expect refused_by(open_by_hand("severance", ["P-1"])) == "exhibits_come_with_round"
     expect refused_by(open_by_hand("severance", ["P-2"])) is none
   })
 }
@@ -477,7 +477,7 @@ test "an interest in a party disqualifies whatever its stance, until it withdraw
     _ = (add_case(["P-1"]), add_case(["P-2"]), declare_in_party(1, add_party("Kai")))
     _ = take_position(3, each("support", "oppose", "neutral"), "P-1")
     expect eligible_in(look_up(1)) == ["Ben"] and refusal(consolidate([1, 2])) == "409 no_quorum"
-    expect refused_by(open_by_hand("consolidation", ["P-1", "P-2"])) == "consolidation_keeps_quorum"
+    expect refused_by(open_by_hand("consolidation", ["P-1", "P-2"])) == "consolidation_needs_quorum"
 
     _ = admin().delete("/parcels/P-1/positions/3")
     expect eligible_in(consolidate([1, 2])) == ["Ana", "Ben"]
@@ -585,7 +585,7 @@ test "the database refuses a consolidation without a quorum" {
     _ = (add_case(["P-1"]), add_case(["P-2"]), add_case(["P-3"]))
     _ = (declare_in_parcel(1, "P-1"), declare_in_party(2, 2))
     expect refused_by(open_by_hand("consolidation", [each("P-1", "P-2")]))
-      == "consolidation_keeps_quorum"
+      == "consolidation_needs_quorum"
     expect refused_by(open_by_hand("consolidation", ["P-3"])) is none
   })
 }
@@ -594,7 +594,7 @@ test "the database doesn't count a commissioner who isn't sitting" {
   with_server(() => {
     seat_commission(["Ana", "Ben"], quorum: 2)
     _ = (add_case(["P-1"]), add_case(["P-2"]), helpers.set_sitting(2, false))
-    expect refused_by(open_by_hand("consolidation", ["P-1", "P-2"])) == "consolidation_keeps_quorum"
+    expect refused_by(open_by_hand("consolidation", ["P-1", "P-2"])) == "consolidation_needs_quorum"
   })
 }
 
@@ -758,6 +758,73 @@ test "a withdrawn case stays as it stood, and can't be changed" {
   })
 }
 
+// ## Petitioning again
+
+// Mauka's case 1 had 4-1 and 4-2, which Kai opposed, and an exhibit on both. 4-2 is now in case 2,
+// and case 1 was withdrawn. Ana works for Mauka, Ben works for Kai, and Makai is party 3.
+fn set_up_ended_case() {
+  seat_commission(["Ana", "Ben", "Cy"], quorum: 1)
+  _ = (add_party("Mauka"), add_party("Kai"), add_party("Makai"), petition(1, ["4-1", "4-2"]))
+  _ = (take_position(2, "oppose", "4-1"), take_position(2, "oppose", "4-2"))
+  _ = (declare_in_party(1, 1), declare_in_party(2, 2), file_exhibit(1, "A", "Deed"))
+  _ = (sever(1, ["4-2"]), withdraw_case(1))
+}
+
+test "a new petition for a parcel starts afresh, and its positions leave the ended case alone" {
+  with_server(() => {
+    set_up_ended_case()
+    ended = look_up(1).body
+    expect refusal(petition(3, ["4-1", "4-2"])) == "409 parcel_taken"
+
+    again = petition(3, ["04.1", "5-1"])
+    expect positions_in(again) == ["Makai support 4-1", "Makai support 5-1"]
+    expect exhibits_in(again).is_empty() and eligible_in(again) == ["Ana", "Ben", "Cy"]
+    expect refusal(petition(1, ["4-1"])) == "409 parcel_taken"
+
+    expect admin().delete("/parcels/4-1/positions/{each(1, 2)}").status() == 404
+    for party in [1, 2] {
+      expect take_position(party, "neutral", "4-1").status() == 204
+    }
+
+    expect admin().delete("/parcels/4-1/positions/2").status() == 204
+    expect eligible_in(look_up(3)) == ["Ben", "Cy"] and look_up(1).body == ended
+  })
+}
+
+test "an earlier party doesn't cost a new petition its quorum" {
+  with_server(() => {
+    set_up_ended_case()
+    _ = (helpers.set_quorum(3), petition(3, ["4-1"]), petition(3, ["5-1"]))
+    expect eligible_in(consolidate([3, 4])) == ["Ana", "Ben", "Cy"]
+  })
+}
+
+test "an earlier exhibit follows its parcels that are still open, and not the new petition" {
+  with_server(() => {
+    set_up_ended_case()
+    _ = (petition(3, ["4-1"]), file_exhibit(3, "B", "Map"))
+    expect exhibits_in(consolidate([2, 3])) == ["A Deed", "B Map"]
+    expect exhibits_in(sever(4, ["4-2"])) == ["A Deed"] and exhibits_in(look_up(4)) == ["B Map"]
+    expect exhibits_in(look_up(4), "former_exhibits") == ["A Deed"]
+    expect exhibits_in(look_up(1)) == ["A Deed"]
+
+    labels = anonymous().get("/exhibits/1")
+    expect [0, 1, 2, 3].map(at => labels.json_at("labels.{at}.is_current"))
+      == ["true", "false", "false", "true"]
+  })
+}
+
+test "a parcel's trail goes through all of its petitions, but a former case follows only its own" {
+  with_server(() => {
+    set_up_ended_case()
+    _ = (withdraw_case(2), petition(3, ["4-1", "4-2"]), sever(3, ["4-2"]))
+    expect look_up(1).json_at("former_parcels") == `[{"parcel":"4-2","went_to":2,"now_in":2}]`
+    expect look_up(3).json_at("former_parcels") == `[{"parcel":"4-2","went_to":4,"now_in":4}]`
+    expect anonymous().get("/parcels/4-2").body
+      == `{"parcel":"4-2","now_in":4,"trail":[1,2,3,4],"outcomes":[{"case":2,"outcome":"withdrawn"}]}`
+  })
+}
+
 // ## Spellings of a parcel
 
 // O'Neil, who is party 1, has cases 1 and 2. Kai is party 2, and both commissioners are needed.
@@ -792,7 +859,7 @@ test "the database counts an interest in any spelling of a parcel, and in no oth
     join = open_by_hand("consolidation", ["04.0:A010", "P-2"])
     for same in ["4-0-a10", "004:000.A0010"] {
       id = declare_in_parcel(1, same).int_at("id")
-      expect refused_by(join) == "consolidation_keeps_quorum"
+      expect refused_by(join) == "consolidation_needs_quorum"
       _ = withdraw_interest(1, id)
     }
 
@@ -1003,6 +1070,21 @@ test "two such parcels can be joined, named in one list, and severed together or
     expect positions_in(severed) == ["O'Neil oppose 04-1", "O’Neil support 04-1"]
     expect exhibits_in(severed) == ["A Deed", "B Map"]
     expect look_up(4).json_at("parcels") == `["4-1"]` and exhibits_in(look_up(4)) == ["B Map"]
+  })
+}
+
+test "a new petition may name just one of two such parcels, exactly, once both are free" {
+  with_older_docket(() => {
+    expect withdraw_case(2).status() == 201 and refusal(petition(1, ["04-1"])) == "409 parcel_taken"
+    expect withdraw_case(1).status() == 201
+    for again in [petition(1, ["004-1"]), petition(1, ["4-1", "04-1"])] {
+      expect refusal(again) == "409 parcel_taken"
+    }
+
+    expect petition(1, ["04-1"]).json_at("parcels") == `["04-1"]`
+    expect anonymous().get("/parcels/4-1").json_at("now_in") == "null" and now_in("04-1") == 3
+    expect refusal(petition(1, ["4-1"])) == "409 parcel_taken"
+    expect exhibits_in(look_up(2)) == ["A Deed"] and exhibits_in(look_up(3)).is_empty()
   })
 }
 
@@ -1274,6 +1356,22 @@ test "of two petitions that both found a parcel free, in any spelling, one is re
   with_server(() => {
     // Postgres only reads by an index, and notices fewer conflicts, once there are many rows.
     _ = (add_party("Mauka"), add_party("Kai"))
+    for batch in 0..4 { _ = petition(1, List.filled_by(500, i => "P-{batch}-{i}")) }
+    (_, first, other) = tasks.all(
+      () => hold_up_writes(),
+      () => later(500ms, () => petition(1, ["4-1"])),
+      () => later(1s, () => petition(2, [second])),
+    )
+
+    (filed, refused) = if first.status() == 201 { (first, other) } else { (other, first) }
+    expect filed.status() == 201 and refusal(refused) == "409 parcel_taken"
+  })
+}
+
+test "of two new petitions for land whose cases have ended, in either spelling, one is refused" {
+  second = each("4-1", "04-1")
+  with_older_docket(() => {
+    _ = (withdraw_case(1), withdraw_case(2))
     for batch in 0..4 { _ = petition(1, List.filled_by(500, i => "P-{batch}-{i}")) }
     (_, first, other) = tasks.all(
       () => hold_up_writes(),

@@ -1,4 +1,4 @@
-// A petition brings parcels onto the docket, in a case of their own.
+// A petition opens a case for parcels that are new to the docket, or whose last case has ended.
 import json { Json }
 import server/db { Tx }
 import server/http

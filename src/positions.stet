@@ -1,5 +1,6 @@
-// Where each party stands on each parcel. A position names a parcel and never a case, so it follows
-// its parcel by itself, and a case's parties are whoever has a position on one of its parcels.
+// Where each party stands on each parcel. A position names a parcel and its round, and never a
+// case. So it follows its parcel by itself until that ends, and a case's parties are whoever has a
+// position on one of its parcels.
 import error
 import json { Json }
 import sql { Row }
@@ -7,7 +8,7 @@ import server/db { Tx }
 import server/http
 import server/verbs { Verbs }
 import ./access { Clerk, PartyId }
-import ./docket
+import ./docket { Stay }
 import ./names { ParcelNumber }
 import ./parties
 import ./quotas
@@ -21,43 +22,56 @@ pub type Stance = support | oppose | neutral
 pub Stance is Json
 pub Stance is Row
 
-data Stored is Row { parcel: ParcelNumber, party_id: PartyId, stance: Stance, is_petitioner: Bool }
+data Stored is Row {
+  parcel: ParcelNumber,
+  round: Int,
+  party_id: PartyId,
+  stance: Stance,
+  is_petitioner: Bool,
+}
 
 // A petitioner supports each parcel of their own petition.
 pub fn add_petitioner(edit tx: Tx, clerk: Clerk, party_id: PartyId, parcels: [ParcelNumber]) {
-  rows = parcels.map(parcel => Stored { parcel, party_id, stance: :support, is_petitioner: true })
+  rows = docket.stays_of(edit tx, parcels).map(stay => Stored {
+    parcel: stay.parcel,
+    round: stay.round,
+    party_id,
+    stance: :support,
+    is_petitioner: true,
+  })
+
   _ = tx.insert_all(access.positions_for(clerk), rows)
 }
 
 data NewPosition is Json { stance: Stance }
 
 fn record(clerk: Clerk, edit tx: Tx, parcel: ParcelNumber, party: PartyId, new: NewPosition) {
-  docketed = docket.identify(edit tx, parcel)
-  number = docket.open_case_holding(edit tx, docketed)
+  stay = docket.open_stay(edit tx, docket.identify(edit tx, parcel))
   if not parties.exists(edit tx, party) { fail error.not_found() }
-  if new.stance != :support { refuse_petitioner(edit tx, docketed, party) }
+  if new.stance != :support { refuse_petitioner(edit tx, stay, party) }
 
   tx.execute("""
-    insert into {access.positions_for(clerk)} (parcel, party_id, stance)
-    values ({docketed}, {party}, {new.stance})
-    on conflict (parcel, party_id) do update set stance = excluded.stance
+    insert into {access.positions_for(clerk)} (parcel, round, party_id, stance)
+    values ({stay.parcel}, {stay.round}, {party}, {new.stance})
+    on conflict (parcel, round, party_id) do update set stance = excluded.stance
     """)
 
-  quotas.check_positions(edit tx, docket.parcels_in(edit tx, number))
+  quotas.check_positions(edit tx, docket.parcels_in(edit tx, stay.case_number))
 }
 
 fn withdraw(clerk: Clerk, edit tx: Tx, parcel: ParcelNumber, party: PartyId) {
-  docketed = docket.identify(edit tx, parcel)
-  _ = docket.open_case_holding(edit tx, docketed)
-  refuse_petitioner(edit tx, docketed, party)
-  tx.must_change(
-    "delete from {access.positions_for(clerk)} where parcel = {docketed} and party_id = {party}"
-  )
+  stay = docket.open_stay(edit tx, docket.identify(edit tx, parcel))
+  refuse_petitioner(edit tx, stay, party)
+  tx.must_change("""
+    delete from {access.positions_for(clerk)}
+    where parcel = {stay.parcel} and round = {stay.round} and party_id = {party}
+    """)
 }
 
-fn refuse_petitioner(edit tx: Tx, parcel: ParcelNumber, party: PartyId) {
+fn refuse_petitioner(edit tx: Tx, stay: Stay, party: PartyId) {
   is_petitioner = tx.one<Bool>("""
-    select is_petitioner from {access.positions()} where parcel = {parcel} and party_id = {party}
+    select is_petitioner from {access.positions()}
+    where parcel = {stay.parcel} and round = {stay.round} and party_id = {party}
     """)
 
   if is_petitioner == true {
@@ -70,10 +84,10 @@ pub data PartyInCase is Json { id: PartyId, name: Text, positions: List<Position
 
 data Held is Row { party_id: PartyId, position: Position }
 
-// Lists each party once, with its positions on these parcels and on no others.
-pub fn parties_to(edit tx: Tx, parcels: [ParcelNumber]) -> List<PartyInCase> {
+// Lists each party once, with its positions on these stays' parcels and on no others.
+pub fn parties_to(edit tx: Tx, stays: sql.Rows<access.Placements>) -> List<PartyInCase> {
   by_party = tx.all<Held>(
-    "select * from {access.positions()} where parcel = any({parcels}) order by parcel"
+    "select * from {stays} join {access.positions()} using (parcel, round) order by parcel"
   ).group_by(held => held.party_id)
 
   parties.with_ids(edit tx, by_party.keys()).map(party => {

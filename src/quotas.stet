@@ -3,6 +3,7 @@ import error
 import server/db { Tx }
 import server/row
 import ./access { CaseNumber }
+import ./docket
 import ./names { ParcelNumber }
 
 pub table Quota | most: Int {
@@ -23,13 +24,14 @@ pub fn check_new_case(edit tx: Tx, parcels: [ParcelNumber]) {
   check_positions(edit tx, parcels)
   check(:exhibits, row.required(tx.one<Int>("""
     select count(*) from (
-      select distinct exhibit_id from {access.concerns()} where parcel = any({parcels})) brought
+      select distinct exhibit_id
+      from {docket.current(parcels)} join {access.concerns()} using (parcel, round)) brought
     """)))
 }
 
 pub fn check_positions(edit tx: Tx, parcels: [ParcelNumber]) {
   check(:positions, row.required(tx.one<Int>("""
-    select count(*) from {access.positions()} where parcel = any({parcels})
+    select count(*) from {docket.current(parcels)} join {access.positions()} using (parcel, round)
     """)))
 }
 
