@@ -131,6 +131,12 @@ Endings is tables.Shared { name = "ending" }
 pub fn endings() -> sql.Rows<Endings> { Endings.rows().read_only() }
 pub fn endings_for(_: Clerk) -> sql.Writable<Endings, sql.Everyone> { Endings.rows() }
 
+pub type Motions {}
+Motions is tables.Shared { name = "motion" }
+
+pub fn motions() -> sql.Rows<Motions> { Motions.rows().read_only() }
+pub fn motions_for(_: Clerk) -> sql.Writable<Motions, sql.Everyone> { Motions.rows() }
+
 // ## Positions
 
 pub type Positions {}

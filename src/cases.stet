@@ -14,6 +14,7 @@ import ./positions
 import ./exhibits
 import ./recusal
 import ./commission
+import ./voting
 
 pub fn add_routes(edit router: http.Router<access.User>) {
   router.read("GET /cases", list)
@@ -71,6 +72,7 @@ pub data Case {
   former_exhibits: List<exhibits.ExhibitInCase>,
   panel: recusal.Panel?,
   ended_at: Moment?,
+  motions: List<voting.Motion>?,
   reason: Text?,
 }
 
@@ -118,6 +120,7 @@ fn find(edit tx: Tx, number: CaseNumber) -> Case? {
       ending?.panel.value
     },
     ended_at: ending?.ended_at,
+    motions: if heading.status == :decided { endings.motions_in(edit tx, number) } else { none },
     reason: ending?.reason,
   }
 }

@@ -479,5 +479,22 @@ pub Migrations is db.Schema {
         """,
     ),
     db_rules.drop("consolidation_keeps_quorum"),
+
+    // A decision's motions, numbered from 0 in the order that they were sent.
+    db.step(
+      "create_motion",
+      """
+        create table motion (
+          case_number bigint not null references ending,
+          place bigint not null,
+          parcels text[] not null,
+          aye bigint[] not null,
+          no bigint[] not null,
+          abstain bigint[] not null,
+          outcome text not null check (outcome = case
+            when cardinality(aye) > cardinality(no || abstain) then 'approved' else 'denied' end),
+          primary key (case_number, place))
+        """,
+    ),
   ]
 }

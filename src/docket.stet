@@ -25,8 +25,12 @@ pub type ParcelList = List<ParcelNumber>
 
 // Spells each parcel as the docket does, and leaves a number that names none as it was typed. Two
 // spellings are refused as a repeat, unless the docket holds them as two parcels, which is why
-// ParcelList can't tell.
-pub fn identify_all(edit tx: Tx, typed: ParcelList) -> List<ParcelNumber> {
+// ParcelList can't tell. A refusal names the request's `field`.
+pub fn identify_all(
+  edit tx: Tx,
+  typed: [ParcelNumber],
+  field: Str = "parcels",
+) -> List<ParcelNumber> {
   docketed = docketed_by_key(edit tx, typed)
   var seen = Set<(ParcelKey, ParcelNumber?)>(), parcels = List<ParcelNumber>()
   for number in typed {
@@ -35,7 +39,7 @@ pub fn identify_all(edit tx: Tx, typed: ParcelList) -> List<ParcelNumber> {
     if not seen.add((key, found)) {
       fail error.with_field(
         error.bad_request("must name at least one parcel, and none twice"),
-        "parcels",
+        field,
       )
     }
 
@@ -71,8 +75,8 @@ fn docketed_by_key(edit tx: Tx, typed: [ParcelNumber]) -> Map<ParcelKey, List<Pa
 }
 
 // Says which of a request's `parcels` an error is about.
-pub fn about_parcel(take refusal: error.Error, index: Int) -> error.Error {
-  error.with_field(refusal, "parcels[{index}]")
+pub fn about_parcel(take refusal: error.Error, index: Int, field: Str = "parcels") -> error.Error {
+  error.with_field(refusal, "{field}[{index}]")
 }
 
 data NewParcel is Row { number: ParcelNumber, petition: CaseNumber }
@@ -234,9 +238,13 @@ pub fn last_destination(edit tx: Tx, case_number: CaseNumber) -> CaseNumber? {
 }
 
 // Refuses a request that names a parcel which isn't among those that its case holds.
-pub fn check_all_held(named: [ParcelNumber], held: [ParcelNumber]) {
+pub fn check_all_held(named: [ParcelNumber], held: [ParcelNumber], field: Str = "parcels") {
   index = named.find_where(parcel => not held.has(parcel)) else return
-  fail about_parcel(error.conflict("that parcel isn't in this case", code: "not_in_case"), index)
+  fail about_parcel(
+    error.conflict("that parcel isn't in this case", code: "not_in_case"),
+    index,
+    field,
+  )
 }
 
 // A parcel that has left a case: the case that it went to next, and the one that the same

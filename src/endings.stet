@@ -8,11 +8,76 @@ import ./access { CaseNumber, Clerk }
 import ./cases
 import ./commission
 import ./docket
-import ./names { Name }
+import ./names { Name, ParcelNumber }
 import ./recusal { Panel }
+import ./voting { Motion, NewMotion }
 
 pub fn add_routes(edit router: http.Router<access.User>) {
   router.change_then("POST /cases/:number/withdrawal", withdraw, cases.show_changed)
+
+  // A decision may list the whole commission once for each parcel.
+  router.with(http.Options { max_body: 1 << 20 }, group => {
+    group.change_then("POST /cases/:number/decision", decide, cases.show_changed)
+  })
+}
+
+// ## Deciding
+
+type MotionList = List<NewMotion>
+  where it.size == 1 or (it.size > 1 and it.all(motion => motion.parcels is not none)),
+    "must be one motion, or several that each name their parcels"
+
+data Decision is Json { motions: MotionList }
+
+fn decide(clerk: Clerk, edit tx: Tx, number: CaseNumber, decision: Decision) -> cases.Changed {
+  named = identify_parcels(edit tx, decision.motions)
+  held = docket.parcels_in_open_case(edit tx, number)
+  var motions = List<Motion>()
+  for index, new in decision.motions {
+    parcels = if new.parcels is none { held } else { named[index] }
+    docket.check_all_held(parcels, held, "motions[{index}].parcels")
+    motions.push(voting.tally(new, parcels))
+  }
+
+  panel = commission.panel_for(edit tx, held)
+  voting.check(motions, held, panel)
+  record_decision(edit tx, clerk, number, motions, panel)
+  cases.changed(number)
+}
+
+// The parcels that each motion names, as the docket spells them. They're looked up together, so one
+// that's in two motions is refused as a repeat.
+fn identify_parcels(edit tx: Tx, motions: [NewMotion]) -> List<List<ParcelNumber>> {
+  typed: List<List<ParcelNumber>> = motions.map(motion => motion.parcels else [])
+  found = docket.identify_all(edit tx, typed.flat_map(own => own), "motions")
+  var named = List<List<ParcelNumber>>(), from = 0
+  for own in typed {
+    named.push(copy found[from..from + own.size])
+    from += own.size
+  }
+
+  named
+}
+
+data StoredMotion is Row { case_number: CaseNumber, place: Int, motion: Motion }
+
+fn record_decision(
+  edit tx: Tx,
+  clerk: Clerk,
+  case_number: CaseNumber,
+  motions: [Motion],
+  panel: Panel,
+) {
+  tx.insert(access.endings_for(clerk), NewEnding {
+    case_number,
+    status: :decided,
+    panel: json.AsText(panel),
+  })
+
+  for place, motion in motions {
+    tx.insert(access.motions_for(clerk), StoredMotion { case_number, place, motion })
+    docket.give_outcome(edit tx, clerk, motion.parcels, motion.outcome)
+  }
 }
 
 // ## Withdrawing
@@ -48,4 +113,8 @@ pub data Ending is Row { ended_at: Moment, reason: Text?, panel: json.AsText<Pan
 // How a case ended, or none if it's open or was consolidated.
 pub fn of(edit tx: Tx, number: CaseNumber) -> Ending? {
   tx.one<Ending>("select * from {access.endings()} where case_number = {number}")
+}
+
+pub fn motions_in(edit tx: Tx, number: CaseNumber) -> List<Motion> {
+  tx.all<Motion>("select * from {access.motions()} where case_number = {number} order by place")
 }

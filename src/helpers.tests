@@ -1,5 +1,5 @@
 // Steps for the scenes, which run the real server beside an empty database.
-import json
+import json { Json }
 import keys { FakeKeys }
 import server/scenarios { Reply, TestClient, anonymous, as_user }
 
@@ -72,6 +72,17 @@ pub fn consolidate(cases: List<Int>) -> Reply {
 
 pub fn sever(case_number: Int, parcels: List<Text>) -> Reply {
   admin().post("/cases/{case_number}/severances", json.object().put("parcels", parcels).finish())
+}
+
+pub data Motion is Json {
+  parcels: List<Text>? = none,
+  aye: List<Int> = [],
+  no: List<Int> = [],
+  abstain: List<Int> = [],
+}
+
+pub fn decide(case_number: Int, motions: List<Motion>) -> Reply {
+  admin().post("/cases/{case_number}/decision", json.object().put("motions", motions).finish())
 }
 
 pub fn withdraw_case(case_number: Int, reason: Str = "Sale fell through") -> Reply {

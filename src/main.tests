@@ -6,13 +6,13 @@ import tasks
 import server/access_test { Customer }
 import server/db { Schema }
 import server/request_search
-import server/scenarios { anonymous, kill, start, wait }
+import server/scenarios { Reply, anonymous, kill, start, wait }
 import server/test_db
 import ./comparison
 import ./helpers {
-  add_case, add_clerk, add_party, admin, consolidate, declare_in_parcel, declare_in_party,
-  seat_commission, eligible_in, exhibits_in, file_exhibit, look_up, named, petition, positions_in,
-  refusal, sever, take_position, withdraw_case, withdraw_interest,
+  Motion, decide, add_case, add_clerk, add_party, admin, consolidate, declare_in_parcel,
+  declare_in_party, seat_commission, eligible_in, exhibits_in, file_exhibit, look_up, named,
+  petition, positions_in, refusal, sever, take_position, withdraw_case, withdraw_interest,
 }
 import ./histories
 import ./model
@@ -705,7 +705,7 @@ fn listed_as(status: Str) -> List<Int> {
 test "a case is withdrawn with a reason, and needs no quorum" {
   with_server(() => {
     _ = (add_case(["P-1", "P-2"]), sever(1, ["P-2"]))
-    for field in ["ended_at", "reason"] { expect look_up(1).json_at(field) == "null" }
+    for field in ["ended_at", "motions", "reason"] { expect look_up(1).json_at(field) == "null" }
     expect admin().post("/cases/1/withdrawal", "\{}").status() == 400
     for bad in [" ", "two\nlines", "x".repeat(201)] { expect withdraw_case(1, bad).status() == 400 }
     expect withdraw_case(9).status() == 404
@@ -822,6 +822,191 @@ test "a parcel's trail goes through all of its petitions, but a former case foll
     expect look_up(3).json_at("former_parcels") == `[{"parcel":"4-2","went_to":4,"now_in":4}]`
     expect anonymous().get("/parcels/4-2").body
       == `{"parcel":"4-2","now_in":4,"trail":[1,2,3,4],"outcomes":[{"case":2,"outcome":"withdrawn"}]}`
+  })
+}
+
+// ## Deciding
+
+// The scenes below have cases X, Y, Z and S, which are numbered 1 to 4. X had 4-1 and 4-2, and Y
+// had 4-3. They were consolidated into Z, and then 4-2 was severed into S.
+fn set_up_hearing() {
+  seat_commission(["Ana", "Ben", "Cy", "Di", "Ed"], quorum: 3)
+  _ = (add_party("Mauka"), add_party("Makai"), add_party("Kai"))
+  _ = (petition(1, ["4-1", "4-2"]), petition(2, ["4-3"]))
+  _ = (file_exhibit(1, "A", "Survey"), file_exhibit(2, "A", "Deed"))
+  _ = (take_position(3, "oppose", "4-1"), declare_in_party(1, 3))
+  _ = (consolidate([1, 2]), sever(3, ["4-2"]))
+}
+
+// Ben, Cy and Di say aye.
+fn carried(parcels: List<Text>?) -> Motion { Motion { parcels, aye: [2, 3, 4] } }
+
+fn decide_z() -> Reply {
+  decide(3, [
+    Motion { parcels: ["04.1"], aye: [2, 3], no: [4], abstain: [5] },
+    Motion { parcels: ["4-3"], aye: [2, 3], abstain: [4] },
+  ])
+}
+
+test "a decision is refused for the first thing that's wrong with it, and changes nothing" {
+  with_server(() => {
+    set_up_hearing()
+    before = look_up(3).body
+    malformed: List<List<Motion>> = [
+      [carried(["4-1"]), carried(["04.1", "4-3"])],
+      [carried(["4-1"]), carried(["4-1", "4-3"])],
+      [carried(["9-1"]), carried(["9-01"])],
+      [carried(["4-1"]), carried(none)],
+      [carried([])],
+      [],
+      [Motion { aye: [2, 3, 4], no: [2] }],
+      [Motion { aye: [2, 2, 3] }],
+    ]
+
+    for motions in malformed { expect decide(3, motions).status() == 400 }
+
+    expect refusal(decide(3, [carried(["4-1", "4-2"])])) == "409 not_in_case"
+    expect decide(3, [Motion { parcels: ["4-1"] }, carried(["9-9"])]).text_at("field")
+      == "motions[1].parcels[0]"
+    for lone in [carried(["4-1"]), Motion { parcels: ["4-1"], aye: [1] }] {
+      expect refusal(decide(3, [lone])) == "409 parcels_left"
+    }
+
+    // Ana's interest only touches 4-1.
+    with_ana = Motion { ..carried(["4-3"]), abstain: [1] }
+    for first in [carried(["4-1"]), Motion { parcels: ["4-1"] }] {
+      expect refusal(decide(3, [first, with_ana])) == "409 not_eligible"
+    }
+
+    expect refusal(decide(3, [Motion { aye: [1] }])) == "409 not_eligible"
+    expect refusal(decide(3, [Motion { aye: [2, 3] }])) == "409 no_quorum"
+    expect refusal(decide(3, [carried(["4-1"]), Motion { parcels: ["4-3"] }])) == "409 no_quorum"
+    expect anonymous().post("/cases/3/decision", `{"motions":[{"aye":[2,3,4]}]}`).status() == 401
+    expect decide(9, [carried(none)]).status() == 404
+    expect look_up(3).body == before
+  })
+}
+
+test "a refusal names the commissioner who is unknown, not sitting or recused" {
+  with_server(() => {
+    set_up_hearing()
+    _ = helpers.set_sitting(5, false)
+    for id in [77, 0, -1, 5, 1] {
+      refused = decide(3, [Motion { ..carried(none), no: [id] }])
+      expect refusal(refused) == "409 not_eligible" and refused.contains("commissioner {id} ")
+    }
+  })
+}
+
+test "a lone motion covers the whole case, and needs only the votes that were cast" {
+  with_server(() => {
+    set_up_hearing()
+    decided = admin().post("/cases/3/decision", `{"motions":[{"no":[4,2,3]}]}`)
+    expect decided.json_at("motions")
+      == `[{"parcels":["4-1","4-3"],"aye":[],"no":[4,2,3],"abstain":[],"outcome":"denied"}]`
+  })
+}
+
+test "a decided case shows its motions, and all that it had" {
+  with_server(() => {
+    set_up_hearing()
+    (decided, z) = (decide_z(), look_up(3))
+    expect decided.status() == 201 and decided.body == z.body and z.text_at("status") == "decided"
+    expect z.json_at("motions.0")
+      == `{"parcels":["4-1"],"aye":[2,3],"no":[4],"abstain":[5],"outcome":"denied"}`
+    expect z.json_at("motions.1")
+      == `{"parcels":["4-3"],"aye":[2,3],"no":[],"abstain":[4],"outcome":"approved"}`
+    expect z.json_at("parcels") == `["4-1","4-3"]` and exhibits_in(z) == ["A@1 Survey", "A@2 Deed"]
+    expect positions_in(z) == ["Mauka support 4-1", "Makai support 4-3", "Kai oppose 4-1"]
+    expect z.text_at("panel.recused.0.commissioner.name") == "Ana"
+    expect z.json_at("consolidated_into") == "null" and z.json_at("reason") == "null"
+    expect z.text_at("ended_at").starts_with("2027-03-01T09:00")
+
+    expect listed_as("decided") == [3]
+      and listed_as("open") == [4]
+      and listed_as("consolidated") == [1, 2]
+    expect anonymous().get("/parcels/4-1").body
+      == `{"parcel":"4-1","now_in":null,"trail":[1,3],"outcomes":[{"case":3,"outcome":"denied"}]}`
+    expect look_up(1).json_at("former_parcels")
+      == `[{"parcel":"4-1","went_to":3,"now_in":3},{"parcel":"4-2","went_to":3,"now_in":4}]`
+  })
+}
+
+fn change_commission() {
+  _ = (withdraw_interest(1, 1), declare_in_parcel(2, "4-1"))
+  _ = (helpers.set_sitting(5, false), helpers.set_quorum(2))
+}
+
+test "a decided case outlasts its commission and a restart, and can't be changed" {
+  with_server(() => {
+    set_up_hearing()
+    decided = decide_z().body
+    change_commission()
+    expect look_up(3).body == decided
+    kill()
+    start([])
+
+    for refused in [
+      decide_z(),
+      decide(1, [carried(none)]),
+      withdraw_case(3),
+      withdraw_case(1),
+      file_exhibit(3, "B", "Map"),
+      sever(3, ["4-3"]),
+      consolidate([3, 4]),
+      admin().get("/consolidations/preview?cases=3&cases=4"),
+      take_position(3, "support", "4-1"),
+      admin().delete("/parcels/4-1/positions/3"),
+    ] {
+      expect refusal(refused) == "409 case_closed"
+    }
+
+    expect look_up(3).body == decided
+  })
+}
+
+test "denied land is petitioned for again, joined to its old neighbor, severed and withdrawn" {
+  with_server(() => {
+    set_up_hearing()
+    decided = decide_z().body
+    change_commission()
+
+    // This is case N, which is 5.
+    n = petition(3, ["04-1", "5-1"])
+    expect n.json_at("parcels") == `["4-1","5-1"]` and n.json_at("formed_from") == "[]"
+    expect positions_in(n) == ["Kai support 4-1", "Kai support 5-1"] and exhibits_in(n).is_empty()
+    expect eligible_in(n) == ["Ana", "Cy", "Di"]
+      and n.text_at("panel.recused.0.commissioner.name") == "Ben"
+    expect take_position(1, "oppose", "4-1").status() == 204 and look_up(3).body == decided
+    expect now_in("4-1") == 5 and anonymous().get("/parcels/4-1").json_at("trail") == "[1,3,5]"
+    expect look_up(1).int_at("former_parcels.0.now_in") == 3
+    expect refusal(petition(2, ["4-1"])) == "409 parcel_taken"
+
+    // These are M and T, which are 6 and 7.
+    _ = file_exhibit(5, "A", "Map")
+    expect exhibits_in(consolidate([5, 4])) == ["A@1 Survey", "A Map"]
+    expect exhibits_in(sever(6, ["4-1"])) == ["A Map"]
+    expect exhibits_in(look_up(6)) == ["A@1 Survey", "A Map"]
+    survey = json.parse(anonymous().get("/cases/1/exhibits/A").body)
+    expect survey.at("labels")
+        .items()
+        .map(cited => (cited.at("case").int(), cited.at("is_current").bool()))
+      == [(1, false), (3, true), (4, false), (6, true)]
+
+    _ = helpers.set_quorum(9)
+    expect admin().post("/cases/7/withdrawal", "\{}").status() == 400
+    t = withdraw_case(7, "Sale fell through")
+    expect t.text_at("status") == "withdrawn" and t.text_at("reason") == "Sale fell through"
+    expect t.json_at("motions") == "null" and t.json_at("panel.has_quorum") == "false"
+    parcel = anonymous().get("/parcels/4-1")
+    expect parcel.json_at("trail") == "[1,3,5,6,7]"
+    expect parcel.json_at("outcomes")
+      == `[{"case":3,"outcome":"denied"},{"case":7,"outcome":"withdrawn"}]`
+    expect look_up(5).json_at("former_parcels.0") == `{"parcel":"4-1","went_to":6,"now_in":7}`
+    expect petition(2, ["4-1"]).status() == 201
+
+    // All that changes in Z is where its severed parcel is now.
+    expect look_up(3).body == decided.replace(`"now_in":4`, `"now_in":6`)
   })
 }
 
@@ -1070,6 +1255,18 @@ test "two such parcels can be joined, named in one list, and severed together or
     expect positions_in(severed) == ["O'Neil oppose 04-1", "O’Neil support 04-1"]
     expect exhibits_in(severed) == ["A Deed", "B Map"]
     expect look_up(4).json_at("parcels") == `["4-1"]` and exhibits_in(look_up(4)) == ["B Map"]
+  })
+}
+
+test "two such parcels are decided separately, each by its exact spelling" {
+  with_older_docket(() => {
+    _ = consolidate([1, 2])
+    rest = Motion { parcels: ["04-1", "5-1"], no: [2] }
+    expect refusal(decide(3, [Motion { parcels: ["004-1"], aye: [2] }, rest])) == "409 not_in_case"
+    expect decide(3, [Motion { parcels: ["4-1"], aye: [2] }, rest]).status() == 201
+    expect ["4-1", "04-1"].map(
+      parcel => anonymous().get("/parcels/{parcel}").text_at("outcomes.0.outcome")
+    ) == ["approved", "denied"]
   })
 }
 
@@ -1397,6 +1594,7 @@ const clerk_writes: List<(Text, Text, Text, Int)> = [
   ("DELETE", "/commissioners/1/interests/1", "", 204),
   ("POST", "/consolidations", `{"cases":[1,2]}`, 201),
   ("POST", "/cases/4/severances", `{"parcels":["P-4"]}`, 201),
+  ("POST", "/cases/4/decision", `{"motions":[{"aye":[1,2]}]}`, 201),
   ("POST", "/cases/4/withdrawal", `{"reason":"Sold"}`, 201),
 ]
 
@@ -1510,6 +1708,7 @@ fn set_up_clerk(name: Str) -> Customer {
   _ = (declare_in_parcel(member, "{name}-9"), sever(first, ["{name}-2"]))
   _ = clerk.get("/consolidations/preview?cases={first}&cases={second}")
   _ = (consolidate([first, second]), withdraw_case(add_case(["{name}-5"])))
+  _ = decide(add_case(["{name}-6"]), [Motion { aye: [member] }])
   Customer { people: [admin(), clerk] }
 }
 
@@ -1542,6 +1741,7 @@ test "a clerk can do all of the docket's work, but can't manage other clerks" {
       expect clerk.delete(path).status() == 204
     }
 
+    expect clerk.post("/cases/5/decision", `{"motions":[{"aye":[1,2]}]}`).status() == 201
     expect clerk.post("/clerks", named("bo")).status() == 403
     expect clerk.delete("/clerks/1/token").status() == 403
   })
@@ -1554,7 +1754,7 @@ test "the public can't change anything" {
       for path in [
         "/clerks", "/clerks/1/token", "/parties", "/petitions", "/consolidations",
         "/cases/1/severances", "/cases/1/exhibits", "/commissioners", "/commissioners/1/interests",
-        "/cases/1/withdrawal",
+        "/cases/1/decision", "/cases/1/withdrawal",
       ] {
         expect client.post(path, `{}`).status() == 401
       }
