@@ -496,5 +496,34 @@ pub Migrations is db.Schema {
           primary key (case_number, place))
         """,
     ),
+
+    // Like `consolidation_needs_quorum`, this repeats what the server works out, and makes an
+    // ending run again if an interest, a position, a seat or the quorum has changed since it began.
+    // So a withdrawal, which has no motions, also keeps the panel that its case had at the commit.
+    db_rules.on_insert(
+      "motions_need_eligible_quorum",
+      "ending",
+      """
+        not exists (
+          select 1 from motion
+          where motion.case_number = new.case_number
+            and (select count(distinct voter) from unnest(aye || no || abstain) voter)
+              < (select quorum from commission))
+        and not exists (
+          select unnest(aye || no || abstain) from motion where case_number = new.case_number
+          except select member.id from commissioner member
+          where member.is_sitting and not exists (
+            select 1 from interest
+            where interest.commissioner = member.id and interest.withdrawn_at is null and (
+              regexp_replace(translate(interest.parcel, '.:', '--'), '(?<![0-9])0+(?=[0-9])', '', 'g')
+                in (
+                  select regexp_replace(translate(parcel, '.:', '--'), '(?<![0-9])0+(?=[0-9])', '', 'g')
+                  from placement where case_number = new.case_number and went_to is null)
+              or interest.party in (
+                select stand.party_id from party_position stand
+                join placement on placement.parcel = stand.parcel and placement.round = stand.round
+                where placement.case_number = new.case_number and placement.went_to is null))))
+        """,
+    ),
   ]
 }

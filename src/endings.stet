@@ -68,11 +68,7 @@ fn record_decision(
   motions: [Motion],
   panel: Panel,
 ) {
-  tx.insert(access.endings_for(clerk), NewEnding {
-    case_number,
-    status: :decided,
-    panel: json.AsText(panel),
-  })
+  add_ending(edit tx, clerk, NewEnding { case_number, status: :decided, panel: json.AsText(panel) })
 
   for place, motion in motions {
     tx.insert(access.motions_for(clerk), StoredMotion { case_number, place, motion })
@@ -88,7 +84,7 @@ data Withdrawal is Json { reason: Name }
 fn withdraw(clerk: Clerk, edit tx: Tx, number: CaseNumber, wanted: Withdrawal) -> cases.Changed {
   held = docket.parcels_in_open_case(edit tx, number)
   panel = commission.panel_for(edit tx, held)
-  tx.insert(access.endings_for(clerk), NewEnding {
+  add_ending(edit tx, clerk, NewEnding {
     case_number: number,
     status: :withdrawn,
     reason: wanted.reason,
@@ -106,6 +102,12 @@ data NewEnding is Row {
   status: cases.Status,
   reason: Text? = none,
   panel: json.AsText<Panel>,
+}
+
+// A conflict can only be with an ending that this transaction can't see. With `on_conflict`,
+// Postgres always has it run again, and it then finds the case closed.
+fn add_ending(edit tx: Tx, clerk: Clerk, ending: NewEnding) {
+  _ = tx.insert_all(access.endings_for(clerk), [ending], on_conflict: "do nothing")
 }
 
 pub data Ending is Row { ended_at: Moment, reason: Text?, panel: json.AsText<Panel> }

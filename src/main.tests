@@ -932,6 +932,29 @@ test "a decided case shows its motions, and all that it had" {
   })
 }
 
+// Decides Z by one motion, which covers these parcels and gives both of Z's the outcome `approved`.
+fn approve_by_hand(aye: List<Int>, parcels: List<Text> = ["4-1", "4-3"]) -> sql.Statement {
+  """
+    with ended as (insert into ending values (3, 'decided', null, '\{}')),
+      moved as (insert into motion values (3, 0, {parcels}::text[], {aye}::bigint[], '\{}', '\{}', 'approved'))
+    update placement set outcome = 'approved' where case_number = 3 and went_to is null
+    """
+}
+
+test "the database refuses a motion without a quorum, or with anyone who isn't eligible" {
+  with_server(() => {
+    set_up_hearing()
+    for name in ["Flo", "Gus"] { _ = admin().post("/commissioners", named(name)) }
+    _ = (helpers.set_sitting(5, false), declare_in_parcel(6, "04.3"), declare_in_parcel(7, "4-2"))
+    for aye in [[2, 3, 3], [1, 2, 3], [2, 3, 5], [2, 3, 6], [2, 3, 9]] {
+      expect refused_by(approve_by_hand(aye)) == "motions_need_eligible_quorum"
+    }
+
+    // The parcel that Gus has an interest in was severed.
+    expect refused_by(approve_by_hand([2, 3, 7])) is none
+  })
+}
+
 fn change_commission() {
   _ = (withdraw_interest(1, 1), declare_in_parcel(2, "4-1"))
   _ = (helpers.set_sitting(5, false), helpers.set_quorum(2))
@@ -1543,6 +1566,142 @@ test "in any order, cases aren't joined once the public has seen them apart and 
     } else {
       expect refusal(joined) == "409 no_quorum" and now_in("P-2") == 2
     }
+  })
+}
+
+// ## Races with the end of a case
+
+// Case 4 has P-1 and P-2, and an exhibit on each. Ana and Ben are both needed, and both vote.
+fn set_up_for_vote() {
+  set_up_for_setback()
+  expect consolidate([1, 2]).int_at("number") == 4
+}
+
+fn approve_both() -> Reply { decide(4, [Motion { parcels: ["P-1", "P-2"], aye: [1, 2] }]) }
+
+test "a decision that loses a voter or its quorum between its count and its commit is refused" {
+  setback = each(Setback.all)
+  code = if setback == :quorum_raised { "no_quorum" } else { "not_eligible" }
+  with_server(() => {
+    set_up_for_vote()
+    overtake(
+      "lock table ending in share mode",
+      () => { expect refusal(approve_both()) == "409 {code}" },
+      () => setback.send(),
+    )
+
+    expect look_up(4).text_at("status") == "open"
+  })
+}
+
+test "a withdrawal keeps the panel that its case had at its commit" {
+  setback = each(Setback.all)
+  with_server(() => {
+    set_up_for_vote()
+    overtake(
+      "lock table ending in share mode",
+      () => {
+        expect withdraw_case(4).json_at("panel.has_quorum") == "false"
+      },
+      () => setback.send(),
+    )
+  })
+}
+
+test "in any order, a declaration is accepted, and no vote of the declarer's is recorded after it" {
+  head_start = each(0ms, 50ms, 100ms, 200ms)
+  with_server(() => {
+    set_up_for_vote()
+    (decided, was_open) = simulate(
+      only: [],
+      () => tasks.all(
+        () => approve_both(),
+        () => {
+          wait(head_start)
+          expect declare_in_parcel(2, "P-2").status() == 201
+          look_up(4).text_at("status") == "open"
+        },
+      ),
+    )
+
+    if decided.status() == 201 {
+      expect not was_open and eligible_in(look_up(4)) == ["Ana", "Ben"]
+    } else {
+      expect refusal(decided) == "409 not_eligible" and was_open
+    }
+  })
+}
+
+test "of a decision and a severance at once, exactly one is accepted" {
+  with_server(() => {
+    set_up_for_vote()
+    (decided, severed) =
+      simulate(only: [], () => tasks.all(() => approve_both(), () => sever(4, ["P-2"])))
+    if decided.status() == 201 {
+      expect refusal(severed) == "409 case_closed"
+    } else {
+      expect severed.status() == 201 and refusal(decided) == "409 not_in_case"
+    }
+  })
+}
+
+// Each kind of change to case 4.
+const changes_to_case: List<(Text, Text, Text)> = [
+  ("POST", "/cases/4/exhibits", `{"label":"B","title":"Map"}`),
+  ("PUT", "/parcels/P-1/positions/3", `{"stance":"oppose"}`),
+  ("PUT", "/parcels/P-1/positions/2", `{"stance":"neutral"}`),
+  ("DELETE", "/parcels/P-1/positions/2", ""),
+  ("POST", "/cases/4/severances", `{"parcels":["P-2"]}`),
+  ("POST", "/consolidations", `{"cases":[3,4]}`),
+]
+
+test "a change that found its case open is refused if the case ends before its commit" {
+  ((method, path, body), is_decided) = (each(changes_to_case), each(true, false))
+  with_server(() => {
+    set_up_for_vote()
+    _ = take_position(2, "oppose", "P-1")
+    overtake(
+      "lock table exhibit, party_position, docket_case in share mode",
+      () => {
+        expect refusal(admin().call(method, path, body)) == "409 case_closed"
+      },
+      () => {
+        ended = if is_decided { approve_both() } else { withdraw_case(4) }
+        expect ended.status() == 201
+      },
+    )
+  })
+}
+
+test "of several clerks who end a case at once, only one does" {
+  with_server(() => {
+    set_up_for_vote()
+    (_, replies) = tasks.all(
+      () => hold_up_writes(),
+      () => later(500ms, () => tasks.map_index(4, i => if i < 2 {
+        approve_both()
+      } else {
+        withdraw_case(4)
+      })),
+    )
+
+    expect replies.filter(reply => reply.status() != 201).map(refusal)
+      == List.filled(3, "409 case_closed")
+    expect replies.any(reply => reply.body == look_up(4).body)
+  })
+}
+
+test "whatever fails, a decision that's sent again with its key is recorded once, and whole" {
+  set_time_limit(5m)
+  with_server(() => {
+    set_up_for_vote()
+    client = admin().with_header("idempotency-key", "decide-4")
+    body = `{"motions":[{"parcels":["P-1"],"aye":[1,2]},{"parcels":["P-2"],"no":[1,2]}]}`
+    _ = simulate(() => client.post("/cases/4/decision", body))
+
+    decided = client.post("/cases/4/decision", body)
+    expect decided.status() == 201 and decided.int_at("motions.size") == 2
+    expect anonymous().get("/parcels/P-2").json_at("outcomes") == `[{"case":4,"outcome":"denied"}]`
   })
 }
 
