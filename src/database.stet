@@ -525,5 +525,71 @@ pub Migrations is db.Schema {
                 where placement.case_number = new.case_number and placement.went_to is null))))
         """,
     ),
+
+    // A case ends whole, in one transaction, and each of its parcels gets its motion's outcome.
+    db_rules.on_insert(
+      "ending_settles_every_parcel",
+      "ending",
+      """
+        exists (select 1 from placement where case_number = new.case_number and went_to is null)
+        and not exists (
+          select parcel, outcome from placement
+          where case_number = new.case_number and went_to is null
+            and (new.status = 'decided' or outcome is distinct from 'withdrawn')
+          except select unnest(parcels), outcome from motion
+          where case_number = new.case_number and new.status = 'decided')
+        """,
+    ),
+    db_rules.on_update(
+      "outcome_comes_with_ending",
+      "placement",
+      """
+        old.outcome is null and new.round = old.round and (new.outcome is null or exists (
+          select 1 from ending where ending.case_number = new.case_number and ending.ended_at = now()))
+        """,
+    ),
+    db_rules.on_insert(
+      "motion_comes_with_decision",
+      "motion",
+      """
+        exists (
+          select 1 from ending
+          where ending.case_number = new.case_number and ending.status = 'decided'
+            and ending.ended_at = now())
+        """,
+    ),
+
+    // After that it's a record, and so are the positions that were taken in it.
+    db_rules.on_update("ending_is_final", "ending", "false"),
+    db_rules.on_delete("ending_is_kept", "ending", "false"),
+    db_rules.on_update("motion_is_final", "motion", "false"),
+    db_rules.on_delete("motion_is_kept", "motion", "false"),
+    db_rules.on_insert(
+      "position_is_taken_while_open",
+      "party_position",
+      """
+        exists (
+          select 1 from placement
+          where parcel = new.parcel and round = new.round and went_to is null and outcome is null)
+        """,
+    ),
+    db_rules.on_update(
+      "position_is_changed_while_open",
+      "party_position",
+      """
+        new.round = old.round and exists (
+          select 1 from placement
+          where parcel = old.parcel and round = old.round and went_to is null and outcome is null)
+        """,
+    ),
+    db_rules.on_delete(
+      "position_is_deleted_while_open",
+      "party_position",
+      """
+        exists (
+          select 1 from placement
+          where parcel = old.parcel and round = old.round and went_to is null and outcome is null)
+        """,
+    ),
   ]
 }

@@ -955,6 +955,74 @@ test "the database refuses a motion without a quorum, or with anyone who isn't e
   })
 }
 
+test "the database only ends a case whole, with the outcomes that its votes give" {
+  with_server(() => {
+    set_up_hearing()
+    partial_endings: List<sql.Statement> = [
+      approve_by_hand([2, 3, 4], ["4-1"]),
+      "insert into ending values (3, 'withdrawn', 'Sold', '\{}')",
+      "insert into ending values (1, 'withdrawn', 'Sold', '\{}')",
+    ]
+
+    for partial in partial_endings { expect refused_by(partial) == "ending_settles_every_parcel" }
+    expect refused_by(approve_by_hand([])) == "motion_check"
+    expect refused_by("update placement set outcome = 'denied' where case_number = 4")
+      == "outcome_comes_with_ending"
+  })
+}
+
+test "the database won't change a case that has ended, even once its land is in another" {
+  with_server(() => {
+    set_up_hearing()
+    _ = (decide_z(), withdraw_case(4), petition(2, ["4-1"]), take_position(1, "oppose", "4-1"))
+    changes: List<(sql.Statement, Text)> = [
+      ("update ending set panel = '\{}'", "ending_is_final"),
+      ("delete from ending where case_number = 4", "ending_is_kept"),
+      ("update motion set aye = '\{3,2}'", "motion_is_final"),
+      ("delete from motion where place = 1", "motion_is_kept"),
+      (
+        "insert into motion select 3, 2, parcels, aye, no, abstain, outcome from motion limit 1",
+        "motion_comes_with_decision",
+      ),
+      (
+        "update placement set outcome = 'approved' where outcome = 'denied'",
+        "outcome_comes_with_ending",
+      ),
+      (
+        "update placement set outcome = null where outcome = 'approved'",
+        "outcome_comes_with_ending",
+      ),
+      ("update placement set round = 2 where case_number = 5", "outcome_comes_with_ending"),
+      ("insert into party_position values ('4-1', 2, 'oppose')", "position_is_taken_while_open"),
+      (
+        "update party_position set stance = 'neutral' where party_id = 3",
+        "position_is_changed_while_open",
+      ),
+      ("update party_position set round = 2 where round = 1", "position_is_changed_while_open"),
+      ("delete from party_position where party_id = 3", "position_is_deleted_while_open"),
+      (
+        """
+          with filed as (insert into exhibit values (9, 'Deed', 3, 'B')),
+            labeled as (insert into exhibit_label values (3, 9, 'B'))
+          insert into exhibit_parcel values (9, '4-3')
+          """,
+        "exhibit_starts_in_open_case",
+      ),
+      ("update placement set went_to = 5 where outcome = 'denied'", "outcome_is_in_last_case"),
+      ("insert into placement values (5, '4-3')", "round_has_one_last_stay"),
+      (
+        """
+          with opened as (insert into docket_case values (9, 'By hand', 'petition'))
+          insert into placement (case_number, parcel, round) values (9, '4-3', 2)
+          """,
+        "round_counts_outcomes",
+      ),
+    ]
+
+    for (change, rule) in changes { expect refused_by(change) == rule }
+  })
+}
+
 fn change_commission() {
   _ = (withdraw_interest(1, 1), declare_in_parcel(2, "4-1"))
   _ = (helpers.set_sitting(5, false), helpers.set_quorum(2))
