@@ -24,9 +24,11 @@ fn take_step(edit docket: Docket, step: Step) {
   answer = if reply.status() == 409 { helpers.refusal(reply) } else { "{reply.status()}" }
   expect answer == docket.apply(step)
 
-  opened = docket.cases.size
-  if opened > before.cases.size {
-    expect decode<views.Case>(reply) == views.case(docket, opened)
+  for index, case in docket.cases {
+    is_shown = before.cases.get(index)?.ending != case.ending or index == before.cases.size
+    if is_shown {
+      expect decode<views.Case>(reply) == views.case(docket, index + 1)
+    }
   }
 }
 
@@ -73,6 +75,24 @@ fn send(docket: Docket, step: Step) -> Reply {
       helpers.withdraw_interest(docket.interests.get(id - 1)?.member else 1, id)
     :seat(member, is_sitting) => helpers.set_sitting(member, is_sitting)
     :set_quorum(quorum) => helpers.set_quorum(quorum)
+    :decide(parcel, ballot) => {
+      votes = as_sent(docket, model.Motion { parcels: [], ballot })
+      helpers.decide(docket.holder(parcel), [helpers.Motion { ..votes, parcels: none }])
+    }
+    :decide_apart(parcels, ballot, rest) => {
+      motions = docket.motions_apart(parcels, ballot, rest)
+      helpers.decide(docket.holder(parcels[0]), motions.map(motion => as_sent(docket, motion)))
+    }
+    :withdraw(parcel) => helpers.withdraw_case(docket.holder(parcel))
+  }
+}
+
+fn as_sent(docket: Docket, motion: model.Motion) -> helpers.Motion {
+  helpers.Motion {
+    parcels: docket.typed(motion.parcels),
+    aye: motion.voting(:aye),
+    no: motion.voting(:no),
+    abstain: motion.voting(:abstain),
   }
 }
 
@@ -82,6 +102,8 @@ fn preview_and_join(docket: Docket, numbers: List<Int>) -> Reply {
   reply = helpers.consolidate(numbers)
   if reply.status() is 400 | 404 {
     expect preview.status() == reply.status()
+  } else if reply.status() == 409 and reply.text_at("code") == "case_closed" {
+    expect helpers.refusal(preview) == "409 case_closed"
   } else {
     expect decode<views.Preview>(preview) == views.preview(docket, numbers)
   }
@@ -96,7 +118,7 @@ fn compare_cases(docket: Docket) {
   for case in expected { expect get<views.Case>("/cases/{case.number}") == case }
   expect helpers.look_up(expected.size + 1).status() == 404
 
-  for status in ["open", "consolidated"] {
+  for status in ["open", "consolidated", "decided", "withdrawn"] {
     expect get_pages<views.Heading>("/cases?status={status}").map(heading => heading.number)
       == expected.filter(case => case.status == status).map(case => case.number)
   }

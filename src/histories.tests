@@ -41,7 +41,7 @@ fn some_of(edit rng: Rng, parcels: [Int]) -> model.Parcels {
 }
 
 fn draw_step(edit rng: Rng, docket: Docket) -> Step {
-  open = docket.cases.filter(case => not case.parcels.is_empty()).map(case => case.parcels)
+  open = docket.cases.filter(case => case.is_open()).map(case => case.parcels)
   divisible = open.filter(parcels => parcels.size > 1)
   held = pick(edit rng, open)
   (parcel, party, member) = (1 + rng.below(8), 1 + rng.below(4), 1 + rng.below(3))

@@ -1474,6 +1474,31 @@ test "the server agrees with a plain docket as petitions arrive and the commissi
   ])
 }
 
+test "the server agrees with a plain docket as cases end and their land comes back" {
+  compare_after([
+    :file(1, :a, true),
+    :stand(1, 4, :oppose),
+    :work_for(1, 4),
+    :sever(2),
+    :decide(1, [:aye, :aye, :no]),
+    :decide(1, [:absent, :aye, :absent]),
+    :decide(1, [:absent, :aye, :abstain]),
+    :withdraw(1),
+    :join(1, 2),
+    :stand(1, 4, :withdrawn),
+    :decide_apart([4], [:aye, :aye, :no], none),
+    :decide_apart([4], [:aye, :aye, :no], [:no, :no, :aye]),
+    :petition(3, [1, 4, 6]),
+    :file(1, :a, true),
+    :join(1, 2),
+    :sever(2),
+    :withdraw(1),
+    :seat(2, false),
+    :petition(1, [1, 3]),
+    :join(1, 2),
+  ])
+}
+
 // ## Races and faults
 
 // Three cases of one parcel each, and two commissioners, who are both needed.

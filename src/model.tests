@@ -13,9 +13,11 @@ pub type Quorum = Int where 1 <= it <= 3
 pub type InterestId = Int where it >= 1
 pub type Letter = a | b
 pub type Stance = support | oppose | neutral | withdrawn
+pub type Vote = aye | no | abstain | absent
+pub type Ballot = [Vote; 3]  // Member n's vote is at index n - 1.
 
-// A step names a case by a parcel that's in it, so that most steps are possible. Where it has a
-// list of one case's parcels, that's the first.
+// A step names a case by a parcel that's in it, or last ended in it, so that most steps are
+// possible. Where it has a list of one case's parcels, that's the first.
 pub type Step =
   | join(Parcel, Parcel)
   | join_several(Parcels)
@@ -30,8 +32,13 @@ pub type Step =
   | withdraw_interest(InterestId)
   | seat(Member, is_sitting: Bool)
   | set_quorum(Quorum)
+  | decide(Parcel, Ballot)
+  | decide_apart(Parcels, Ballot, rest: Ballot?)
+  | withdraw(Parcel)
 
 pub data Position { party: Int, parcel: Int, stance: Text, is_petitioner: Bool }
+
+// In a case, its `parcels` are just those that it still follows.
 pub data Exhibit { id: Int, label: Text, qualified: Text, parcels: List<Int> }
 
 pub data Interest {
@@ -43,6 +50,16 @@ pub data Interest {
   is_withdrawn: Bool = false,
 }
 
+pub data Motion { parcels: List<Int>, ballot: Ballot }
+
+// A withdrawal has no motions. The other fields are copies of the docket's as the case ended.
+pub data Ending {
+  motions: List<Motion>,
+  interests: List<Interest>,
+  sitting: List<Int>,
+  quorum: Int,
+}
+
 pub data Case {
   origin: Text,
   formed_from: List<Int> = [],
@@ -52,6 +69,7 @@ pub data Case {
   exhibits: List<Exhibit> = [],
   went_to: List<(Int, Int)> = [],
   labels_given: List<(Text, Int)> = [],
+  ending: Ending? = none,
 }
 
 pub data Docket {
@@ -84,10 +102,23 @@ pub fn Docket.shown(self, parcel: Int) -> Text {
   @petitioned_as.get(parcel) else panic("only a parcel that's on the docket is shown")
 }
 
-// The number of the case that a parcel is in. If there's none, it's 0, which no case has.
+pub fn Case.is_open(self) -> Bool { @consolidated_into is none and @ending is none }
+
+// The number of the case that a parcel is in, or else last ended in. If there's none, it's 0, which
+// no case has.
 pub fn Docket.holder(self, parcel: Int) -> Int {
-  expect @cases.count(case => case.parcels.has(parcel)) <= 1
-  1 + (@cases.find_where(case => case.parcels.has(parcel)) else return 0)
+  expect @cases.count(case => case.is_open() and case.parcels.has(parcel)) <= 1
+  1 + (@cases.find_last_where(case => case.parcels.has(parcel)) else return 0)
+}
+
+pub fn Docket.is_pending(self, parcel: Int) -> Bool {
+  @cases.any(case => case.is_open() and case.parcels.has(parcel))
+}
+
+// Why a case can't be changed, if it can't.
+fn Docket.closure(self, number: Int) -> Text? {
+  case = @cases.get(number - 1) else return "404"
+  if case.is_open() { none } else { "409 case_closed" }
 }
 
 pub fn Docket.holders(self, parcels: [Int]) -> List<Int> { parcels.map(parcel => @holder(parcel)) }
@@ -149,6 +180,16 @@ fn Docket.answer(edit self, step: Step) -> Text {
       @quorum = quorum
       "204"
     }
+    :decide(parcel, ballot) => {
+      whole = @cases.get(@holder(parcel) - 1) else return "404"
+      @decide([Motion { parcels: whole.parcels.sorted_by(one => @shown(one)), ballot }])
+    }
+    :decide_apart(parcels, ballot, rest) => @decide(@motions_apart(parcels, ballot, rest))
+    :withdraw(parcel) => {
+      if @closure(@holder(parcel)) is some(refusal) { return refusal }
+      @end(@holder(parcel), [])
+      "201"
+    }
   }
 }
 
@@ -161,8 +202,11 @@ fn Docket.open(edit self, take case: Case) {
 
 fn Docket.petition(edit self, party: Int, parcels: [Int]) -> Text {
   if has_repeat(parcels) { return "400" }
-  if parcels.any(parcel => @holder(parcel) != 0) { return "409 parcel_taken" }
-  for at, typed in @typed(parcels) { @petitioned_as[parcels[at]] = typed.upper_ascii() }
+  if parcels.any(parcel => @is_pending(parcel)) { return "409 parcel_taken" }
+  for at, typed in @typed(parcels) {
+    if not @petitioned_as.has(parcels[at]) { @petitioned_as[parcels[at]] = typed.upper_ascii() }
+  }
+
   positions =
     parcels.map(parcel => Position { party, parcel, stance: "support", is_petitioner: true })
   @open(Case { origin: "petition", parcels, positions })
@@ -195,7 +239,10 @@ pub fn Docket.joined(self, numbers: [Int]) -> Case {
 
 fn Docket.join(edit self, numbers: [Int]) -> Text {
   if numbers.size < 2 or has_repeat(numbers) { return "400" }
-  if numbers.has(0) { return "404" }
+  for number in numbers {
+    if @closure(number) is some(refusal) { return refusal }
+  }
+
   joined = @joined(numbers)
   if @eligible(joined).size < @quorum { return "409 no_quorum" }
 
@@ -217,7 +264,7 @@ fn Docket.join(edit self, numbers: [Int]) -> Text {
 fn Docket.misfit(self, parcels: [Int]) -> Text? {
   number = @holder(parcels[0])
   if has_repeat(parcels) { return "400" }
-  if number == 0 { return "404" }
+  if @closure(number) is some(refusal) { return refusal }
   if parcels.any(parcel => @holder(parcel) != number) { "409 not_in_case" } else { none }
 }
 
@@ -258,7 +305,7 @@ fn Docket.file(edit self, parcels: [Int], label: Str) -> Text {
 
 fn Docket.stand(edit self, parcel: Int, party: Int, stance: Stance) -> Text {
   number = @holder(parcel)
-  if number == 0 { return "404" }
+  if @closure(number) is some(refusal) { return refusal }
   edit positions = @cases[number - 1].positions
   if positions.find_where(held => held.party == party and held.parcel == parcel) is some(at) {
     if positions[at].is_petitioner {
@@ -275,4 +322,57 @@ fn Docket.stand(edit self, parcel: Int, party: Int, stance: Stance) -> Text {
   }
 
   "204"
+}
+
+pub fn Motion.voting(self, vote: Vote) -> List<Int> {
+  [1, 2, 3].filter(member => @ballot[member - 1] == vote)
+}
+
+fn Motion.present(self) -> List<Int> { [1, 2, 3].filter(member => @ballot[member - 1] != :absent) }
+
+pub fn Motion.outcome(self) -> Text {
+  if 2 * @voting(:aye).size > @present().size { "approved" } else { "denied" }
+}
+
+// One motion on these parcels. With `rest`, there's a second on any others that their case has.
+pub fn Docket.motions_apart(self, parcels: [Int], ballot: Ballot, rest: Ballot?) -> List<Motion> {
+  var motions: List<Motion> = [Motion { parcels, ballot }]
+  if rest is some(second) and @cases.get(@holder(parcels[0]) - 1) is some(case) {
+    others = case.parcels.filter(parcel => not parcels.has(parcel))
+    if not others.is_empty() { motions.push(Motion { parcels: others, ballot: second }) }
+  }
+
+  motions
+}
+
+fn Docket.decide(edit self, motions: [Motion]) -> Text {
+  named = motions.flat_map(motion => motion.parcels)
+  number = @holder(named[0])
+  if @misfit(named) is some(refusal) { return refusal }
+  case = @cases[number - 1]
+  if named.size < case.parcels.size { return "409 parcels_left" }
+  eligible = @eligible(case)
+  if motions.flat_map(motion => motion.present()).any(member => not eligible.has(member)) {
+    return "409 not_eligible"
+  }
+
+  if motions.any(motion => motion.present().size < @quorum) { return "409 no_quorum" }
+  @end(number, motions)
+  "201"
+}
+
+// The folder is closed with all that's in it. Copies of its exhibits in other folders stop
+// following its parcels.
+fn Docket.end(edit self, number: Int, motions: [Motion]) {
+  freed = @cases[number - 1].parcels
+  @cases[number - 1].ending = Ending {
+    motions,
+    interests: @interests,
+    sitting: @sitting,
+    quorum: @quorum,
+  }
+
+  for edit case in @cases {
+    for edit exhibit in case.exhibits { exhibit.parcels.retain(parcel => not freed.has(parcel)) }
+  }
 }

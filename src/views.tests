@@ -25,29 +25,73 @@ pub data Case is Json {
   exhibits: List<ExhibitInCase>,
   former_exhibits: List<ExhibitInCase>,
   panel: Panel?,
+  motions: List<Motion>?,
+  reason: Text?,
 }
 
 pub fn case(docket: Docket, number: Int) -> Case {
   folder = docket.cases[number - 1]
-  is_open = folder.consolidated_into is none
+  status = status_of(folder)
   Case {
     number,
     origin: folder.origin,
-    status: if is_open { "open" } else { "consolidated" },
+    status,
     formed_from: folder.formed_from,
     consolidated_into: folder.consolidated_into,
     parcels: shown(docket, folder.parcels),
     former_parcels: folder.went_to
       .sorted_by(((gone, _)) => docket.shown(gone))
       .map(((gone, went_to)) => {
-        Departure { parcel: docket.shown(gone), went_to, now_in: docket.holder(gone) }
+        Departure { parcel: docket.shown(gone), went_to, now_in: follow(docket, gone, went_to) }
       }),
     parties: parties(docket, folder),
     exhibits: folder.exhibits.map(held => in_case(held.id, held.label)),
     former_exhibits: folder.labels_given
       .filter(((_, id)) => not folder.exhibits.any(held => held.id == id))
       .map(((label, id)) => in_case(id, label)),
-    panel: if is_open { panel(docket, folder) } else { none },
+    panel: if status == "consolidated" { none } else { panel(as_it_ended(docket, folder), folder) },
+    motions: if status == "decided" {
+      folder.ending?.motions.map(one => motion(docket, one))
+    } else {
+      none
+    },
+    reason: if status == "withdrawn" { "Sale fell through" } else { none },
+  }
+}
+
+fn status_of(folder: model.Case) -> Text {
+  ending = folder.ending else return if folder.is_open() { "open" } else { "consolidated" }
+  if ending.motions.is_empty() { "withdrawn" } else { "decided" }
+}
+
+// Follows a parcel on from a case, to the one that it hasn't left.
+fn follow(docket: Docket, parcel: Int, number: Int) -> Int {
+  (_, next) =
+    docket.cases[number - 1].went_to.first_where(((gone, _)) => gone == parcel) else return number
+  follow(docket, parcel, next)
+}
+
+// The commission as it stood when a case ended, or as it stands now if it hasn't.
+fn as_it_ended(docket: Docket, folder: model.Case) -> Docket {
+  ending = folder.ending else return docket
+  Docket { interests: ending.interests, sitting: ending.sitting, quorum: ending.quorum }
+}
+
+pub data Motion is Json {
+  parcels: List<Text>,
+  aye: List<Int>,
+  no: List<Int>,
+  abstain: List<Int>,
+  outcome: Text,
+}
+
+fn motion(docket: Docket, made: model.Motion) -> Motion {
+  Motion {
+    parcels: made.parcels.map(parcel => docket.shown(parcel)),
+    aye: made.voting(:aye),
+    no: made.voting(:no),
+    abstain: made.voting(:abstain),
+    outcome: made.outcome(),
   }
 }
 
@@ -114,17 +158,25 @@ fn member(id: Int) -> Member { Member { id, name: "{id}" } }
 
 // ## Parcels and exhibits
 
-pub data Parcel is Json { parcel: Text, now_in: Int, trail: List<Int> }
+pub data Outcome is Json { case: Int, outcome: Text }
+pub data Parcel is Json { parcel: Text, now_in: Int?, trail: List<Int>, outcomes: List<Outcome> }
 
 pub fn parcel(docket: Docket, number: Int) -> Parcel {
-  var trail = List<Int>()
+  var trail = List<Int>(), outcomes = List<Outcome>()
   for index, folder in docket.cases {
     if folder.parcels.has(number) or folder.went_to.any(((gone, _)) => gone == number) {
       trail.push(index + 1)
     }
+
+    if folder.parcels.has(number) and folder.ending is some(ending) {
+      outcome =
+        ending.motions.first_where(made => made.parcels.has(number))?.outcome() else "withdrawn"
+      outcomes.push(Outcome { case: index + 1, outcome })
+    }
   }
 
-  Parcel { parcel: docket.shown(number), now_in: docket.holder(number), trail }
+  now_in: Int? = if docket.is_pending(number) { docket.holder(number) } else { none }
+  Parcel { parcel: docket.shown(number), now_in, trail, outcomes }
 }
 
 pub data Citation is Json { case: Int, label: Text, is_current: Bool }
