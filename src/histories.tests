@@ -1,9 +1,11 @@
 // Long histories for the model. Steps that are drawn blindly are mostly refused, and seldom move an
 // exhibit more than once. These look at the model's docket first, and steer toward what's rare.
 import random { Rng }
-import ./model { Case, Docket, Letter, Stance, Step }
+import ./model { Case, Docket, Letter, Stance, Step, Vote }
 
-const length = 80
+// No case ends in a history's early steps, or few exhibits would last long enough to move often.
+const early_steps = 80
+const length = 140
 
 // main.tests takes the server through these in every run.
 pub const fixed_seeds: List<Int> = [0, 1, 2, 3]
@@ -14,11 +16,11 @@ pub fn generate(seed: Int) -> History {
   var rng = random.new(seed), docket = Docket {}, history = History {}
   for step in model.first_steps { _ = docket.apply(step) }
 
-  for _ in 0..length {
+  for taken in 0..length {
     // Of several steps, take one that reaches something new, or else just the first.
-    var step = draw_step(edit rng, docket)
+    var step = draw(edit rng, docket, taken)
     for _ in 0..12 {
-      other = draw_step(edit rng, docket)
+      other = draw(edit rng, docket, taken)
       if situations(docket, other).any(one => not history.reached.has(one)) { step = other }
     }
 
@@ -31,6 +33,10 @@ pub fn generate(seed: Int) -> History {
 }
 
 // ## Drawing a step
+
+fn draw(edit rng: Rng, docket: Docket, taken: Int) -> Step {
+  if taken < early_steps { draw_step(edit rng, docket) } else { draw_late_step(edit rng, docket) }
+}
 
 fn pick<T: Copy>(edit rng: Rng, items: [T]) -> T { rng.choice(items) else panic("there are none") }
 
@@ -68,6 +74,40 @@ fn draw_step(edit rng: Rng, docket: Docket) -> Step {
   }
 }
 
+// Usually those who are eligible all take part, and the others don't.
+fn draw_ballot(edit rng: Rng, eligible: [Int]) -> model.Ballot {
+  var ballot = [Vote.absent; 3]
+  for member in 1..=3 {
+    is_present = eligible.has(member) != rng.chance(0.1)
+    if is_present {
+      ballot[member - 1] = pick(edit rng, [Vote.aye, :aye, :aye, :no, :abstain])
+    }
+  }
+
+  ballot
+}
+
+// Also ends cases, and soon petitions for their land again.
+fn draw_late_step(edit rng: Rng, docket: Docket) -> Step {
+  open = docket.cases.filter(case => case.is_open())
+  freed = docket.petitioned_as.keys().filter(parcel => not docket.is_pending(parcel))
+  if open.is_empty() or (not freed.is_empty() and rng.chance(0.5)) {
+    return :petition(1 + rng.below(4), some_of(edit rng, freed))
+  }
+
+  case = pick(edit rng, open)
+  eligible = docket.eligible(case)
+  match rng.below(16) {
+    0 => :decide(case.parcels[0], draw_ballot(edit rng, eligible))
+    1 => {
+      (first, rest) = (draw_ballot(edit rng, eligible), draw_ballot(edit rng, eligible))
+      :decide_apart(some_of(edit rng, case.parcels), first, rest)
+    }
+    2 => :withdraw(case.parcels[0])
+    else => draw_step(edit rng, docket)
+  }
+}
+
 // ## How far they get
 
 // What a history has to reach for a slip in that rule to show.
@@ -85,9 +125,20 @@ pub type Situation =
   | plain_label_filed_beside_qualified
   | exhibit_left_another_label_behind
   | label_left_behind_is_anothers
+  | decided_both_ways
+  | voter_refused
+  | ended_with_recusal
+  | joined_despite_earlier_party
+  | earlier_exhibit_meets_new_petition
+  | new_petition_leaves_earlier_exhibit
 
 fn situations(docket: Docket, step: Step) -> List<Situation> {
   match step {
+    :decide(parcel, _) | :withdraw(parcel) => situations_in_ending(docket, step, parcel)
+    :decide_apart(parcels, _, _) => situations_in_ending(docket, step, parcels[0])
+    :sever_several(parcels) if leaves_earlier_exhibit(docket, parcels) => [
+      :new_petition_leaves_earlier_exhibit,
+    ]
     :sever_several(parcels) if 1 < parcels.size < docket.case_with(parcels[0]).parcels.size => [
       :several_parcels_severed,
     ]
@@ -110,6 +161,30 @@ fn situations_in_filing(case: Case, label: Str) -> List<Situation> {
   if is_beside { [:plain_label_filed_beside_qualified] } else { [] }
 }
 
+fn situations_in_ending(docket: Docket, step: Step, parcel: Int) -> List<Situation> {
+  var after = copy docket
+  if after.apply(step) == "409 not_eligible" { return [:voter_refused] }
+  case = after.case_with(parcel)
+  ending = case.ending else return []
+  if Set.of(ending.motions.map(motion => motion.outcome())).size == 2 {
+    return [:decided_both_ways]
+  }
+
+  if docket.eligible(case) != docket.sitting { [:ended_with_recusal] } else { [] }
+}
+
+// Whether an exhibit was filed on one of these parcels, under a petition that has since ended.
+fn is_earlier(docket: Docket, exhibit: model.Exhibit, parcels: [Int]) -> Bool {
+  filed_on = docket.filed[exhibit.id - 1].parcels
+  parcels.any(parcel => filed_on.has(parcel) and not exhibit.parcels.has(parcel))
+}
+
+fn leaves_earlier_exhibit(docket: Docket, severed: [Int]) -> Bool {
+  docket.case_with(severed[0]).exhibits.any(exhibit => {
+    is_earlier(docket, exhibit, severed) and not exhibit.parcels.any(parcel => severed.has(parcel))
+  })
+}
+
 fn situations_in_join(docket: Docket, parcels: [Int]) -> List<Situation> {
   joined = docket.joined(docket.holders(parcels))
   eligible = docket.eligible(joined)
@@ -124,13 +199,31 @@ fn situations_in_join(docket: Docket, parcels: [Int]) -> List<Situation> {
       not own.is_empty() and own.all(exhibit => exhibit.label != label)
     })
 
-  bystanders =
-    docket.cases.filter(case => case.parcels.any(parcel => not joined.parcels.has(parcel)))
+  bystanders = docket.cases.filter(
+    case => case.is_open() and case.parcels.any(parcel => not joined.parcels.has(parcel))
+  )
   is_relabeled_while_away = bystanders.flat_map(former_labels).any(((label, id)) => {
     joined.exhibits.any(exhibit => exhibit.id == id and exhibit.label != label)
   })
 
+  earlier_parties = docket.cases
+    .filter(case => case.ending is not none)
+    .flat_map(case => case.positions.filter(held => joined.parcels.has(held.parcel)))
+    .map(held => held.party)
+
   tests: List<(Situation, Bool)> = [
+    (
+      :joined_despite_earlier_party,
+      docket.interests.any(interest => {
+        not interest.is_withdrawn
+          and eligible.has(interest.member)
+          and earlier_parties.any(party => interest.party == party)
+      }),
+    ),
+    (
+      :earlier_exhibit_meets_new_petition,
+      joined.exhibits.any(exhibit => is_earlier(docket, exhibit, joined.parcels)),
+    ),
     (:joined_with_bare_quorum, eligible.size == docket.quorum),
     (
       :joined_despite_withdrawn_interest,
