@@ -30,6 +30,14 @@ type MotionList = List<NewMotion>
 data Decision is Json { motions: MotionList }
 
 fn decide(clerk: Clerk, edit tx: Tx, number: CaseNumber, decision: Decision) -> cases.Changed {
+  // Motions are only recorded once they've passed the check against the panel for all of their
+  // case's parcels, and that's the panel that is kept.
+  claim before record_decision(_, _, decided, recorded, kept) {
+    last docket.parcels_in_open_case(_, decided) returned all
+      and (last commission.panel_for(_, all) returned found and found == kept)
+      and last voting.check(recorded, all, kept) returned _
+  }
+
   named = identify_parcels(edit tx, decision.motions)
   held = docket.parcels_in_open_case(edit tx, number)
   var motions = List<Motion>()

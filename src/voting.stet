@@ -28,12 +28,55 @@ pub data Motion is Json, Row {
 fn Motion.present(self) -> List<CommissionerId> { @aye + @no + @abstain }
 
 pub fn tally(new: NewMotion, parcels: [ParcelNumber]) -> Motion {
+  // The parcels and votes are kept as they were sent.
+  claim result.parcels == parcels
+    and result.aye == new.aye
+    and result.no == new.no
+    and result.abstain == new.abstain
+
+  // It's approved if more than half of those present say aye, and otherwise denied.
+  claim result.outcome
+    == if 2 * new.aye.size > new.aye.size + new.no.size + new.abstain.size {
+      Outcome.approved
+    } else {
+      Outcome.denied
+    }
+
+  // Land is never reclassified by a tie, by a minority, or by abstentions.
+  claim if result.outcome == :approved {
+    result.aye.size > result.no.size and result.aye.size > result.abstain.size
+  }
+
   outcome: Outcome = if new.aye.size > new.no.size + new.abstain.size { :approved } else { :denied }
   Motion { parcels, aye: new.aye, no: new.no, abstain: new.abstain, outcome }
 }
 
+spec fn has_eligible_quorum(motion: Motion, panel: Panel) -> Bool {
+  present = motion.aye + motion.no + motion.abstain
+  (every id in present {
+    any member in panel.eligible { member.id == id }
+  }) and present.size >= panel.quorum
+}
+
 // Refuses motions that can't decide a case which has these parcels and this panel.
 pub fn check(motions: [Motion], held: [ParcelNumber], panel: Panel) {
+  // They pass exactly if no parcel is left out, and each has a quorum and nobody who isn't
+  // eligible.
+  claim succeeds
+    == ((every parcel in held {
+      any motion in motions { motion.parcels.has(parcel) }
+    }) and (every motion in motions { has_eligible_quorum(motion, panel) }))
+
+  // No parcel is disposed of without a quorum of its own, whoever was there for the others.
+  claim if succeeds {
+    every parcel in held {
+      any motion in motions {
+        motion.parcels.has(parcel)
+          and motion.aye.size + motion.no.size + motion.abstain.size >= panel.quorum
+      }
+    }
+  }
+
   covered = Set.of(motions.flat_map(motion => motion.parcels))
   if not held.all(parcel => covered.has(parcel)) {
     fail error.conflict("one of the case's parcels is in no motion", code: "parcels_left")
