@@ -1,5 +1,5 @@
 #!/usr/bin/env python3
-"""Splits and rejoins a case in which each of the most exhibits concerns each of the most parcels.
+"""Splits, rejoins and ends a case in which each of the most exhibits concerns each of the most parcels.
 
     stet build && kit/bin/with-database slow/moves.py
 
@@ -78,7 +78,8 @@ def add_largest_case(parcels):
           select 'Survey', {number}, 'E' || n from generate_series(1, {EXHIBITS}) n;
         insert into exhibit_label select filed_in, id, filed_as from exhibit where filed_in = {number};
         insert into exhibit_parcel
-          select id, number from exhibit join parcel on petition = filed_in where filed_in = {number};
+          select id, parcel, round from exhibit join placement on case_number = filed_in
+          where filed_in = {number};
         commit;
         """)
     return number
@@ -108,6 +109,18 @@ def split_and_rejoin(analyzed_at):
     reach("after it's split")
     joined = consolidate([number] + parts)
     for case in (number, joined):
+        look_up(case, parcels[0])
+    end_and_petition_again(joined, parcels)
+
+
+def end_and_petition_again(number, parcels):
+    motions = [{"parcels": [parcel], "aye": [1, 2, 3, 4, 5]} for parcel in parcels]
+    assert len(call("POST", f"/cases/{number}/decision", {"motions": motions})["exhibits"]) == EXHIBITS
+    again = add_largest_case(parcels)
+    again = consolidate([again, sever(again, parcels[1:])])
+    call("POST", f"/cases/{again}/withdrawal", {"reason": "Sold"})
+    file_petition(parcels)
+    for case in (number, again):
         look_up(case, parcels[0])
 
 

@@ -95,7 +95,7 @@ fn find(edit tx: Tx, number: CaseNumber) -> Case? {
   parcels = docket.parcels_in(edit tx, number)
   ending = if heading.status is :decided | :withdrawn { endings.of(edit tx, number) } else { none }
   every_exhibit = exhibits.ever_in(edit tx, number)
-  current = Set.of(exhibits.now_in(edit tx, number))
+  current = Set.of(exhibits.now_in(edit tx, number, parcels))
 
   Case {
     number,

@@ -104,12 +104,24 @@ pub fn enter(edit tx: Tx, clerk: Clerk, case_number: CaseNumber, carried: Map<Ex
 
 // ## Looking up
 
-// The exhibits that are in a case now, or were when it ended.
-pub fn now_in(edit tx: Tx, number: CaseNumber) -> List<ExhibitId> {
-  tx.all<ExhibitId>("""
-    select distinct exhibit_id
-    from {docket.held_by(number)} join {access.concerns()} using (parcel, round)
+// What concerns these parcels, in the rounds that `stays` gives them. The lowest round lets an
+// index skip earlier petitions. The `is true` keeps Postgres from making this a join, which can
+// take ten times as long (see slow/moves.py).
+pub fn concerns_of(
+  parcels: [ParcelNumber],
+  stays: sql.Rows<access.Placements>,
+) -> sql.Rows<access.Concerns> {
+  access.concerns().where("""
+    parcel = any({parcels}) and round >= (select min(stay.round) from {stays} stay)
+    and ((parcel, round) in (select stay.parcel, stay.round from {stays} stay)) is true
     """)
+}
+
+// The exhibits that are in a case now, or were when it ended, given the parcels that it has.
+pub fn now_in(edit tx: Tx, number: CaseNumber, parcels: [ParcelNumber]) -> List<ExhibitId> {
+  tx.all<ExhibitId>(
+    "select distinct exhibit_id from {concerns_of(parcels, docket.held_by(number))}"
+  )
 }
 
 // The exhibit that has or had this label in a case.

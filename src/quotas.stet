@@ -4,6 +4,7 @@ import server/db { Tx }
 import server/row
 import ./access { CaseNumber }
 import ./docket
+import ./exhibits
 import ./names { ParcelNumber }
 
 pub table Quota | most: Int {
@@ -24,8 +25,7 @@ pub fn check_new_case(edit tx: Tx, parcels: [ParcelNumber]) {
   check_positions(edit tx, parcels)
   check(:exhibits, row.required(tx.one<Int>("""
     select count(*) from (
-      select distinct exhibit_id
-      from {docket.current(parcels)} join {access.concerns()} using (parcel, round)) brought
+      select distinct exhibit_id from {exhibits.concerns_of(parcels, docket.current(parcels))}) brought
     """)))
 }
 

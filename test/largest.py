@@ -95,6 +95,37 @@ def largest_case():
     # These have room for another parcel, but not for its exhibit.
     call(201, "POST", f"/cases/{extra}/exhibits", {"label": "A", "title": "One more"})
     assert is_too_large("POST", "/consolidations", {"cases": [severed["number"], extra]})
+    return call(201, "POST", "/consolidations", {"cases": [number, severed["number"]]})
+
+
+def within_ten_seconds(path, body):
+    started = time.monotonic()
+    reply = call(201, "POST", path, body)
+    assert time.monotonic() - started < 10, path
+    return reply
+
+
+def end_and_petition_again(case):
+    """Decides each parcel by a motion of its own, with a commission so large that this passes 64 KiB."""
+    for seat in range(50):
+        call(201, "POST", "/commissioners", {"name": f"Alternate {seat}"})
+    number, parcels = case["number"], case["parcels"]
+    case = call(200, "GET", f"/cases/{number}")
+    voters = [member["id"] for member in case["panel"]["eligible"]]
+    motions = [{"parcels": [parcel], "no" if n % 2 else "aye": voters} for n, parcel in enumerate(parcels)]
+    decided = within_ten_seconds(f"/cases/{number}/decision", {"motions": motions})
+    assert [motion["outcome"] for motion in decided["motions"]] == ["approved", "denied"] * (PARCELS // 2)
+    assert all(decided[field] == case[field] for field in ["parcels", "parties", "exhibits", "panel"])
+
+    # The earlier positions and exhibits don't count toward the new case's quotas.
+    again = within_ten_seconds("/petitions", petition(parcels[1:]))
+    assert len(again["parties"]) == 1 and again["exhibits"] == []
+    call(204, "PUT", f"/parcels/{parcels[1]}/positions/2", {"stance": "oppose"})
+    call(201, "POST", f"/cases/{again['number']}/exhibits", {"label": "A", "title": "One more"})
+    joined = call(201, "POST", "/consolidations", {"cases": [again["number"], file_petition(parcels[:1])]})
+    within_ten_seconds(f"/cases/{joined['number']}/withdrawal", {"reason": "R" * 200})
+    assert within_ten_seconds("/petitions", petition(parcels))["parcels"] == parcels
+    assert call(200, "GET", f"/cases/{number}") == decided
 
 
 def most_cases_at_once():
@@ -125,6 +156,19 @@ def petitioners_race():
         assert sorted(reply.get("code", str(status)) for status, reply in replies) == ["201"] + ["parcel_taken"] * 3, replies
 
 
+def endings_race():
+    """Clerks end one case at once, and then petition for its land at once."""
+    decision = {"motions": [{"aye": [2, 3, 4, 5, 6]}]}
+    for n in range(20):
+        number = file_petition([f"E-{n}"])
+        endings = [(f"/cases/{number}/decision", decision), (f"/cases/{number}/withdrawal", {"reason": "Sold"})] * 2
+        petitions = [("/petitions", petition([spelling])) for spelling in [f"E-{n}", f"e.0{n}"] * 2]
+        for requests, code in [(endings, "case_closed"), (petitions, "parcel_taken")]:
+            with ThreadPoolExecutor(len(requests)) as clerks:
+                replies = list(clerks.map(lambda request: send("POST", *request), requests))
+            assert sorted(reply.get("code", str(status)) for status, reply in replies) == ["201"] + [code] * 3, replies
+
+
 def wait_until_up():
     for _ in range(300):
         try:
@@ -140,10 +184,11 @@ try:
     call(201, "POST", "/parties", {"name": "Petitioner"})
     for seat in range(6):
         call(201, "POST", "/commissioners", {"name": f"Commissioner {seat}"})
-    largest_case()
+    end_and_petition_again(largest_case())
     most_cases_at_once()
     clerks_race()
     petitioners_race()
+    endings_race()
 finally:
     server.terminate()
     server.wait()
