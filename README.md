@@ -2,8 +2,9 @@
 
 A commission's docket service, as an HTTP API on Postgres. Clerks consolidate petitions to reclassify
 land, or sever parcels for a hearing of their own. The service rebuilds each case's parties,
-positions and exhibits, and works out which commissioners must step aside. Anyone can look up a
-former case number or exhibit label. NOTES.md has the rules that SPEC.md leaves open.
+positions and exhibits, and works out which commissioners must step aside. A case ends when it's
+decided or withdrawn, and its land may then be petitioned for again. Anyone can look up a former case
+number or exhibit label. NOTES.md has the rules that SPEC.md leaves open.
 
 ## Running it
 Postgres 14 or later has to be installed. This builds the server and runs it on a development database:
@@ -15,7 +16,10 @@ Postgres 14 or later has to be installed. This builds the server and runs it on 
 For production, build with `stet release` and set DATABASE_URL, ADMIN_TOKEN and HOSTS (the names that
 it answers to). It listens on HOST and PORT, which are 127.0.0.1 and 8080 by default.
 
-Once it's ready, join two petitions and then sever a parcel:
+To upgrade from a build that couldn't end a case, stop it first, since it would take an ended case for
+an open one. It won't start again on the upgraded database.
+
+Once it's ready, join two petitions, sever a parcel and decide the rest:
 
     send() { curl -s -X "$1" "127.0.0.1:8080$2" --json "$3" -H "Authorization: Bearer $ADMIN_TOKEN"; echo; }
     send PUT /quorum '{"quorum": 2}'
@@ -32,13 +36,16 @@ Once it's ready, join two petitions and then sever a parcel:
     send POST /cases/3/severances '{"parcels": ["4-2"]}'  # case 4
     curl 127.0.0.1:8080/cases/1                           # 4-1 is now in case 3, and 4-2 in case 4
     curl 127.0.0.1:8080/cases/2/exhibits/A                # the traffic study, now A@2 in case 3
+    send POST /cases/3/decision '{"motions": [{"aye": [2], "no": [3]}]}'  # a tie, so it's denied
+    send POST /petitions '{"title": "Second try", "petitioner": 2, "parcels": ["4-1"]}'  # case 5
+    curl 127.0.0.1:8080/parcels/4-1                       # denied in case 3, and now in case 5
 
 ## Routes
 | Anyone | |
 |-|-|
-| `GET /cases?status=` | The cases, or just those that are `open` or `consolidated` |
-| `GET /cases/:number` | Its `parcels`, `parties`, `exhibits` and `panel` of commissioners. Each of its `former_parcels` has the case that it `went_to`, and the one that it's `now_in` |
-| `GET /parcels/:parcel` | Every case that a parcel has been in |
+| `GET /cases?status=` | The cases, or just those that are `open`, `consolidated`, `decided` or `withdrawn` |
+| `GET /cases/:number` | Its `parcels`, `parties`, `exhibits` and `panel` of commissioners. Each of its `former_parcels` has the case that it `went_to`, and the one that the same petition is `now_in`, or ended in. An ended case has `ended_at`, and its `motions` or its `reason` |
+| `GET /parcels/:parcel` | The `trail` of every case that a parcel has been in, the open one that it's `now_in` or null, and its `outcomes` |
 | `GET /cases/:number/exhibits/:label`, `GET /exhibits/:id` | An exhibit, with its parcels and every label that it has had |
 | `GET /exhibits?label=&case=` | The exhibits that ever had a label. `case` keeps those that are or were in that case |
 | `GET /parties?name=` | The parties, or those with that in their name |
@@ -55,6 +62,8 @@ Once it's ready, join two petitions and then sever a parcel:
 | `GET /consolidations/preview?cases=1&cases=2` | None. It shows the parties, labels and panel that would result |
 | `POST /consolidations` | `cases`, and an optional `title` |
 | `POST /cases/:number/severances` | `parcels`, and an optional `title` |
+| `POST /cases/:number/decision` | `motions`, each with `parcels`, and commissioners' ids in `aye`, `no` and `abstain`. A lone motion may omit `parcels` |
+| `POST /cases/:number/withdrawal` | `reason` |
 
 | The admin | Body |
 |-|-|
@@ -67,7 +76,8 @@ Once it's ready, join two petitions and then sever a parcel:
 A list has `items`, and a `next` to pass as `after` if there are more. A write that's sent again with
 the same `Idempotency-Key` header isn't done twice. An error has an `error` sentence, and a `code` if
 the docket refused: `no_quorum`, `case_closed`, `case_too_large`, `parcel_taken`, `not_in_case`,
-`nothing_left`, `label_taken`, `name_taken` or `is_petitioner` (409), or `unknown_party` (422).
+`nothing_left`, `parcels_left`, `not_eligible`, `label_taken`, `name_taken` or `is_petitioner` (409), or
+`unknown_party` (422). A request's body may be up to 64 KiB, and a decision's up to 1 MiB.
 
 ## Spellings
 Every route takes any spelling of a parcel. Two numbers are the same parcel if they differ only in case,
@@ -86,7 +96,7 @@ spelling, and an interest in any spelling covers both. An interest in one such p
 other, so declare it in each.
 
 ## What it doesn't do
-- Deciding a case, withdrawing it and correcting a mistake aren't offered yet.
+- Correcting a mistake isn't offered yet, even in a decision.
 - It has no rate limits. They belong in front of the service.
 - `/healthz` says only that the server is running, and not that the database is.
 
@@ -102,6 +112,13 @@ A proof doesn't see what a SQL statement does, so these start from the rows that
   names one only if there's just one (src/docket.stet). Finding them is only tested.
 - A consolidation only moves parcels after the panel for those same parcels was found to have a
   quorum (src/regrouping.stet).
+- A motion is approved exactly when its ayes are more than half of the votes and abstentions that it
+  lists (src/voting.stet).
+- Motions pass their check exactly when every parcel is in one, and each lists at least a quorum of
+  commissioners and only those who are eligible (src/voting.stet). A decision is only recorded after its
+  motions passed that check, against the panel for all of the parcels that were found in its case
+  (src/endings.stet). Refusing a parcel or a commissioner that's named twice, or a parcel from another
+  case, is only tested. So are the order of the refusals, and saving what was decided.
 - A label is chosen for each exhibit that was found for a new case. It's the plain one if the exhibit
   comes with that and no other does, and otherwise the qualified one. No two of them share a label,
   and none gets a label that another came with (src/labels.stet). Finding the exhibits and their
@@ -116,17 +133,24 @@ A proof doesn't see what a SQL statement does, so these start from the rows that
 **Checked by the database at every commit** (src/database.stet)
 
 A rule that was added to a database in use covers its writes from then on.
-- Each parcel is in exactly one case, and its stay in a case is never changed or erased once it has
-  left. A write by hand could still add an earlier stay that never happened.
+- A parcel is in exactly one open case until its case ends, and is never in two. Its stay in a case is
+  never changed or erased once it has left or has an outcome. A write by hand could still add a stay
+  that never happened.
 - A new parcel, party or commissioner isn't another spelling of one that's there. A write by hand could
   still add one, by setting the `twin` column that keeps an older docket's spellings apart.
 - A case only gets parcels as it opens, and only a consolidation gets them from several cases.
 - A consolidation has a quorum, which is worked out a second time, in SQL, for any spelling of its
   parcels. This is also what stops one that loses its quorum while it's under way.
-- A position can't be moved to another parcel or party. A parcel has at most one petitioner, whose
-  support can't be changed or deleted.
+- Each motion has a quorum of different commissioners, who are all eligible, and the outcome that its
+  votes give. That's worked out a second time, in SQL, which also stops a decision that loses a voter
+  or its quorum while it's under way.
+- A case ends once, and whole. After that its motions, outcomes, panel and positions can't be changed,
+  and no exhibit can be filed in it. A write by hand could still change a name or a title that it shows.
+- A position can't be moved to another parcel, petition or party. Each petition for a parcel has at most
+  one petitioner, whose support can't be changed or deleted.
 - A declared interest can be withdrawn, but not deleted, changed or revived.
-- An exhibit's parcels are fixed when it's filed, and it has a label in each case that has one of them.
+- An exhibit's parcels are fixed when it's filed, and it has a label in each case that has one of them
+  under the same petition.
 - Labels are unique in a case, and are never changed or deleted. Each is the label that its exhibit
   was filed as, plain or qualified.
 
@@ -134,19 +158,22 @@ A rule that was added to a database in use covers its writes from then on.
 - All of the queries, including those that find what the proved functions are given. So are the
   public's lookups, the lists of parties and the interests that a recusal cites.
 - Those are compared with a plain model (src/model.tests), over generated histories of petitions,
-  exhibits, positions, interests, seats, quorums, consolidations and severances. That covers each
-  preview, case, parcel's trail and exhibit, and the search by label, but not times or cases' titles.
-  Each step spells its parcels a new way.
+  exhibits, positions, interests, seats, quorums, consolidations, severances, decisions and
+  withdrawals. That covers each preview, case, parcel's trail and exhibit, and the search by label, but
+  not times or cases' titles. Each step spells its parcels a new way.
   src/histories.tests lists the rare situations that the histories have to reach.
+- That a new petition starts afresh, and that the panel which is kept is the one that its case had.
 - Which spellings are the same: parcels' keys, in the server and in SQL, on every number of up to five
   characters from a small alphabet, and every pair of apostrophes.
-- That an older docket's cases, parcels, parties and exhibits are still found, on examples.
+- That an older docket's cases, parcels, parties and exhibits are still found, and that a new
+  petition names just one of its two spellings of a parcel, on examples.
 - That a petition records its petitioner, how labels are written and read, cases' titles, which role
   may use which route, and the limits on a case's size.
 - That nothing is saved with a clerk's token once the admin is told that it's revoked or replaced.
-- Clerks who act at once, including two who enter different spellings, a consolidation that races a
-  declaration, a position, an unseating or a higher quorum, and one that's retried after a crash or a
-  lost reply.
+- Clerks who act at once, including two who enter different spellings, a consolidation or a decision
+  that races a declaration, a position, an unseating or a higher quorum, and one that's retried after a
+  crash or a lost reply. So is each kind of change that races the end of its case.
 - The largest case, which test/largest.py takes through the built server (it needs Python and psql).
-- That the largest moves take under 10 s, however old Postgres's statistics are. slow/moves.py takes
-  about five minutes, so the gate leaves it out. Run it after changing a query or a database rule.
+- That the largest moves and endings take under 10 s, however old Postgres's statistics are.
+  slow/moves.py takes about ten minutes, so the gate leaves it out. Run it after changing a query or
+  a database rule.
