@@ -74,10 +74,12 @@ data Given is Row { held: labels.Held, cases: List<CaseNumber> }
 // with a parcel, and none from a case that it left earlier.
 pub fn labels_for_new_case(edit tx: Tx, parcels: [ParcelNumber]) -> Map<ExhibitId, Label> {
   // Each query may read a million rows where Postgres expects one, so it could take minutes to join
-  // them there (see slow/moves.py).
+  // them there (see slow/moves.py). No round is later than an open stay's, so `>=` finds the same
+  // rows as `=`, which makes Postgres expect even fewer.
   leaving = tx.all<Leaving>("""
     select exhibit_id as exhibit, array_agg(distinct case_number) as cases
-    from {docket.current(parcels)} join {access.concerns()} using (parcel, round)
+    from {docket.current(parcels)} stay
+    join {access.concerns()} concern on concern.parcel = stay.parcel and concern.round >= stay.round
     group by exhibit_id
     """)
 
