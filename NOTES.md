@@ -1,7 +1,9 @@
 # Notes
 
 ## Open questions for the owner
-None.
+- Should a case that has ended show a party's later name? The ticket on renaming says that a party's
+  cases show its new name, but rule 10 says that nothing changes an ended case's parties. Rule 10 is
+  kept, so such a case goes on showing the name that the party had as it ended, even a mistyped one.
 
 ## Rules that must always hold
 1. A parcel is in exactly one open case from each petition until its case ends, and otherwise in none.
@@ -22,6 +24,9 @@ None.
    even when clerks act at once.
 10. Nothing done later changes an ended case's votes, outcomes, parcels, parties, positions, exhibits or
     panel.
+11. A renamed party is the same party. It keeps its id and its positions, and every interest in it still
+    counts.
+12. No party gets a name that another party has, even when clerks act at once.
 
 ## Other rules
 - The quorum is a fixed number that the admin sets, and it starts at 5.
@@ -80,5 +85,12 @@ None.
   between words, or in which of U+0027, U+0060, U+2018, U+2019, U+02BB and U+02BC is the apostrophe. The
   search for parties ignores the same differences, and each name is shown as it was typed.
 - Names on an older docket that differ only in their apostrophes stay separate, and a search finds
-  them all.
+  them all. Either of two such parties may take a free name, and the one that they shared stays taken
+  while the other has it.
+- A renamed party has its new name in the list of parties, in open cases and in previews. The search goes
+  by that name alone, and the old one is free for any party, even while an ended case shows it.
+- A renaming gets the first of these that applies: 400, 404, `name_taken`. A party may take another
+  spelling of its own name, unless another party has that name too. Exactly the name that it has is
+  always accepted, and changes nothing.
+- Commissioners' names, and the titles of cases and exhibits, can't be changed.
 - A case holds at most 500 parcels, 2,000 exhibits (counting former ones) and 20,000 positions.
