@@ -131,6 +131,16 @@ Endings is tables.Shared { name = "ending" }
 pub fn endings() -> sql.Rows<Endings> { Endings.rows().read_only() }
 pub fn endings_for(_: Clerk) -> sql.Writable<Endings, sql.Everyone> { Endings.rows() }
 
+// The names that a case's parties had as it ended.
+pub type EndingParties {}
+EndingParties is tables.Shared { name = "ending_party" }
+
+pub fn ending_parties() -> sql.Rows<EndingParties> { EndingParties.rows().read_only() }
+
+pub fn ending_parties_for(_: Clerk) -> sql.Writable<EndingParties, sql.Everyone> {
+  EndingParties.rows()
+}
+
 pub type Motions {}
 Motions is tables.Shared { name = "motion" }
 

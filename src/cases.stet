@@ -10,6 +10,7 @@ import ./access { CaseNumber, Clerk }
 import ./docket { Origin }
 import ./endings
 import ./names { ParcelNumber }
+import ./parties
 import ./positions
 import ./exhibits
 import ./recusal
@@ -94,6 +95,7 @@ fn find(edit tx: Tx, number: CaseNumber) -> Case? {
   heading = try tx.one<Heading>("select * from {headings()} heading where number = {number}")
   parcels = docket.parcels_in(edit tx, number)
   ending = if heading.status is :decided | :withdrawn { endings.of(edit tx, number) } else { none }
+  named = if ending is none { parties.current() } else { endings.parties_in(number) }
   every_exhibit = exhibits.ever_in(edit tx, number)
   current = Set.of(exhibits.now_in(edit tx, number, parcels))
 
@@ -111,7 +113,7 @@ fn find(edit tx: Tx, number: CaseNumber) -> Case? {
     },
     parcels,
     former_parcels: docket.departures_from(edit tx, number),
-    parties: positions.parties_to(edit tx, docket.held_by(number)),
+    parties: positions.parties_to(edit tx, docket.held_by(number), named),
     exhibits: every_exhibit.filter(exhibit => current.has(exhibit.id)),
     former_exhibits: every_exhibit.filter(exhibit => not current.has(exhibit.id)),
     panel: if heading.status == :open {

@@ -591,5 +591,48 @@ pub Migrations is db.Schema {
           where parcel = old.parcel and round = old.round and went_to is null and outcome is null)
         """,
     ),
+
+    // Each of a case's parties keeps, in that case, the name that it had as the case ended. An
+    // older build would show its later names there, so it must not start.
+    db.step(
+      "create_ending_party",
+      """
+        create table ending_party (
+          case_number bigint not null references ending,
+          party_id bigint not null references party,
+          name text not null,
+          primary key (case_number, party_id))
+        """,
+    ).block_rollback(),
+    db_rules.on_update("ending_party_is_final", "ending_party", "false"),
+    db_rules.on_delete("ending_party_is_kept", "ending_party", "false"),
+
+    // This doesn't compare the names. If it read `party`, entering a party would have to take turns
+    // with every change to a case.
+    db_rules.on_insert(
+      "ending_keeps_every_party",
+      "ending",
+      """
+        not exists (
+          select stand.party_id from party_position stand
+          join placement on placement.parcel = stand.parcel and placement.round = stand.round
+          where placement.case_number = new.case_number and placement.went_to is null
+          except select party_id from ending_party where case_number = new.case_number)
+        """,
+    ),
+
+    // No party could be renamed before this, so each still has the name that its cases ended with.
+    // It comes after the rule, so that a build that's still running can't add a case that it
+    // misses.
+    db.step(
+      "fill_ending_party",
+      """
+        insert into ending_party (case_number, party_id, name)
+        select distinct placement.case_number, party.id, party.name from placement
+        join party_position stand using (parcel, round)
+        join party on party.id = stand.party_id
+        where placement.outcome is not null
+        """,
+    ),
   ]
 }

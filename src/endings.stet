@@ -1,14 +1,16 @@
-// How a case ends. Its parcels each get an outcome, and its panel is kept as it then stood.
+// How a case ends. Its parcels each get an outcome, and its panel and its parties' names are kept
+// as they then stood.
 import json { Json }
 import sql { Row }
 import server/db { Tx }
 import server/http
 import server/verbs { Verbs }
-import ./access { CaseNumber, Clerk }
+import ./access { CaseNumber, Clerk, PartyId }
 import ./cases
 import ./commission
 import ./docket
 import ./names { Name, ParcelNumber }
+import ./parties { Party }
 import ./recusal { Panel }
 import ./voting { Motion, NewMotion }
 
@@ -116,6 +118,20 @@ data NewEnding is Row {
 // Postgres always has it run again, and it then finds the case closed.
 fn add_ending(edit tx: Tx, clerk: Clerk, ending: NewEnding) {
   _ = tx.insert_all(access.endings_for(clerk), [ending], on_conflict: "do nothing")
+  keep_party_names(edit tx, clerk, ending.case_number)
+}
+
+// The lock makes this run again if a party has been renamed since it began, and makes a later
+// renaming wait. Being serializable doesn't do that.
+fn keep_party_names(edit tx: Tx, clerk: Clerk, number: CaseNumber) {
+  ids = tx.all<PartyId>(
+    "select distinct party_id from {docket.held_by(number)} join {access.positions()} using (parcel, round)"
+  )
+
+  tx.execute("""
+    insert into {access.ending_parties_for(clerk)} (case_number, party_id, name)
+    select {number}, id, name from {access.parties_for(clerk)} where id = any({ids}) for share
+    """)
 }
 
 pub data Ending is Row { ended_at: Moment, reason: Text?, panel: json.AsText<Panel> }
@@ -123,6 +139,11 @@ pub data Ending is Row { ended_at: Moment, reason: Text?, panel: json.AsText<Pan
 // How a case ended, or none if it's open or was consolidated.
 pub fn of(edit tx: Tx, number: CaseNumber) -> Ending? {
   tx.one<Ending>("select * from {access.endings()} where case_number = {number}")
+}
+
+// An ended case's parties, under the names that they had as it ended.
+pub fn parties_in(number: CaseNumber) -> sql.Rows<Party> {
+  "select party_id as id, name from {access.ending_parties()} where case_number = {number}"
 }
 
 pub fn motions_in(edit tx: Tx, number: CaseNumber) -> List<Motion> {

@@ -933,9 +933,17 @@ test "a decided case shows its motions, and all that it had" {
 }
 
 // Decides Z by one motion, which covers these parcels and gives both of Z's the outcome `approved`.
-fn approve_by_hand(aye: List<Int>, parcels: List<Text> = ["4-1", "4-3"]) -> sql.Statement {
+// Its parties, whose ids count from 1, are kept under `names`.
+fn approve_by_hand(
+  aye: List<Int>,
+  parcels: List<Text> = ["4-1", "4-3"],
+  names: List<Text> = ["Mauka", "Makai", "Kai"],
+) -> sql.Statement {
   """
     with ended as (insert into ending values (3, 'decided', null, '\{}')),
+      kept as (
+        insert into ending_party
+        select 3, id, name from unnest({names}::text[]) with ordinality given (name, id)),
       moved as (insert into motion values (3, 0, {parcels}::text[], {aye}::bigint[], '\{}', '\{}', 'approved'))
     update placement set outcome = 'approved' where case_number = 3 and went_to is null
     """
@@ -960,7 +968,10 @@ test "the database only ends a case whole, with the outcomes that its votes give
     set_up_hearing()
     partial_endings: List<sql.Statement> = [
       approve_by_hand([2, 3, 4], ["4-1"]),
-      "insert into ending values (3, 'withdrawn', 'Sold', '\{}')",
+      """
+        with kept as (insert into ending_party select 3, id, name from party)
+        insert into ending values (3, 'withdrawn', 'Sold', '\{}')
+        """,
       "insert into ending values (1, 'withdrawn', 'Sold', '\{}')",
     ]
 
@@ -971,13 +982,37 @@ test "the database only ends a case whole, with the outcomes that its votes give
   })
 }
 
+test "the database only ends a case with a name for each of its parties, which it then keeps" {
+  with_server(() => {
+    set_up_hearing()
+    too_few: List<List<Text>> = [[], ["Mauka", "Makai"]]
+    for names in too_few {
+      expect refused_by(approve_by_hand([2, 3, 4], names: names)) == "ending_keeps_every_party"
+    }
+
+    expect refused_by(approve_by_hand([2, 3, 4])) is none
+    decided = look_up(3).body
+    expect refused_by("update party set name = upper(name)") is none
+    expect look_up(3).body == decided and positions_in(look_up(4)) == ["MAUKA support 4-2"]
+  })
+}
+
 test "the database won't change a case that has ended, even once its land is in another" {
   with_server(() => {
     set_up_hearing()
     _ = (decide_z(), withdraw_case(4), petition(2, ["4-1"]), take_position(1, "oppose", "4-1"))
     changes: List<(sql.Statement, Text)> = [
       ("update ending set panel = '\{}'", "ending_is_final"),
-      ("delete from ending where case_number = 4", "ending_is_kept"),
+      ("delete from ending where case_number = 4", "ending_party_case_number_fkey"),
+      (
+        """
+          with ended as (delete from ending where case_number = 4 returning case_number)
+          delete from ending_party where case_number in (select case_number from ended)
+          """,
+        "ending_is_kept",
+      ),
+      ("update ending_party set name = 'Lani'", "ending_party_is_final"),
+      ("delete from ending_party where party_id = 3", "ending_party_is_kept"),
       ("update motion set aye = '\{3,2}'", "motion_is_final"),
       ("delete from motion where place = 1", "motion_is_kept"),
       (
@@ -1406,6 +1441,53 @@ test "an older consolidation stands, though its commissioners' interests now cou
   test_db.run(main, exact_migrations, inserts: [older_rows, older_consolidation], () => {
     expect look_up(3).text_at("status") == "open" and eligible_in(look_up(3)).is_empty()
     expect sever(3, ["4-1"]).status() == 201
+  })
+}
+
+// ## A docket from before parties could be renamed
+
+const fixed_name_migrations = database.Migrations.steps[..65]
+
+// Mauka petitioned for 4-1 and 4-2 in case 1. Kai opposes 4-1, and Lani opposes 4-2, which was
+// severed into case 2. Case 1 was withdrawn, and so was Lani's petition for 4-1, in case 3.
+const older_endings: List<Sql> = [
+  """
+    do $$ begin
+    insert into party (name, name_key) values ('Mauka', 'mauka'), ('Kai', 'kai'), ('Lani', 'lani');
+    insert into docket_case (title, origin) values ('To urban', 'petition'), ('Shore', 'severance');
+    insert into parcel values ('4-1', 1), ('4-2', 1);
+    insert into placement values (1, '4-1', null), (1, '4-2', 2), (2, '4-2', null);
+    insert into party_position values ('4-1', 1, 'support', true), ('4-2', 1, 'support', true),
+      ('4-1', 2, 'oppose', false), ('4-2', 3, 'oppose', false);
+    end $$
+    """,
+  withdraw_older_case,
+  """
+    do $$ begin
+    insert into docket_case (title, origin) values ('Again', 'petition');
+    insert into placement (case_number, parcel, round) values (3, '4-1', 1);
+    insert into party_position values ('4-1', 3, 'support', true, 1);
+    end $$
+    """,
+  withdraw_older_case,
+]
+
+const withdraw_older_case: Sql = """
+  with ended as (
+    update placement set outcome = 'withdrawn' where parcel = '4-1' and outcome is null
+    returning case_number)
+  insert into ending
+  select case_number, 'withdrawn', 'Sold',
+    '\{"quorum": 5, "has_quorum": false, "eligible": [], "recused": []}'
+  from ended
+  """
+
+test "the cases that had ended on an older docket keep their parties' names" {
+  test_db.run(main, fixed_name_migrations, inserts: older_endings, () => {
+    expect refused_by("update party set name = upper(name)") is none
+    expect positions_in(look_up(1)) == ["Mauka support 4-1", "Kai oppose 4-1"]
+    expect positions_in(look_up(2)) == ["MAUKA support 4-2", "LANI oppose 4-2"]
+    expect positions_in(look_up(3)) == ["Lani support 4-1"]
   })
 }
 

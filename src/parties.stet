@@ -46,11 +46,16 @@ fn register(clerk: Clerk, edit tx: Tx, new: NewParty) -> Created<Party> {
   Created(party)
 }
 
-pub fn with_ids(edit tx: Tx, ids: [PartyId]) -> List<Party> {
-  tx.all<Party>("select id, name from {access.parties()} where id = any({ids}) order by id")
+// Every party, under the name that it has now.
+pub fn current() -> sql.Rows<Party> { "select id, name from {access.parties()}" }
+
+pub fn with_ids(edit tx: Tx, among: sql.Rows<Party>, ids: [PartyId]) -> List<Party> {
+  tx.all<Party>("select id, name from {among} named where id = any({ids}) order by id")
 }
 
-pub fn exists(edit tx: Tx, id: PartyId) -> Bool { not with_ids(edit tx, [id]).is_empty() }
+pub fn exists(edit tx: Tx, id: PartyId) -> Bool {
+  not with_ids(edit tx, current(), [id]).is_empty()
+}
 
 // Refuses a request whose `field` has an id that isn't a party's.
 pub fn check_exists(edit tx: Tx, id: PartyId, field: Str) {

@@ -84,13 +84,18 @@ pub data PartyInCase is Json { id: PartyId, name: Text, positions: List<Position
 
 data Held is Row { party_id: PartyId, position: Position }
 
-// Lists each party once, with its positions on these stays' parcels and on no others.
-pub fn parties_to(edit tx: Tx, stays: sql.Rows<access.Placements>) -> List<PartyInCase> {
+// Lists each party once, with its positions on these stays' parcels and on no others. Its name is
+// the one that it has in `named`.
+pub fn parties_to(
+  edit tx: Tx,
+  stays: sql.Rows<access.Placements>,
+  named: sql.Rows<parties.Party>,
+) -> List<PartyInCase> {
   by_party = tx.all<Held>(
     "select * from {stays} join {access.positions()} using (parcel, round) order by parcel"
   ).group_by(held => held.party_id)
 
-  parties.with_ids(edit tx, by_party.keys()).map(party => {
+  parties.with_ids(edit tx, named, by_party.keys()).map(party => {
     held = by_party.get(party.id) else panic("only parties with a position were asked for")
     PartyInCase { id: party.id, name: party.name, positions: held.map(one => one.position) }
   })

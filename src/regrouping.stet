@@ -12,6 +12,7 @@ import ./exhibits
 import ./labels { Label }
 import ./names { Name, ParcelNumber }
 import ./commission
+import ./parties
 import ./positions
 import ./recusal
 import ./quotas
@@ -47,7 +48,7 @@ fn preview(_: Clerk, edit tx: Tx, proposal: Proposal) -> Preview {
   parcels = joined_parcels(edit tx, proposal.cases)
   carried = exhibits.labels_for_new_case(edit tx, parcels)
   Preview {
-    parties: positions.parties_to(edit tx, docket.current(parcels)),
+    parties: positions.parties_to(edit tx, docket.current(parcels), parties.current()),
     exhibits: carried.map((id, label) => PlannedLabel { id, label }),
     panel: commission.panel_for(edit tx, parcels),
   }
