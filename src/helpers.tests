@@ -25,6 +25,8 @@ pub fn add_clerk(name: Str) -> TestClient {
 
 pub fn add_party(name: Str) -> Int { admin().post("/parties", named(name)).int_at("id") }
 
+pub fn rename(party: Int, name: Str) -> Reply { admin().patch("/parties/{party}", named(name)) }
+
 pub fn petition(petitioner: Int, parcels: List<Text>) -> Reply {
   body =
     json.object().put("title", "To urban").put("petitioner", petitioner).put("parcels", parcels)

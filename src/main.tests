@@ -12,7 +12,7 @@ import ./comparison
 import ./helpers {
   Motion, decide, add_case, add_clerk, add_party, admin, consolidate, declare_in_parcel,
   declare_in_party, seat_commission, eligible_in, exhibits_in, file_exhibit, look_up, named,
-  petition, positions_in, refusal, sever, take_position, withdraw_case, withdraw_interest,
+  petition, positions_in, refusal, rename, sever, take_position, withdraw_case, withdraw_interest,
 }
 import ./histories
 import ./model
@@ -1325,6 +1325,117 @@ test "of several spellings of a name that are sent at once, only one is entered"
   })
 }
 
+// ## Renaming a party
+
+// Parties M, H and K are 1 to 3. M has case 1, where K opposes 4-1, and H has case 2. Ana works
+// for M.
+fn set_up_mistyped_name() {
+  seat_commission(["Ana", "Ben", "Cy"], quorum: 2)
+  _ = (add_party("Mauka Frams"), add_party("Makai Homes"), add_party("Kai O'Neil"))
+  _ = (petition(1, ["4-1", "4-2"]), petition(2, ["4-3"]))
+  _ = (take_position(3, "oppose", "4-1"), declare_in_party(1, 1))
+}
+
+fn recused_in(case: Reply) -> List<Text> {
+  doc = json.parse(case.body)
+  doc.at("panel").at("recused").items().map(recusal => recusal.at("commissioner").at("name").text())
+}
+
+test "a renamed party keeps its positions and interests, and is only found by its new name" {
+  with_server(() => {
+    set_up_mistyped_name()
+    renamed = add_clerk("ann").patch("/parties/1", named("Mauka Farms"))
+    expect renamed.status() == 200 and renamed.body == `{"id":1,"name":"Mauka Farms"}`
+    if each(false, true) {
+      kill()
+      start([])
+    }
+
+    x = look_up(1)
+    expect positions_in(x)
+      == ["Mauka Farms support 4-1", "Mauka Farms support 4-2", "Kai O'Neil oppose 4-1"]
+    expect x.json_at("parties.0.positions.{each(0, 1)}.is_petitioner") == "true"
+    expect x.int_at("parties.0.id") == 1 and recused_in(x) == ["Ana"]
+    expect parties_found("farms") == ["Mauka Farms"] and parties_found("frams").is_empty()
+    expect anonymous().get("/parties").int_at("items.size") == 3
+  })
+}
+
+test "a renaming is refused for the first thing that's wrong with it, and changes nothing" {
+  with_server(() => {
+    set_up_mistyped_name()
+    _ = rename(1, "Mauka Farms")
+    before = anonymous().get("/parties").body
+    for taken in ["mauka  FARMS", "Kai O’Neil"] {
+      expect refusal(rename(2, taken)) == "409 name_taken"
+    }
+
+    for party in [2, 999] {
+      expect admin().patch("/parties/{party}", "\{}").status() == 400
+      for bad in ["", " ", "Mauka\nFarms", "x".repeat(201)] {
+        expect rename(party, bad).status() == 400
+      }
+    }
+
+    expect anonymous().patch("/parties/2", named("Makai Estates")).status() == 401
+    expect rename(999, "Mauka Farms").status() == 404
+    expect anonymous().get("/parties").body == before
+    expect rename(2, "x".repeat(200)).status() == 200
+  })
+}
+
+test "a party may respell its name, a former name is free, and later cases show the new ones" {
+  with_server(() => {
+    set_up_mistyped_name()
+    _ = rename(1, "Mauka Farms")
+    for own in ["Kai O'Neil", "KAI OʻNEIL"] {
+      renamed = rename(3, own)
+      expect renamed.status() == 200 and renamed.text_at("name") == own
+    }
+
+    expect look_up(1).text_at("parties.1.name") == "KAI OʻNEIL"
+    expect parties_found("o'neil") == ["KAI OʻNEIL"]
+    expect refusal(admin().post("/parties", named("Kai O'Neil"))) == "409 name_taken"
+
+    newcomer = add_party("Mauka Frams")
+    expect newcomer > 3 and eligible_in(petition(newcomer, ["5-1"])) == ["Ana", "Ben", "Cy"]
+    expect refusal(rename(1, "Mauka Frams")) == "409 name_taken"
+
+    expect rename(2, "Makai Estates").status() == 200
+    for joined in [admin().get("/consolidations/preview?cases=1&cases=2"), consolidate([1, 2])] {
+      expect [0, 1, 2].map(at => joined.text_at("parties.{at}.name"))
+        == ["Mauka Farms", "Makai Estates", "KAI OʻNEIL"]
+      expect recused_in(joined) == ["Ana"]
+    }
+
+    expect positions_in(sever(4, ["4-3"])) == ["Makai Estates support 4-3"]
+    expect refusal(take_position(2, "oppose", "4-3")) == "409 is_petitioner"
+  })
+}
+
+test "each ended case keeps the name that its party then had, which is still free" {
+  with_server(() => {
+    set_up_mistyped_name()
+    _ = sever(1, ["4-2"])
+    decided = decide(1, [Motion { aye: [2, 3] }]).body
+    expect rename(1, "Mauka Farms").status() == 200
+    withdrawn = withdraw_case(3)
+    expect positions_in(withdrawn) == ["Mauka Farms support 4-2"]
+
+    expect rename(1, "Mauka Ranch").status() == 200 and rename(3, "Mauka Frams").status() == 200
+    expect positions_in(petition(1, ["4-1"])) == ["Mauka Ranch support 4-1"]
+    expect look_up(1).body == decided and look_up(3).body == withdrawn.body
+    expect parties_found("farms").is_empty()
+  })
+}
+
+test "a commissioner can't be renamed" {
+  with_server(() => {
+    seat_commission(["Ana"], quorum: 1)
+    expect admin().patch("/commissioners/1", `{"is_sitting":true,"name":"Anna"}`).status() == 400
+  })
+}
+
 // ## A docket from before spellings were compared
 
 const exact_migrations = database.Migrations.steps[..33]
@@ -1920,6 +2031,7 @@ test "of two new petitions for land whose cases have ended, in either spelling, 
 // Each kind of write that a clerk can make, with the status that it gets after `set_up_for_writes`.
 const clerk_writes: List<(Text, Text, Text, Int)> = [
   ("POST", "/parties", `{"name":"Lani"}`, 201),
+  ("PATCH", "/parties/1", `{"name":"Lani"}`, 200),
   ("POST", "/petitions", `{"title":"To urban","petitioner":1,"parcels":["P-9"]}`, 201),
   ("PUT", "/parcels/P-2/positions/1", `{"stance":"oppose"}`, 204),
   ("DELETE", "/parcels/P-1/positions/2", "", 204),
@@ -1941,7 +2053,8 @@ fn set_up_for_writes() {
 const docket_sizes: Sql = """
   select (select count(*) from party), (select count(*) from docket_case),
     (select count(*) from party_position), (select count(*) from exhibit),
-    (select count(*) from interest where withdrawn_at is null), (select count(*) from ending)
+    (select count(*) from interest where withdrawn_at is null), (select count(*) from ending),
+    (select name from party where id = 1)
   """
 
 // Revokes or replaces the first clerk's token, and returns the docket as the admin then finds it.
@@ -2101,7 +2214,9 @@ test "the public can't change anything" {
         expect client.delete(path).status() == 401
       }
 
-      expect client.patch("/commissioners/1", `{}`).status() == 401
+      for path in ["/commissioners/1", "/parties/1"] {
+        expect client.patch(path, `{}`).status() == 401
+      }
     }
   })
 }

@@ -13,6 +13,7 @@ import ./names { Name }
 pub fn add_routes(edit router: http.Router<access.User>) {
   router.read("GET /parties", search)
   router.change("POST /parties", register)
+  router.change("PATCH /parties/:id", rename)
 }
 
 pub data Party is Json, Row { id: PartyId, name: Text }
@@ -33,17 +34,43 @@ fn search(_: Anyone, wanted: Search, paging: owned.Wanted<100>) -> Page<Party> {
   db.page<Party>(found, "id", paging.page())
 }
 
-data NewParty is Json { name: Name }
+data NewName is Json { name: Name }
 
-fn register(clerk: Clerk, edit tx: Tx, new: NewParty) -> Created<Party> {
+fn name_taken() -> error.Error {
+  error.conflict("a party already has that name", code: "name_taken")
+}
+
+fn register(clerk: Clerk, edit tx: Tx, new: NewName) -> Created<Party> {
   party = tx.execute_one<Party>("""
     insert into {access.parties_for(clerk)} (name, name_key)
     values ({new.name}, {names.key(new.name)})
     on conflict do nothing returning *
     """)
-    else fail error.conflict("a party already has that name", code: "name_taken")
+    else fail name_taken()
 
   Created(party)
+}
+
+// Positions and interests name a party by its id, so only its own row changes.
+fn rename(clerk: Clerk, edit tx: Tx, id: PartyId, new: NewName) -> Party {
+  party = error.found(tx.find<Party>(access.parties(), id))
+  if new.name == party.name { return party }
+
+  key = names.key(new.name)
+  if holders_of(edit tx, key).any(holder => holder != id) { fail name_taken() }
+  tx.execute(
+    "update {access.parties_for(clerk)} set name = {new.name}, name_key = {key} where id = {id}"
+  )
+
+  Party { id, name: new.name }
+}
+
+// The parties whose name has this key, with any apostrophes. Only an older docket can have several.
+fn holders_of(edit tx: Tx, key: Str) -> List<PartyId> {
+  tx.all<PartyId>("""
+    select id from {access.parties()} where plain_apostrophes(name_key) = plain_apostrophes({key})
+    order by id
+    """)
 }
 
 // Every party, under the name that it has now.
