@@ -1538,6 +1538,45 @@ test "names on an older docket that now match stay separate, and a search finds 
   })
 }
 
+test "two such parties keep their names or take free ones, and theirs is taken until both have" {
+  with_older_docket(() => {
+    expect rename(1, "O'Neil").status() == 200 and rename(2, "O’Neil").status() == 200
+    expect refusal(rename(1, "O'NEIL")) == "409 name_taken"
+    expect refusal(rename(2, "O’NEIL")) == "409 name_taken"
+    expect parties_found("neil") == ["O'Neil", "O’Neil"]
+
+    expect rename(1, "O'Neil (Hilo)").status() == 200
+    expect refusal(admin().post("/parties", named("O'Neil"))) == "409 name_taken"
+    expect rename(2, "O'Neil (Kona)").status() == 200
+    expect admin().post("/parties", named("O'Neil")).status() == 201
+    expect refusal(admin().post("/parties", named("O’Neil (Kona)"))) == "409 name_taken"
+  })
+}
+
+const third_twin: Sql = "insert into party (name, name_key) values ('OʻNeil', 'oʻneil')"
+
+test "in whatever order three such parties are renamed, each name that one of them has is taken" {
+  order = each([1, 2, 3], [1, 3, 2], [2, 1, 3], [2, 3, 1], [3, 1, 2], [3, 2, 1])
+  test_db.run(main, exact_migrations, inserts: [older_rows, third_twin], () => {
+    kai = add_party("Kai")
+    for party in order {
+      expect_taken("O`Neil", kai)
+      expect rename(party, "O'Neil {party}").status() == 200
+      expect_taken("O`Neil {party}", kai)
+    }
+
+    expect rename(kai, "O`Neil").status() == 200
+  })
+}
+
+// Neither a new party nor `other` can have this name, even by hand.
+fn expect_taken(name: Str, other: Int) {
+  expect refusal(admin().post("/parties", named(name))) == "409 name_taken"
+  expect refusal(rename(other, name)) == "409 name_taken"
+  expect refused_by("update party set name_key = lower({name}) where id = {other}")
+    == "party_has_one_spelling"
+}
+
 const older_consolidation: Sql = """
   do $$ begin
   insert into docket_case (title, origin) values ('Both', 'consolidation');

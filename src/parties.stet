@@ -51,18 +51,32 @@ fn register(clerk: Clerk, edit tx: Tx, new: NewName) -> Created<Party> {
   Created(party)
 }
 
-// Positions and interests name a party by its id, so only its own row changes.
-fn rename(clerk: Clerk, edit tx: Tx, id: PartyId, new: NewName) -> Party {
-  party = error.found(tx.find<Party>(access.parties(), id))
-  if new.name == party.name { return party }
+data Stored is Row { id: PartyId, name: Text, name_key: Text }
 
-  key = names.key(new.name)
-  if holders_of(edit tx, key).any(holder => holder != id) { fail name_taken() }
-  tx.execute(
-    "update {access.parties_for(clerk)} set name = {new.name}, name_key = {key} where id = {id}"
-  )
+// Positions and interests name a party by its id, so they follow it by themselves.
+fn rename(clerk: Clerk, edit tx: Tx, id: PartyId, new: NewName) -> Party {
+  party = error.found(tx.find<Stored>(access.parties(), id))
+  if new.name != party.name {
+    take_name(edit tx, clerk, id, new.name)
+    keep_taken(edit tx, clerk, party.name_key)
+  }
 
   Party { id, name: new.name }
+}
+
+fn take_name(edit tx: Tx, clerk: Clerk, id: PartyId, name: Name) {
+  key = names.key(name)
+  if holders_of(edit tx, key).any(holder => holder != id) { fail name_taken() }
+  tx.execute(
+    "update {access.parties_for(clerk)} set name = {name}, name_key = {key}, twin = 0 where id = {id}"
+  )
+}
+
+// The unique index only keeps a name from others while a party has it with a `twin` of 0. So when
+// one of an older docket's twins gives its name up, the first of the rest has to take that place.
+fn keep_taken(edit tx: Tx, clerk: Clerk, key: Str) {
+  first = holders_of(edit tx, key).first() else return
+  tx.execute("update {access.parties_for(clerk)} set twin = 0 where id = {first} and twin > 0")
 }
 
 // The parties whose name has this key, with any apostrophes. Only an older docket can have several.
