@@ -1835,7 +1835,7 @@ fn overtake(lock: sql.Statement, held: fn(), meanwhile: concurrent fn()) {
 
 const waiting_for_lock: Sql = """
   select count(*) from pg_locks
-  where not granted and database = (select oid from pg_database where datname = current_database())
+  where not granted and pid in (select pid from pg_stat_activity where datname = current_database())
   """
 
 test "a consolidation that loses its quorum between its count and its commit is refused" {
@@ -2062,6 +2062,86 @@ test "of two new petitions for land whose cases have ended, in either spelling, 
 
     (filed, refused) = if first.status() == 201 { (first, other) } else { (other, first) }
     expect filed.status() == 201 and refusal(refused) == "409 parcel_taken"
+  })
+}
+
+// ## Races for a name
+
+// A way to get a name: as a new party, or as a party that's there already.
+fn ask_for(name: Str, party: Int?) -> Reply {
+  if party is some(id) { rename(id, name) } else { admin().post("/parties", named(name)) }
+}
+
+// Party 1 is renamed to Pali Ranch, and party 2 or a new one asks for the same.
+const rivals: List<Int?> = [2, none]
+
+test "of a renaming and another request for its name at once, exactly one is accepted" {
+  rival = each(rivals)
+  with_server(() => {
+    _ = (add_party("Mauka"), add_party("Makai"))
+    (first, other) = simulate(
+      only: [],
+      () => tasks.all(() => rename(1, "Pali Ranch"), () => ask_for("PALI RANCH", rival)),
+    )
+
+    (accepted, refused) = if first.status() == 200 { (first, other) } else { (other, first) }
+    expect refusal(refused) == "409 name_taken"
+    expect parties_found("pali") == [accepted.text_at("name")]
+  })
+}
+
+test "a renaming that found its name free is refused if it's taken before the commit" {
+  (rival, spelling) = (each(rivals), each("PALI'S RANCH", "Pali’s Ranch"))
+  with_server(() => {
+    _ = (add_party("Mauka"), add_party("Makai"))
+    overtake(
+      "select 1 from party where id = 1 for update",
+      () => {
+        expect refusal(rename(1, "Pali's Ranch")) == "409 name_taken"
+      },
+      () => { expect ask_for(spelling, rival).text_at("name") == spelling },
+    )
+
+    expect parties_found("pali") == [spelling] and parties_found("mauka") == ["Mauka"]
+  })
+}
+
+test "when two of three twins are renamed at once, the name stays taken for the third" {
+  test_db.run(main, exact_migrations, inserts: [older_rows, third_twin], () => {
+    kai = add_party("Kai")
+    statuses =
+      simulate(only: [], () => tasks.map_index(2, i => rename(i + 1, "O'Neil {i}").status()))
+    expect statuses == [200, 200]
+    expect_taken("O`Neil", kai)
+  })
+}
+
+test "a case ends with the name that its party has at the commit" {
+  is_decided = each(true, false)
+  with_server(() => {
+    set_up_for_vote()
+    overtake(
+      "lock table ending in share mode",
+      () => {
+        ended = if is_decided { approve_both() } else { withdraw_case(4) }
+        expect ended.text_at("parties.0.name") == "OWNER OF P-1"
+      },
+      () => { expect rename(1, "OWNER OF P-1").status() == 200 },
+    )
+  })
+}
+
+test "a renaming that the end of a case overtakes is accepted, and leaves that case alone" {
+  with_server(() => {
+    set_up_for_vote()
+    before = look_up(4).json_at("parties")
+    overtake(
+      "lock table party in share mode",
+      () => { expect rename(1, "Lani").status() == 200 },
+      () => { expect approve_both().json_at("parties") == before },
+    )
+
+    expect look_up(4).json_at("parties") == before and parties_found("lani") == ["Lani"]
   })
 }
 

@@ -67,9 +67,14 @@ fn rename(clerk: Clerk, edit tx: Tx, id: PartyId, new: NewName) -> Party {
 fn take_name(edit tx: Tx, clerk: Clerk, id: PartyId, name: Name) {
   key = names.key(name)
   if holders_of(edit tx, key).any(holder => holder != id) { fail name_taken() }
-  tx.execute(
+
+  // A duplicate is a party that this transaction can't see. An update has no `on conflict` to make
+  // Postgres run it again.
+  _ = tx.execute_and_count(
     "update {access.parties_for(clerk)} set name = {name}, name_key = {key}, twin = 0 where id = {id}"
-  )
+  ) catch error.Error { cause: :duplicate(_), .. } {
+    fail name_taken()
+  }
 }
 
 // The unique index only keeps a name from others while a party has it with a `twin` of 0. So when
