@@ -9,10 +9,11 @@ import ./views
 pub fn run(steps: [Step]) {
   var docket = Docket {}
   helpers.seat_commission(["1", "2", "3"], docket.quorum)
-  for party in 1..=4 { _ = helpers.add_party("{party}") }
+  for name in docket.names { _ = helpers.add_party(name.typed()) }
 
   for step in model.first_steps + steps { take_step(edit docket, step) }
 
+  compare_parties(docket)
   compare_cases(docket)
   compare_parcels(docket)
   compare_exhibits(docket)
@@ -84,6 +85,7 @@ fn send(docket: Docket, step: Step) -> Reply {
       helpers.decide(docket.holder(parcels[0]), motions.map(motion => as_sent(docket, motion)))
     }
     :withdraw(parcel) => helpers.withdraw_case(docket.holder(parcel))
+    :rename(party, name) => helpers.rename(party, name.typed())
   }
 }
 
@@ -112,6 +114,15 @@ fn preview_and_join(docket: Docket, numbers: List<Int>) -> Reply {
 }
 
 // ## The public's lookups
+
+fn compare_parties(docket: Docket) {
+  expected = views.listed_parties(docket)
+  expect get_pages<views.ListedParty>("/parties?limit=100") == expected
+  for number in 1..=6 {
+    expect get_pages<views.ListedParty>("/parties?name=neil%20{number}")
+      == expected.filter(party => docket.names[party.id - 1].number == number)
+  }
+}
 
 fn compare_cases(docket: Docket) {
   expected = List.filled_by(docket.cases.size, index => views.case(docket, index + 1))

@@ -14,6 +14,7 @@ pub data History { steps: List<Step> = [], reached: Set<Situation> = Set() }
 
 pub fn generate(seed: Int) -> History {
   var rng = random.new(seed), docket = Docket {}, history = History {}
+  var names_rng = random.new(~seed)
   for step in model.first_steps { _ = docket.apply(step) }
 
   for taken in 0..length {
@@ -24,12 +25,19 @@ pub fn generate(seed: Int) -> History {
       if situations(docket, other).any(one => not history.reached.has(one)) { step = other }
     }
 
-    history.reached.extend(situations(docket, step))
-    _ = docket.apply(step)
-    history.steps.push(step)
+    history.add(edit docket, step)
+
+    // A renaming doesn't bear on any other step, so it comes between them, and displaces none.
+    if names_rng.chance(0.15) { history.add(edit docket, draw_renaming(edit names_rng)) }
   }
 
   history
+}
+
+fn History.add(edit self, edit docket: Docket, step: Step) {
+  @reached.extend(situations(docket, step))
+  _ = docket.apply(step)
+  @steps.push(step)
 }
 
 // ## Drawing a step
@@ -108,6 +116,10 @@ fn draw_late_step(edit rng: Rng, docket: Docket) -> Step {
   }
 }
 
+fn draw_renaming(edit rng: Rng) -> Step {
+  :rename(1 + rng.below(4), model.Name { number: 1 + rng.below(6), is_respelled: rng.chance(0.5) })
+}
+
 // ## How far they get
 
 // What a history has to reach for a slip in that rule to show.
@@ -131,6 +143,9 @@ pub type Situation =
   | joined_despite_earlier_party
   | earlier_exhibit_meets_new_petition
   | new_petition_leaves_earlier_exhibit
+  | name_refused
+  | own_name_respelled
+  | renamed_after_case_ended
 
 fn situations(docket: Docket, step: Step) -> List<Situation> {
   match step {
@@ -144,6 +159,7 @@ fn situations(docket: Docket, step: Step) -> List<Situation> {
     ]
     :file_for(parcels, letter) => situations_in_filing(docket.case_with(parcels[0]), letter.label())
     :join_several(parcels) => situations_in_join(docket, parcels)
+    :rename(party, name) => situations_in_renaming(docket, party, name)
     else => []
   }
 }
@@ -171,6 +187,20 @@ fn situations_in_ending(docket: Docket, step: Step, parcel: Int) -> List<Situati
   }
 
   if docket.eligible(case) != docket.sitting { [:ended_with_recusal] } else { [] }
+}
+
+fn situations_in_renaming(docket: Docket, party: model.Party, name: model.Name) -> List<Situation> {
+  var after = copy docket
+  if after.apply(:rename(party, name)) != "200" { return [:name_refused] }
+  former = docket.names[party - 1]
+  if former == name { return [] }
+  if former.number == name.number { return [:own_name_respelled] }
+
+  is_in_ended_case = docket.cases.any(case => {
+    case.ending is not none and case.positions.any(held => held.party == party)
+  })
+
+  if is_in_ended_case { [:renamed_after_case_ended] } else { [] }
 }
 
 // Whether an exhibit was filed on one of these parcels, under a petition that has since ended.

@@ -16,6 +16,14 @@ pub type Stance = support | oppose | neutral | withdrawn
 pub type Vote = aye | no | abstain | absent
 pub type Ballot = [Vote; 3]  // Member n's vote is at index n - 1.
 
+// Two names are the same if they have the same number. Party n starts with the number n.
+pub type NameNumber = Int where 1 <= it <= 6
+pub data Name { number: NameNumber, is_respelled: Bool = false }
+
+pub fn Name.typed(self) -> Text {
+  if @is_respelled { "O’NEIL  {@number}" } else { "O'Neil {@number}" }
+}
+
 // A step names a case by a parcel that's in it, or last ended in it, so that most steps are
 // possible. Where it has a list of one case's parcels, that's the first.
 pub type Step =
@@ -35,6 +43,7 @@ pub type Step =
   | decide(Parcel, Ballot)
   | decide_apart(Parcels, Ballot, rest: Ballot?)
   | withdraw(Parcel)
+  | rename(Party, Name)
 
 pub data Position { party: Int, parcel: Int, stance: Text, is_petitioner: Bool }
 
@@ -58,6 +67,7 @@ pub data Ending {
   interests: List<Interest>,
   sitting: List<Int>,
   quorum: Int,
+  names: List<Name>,
 }
 
 pub data Case {
@@ -78,6 +88,7 @@ pub data Docket {
   interests: List<Interest> = [],
   sitting: List<Int> = [1, 2, 3],
   quorum: Int = 2,
+  names: List<Name> = [1, 2, 3, 4].map(number => Name { number: NameNumber(number) }),
   petitioned_as: Map<Int, Text> = Map(),
   steps_taken: Int = 0,
 }
@@ -189,6 +200,12 @@ fn Docket.answer(edit self, step: Step) -> Text {
       if @closure(@holder(parcel)) is some(refusal) { return refusal }
       @end(@holder(parcel), [])
       "201"
+    }
+    :rename(party, name) => {
+      is_taken = [1, 2, 3, 4].any(one => one != party and @names[one - 1].number == name.number)
+      if is_taken { return "409 name_taken" }
+      @names[party - 1] = name
+      "200"
     }
   }
 }
@@ -370,6 +387,7 @@ fn Docket.end(edit self, number: Int, motions: [Motion]) {
     interests: @interests,
     sitting: @sitting,
     quorum: @quorum,
+    names: @names,
   }
 
   for edit case in @cases {

@@ -1,5 +1,5 @@
 // What the API should show of the model's docket, apart from times and the titles of cases. A
-// party's or a commissioner's name is its id, and so is an exhibit's title.
+// commissioner's name is its id, and so is an exhibit's title.
 import json { Json }
 import ./model { Docket }
 
@@ -71,10 +71,16 @@ fn follow(docket: Docket, parcel: Int, number: Int) -> Int {
   follow(docket, parcel, next)
 }
 
-// The commission as it stood when a case ended, or as it stands now if it hasn't.
+// The commission and the parties' names as they stood when a case ended, or as they stand now if it
+// hasn't.
 fn as_it_ended(docket: Docket, folder: model.Case) -> Docket {
   ending = folder.ending else return docket
-  Docket { interests: ending.interests, sitting: ending.sitting, quorum: ending.quorum }
+  Docket {
+    interests: ending.interests,
+    sitting: ending.sitting,
+    quorum: ending.quorum,
+    names: ending.names,
+  }
 }
 
 pub data Motion is Json {
@@ -113,6 +119,11 @@ pub fn preview(docket: Docket, numbers: [Int]) -> Preview {
 
 pub data Position is Json { parcel: Text, stance: Text, is_petitioner: Bool }
 pub data Party is Json { id: Int, name: Text, positions: List<Position> }
+pub data ListedParty is Json { id: Int, name: Text }
+
+pub fn listed_parties(docket: Docket) -> List<ListedParty> {
+  List.filled_by(4, index => ListedParty { id: index + 1, name: docket.names[index].typed() })
+}
 
 fn parties(docket: Docket, folder: model.Case) -> List<Party> {
   in_order = folder.positions.sorted_by(held => (held.party, docket.shown(held.parcel)))
@@ -123,7 +134,7 @@ fn parties(docket: Docket, folder: model.Case) -> List<Party> {
       is_petitioner: held.is_petitioner,
     })
 
-    Party { id, name: "{id}", positions }
+    Party { id, name: as_it_ended(docket, folder).names[id - 1].typed(), positions }
   })
 }
 
