@@ -110,7 +110,9 @@ def end_and_petition_again(case):
     for seat in range(50):
         call(201, "POST", "/commissioners", {"name": f"Alternate {seat}"})
     number, parcels = case["number"], case["parcels"]
+    call(200, "PATCH", "/parties/1", {"name": "P" * 200})
     case = call(200, "GET", f"/cases/{number}")
+    assert case["parties"][0]["name"] == "P" * 200
     voters = [member["id"] for member in case["panel"]["eligible"]]
     motions = [{"parcels": [parcel], "no" if n % 2 else "aye": voters} for n, parcel in enumerate(parcels)]
     decided = within_ten_seconds(f"/cases/{number}/decision", {"motions": motions})
@@ -125,6 +127,7 @@ def end_and_petition_again(case):
     joined = call(201, "POST", "/consolidations", {"cases": [again["number"], file_petition(parcels[:1])]})
     within_ten_seconds(f"/cases/{joined['number']}/withdrawal", {"reason": "R" * 200})
     assert within_ten_seconds("/petitions", petition(parcels))["parcels"] == parcels
+    call(200, "PATCH", "/parties/1", {"name": "Petitioner"})
     assert call(200, "GET", f"/cases/{number}") == decided
 
 
@@ -169,6 +172,16 @@ def endings_race():
             assert sorted(reply.get("code", str(status)) for status, reply in replies) == ["201"] + [code] * 3, replies
 
 
+def names_race():
+    """Clerks give one name to two parties and to two new ones at once, among many others."""
+    for n in range(40):
+        paths = [("PATCH", f"/parties/{2 * n + 2}"), ("PATCH", f"/parties/{2 * n + 3}")] + [("POST", "/parties")] * 2
+        spellings = [f"Pali's {n}", f"PALI’S {n}", f"pali's  {n}", f"Paliʻs {n}"]
+        with ThreadPoolExecutor(len(paths)) as clerks:
+            replies = list(clerks.map(lambda path, name: send(*path, {"name": name}), paths, spellings))
+        assert [reply.get("code") for status, reply in replies if status >= 300] == ["name_taken"] * 3, replies
+
+
 def wait_until_up():
     for _ in range(300):
         try:
@@ -189,6 +202,7 @@ try:
     clerks_race()
     petitioners_race()
     endings_race()
+    names_race()
 finally:
     server.terminate()
     server.wait()
