@@ -16,8 +16,9 @@ Postgres 14 or later has to be installed. This builds the server and runs it on 
 For production, build with `stet release` and set DATABASE_URL, ADMIN_TOKEN and HOSTS (the names that
 it answers to). It listens on HOST and PORT, which are 127.0.0.1 and 8080 by default.
 
-To upgrade from a build that couldn't end a case, stop it first, since it would take an ended case for
-an open one. It won't start again on the upgraded database.
+To upgrade from a build that couldn't rename a party, stop it first, since it would show new names in
+ended cases, and couldn't end another. One from before cases could end would take an ended case for an
+open one. Neither will start again on the upgraded database.
 
 Once it's ready, join two petitions, sever a parcel and decide the rest:
 
@@ -54,6 +55,7 @@ Once it's ready, join two petitions, sever a parcel and decide the rest:
 | A clerk, or the admin | Body |
 |-|-|
 | `POST /parties` | `name` |
+| `PATCH /parties/:id` | `name`. A case that has already ended keeps the name that the party then had |
 | `POST /petitions` | `title`, `petitioner` (a party's id), `parcels` |
 | `PUT` or `DELETE /parcels/:parcel/positions/:party` | `stance`: `support`, `oppose` or `neutral` |
 | `POST /cases/:number/exhibits` | `label`, `title`, and `parcels` unless it concerns them all |
@@ -93,10 +95,12 @@ and U+02BC is the apostrophe. **Any other difference makes another party** or co
 
 Two spellings that an older docket already holds stay separate. Each such parcel is named by its exact
 spelling, and an interest in any spelling covers both. An interest in one such party doesn't cover the
-other, so declare it in each.
+other, so declare it in each. Either party may be renamed, and the name that they shared stays taken while
+the other has it.
 
 ## What it doesn't do
-- Correcting a mistake isn't offered yet, even in a decision.
+- Apart from a party's name, correcting a mistake isn't offered yet, even in a decision. Two parties
+  can't be merged.
 - It has no rate limits. They belong in front of the service.
 - `/healthz` says only that the server is running, and not that the database is.
 
@@ -136,16 +140,18 @@ A rule that was added to a database in use covers its writes from then on.
 - A parcel is in exactly one open case until its case ends, and is never in two. Its stay in a case is
   never changed or erased once it has left or has an outcome. A write by hand could still add a stay
   that never happened.
-- A new parcel, party or commissioner isn't another spelling of one that's there. A write by hand could
-  still add one, by setting the `twin` column that keeps an older docket's spellings apart.
+- A new parcel, party or commissioner isn't another spelling of one that's there, and nor is a party's new
+  name. A write by hand could still add one, by setting the `twin` column that keeps an older docket's
+  spellings apart, or by renaming the first of two such parties.
 - A case only gets parcels as it opens, and only a consolidation gets them from several cases.
 - A consolidation has a quorum, which is worked out a second time, in SQL, for any spelling of its
   parcels. This is also what stops one that loses its quorum while it's under way.
 - Each motion has a quorum of different commissioners, who are all eligible, and the outcome that its
   votes give. That's worked out a second time, in SQL, which also stops a decision that loses a voter
   or its quorum while it's under way.
-- A case ends once, and whole. After that its motions, outcomes, panel and positions can't be changed,
-  and no exhibit can be filed in it. A write by hand could still change a name or a title that it shows.
+- A case ends once, and whole, with a name kept for each of its parties. After that its motions, outcomes,
+  panel, positions and those names can't be changed, and no exhibit can be filed in it. A write by hand
+  could still change a title that it shows.
 - A position can't be moved to another parcel, petition or party. Each petition for a parcel has at most
   one petitioner, whose support can't be changed or deleted.
 - A declared interest can be withdrawn, but not deleted, changed or revived.
@@ -158,11 +164,14 @@ A rule that was added to a database in use covers its writes from then on.
 - All of the queries, including those that find what the proved functions are given. So are the
   public's lookups, the lists of parties and the interests that a recusal cites.
 - Those are compared with a plain model (src/model.tests), over generated histories of petitions,
-  exhibits, positions, interests, seats, quorums, consolidations, severances, decisions and
-  withdrawals. That covers each preview, case, parcel's trail and exhibit, and the search by label, but
-  not times or cases' titles. Each step spells its parcels a new way.
+  exhibits, positions, interests, seats, quorums, consolidations, severances, decisions,
+  withdrawals and renamings. That covers each preview, case, parcel's trail and exhibit, and the searches
+  by label and by name, but not times or cases' titles. Each step spells its parcels a new way.
   src/histories.tests lists the rare situations that the histories have to reach.
-- That a new petition starts afresh, and that the panel which is kept is the one that its case had.
+- That a new petition starts afresh, and that the panel and the names which are kept are those that
+  their case had.
+- That a renamed party keeps its positions and the interests in it, the order of a renaming's refusals,
+  and that a name which an older docket's parties share stays taken until all of them have given it up.
 - Which spellings are the same: parcels' keys, in the server and in SQL, on every number of up to five
   characters from a small alphabet, and every pair of apostrophes.
 - That an older docket's cases, parcels, parties and exhibits are still found, and that a new
@@ -172,7 +181,8 @@ A rule that was added to a database in use covers its writes from then on.
 - That nothing is saved with a clerk's token once the admin is told that it's revoked or replaced.
 - Clerks who act at once, including two who enter different spellings, a consolidation or a decision
   that races a declaration, a position, an unseating or a higher quorum, and one that's retried after a
-  crash or a lost reply. So is each kind of change that races the end of its case.
+  crash or a lost reply. So is each kind of change that races the end of its case, and a renaming that
+  races another, a new party or the end of a case.
 - The largest case, which test/largest.py takes through the built server (it needs Python and psql).
 - That the largest moves and endings take under 10 s, however old Postgres's statistics are.
   slow/moves.py takes about ten minutes, so the gate leaves it out. Run it after changing a query or
