@@ -1731,6 +1731,15 @@ test "the server agrees with a plain docket as cases end and their land comes ba
   ])
 }
 
+test "the server agrees with a plain docket that a case stays closed when some of its land is back" {
+  compare_after([
+    :decide(1, [:aye, :aye, :aye]),
+    :petition(1, [1]),
+    :file(2, :b, true),
+    :decide(2, [:aye, :aye, :aye]),
+  ])
+}
+
 // ## Races and faults
 
 // Three cases of one parcel each, and two commissioners, who are both needed.

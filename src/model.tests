@@ -162,7 +162,8 @@ fn Docket.answer(edit self, step: Step) -> Text {
     :sever(parcel) => @sever([parcel])
     :sever_several(parcels) => @sever(parcels)
     :file(parcel, letter, is_for_whole_case) => {
-      whole = @cases.get(@holder(parcel) - 1) else return "404"
+      if @closure(@holder(parcel)) is some(refusal) { return refusal }
+      whole = @cases[@holder(parcel) - 1]
       parcels: List<Int> = if is_for_whole_case { whole.parcels } else { [parcel] }
       @file(parcels, letter.label())
     }
@@ -192,7 +193,8 @@ fn Docket.answer(edit self, step: Step) -> Text {
       "204"
     }
     :decide(parcel, ballot) => {
-      whole = @cases.get(@holder(parcel) - 1) else return "404"
+      if @closure(@holder(parcel)) is some(refusal) { return refusal }
+      whole = @cases[@holder(parcel) - 1]
       @decide([Motion { parcels: whole.parcels.sorted_by(one => @shown(one)), ballot }])
     }
     :decide_apart(parcels, ballot, rest) => @decide(@motions_apart(parcels, ballot, rest))
