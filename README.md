@@ -107,31 +107,31 @@ the other has it.
 ## How the rules are checked
 **Proved**
 
-A proof doesn't see what a SQL statement does, so these start from the rows that the queries return.
-- Of the commissioners, interests, parcels and parties that were read from the database, exactly
-  those commissioners with an interest in one of the parcels or parties step aside, and the panel has
-  a quorum exactly when enough remain (src/recusal.stet and src/commission.stet). Parcels are compared
-  there by a key. That all spellings of a parcel have one key, which no other has, is only tested.
-- Of the parcels that were found with a number's key, an exact spelling names its own, and any other
-  names one only if there's just one (src/docket.stet). Finding them is only tested.
-- A consolidation only moves parcels after the panel for those same parcels was found to have a
-  quorum (src/regrouping.stet).
-- A motion is approved exactly when its ayes are more than half of the votes and abstentions that it
-  lists (src/voting.stet).
-- Motions pass their check exactly when every parcel is in one, and each lists at least a quorum of
-  commissioners and only those who are eligible (src/voting.stet). A decision is only recorded after its
-  motions passed that check, against the panel for all of the parcels that were found in its case
-  (src/endings.stet). Refusing a parcel or a commissioner that's named twice, or a parcel from another
-  case, is only tested. So are the order of the refusals, and saving what was decided.
-- A label is chosen for each exhibit that was found for a new case. It's the plain one if the exhibit
-  comes with that and no other does, and otherwise the qualified one. No two of them share a label,
-  and none gets a label that another came with (src/labels.stet). Finding the exhibits and their
-  current labels, and saving the ones that were chosen, are only tested.
-- Every route that writes needs a token (src/main.stet).
+A proof doesn't see what a SQL statement does. So each of these is about the rows that the server has
+read. Finding those rows, and saving and showing the answers, aren't proved.
+- A sitting commissioner steps aside exactly when they have an interest in one of a case's parcels or
+  parties. The case has a quorum exactly when enough remain (src/recusal.stet and src/commission.stet).
+  Telling which spellings are the same parcel is only tested.
+- Of the parcels that a number could mean, it names the one that's spelled exactly that way. Failing
+  that, it names one only if there's no other (src/docket.stet).
+- Cases are only consolidated if enough eligible commissioners remain for all of their parcels together
+  (src/regrouping.stet).
+- A motion's votes count as an approval exactly when more than half of those present say aye. Those who
+  abstain are present (src/voting.stet). That the motions which are recorded have the parcels and votes
+  that the clerk sent, and the outcome of that count, isn't proved.
+- A decision is only recorded if every parcel of its case is in a motion, and each motion lists at least
+  a quorum of commissioners, all eligible for the whole case. Motions that meet those terms always pass
+  that check (src/voting.stet and src/endings.stet). The separate checks for a parcel or a commissioner
+  that's named twice, and for a parcel from another case, are only tested. So is the order of the refusals.
+- Each exhibit gets a label in a new case. It's the plain one, such as `A`, if the exhibit comes with that
+  and no other does. Otherwise it has the number of the case where it was filed, as in `A@12`. No two
+  exhibits share a label, and none gets a label that another came with (src/labels.stet).
+- Every route that writes is closed to callers who aren't signed in (src/main.stet). Checking a token,
+  and whether its holder may use that route, is only tested.
 
 **Checked on every consolidation, severance and preview**
-- The labels that were read are ones that a docket could hold: each exhibit has one name and one case
-  of filing, which no other has, and is only qualified by that case. If not, the request fails with
+- The exhibits' stored labels make sense. Each exhibit was filed under one label in one case, and no other
+  was filed there under that label. Any number after an `@` is that case's. If not, the request fails with
   500 and changes nothing. The check is proved to pass all such labels, and no others (src/labels.stet).
 
 **Checked by the database at every commit** (src/database.stet)
