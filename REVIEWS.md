@@ -1,5 +1,45 @@
 # Reviews
 
+## 2027-01-09, at e2064f5 (a second look at the same code)
+No new bug was found. The one below, with Turkish capitals, is still there.
+
+### For the owner to decide
+Each of these was seen. None is counted as a bug, since it's deliberate or an owner could fairly want it.
+- **Restoring a backup revives a revoked token, and reuses case numbers.** After a `pg_dump`, a clerk's token
+  was revoked and case 767 was opened. On the restored docket that token entered a party, and a petition for
+  other land became case 767. README.md says nothing about backups.
+- **A renaming leaves no record of the old name,** unless an ended case has it. If a clerk renames the wrong
+  party, neither the docket nor the log says what it was called. An interest shows only its party's id, so
+  it then reads as an interest in the new name.
+- **An interest that's declared after a decision changes nothing, and isn't flagged.** A clerk withdrew a
+  commissioner's interest in a parcel, recorded their aye, and declared the interest again. The case shows
+  them as eligible. Only the times in their list of interests give it away.
+- **A search without the macron finds nobody.** Neither `Kaneohe` nor `Kane'ohe` finds `Kāneʻohe Ranch`, and
+  `Kane'ohe Ranch` is then entered as a second party. That's an easy way into the near spellings below.
+- **A pasted name with an invisible direction mark is refused for the wrong reason.** A name or a search that
+  ends in U+200E gets 400, "must be one line of 1 to 200 characters", though it looks like just that.
+- **A case with no exhibits can be too full for one.** Once its 2,000 exhibits had left with a severed
+  parcel, filing another got `case_too_large`, since former exhibits count.
+
+### What was tried, on the built server
+- A docket of 400 cases from the first finished build (33575a3). Its upgrade was killed partway again and
+  again, with three copies starting at once. Every case, parcel and exhibit then read the same, the old
+  idempotency keys still worked, and the old build wouldn't start. It also read the same after a dump and a
+  restore into a new database.
+- A server frozen in mid-decision, while another repeated that decision or revoked its token. Callers who
+  hung up in mid-severance and repeated it. Nothing was done twice or by half. A new ADMIN_TOKEN.
+- 400 races between a declaration and a decision, and declarations held up behind a clerk's long write.
+  No vote was recorded with a time after its voter's declaration.
+- Paging through the cases and the search by label, odd paths, queries and numbers, names in German, Greek
+  and Georgian, and README.md's example as it's written.
+- 20,000 positions on 500 parcels and on two, with the widest names (a 20 MB reply), and 40 readers at once.
+  A large case under 18 mixes of old and new statistics, table by table. 2,000 exhibits filed through the
+  API, and a docket of 15,000 cases and 3,900 interests. No call took more than about 2 s, or 5 s among
+  the 40 readers.
+- slow/moves.py passes, and its slowest call took 5.6 s.
+
+The gate wasn't run.
+
 ## 2027-01-09, at e51d41c (after renaming parties)
 One small bug was found. No data was lost, nothing panicked, and nobody could change what they shouldn't.
 
