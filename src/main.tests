@@ -1325,6 +1325,51 @@ test "of several spellings of a name that are sent at once, only one is entered"
   })
 }
 
+// ## The letter I
+
+test "a Turkish name in capitals is the same party, so an interest in it still counts" {
+  with_server(() => {
+    seat_commission(["Ana", "Ben"], quorum: 2)
+    (k, makai) = (add_party("Kılıç Farms"), add_party("Makai Homes"))
+    _ = (petition(k, ["4-1"]), declare_in_party(1, k))
+    expect refusal(admin().post("/parties", named("KILIÇ FARMS"))) == "409 name_taken"
+    expect refusal(rename(makai, "KILIÇ FARMS")) == "409 name_taken"
+    for part in ["KILIÇ", "kiliç", "KİLİÇ"] { expect parties_found(part) == ["Kılıç Farms"] }
+
+    expect rename(k, "KILIÇ FARMS").status() == 200
+    expect refusal(decide(1, [Motion { aye: [1, 2] }])) == "409 not_eligible"
+  })
+}
+
+test "an I is one letter with or without its dot, but another with an accent" {
+  with_server(() => {
+    _ = add_party("İpek")
+    for again in ["ipek", "IPEK", "ıpek", "I\u{307}pek"] {
+      expect refusal(admin().post("/parties", named(again))) == "409 name_taken"
+    }
+
+    expect admin().post("/parties", named("\u{cd}pek")).status() == 201
+    seat_commission(["Yıldız"], quorum: 1)
+    expect refusal(admin().post("/commissioners", named("YILDIZ"))) == "409 name_taken"
+  })
+}
+
+test "of two clerks who enter a Turkish name and its capitals at once, exactly one is accepted" {
+  with_server(() => {
+    (ann, bo) = (add_clerk("ann"), add_clerk("bo"))
+    (first, other) = simulate(
+      only: [],
+      () => tasks.all(
+        () => ann.post("/parties", named("Işık")),
+        () => bo.post("/parties", named("IŞIK")),
+      ),
+    )
+
+    expect [first.status(), other.status()].sorted() == [201, 409]
+    expect refusal(if first.status() == 201 { other } else { first }) == "409 name_taken"
+  })
+}
+
 // ## Renaming a party
 
 // Parties M, H and K are 1 to 3. M has case 1, where K opposes 4-1, and H has case 2. Ana works
@@ -1638,6 +1683,53 @@ test "the cases that had ended on an older docket keep their parties' names" {
     expect positions_in(look_up(1)) == ["Mauka support 4-1", "Kai oppose 4-1"]
     expect positions_in(look_up(2)) == ["MAUKA support 4-2", "LANI oppose 4-2"]
     expect positions_in(look_up(3)) == ["Lani support 4-1"]
+  })
+}
+
+// ## A docket from before I was one letter
+
+const two_i_migrations = database.Migrations.steps[..70]
+
+// Işık's case 1 was withdrawn, and IŞIK's case 2 is open.
+const turkish_twins: Sql = """
+  do $$ begin
+  insert into clerk (name, token_hash) values ('Lee', sha256('the token that Lee was issued'));
+  insert into commissioner (name, name_key) values ('Yıldız', 'yıldız'), ('YILDIZ', 'yildiz');
+  insert into party (name, name_key) values ('Işık', 'işık'), ('IŞIK', 'işik');
+  insert into docket_case (title, origin) values ('To urban', 'petition'), ('To rural', 'petition');
+  insert into parcel values ('4-1', 1), ('4-2', 2);
+  insert into placement select petition, number from parcel;
+  insert into party_position select number, petition, 'support', true from parcel;
+  end $$
+  """
+
+const withdraw_first_twin: Sql = """
+  do $$ begin
+  update placement set outcome = 'withdrawn' where case_number = 1;
+  insert into ending
+    values (1, 'withdrawn', 'Sold', '\{"quorum": 5, "has_quorum": false, "eligible": [], "recused": []}');
+  insert into ending_party values (1, 1, 'Işık');
+  end $$
+  """
+
+test "Turkish names on an older docket stay separate, and theirs is taken until both give it up" {
+  test_db.run(main, two_i_migrations, inserts: [turkish_twins, withdraw_first_twin], () => {
+    expect look_up(1).text_at("status") == "withdrawn" and look_up(2).text_at("status") == "open"
+    expect positions_in(look_up(1)) == ["Işık support 4-1"]
+    expect positions_in(look_up(2)) == ["IŞIK support 4-2"]
+    expect eligible_in(look_up(2)) == ["Yıldız", "YILDIZ"]
+    expect parties_found("işik") == ["Işık", "IŞIK"]
+    expect refusal(admin().post("/commissioners", named("Yildiz"))) == "409 name_taken"
+
+    lee = helpers.with_token("lee", "the token that Lee was issued")
+    expect lee.patch("/parties/1", named("Işık")).status() == 200
+    expect lee.patch("/parties/2", named("IŞIK")).status() == 200
+    for (party, name) in [(1, "Işık (Hilo)"), (2, "Işık (Kona)")] {
+      expect refusal(lee.post("/parties", named("işik"))) == "409 name_taken"
+      expect rename(party, name).status() == 200
+    }
+
+    expect lee.post("/parties", named("işik")).status() == 201
   })
 }
 
