@@ -26,7 +26,8 @@
     panel.
 11. A renamed party is the same party. It keeps its id and its positions, and every interest in it still
     counts.
-12. No party gets a name that another party has, even when clerks act at once.
+12. No party or commissioner gets a name that another has, or that differs from another's only in case,
+    even when clerks act at once.
 
 ## Other rules
 - The quorum is a fixed number that the admin sets, and it starts at 5.
@@ -82,11 +83,12 @@
   A new petition may name just one of the two, once neither is in an open case.
 - Names, titles, an interest's nature and a withdrawal's reason are one line of up to 200 characters.
 - Two parties, or two commissioners, can't have names that differ only in case, in how much space is
-  between words, or in which of U+0027, U+0060, U+2018, U+2019, U+02BB and U+02BC is the apostrophe. The
-  search for parties ignores the same differences, and each name is shown as it was typed.
-- Names on an older docket that differ only in their apostrophes stay separate, and a search finds
-  them all. Either of two such parties may take a free name, and the one that they shared stays taken
-  while the other has it.
+  between words, or in which of U+0027, U+0060, U+2018, U+2019, U+02BB and U+02BC is the apostrophe.
+  `I`, `i`, `İ` and `ı` are one letter, so a dot above an I never counts, unless it's on top of another
+  accent. The search for parties ignores the same differences, and each name is shown as it was typed.
+- Names on an older docket that differ only in their apostrophes or their I's stay separate, and a search
+  finds them all. Either of two such parties may take a free name, and the one that they shared stays
+  taken while the other has it.
 - A renamed party has its new name in the list of parties, in open cases and in previews. The search goes
   by that name alone, and the old one is free for any party, even while an ended case shows it.
 - A renaming gets the first of these that applies: 400, 404, `name_taken`. A party may take another

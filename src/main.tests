@@ -1370,6 +1370,46 @@ test "of two clerks who enter a Turkish name and its capitals at once, exactly o
   })
 }
 
+// Enters `name` as a party and a commissioner. Each of the `others` is then the same name.
+fn expect_one_name(name: Str, others: [Text], rival: Int) {
+  for path in ["/parties", "/commissioners"] {
+    expect admin().post(path, named(name)).text_at("name") == name
+    for other in others {
+      expect refusal(admin().post(path, named(other))) == "409 name_taken"
+    }
+  }
+
+  for other in others {
+    expect refusal(rename(rival, other)) == "409 name_taken" and parties_found(other).has(name)
+  }
+}
+
+test "a name is taken and found in either case, whatever its letters and its language" {
+  set_time_limit(5m)
+  with_server(() => {
+    rival = add_party("Makai Homes")
+    for index, letters in spellings.names_with_every_letter() {
+      name = "{index} {letters}"
+      expect_one_name(name, spellings.recased(name), rival)
+    }
+  })
+}
+
+test "every way to type an I is the same letter, whatever mark is added to it" {
+  with_server(() => {
+    rival = add_party("Makai Homes")
+    for marks in spellings.combining_marks().chunks(56) {
+      typed = spellings.letter_i.map(letter => marks.map(mark => "{letter}{mark}").join(""))
+      expect_one_name(typed[0], typed, rival)
+    }
+
+    // Any other mark on an I, and a dot on any other letter, still makes another name.
+    for name in ["I", "Í", "Ì", "Ï", "Ị", "Į", "Í\u{307}", "IZ", "IŻ", "J", "J\u{307}", "L"] {
+      expect_one_name(name, [], rival)
+    }
+  })
+}
+
 // ## Renaming a party
 
 // Parties M, H and K are 1 to 3. M has case 1, where K opposes 4-1, and H has case 2. Ana works

@@ -21,7 +21,7 @@ pub type NameNumber = Int where 1 <= it <= 6
 pub data Name { number: NameNumber, is_respelled: Bool = false }
 
 pub fn Name.typed(self) -> Text {
-  if @is_respelled { "O’NEIL  {@number}" } else { "O'Neil {@number}" }
+  if @is_respelled { "O’NEİL  {@number}" } else { "O'Neil {@number}" }
 }
 
 // A step names a case by a parcel that's in it, or last ended in it, so that most steps are

@@ -1,6 +1,7 @@
 // The ways in which people write the same thing, from NOTES.md. This calls none of the server's
 // code.
 import random { Rng }
+import unicode
 
 // Every number of up to five of these characters that isn't padded. No two are the same parcel.
 pub fn short_parcel_numbers() -> List<Text> {
@@ -48,3 +49,30 @@ pub const other_marks: List<Text> = [
   "\u{201b}",
   "\u{2032}",
 ]
+
+// Every character that has another case, a few dozen to a name.
+pub fn names_with_every_letter() -> List<Text> {
+  var letters = List<Text>()
+  for code in 0..0x20000 {
+    letter = "{Char.of(u32(code)) else continue}"
+    if unicode.upper(letter) != unicode.lower(letter) { letters.push(letter) }
+  }
+
+  letters.chunks(60).map(chunk => chunk.join(""))
+}
+
+// A name in capitals and in small letters, as most languages write them and then as Turkish does.
+pub fn recased(name: Str) -> List<Text> {
+  [
+    unicode.upper(name),
+    unicode.lower(name),
+    unicode.upper(name.replace("i", "İ")),
+    unicode.lower(name.replace("I", "ı").replace("İ", "i")),
+  ]
+}
+
+pub const letter_i: List<Text> = ["I", "i", "\u{130}", "I\u{307}", "i\u{307}", "\u{131}"]
+
+pub fn combining_marks() -> List<Text> {
+  List.filled_by(0x70, n => "{Char.of(u32(0x300 + n)) else panic("it's a character")}")
+}
