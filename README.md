@@ -16,9 +16,8 @@ Postgres 14 or later has to be installed. This builds the server and runs it on 
 For production, build with `stet release` and set DATABASE_URL, ADMIN_TOKEN and HOSTS (the names that
 it answers to). It listens on HOST and PORT, which are 127.0.0.1 and 8080 by default.
 
-To upgrade from a build that couldn't rename a party, stop it first, since it would show new names in
-ended cases, and couldn't end another. One from before cases could end would take an ended case for an
-open one. Neither will start again on the upgraded database.
+To upgrade, stop every copy of the older build first, since the table of parties is rewritten. That build
+won't start again on the upgraded database, whose rules it wouldn't keep.
 
 Once it's ready, join two petitions, sever a parcel and decide the rest:
 
@@ -90,13 +89,19 @@ in leading zeros in any run of digits, or in which of hyphen, period and colon s
 A party is known by its name, so the clerk tells two John Smiths apart by adding to it, as in
 `John Smith (Hilo)`. Parties' and commissioners' names are compared without regard to case, the amount of
 space, invisible characters, how an accent was typed, or which of U+0027, U+0060, U+2018, U+2019, U+02BB
-and U+02BC is the apostrophe. **Any other difference makes another party** or commissioner: `ONeil`,
-`O Neil` and `O´Neil` (U+00B4) aren't `O'Neil`.
+and U+02BC is the apostrophe. A name doesn't say what language it's in, so `I`, `i`, `İ` (U+0130, however it
+was typed) and `ı` (U+0131) are one letter, and `KILIÇ` is `Kılıç`. **Any other difference makes another
+party** or commissioner: `ONeil`, `O Neil` and `O´Neil` (U+00B4) aren't `O'Neil`, and `Ípek` isn't `İpek`.
 
 Two spellings that an older docket already holds stay separate. Each such parcel is named by its exact
 spelling, and an interest in any spelling covers both. An interest in one such party doesn't cover the
 other, so declare it in each. Either party may be renamed, and the name that they shared stays taken while
 the other has it.
+
+**An older docket may hold one commissioner twice,** as `Yıldız` and `YILDIZ`, or `O'Hara` and `O’Hara`.
+Both then count toward the quorum, and an interest of one doesn't recuse the other. Look through
+`GET /commissioners` after an upgrade, and unseat one, by `PATCH /commissioners/:id` with
+`{"is_sitting": false}`. Declare that one's interests again for the one who stays.
 
 ## What it doesn't do
 - Apart from a party's name, correcting a mistake isn't offered yet, even in a decision. Two parties
@@ -173,7 +178,8 @@ A rule that was added to a database in use covers its writes from then on.
 - That a renamed party keeps its positions and the interests in it, the order of a renaming's refusals,
   and that a name which an older docket's parties share stays taken until all of them have given it up.
 - Which spellings are the same: parcels' keys, in the server and in SQL, on every number of up to five
-  characters from a small alphabet, and every pair of apostrophes.
+  characters from a small alphabet, every pair of apostrophes, and every letter in either case, under
+  the usual rules and the Turkish ones.
 - That an older docket's cases, parcels, parties and exhibits are still found, and that a new
   petition names just one of its two spellings of a parcel, on examples.
 - That a petition records its petitioner, how labels are written and read, cases' titles, which role

@@ -634,5 +634,51 @@ pub Migrations is db.Schema {
         where placement.outcome is not null
         """,
     ),
+
+    // Two names are the same if this makes their keys equal. A name doesn't say whether it's
+    // Turkish, so U+0131 is an i, and the dot that U+0130 leaves in a key is dropped. NFD puts any
+    // marks that are below, beside or through a letter before that dot.
+    db.step(
+      "create_plain_name",
+      """
+        create function plain_name(name_key text) returns text language sql immutable parallel safe
+          return normalize(
+            regexp_replace(
+              replace(normalize(plain_apostrophes(name_key), nfd), U&'\\0131', 'i'),
+              'i([\\u0316-\\u0319\\u031B-\\u033C\\u0347-\\u0349\\u034D\\u034E\\u0353-\\u0356\\u0359\\u035A]*)\\u0307+',
+              'i\\1', 'g'),
+            nfc)
+        """,
+    ),
+
+    // Names that were already entered twice stay separate, so the twins are counted again. A
+    // party's plain key is stored, since a search reads them all. An older build wouldn't keep a
+    // name taken when one of the new twins gives it up, so it must not start.
+    db.step(
+      "index_party_by_plain_key",
+      """
+        drop index party_has_one_spelling;
+        alter table party
+          add column plain_key text not null generated always as (plain_name(name_key)) stored;
+        update party set twin = ranked.twin
+          from (
+            select id, row_number() over (partition by plain_key order by id) - 1 as twin
+            from party) ranked
+          where ranked.id = party.id and ranked.twin <> party.twin;
+        create unique index party_has_one_spelling on party (plain_key, twin)
+        """,
+    ).block_rollback(),
+    db.step(
+      "index_commissioner_by_plain_key",
+      """
+        drop index commissioner_has_one_spelling;
+        update commissioner set twin = ranked.twin
+          from (
+            select id, row_number() over (partition by plain_name(name_key) order by id) - 1 as twin
+            from commissioner) ranked
+          where ranked.id = commissioner.id and ranked.twin <> commissioner.twin;
+        create unique index commissioner_has_one_spelling on commissioner (plain_name(name_key), twin)
+        """,
+    ),
   ]
 }

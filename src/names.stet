@@ -9,8 +9,9 @@ fn is_one_line(text: Str) -> Bool {
 }
 
 // Two names have the same key if they differ only in case, in spacing, in invisible characters or
-// in how accents were typed. The database compares keys by `plain_apostrophes`, which also covers
-// those that it stored before apostrophes were treated alike.
+// in how accents were typed. Never compare two keys directly. The database does that by
+// `plain_name`, which also treats the apostrophes alike, and the I's, even in keys that it stored
+// before that.
 pub fn key(name: Str) -> Text {
   visible = unicode.split_where(name, unicode.is_default_ignorable).join("")
   words = unicode.split_where(visible, c => c.is_space()).filter(word => not word.is_empty())

@@ -22,13 +22,8 @@ data Search is http.Query { name: Name? = none }
 fn search(_: Anyone, wanted: Search, paging: owned.Wanted<100>) -> Page<Party> {
   var found = access.parties()
   if wanted.name is some(part) {
-    // The first test is only for speed. It lets any character stand for an apostrophe, so that few
-    // keys have to be converted for the second.
-    pattern = "%{db.escape_like(names.key(part))}%"
-    found = found.where("""
-      name_key like replace(plain_apostrophes({pattern}), '''', '_')
-      and plain_apostrophes(name_key) like plain_apostrophes({pattern})
-      """)
+    // In a subquery, the search is converted once, and not again for each party.
+    found = found.where("strpos(plain_key, (select plain_name({names.key(part)}))) > 0")
   }
 
   db.page<Party>(found, "id", paging.page())
@@ -84,12 +79,11 @@ fn keep_taken(edit tx: Tx, clerk: Clerk, key: Str) {
   tx.execute("update {access.parties_for(clerk)} set twin = 0 where id = {first} and twin > 0")
 }
 
-// The parties whose name has this key, with any apostrophes. Only an older docket can have several.
+// The parties whose name is the same as one with this key. Only an older docket can have several.
 fn holders_of(edit tx: Tx, key: Str) -> List<PartyId> {
-  tx.all<PartyId>("""
-    select id from {access.parties()} where plain_apostrophes(name_key) = plain_apostrophes({key})
-    order by id
-    """)
+  tx.all<PartyId>(
+    "select id from {access.parties()} where plain_key = plain_name({key}) order by id"
+  )
 }
 
 // Every party, under the name that it has now.

@@ -176,7 +176,7 @@ def names_race():
     """Clerks give one name to two parties and to two new ones at once, among many others."""
     for n in range(40):
         paths = [("PATCH", f"/parties/{2 * n + 2}"), ("PATCH", f"/parties/{2 * n + 3}")] + [("POST", "/parties")] * 2
-        spellings = [f"Pali's {n}", f"PALI’S {n}", f"pali's  {n}", f"Paliʻs {n}"]
+        spellings = [f"Pali's {n}", f"PALİ’S {n}", f"palı's  {n}", f"Paliʻs {n}"]
         with ThreadPoolExecutor(len(paths)) as clerks:
             replies = list(clerks.map(lambda path, name: send(*path, {"name": name}), paths, spellings))
         assert [reply.get("code") for status, reply in replies if status >= 300] == ["name_taken"] * 3, replies
