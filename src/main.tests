@@ -1410,6 +1410,25 @@ test "every way to type an I is the same letter, whatever mark is added to it" {
   })
 }
 
+// ## Searching without accents
+
+test "a search needn't have a name's accents or apostrophes, though they still tell names apart" {
+  with_server(() => {
+    (ranch, jose, kai, makai) =
+      ("K\u{101}ne\u{2bb}ohe Ranch", "José Peña", "Kai O'Neil", "Makai Homes")
+    for name in [ranch, jose, kai, makai] { _ = add_party(name) }
+    for part in ["Kaneohe", "Kane'ohe", "KĀNEOHE"] { expect parties_found(part) == [ranch] }
+    expect parties_found("jose pena") == [jose] and parties_found("oneil") == [kai]
+    expect parties_found("Mākai") == [makai] and parties_found("'") == [ranch, kai]
+    for part in ["kane ohe", "%"] { expect parties_found(part).is_empty() }
+
+    expect admin().post("/parties", named("Kaneohe Ranch")).status() == 201
+    expect parties_found("Kāneʻohe") == [ranch, "Kaneohe Ranch"]
+    expect rename(2, "Zoë Peña").status() == 200
+    expect parties_found("zoe") == ["Zoë Peña"] and parties_found("jose").is_empty()
+  })
+}
+
 // ## Renaming a party
 
 // Parties M, H and K are 1 to 3. M has case 1, where K opposes 4-1, and H has case 2. Ana works
@@ -1758,7 +1777,7 @@ test "Turkish names on an older docket stay separate, and theirs is taken until 
     expect positions_in(look_up(1)) == ["Işık support 4-1"]
     expect positions_in(look_up(2)) == ["IŞIK support 4-2"]
     expect eligible_in(look_up(2)) == ["Yıldız", "YILDIZ"]
-    expect parties_found("işik") == ["Işık", "IŞIK"]
+    for part in ["işik", "isik"] { expect parties_found(part) == ["Işık", "IŞIK"] }
     expect refusal(admin().post("/commissioners", named("Yildiz"))) == "409 name_taken"
 
     lee = helpers.with_token("lee", "the token that Lee was issued")
