@@ -28,6 +28,7 @@
     counts.
 12. No party or commissioner gets a name that another has, or that differs from another's only in case,
     even when clerks act at once.
+13. A search for a party's name finds it, with or without its accents and apostrophes.
 
 ## Other rules
 - The quorum is a fixed number that the admin sets, and it starts at 5.
@@ -86,6 +87,8 @@
   between words, or in which of U+0027, U+0060, U+2018, U+2019, U+02BB and U+02BC is the apostrophe.
   `I`, `i`, `İ` and `ı` are one letter, so a dot above an I never counts, unless it's on top of another
   accent. The search for parties ignores the same differences, and each name is shown as it was typed.
+- An apostrophe or an accent that a search leaves out leaves no space behind, and the spaces on either
+  side of it count as one. A search for just an accent doesn't find one that Unicode joins to its letter.
 - Names on an older docket that differ only in their apostrophes or their I's stay separate, and a search
   finds them all. Either of two such parties may take a free name, and the one that they shared stays
   taken while the other has it.

@@ -119,8 +119,10 @@ fn compare_parties(docket: Docket) {
   expected = views.listed_parties(docket)
   expect get_pages<views.ListedParty>("/parties?limit=100") == expected
   for number in 1..=6 {
-    expect get_pages<views.ListedParty>("/parties?name=neil%20{number}")
-      == expected.filter(party => docket.names[party.id - 1].number == number)
+    for part in ["neil {number}", "ōneíl {number}"] {
+      expect get_pages<views.ListedParty>("/parties?name={part.percent_encode()}")
+        == expected.filter(party => docket.names[party.id - 1].number == number)
+    }
   }
 }
 

@@ -1281,7 +1281,7 @@ test "a party can't be registered again with another apostrophe" {
     }
 
     expect admin().post("/parties", named("ONeil")).status() == 201
-    expect parties_found("O’Neil") == ["O'Neil"]
+    expect parties_found("O’Neil") == ["O'Neil", "ONeil"]
   })
 }
 
@@ -1302,16 +1302,19 @@ test "a name is taken whichever apostrophes it's typed with, and is shown as it 
   })
 }
 
-test "a search with any apostrophe finds the names with any of them, and no others" {
+test "a search with any apostrophe finds the names with any of them or none, and no others" {
   with_server(() => {
     alike = spellings.apostrophes.map(mark => "O{mark}Neil {Int(mark.char_list()[0])}")
     others = spellings.other_marks.map(mark => "O{mark}Neil")
     for name in alike + others { _ = add_party(name) }
     for mark in spellings.apostrophes {
-      expect parties_found("o{mark}neil") == alike and parties_found(mark) == alike
+      expect parties_found("o{mark}neil") == alike + ["ONeil"] and parties_found(mark) == alike
     }
 
-    for name in others { expect parties_found(name) == [name] }
+    for name in others {
+      expect parties_found(name) == if name == "ONeil" { alike + [name] } else { [name] }
+    }
+
     expect parties_found("neil") == alike + others and parties_found("o_neil").is_empty()
   })
 }
@@ -1426,6 +1429,43 @@ test "a search needn't have a name's accents or apostrophes, though they still t
     expect parties_found("Kāneʻohe") == [ranch, "Kaneohe Ranch"]
     expect rename(2, "Zoë Peña").status() == 200
     expect parties_found("zoe") == ["Zoë Peña"] and parties_found("jose").is_empty()
+  })
+}
+
+test "a search finds just the names that match it, with or without accents and apostrophes" (
+  seed: Int,
+) {
+  set_time_limit(5m)
+  with_server(() => {
+    var rng = random.new(seed), entered = List<spellings.Phrase>()
+    for _ in 0..15 {
+      name = spellings.draw_phrase(edit rng, max_letters: 6)
+      is_free = entered.all(other => other.usual != name.usual)
+      expect admin().post("/parties", named(name.typed)).status() == if is_free { 201 } else { 409 }
+      if is_free { entered.push(name) }
+    }
+
+    for name in entered {
+      expect parties_found(name.typed).has(name.typed)
+      expect name.bare.is_empty() or parties_found(name.bare).has(name.typed)
+      part = spellings.draw_phrase(edit rng, max_letters: 3)
+      expect parties_found(part.typed)
+        == entered.filter(other => part.finds(other)).map(other => other.typed)
+    }
+  })
+}
+
+test "any combining accent may be left out of a name or a search, unless that leaves nothing" {
+  with_server(() => {
+    // U+0345 is a Greek letter in capitals.
+    accents = spellings.combining_marks().filter(mark => mark != "\u{345}")
+    accented = accents.chunks(60).map(marks => "Pali{marks.join("")} Q{marks.join("")}")
+    for name in accented + ["Pali Q", "Pali ʻ Q"] { _ = add_party(name) }
+    for part in accented + ["pali q"] {
+      expect parties_found(part) == accented + ["Pali Q", "Pali ʻ Q"]
+    }
+
+    expect parties_found("\u{310}") == [accented[0]] and parties_found("' '").is_empty()
   })
 }
 

@@ -76,3 +76,58 @@ pub const letter_i: List<Text> = ["I", "i", "\u{130}", "I\u{307}", "i\u{307}", "
 pub fn combining_marks() -> List<Text> {
   List.filled_by(0x70, n => "{Char.of(u32(0x300 + n)) else panic("it's a character")}")
 }
+
+// A letter or a sign, in each way that it can be typed. `bare` is what's left of it without accents
+// and apostrophes.
+pub data Letter { typed: List<Text>, bare: Text }
+
+// There are few, so that names overlap. Some have marks that aren't accents, or look as if they do.
+const alphabet: List<Letter> = [
+  Letter { typed: ["a", "A"], bare: "a" },
+  Letter { typed: ["ā", "Ā", "a\u{304}"], bare: "a" },
+  Letter { typed: ["ậ", "Â\u{323}", "a\u{323}\u{302}"], bare: "a" },
+  Letter { typed: letter_i, bare: "i" },
+  Letter { typed: ["í", "Í", "ı\u{301}"], bare: "i" },
+  Letter { typed: ["o", "O"], bare: "o" },
+  Letter { typed: ["ø", "Ø"], bare: "ø" },
+  Letter { typed: ["ά", "Ά"], bare: "α" },
+  Letter { typed: ["か"], bare: "か" },
+  Letter { typed: ["が", "か\u{3099}"], bare: "が" },
+  Letter { typed: ["하"], bare: "하" },
+  Letter { typed: ["한"], bare: "한" },
+  Letter { typed: ["%"], bare: "%" },
+  Letter { typed: ["_"], bare: "_" },
+  Letter { typed: ["\\"], bare: "\\" },
+  Letter { typed: apostrophes, bare: "" },
+  Letter { typed: [" ", "\u{a0}"], bare: " " },
+]
+
+// A name or a search. Two are the same name if they have the same `usual` spelling.
+pub data Phrase { typed: Text, usual: Text, bare: Text }
+
+pub fn draw_phrase(edit rng: Rng, max_letters: Int) -> Phrase {
+  loop {
+    var typed = "", usual = "", bare = ""
+    for _ in 0..=rng.below(max_letters) {
+      // The last two are an apostrophe and a space, which are drawn more often.
+      letter = alphabet[
+        if rng.chance(0.3) { alphabet.size - 1 - rng.below(2) } else { rng.below(alphabet.size) }
+      ]
+      typed.add(letter.typed[rng.below(letter.typed.size)])
+      usual.add(letter.typed[0])
+      bare.add(letter.bare)
+    }
+
+    if not usual.is_blank() {
+      return Phrase {
+        typed,
+        usual: usual.words().list().join(" "),
+        bare: bare.words().list().join(" "),
+      }
+    }
+  }
+}
+
+pub fn Phrase.finds(self, name: Phrase) -> Bool {
+  name.usual.contains(@usual) or (not @bare.is_empty() and name.bare.contains(@bare))
+}
