@@ -48,7 +48,7 @@ Once it's ready, join two petitions, sever a parcel and decide the rest:
 | `GET /parcels/:parcel` | The `trail` of every case that a parcel has been in, the open one that it's `now_in` or null, and its `outcomes` |
 | `GET /cases/:number/exhibits/:label`, `GET /exhibits/:id` | An exhibit, with its parcels and every label that it has had |
 | `GET /exhibits?label=&case=` | The exhibits that ever had a label. `case` keeps those that are or were in that case |
-| `GET /parties?name=` | The parties, or those with that in their name |
+| `GET /parties?name=` | The parties, or those with that in their name, with or without its accents and apostrophes |
 | `GET /quorum`, `GET /commissioners`, `GET /commissioners/:id/interests` | The commission |
 
 | A clerk, or the admin | Body |
@@ -92,6 +92,16 @@ space, invisible characters, how an accent was typed, or which of U+0027, U+0060
 and U+02BC is the apostrophe. A name doesn't say what language it's in, so `I`, `i`, `İ` (U+0130, however it
 was typed) and `ı` (U+0131) are one letter, and `KILIÇ` is `Kılıç`. **Any other difference makes another
 party** or commissioner: `ONeil`, `O Neil` and `O´Neil` (U+00B4) aren't `O'Neil`, and `Ípek` isn't `İpek`.
+
+The search for parties ignores the same differences. It also finds each name that matches once accents and
+those six apostrophes are left out of both, so `Kaneohe` finds `Kāneʻohe Ranch`. A search that has nothing
+else in it, such as `'`, is matched with them left in. `Kaneohe Ranch` is still another name, and may be
+entered, so search first.
+
+An accent is any of Unicode's combining marks from U+0300 to U+036F, whether it's typed separately or is
+part of a letter that Unicode splits, as in `ā`, `é`, `ñ`, `ç`, `ệ` and `й`. The exception is the Greek iota
+subscript (U+0345), which counts as the letter `ι`. Letters such as `ø`, `ł` and `đ` don't split, so they
+have to match, as do the marks of other scripts, such as Arabic, Hindi and Japanese.
 
 Two spellings that an older docket already holds stay separate. Each such parcel is named by its exact
 spelling, and an interest in any spelling covers both. An interest in one such party doesn't cover the
@@ -180,6 +190,8 @@ A rule that was added to a database in use covers its writes from then on.
 - Which spellings are the same: parcels' keys, in the server and in SQL, on every number of up to five
   characters from a small alphabet, every pair of apostrophes, and every letter in either case, under
   the usual rules and the Turkish ones.
+- That a search finds just the names that match it, with or without accents and apostrophes, on drawn
+  names and on every accent.
 - That an older docket's cases, parcels, parties and exhibits are still found, and that a new
   petition names just one of its two spellings of a parcel, on examples.
 - That a petition records its petitioner, how labels are written and read, cases' titles, which role

@@ -680,5 +680,23 @@ pub Migrations is db.Schema {
         create unique index commissioner_has_one_spelling on commissioner (plain_name(name_key), twin)
         """,
     ),
+
+    // For the search alone, this also leaves out accents and apostrophes. It ends in NFC, or a
+    // Korean syllable would match every longer one that starts with the same letters.
+    db.step(
+      "create_bare_name",
+      """
+        create function bare_name(name_key text) returns text language sql immutable parallel safe
+          return normalize(
+            btrim(regexp_replace(
+              regexp_replace(normalize(plain_name(name_key), nfd), '[\\u0027\\u0300-\\u036F]', '', 'g'),
+              ' +', ' ', 'g')),
+            nfc)
+        """,
+    ),
+    db.step(
+      "add_party_bare_key",
+      "alter table party add column bare_key text not null generated always as (bare_name(name_key)) stored",
+    ),
   ]
 }

@@ -1432,6 +1432,16 @@ test "a search needn't have a name's accents or apostrophes, though they still t
   })
 }
 
+test "a search's pages have each party once, whether it matches with its accents or without" {
+  with_server(() => {
+    for name in ["Peña", "Kai", "Pena"] { _ = add_party(name) }
+    path = "/parties?limit=1&name={"peña".percent_encode()}"
+    first = anonymous().get(path)
+    second = anonymous().get("{path}&after={first.text_at("next").percent_encode()}")
+    expect [first, second].map(page => page.text_at("items.0.name")) == ["Peña", "Pena"]
+  })
+}
+
 test "a search finds just the names that match it, with or without accents and apostrophes" (
   seed: Int,
 ) {

@@ -22,8 +22,13 @@ data Search is http.Query { name: Name? = none }
 fn search(_: Anyone, wanted: Search, paging: owned.Wanted<100>) -> Page<Party> {
   var found = access.parties()
   if wanted.name is some(part) {
-    // In a subquery, the search is converted once, and not again for each party.
-    found = found.where("strpos(plain_key, (select plain_name({names.key(part)}))) > 0")
+    // In a subquery, the search is converted once, and not again for each party. If it has only
+    // accents and apostrophes, its bare form is empty, and mustn't match every name.
+    key = names.key(part)
+    found = found.where("""
+      strpos(plain_key, (select plain_name({key}))) > 0
+      or strpos(bare_key, (select nullif(bare_name({key}), ''))) > 0
+      """)
   }
 
   db.page<Party>(found, "id", paging.page())

@@ -5,6 +5,7 @@ import os
 import subprocess
 import time
 import urllib.error
+import urllib.parse
 import urllib.request
 from concurrent.futures import ThreadPoolExecutor
 
@@ -182,6 +183,14 @@ def names_race():
         assert [reply.get("code") for status, reply in replies if status >= 300] == ["name_taken"] * 3, replies
 
 
+def longest_names():
+    """These take the most room once their accents are split off. Each is found among all the others."""
+    for name, part in [("ᾂ" * 200, "αι" * 100), ("\U0001d160" * 200, "\U0001d160" * 200), ("İ̄ʻ" * 66, "i" * 66)]:
+        call(201, "POST", "/commissioners", {"name": name})
+        party = call(201, "POST", "/parties", {"name": name})
+        assert call(200, "GET", f"/parties?name={urllib.parse.quote(part)}")["items"] == [party]
+
+
 def wait_until_up():
     for _ in range(300):
         try:
@@ -203,6 +212,7 @@ try:
     petitioners_race()
     endings_race()
     names_race()
+    longest_names()
 finally:
     server.terminate()
     server.wait()
