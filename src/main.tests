@@ -1479,6 +1479,28 @@ test "any combining accent may be left out of a name or a search, unless that le
   })
 }
 
+// ## Characters that can't be seen
+
+test "a name that ends in a direction mark is refused for that, but one with a zero-width space isn't" {
+  with_server(() => {
+    (kai, pasted) = (add_party("Kai"), "Pali Ranch\u{200e}")
+    titled = json.object().put("title", pasted).put("petitioner", kai).put("parcels", ["4-1"])
+    before = test_db.rows(docket_sizes)
+    for reply in [
+      admin().post("/parties", named(pasted)),
+      rename(kai, pasted),
+      anonymous().get("/parties?name={pasted.percent_encode()}"),
+      admin().post("/petitions", titled.finish()),
+    ] {
+      expect reply.status() == 400 and reply.text_at("error").contains("direction marks")
+    }
+
+    expect test_db.rows(docket_sizes) == before
+    expect admin().post("/parties", named("Pali Ranch\u{200b}")).status() == 201
+    expect refusal(admin().post("/parties", named("Pali Ranch"))) == "409 name_taken"
+  })
+}
+
 // ## Renaming a party
 
 // Parties M, H and K are 1 to 3. M has case 1, where K opposes 4-1, and H has case 2. Ana works
