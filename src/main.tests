@@ -1501,6 +1501,50 @@ test "a name that ends in a direction mark is refused for that, but one with a z
   })
 }
 
+// Each place where a name, a title, a nature or a reason is typed. TEXT stands for it.
+const typed_fields: List<(Text, Text, Text)> = [
+  ("POST", "/parties", `{"name":TEXT}`),
+  ("PATCH", "/parties/1", `{"name":TEXT}`),
+  ("GET", "/parties?name=TEXT", ""),
+  ("POST", "/commissioners", `{"name":TEXT}`),
+  ("POST", "/clerks", `{"name":TEXT}`),
+  ("POST", "/petitions", `{"title":TEXT,"petitioner":1,"parcels":["P-9"]}`),
+  ("POST", "/cases/1/exhibits", `{"label":"B","title":TEXT}`),
+  ("POST", "/consolidations", `{"cases":[1,2],"title":TEXT}`),
+  ("POST", "/cases/4/severances", `{"parcels":["P-4"],"title":TEXT}`),
+  ("POST", "/commissioners/1/interests", `{"parcel":"P-1","nature":TEXT}`),
+  ("POST", "/cases/4/withdrawal", `{"reason":TEXT}`),
+]
+
+fn reason_for_refusing(field: (Text, Text, Text), text: Str) -> Text {
+  (method, path, body) = field
+  reply = admin().call(
+    method,
+    path.replace("TEXT", text.percent_encode()),
+    body.replace("TEXT", json.quote(text)),
+  )
+  expect reply.status() == 400
+  reply.text_at("error")
+}
+
+test "whatever is typed, a refusal names the rule that it broke, and not one that it kept" {
+  field = each(typed_fields)
+  with_server(() => {
+    set_up_for_writes()
+    for mark in spellings.controls_and_direction_marks() {
+      for text in [mark, "Pali{mark}Ranch", "Pali Ranch{mark}"] {
+        reason = reason_for_refusing(field, text)
+        expect reason.contains("direction marks and control characters aren't allowed")
+        expect not reason.contains("200")
+      }
+    }
+
+    for text in [" ", "\u{200b}", "x".repeat(201)] {
+      expect reason_for_refusing(field, text).ends_with(" must be one line of 1 to 200 characters")
+    }
+  })
+}
+
 // ## Renaming a party
 
 // Parties M, H and K are 1 to 3. M has case 1, where K opposes 4-1, and H has case 2. Ana works

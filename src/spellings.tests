@@ -73,8 +73,22 @@ pub fn recased(name: Str) -> List<Text> {
 
 pub const letter_i: List<Text> = ["I", "i", "\u{130}", "I\u{307}", "i\u{307}", "\u{131}"]
 
-pub fn combining_marks() -> List<Text> {
-  List.filled_by(0x70, n => "{Char.of(u32(0x300 + n)) else panic("it's a character")}")
+fn characters(first: Int, last: Int) -> List<Text> {
+  List.filled_by(last - first + 1, n => "{Char.of(u32(first + n)) else panic("it's a character")}")
+}
+
+pub fn combining_marks() -> List<Text> { characters(0x300, 0x36f) }
+
+// The separators of lines and paragraphs are among them.
+pub fn controls_and_direction_marks() -> List<Text> {
+  [
+    (0, 0x1f),
+    (0x7f, 0x9f),
+    (0x61c, 0x61c),
+    (0x200e, 0x200f),
+    (0x2028, 0x202e),
+    (0x2066, 0x2069),
+  ].flat_map(((first, last)) => characters(first, last))
 }
 
 // A letter or a sign, in each way that it can be typed. `bare` is what's left of it without accents
