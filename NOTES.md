@@ -82,7 +82,7 @@
   may name both. A third spelling finds neither and can't be petitioned for, and an interest in any
   spelling covers both. Consolidations that were made before an interest counted still stand.
   A new petition may name just one of the two, once neither is in an open case.
-- Names, titles, an interest's nature and a withdrawal's reason are one line of up to 200 characters.
+- Text that has a direction mark or a control character is refused for that, even if it's also too long.
 - Two parties, or two commissioners, can't have names that differ only in case, in how much space is
   between words, or in which of U+0027, U+0060, U+2018, U+2019, U+02BB and U+02BC is the apostrophe.
   `I`, `i`, `İ` and `ı` are one letter, so a dot above an I never counts, unless it's on top of another

@@ -80,6 +80,10 @@ the docket refused: `no_quorum`, `case_closed`, `case_too_large`, `parcel_taken`
 `nothing_left`, `parcels_left`, `not_eligible`, `label_taken`, `name_taken` or `is_petitioner` (409), or
 `unknown_party` (422). A request's body may be up to 64 KiB, and a decision's up to 1 MiB.
 
+A name, a search, a title, a nature or a reason is one line of 1 to 200 characters. Direction marks, such
+as U+200E, and control characters, such as a tab, aren't allowed, and get a 400 that says so. They can't be
+seen, and often come with pasted text, so type it again.
+
 ## Spellings
 Every route takes any spelling of a parcel. Two numbers are the same parcel if they differ only in case,
 in leading zeros in any run of digits, or in which of hyphen, period and colon stands in a place, as

@@ -1,12 +1,13 @@
 // The names and titles that people type, and how they're compared.
 import unicode
 
-pub type Name = Text
-  where it.char_count() <= 200 and is_one_line(it), "must be one line of 1 to 200 characters"
+// This has its own message, since whoever pasted one of those characters can't see it.
+type Line = Text
+  where it.char_list().all(c => not c.is_unsafe_to_print()),
+    "must be one line, and direction marks and control characters aren't allowed"
 
-fn is_one_line(text: Str) -> Bool {
-  not key(text).is_empty() and text.char_list().all(c => not c.is_unsafe_to_print())
-}
+pub type Name = Line
+  where it.char_count() <= 200 and not key(it).is_empty(), "must be one line of 1 to 200 characters"
 
 // Two names have the same key if they differ only in case, in spacing, in invisible characters or
 // in how accents were typed. Never compare two keys directly. The database does that by
