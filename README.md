@@ -74,11 +74,16 @@ Once it's ready, join two petitions, sever a parcel and decide the rest:
 | `GET` or `POST /clerks` | `name` |
 | `POST` or `DELETE /clerks/:id/token` | None. It issues or revokes the clerk's bearer token |
 
-A list has `items`, and a `next` to pass as `after` if there are more. A write that's sent again with
-the same `Idempotency-Key` header isn't done twice. An error has an `error` sentence, and a `code` if
-the docket refused: `no_quorum`, `case_closed`, `case_too_large`, `parcel_taken`, `not_in_case`,
-`nothing_left`, `parcels_left`, `not_eligible`, `label_taken`, `name_taken` or `is_petitioner` (409), or
-`unknown_party` (422). A request's body may be up to 64 KiB, and a decision's up to 1 MiB.
+A list has `items`, and a `next` to pass as `after` if there are more. An error has an `error` sentence,
+and a `code` if the docket refused: `no_quorum`, `case_closed`, `case_too_large`, `parcel_taken`,
+`not_in_case`, `nothing_left`, `parcels_left`, `not_eligible`, `label_taken`, `name_taken` or
+`is_petitioner` (409), or `unknown_party` (422). A request's body may be up to 64 KiB, and a decision's up
+to 1 MiB.
+
+A write that the same caller sends again with the same `Idempotency-Key` header isn't done twice. A key
+lasts for 24 hours from its first use, and after that a repeat is a new request. **The exception is
+`POST /clerks/:id/token`,** which ignores the key, since a token that was lost on the way has to be
+replaced. Each repeat issues a new token, and the one before it stops working.
 
 A name, a search, a title, a nature or a reason is one line of 1 to 200 characters. Direction marks, such
 as U+200E, and control characters, such as a tab, aren't allowed, and get a 400 that says so. They can't be
@@ -200,6 +205,7 @@ A rule that was added to a database in use covers its writes from then on.
   petition names just one of its two spellings of a parcel, on examples.
 - That a petition records its petitioner, how labels are written and read, cases' titles, which role
   may use which route, and the limits on a case's size.
+- That a clerk's write isn't done again under its key, how long a key lasts, and the exception for tokens.
 - That nothing is saved with a clerk's token once the admin is told that it's revoked or replaced.
 - Clerks who act at once, including two who enter different spellings, a consolidation or a decision
   that races a declaration, a position, an unseating or a higher quorum, and one that's retried after a

@@ -6,7 +6,7 @@ import tasks
 import server/access_test { Customer }
 import server/db { Schema }
 import server/request_search
-import server/scenarios { Reply, anonymous, kill, start, wait }
+import server/scenarios { Reply, anonymous, kill, move_clock, start, wait }
 import server/test_db
 import ./comparison
 import ./helpers {
@@ -2534,6 +2534,47 @@ test "a clerk's writes are all saved if they're sent at once" {
     })
 
     expect statuses.all(status => status == 201) and look_up(1).int_at("exhibits.size") == 8
+  })
+}
+
+// ## Repeats
+
+test "a request for a token that's repeated with its key gets another, and only that one works" {
+  with_server(() => {
+    _ = add_clerk("ann")
+    client = admin().with_header("idempotency-key", "token-for-ann")
+    replies = [1, 2].map(_ => client.post("/clerks/1/token", ""))
+    expect replies.all(reply => reply.status() == 201)
+    tokens = replies.map(reply => reply.text_at("token"))
+    expect tokens[0] != tokens[1]
+    expect tokens.map(
+      token => helpers.with_token("ann", token).post("/parties", named("Kai")).status()
+    ) == [401, 201]
+  })
+}
+
+test "a clerk's write that's repeated with its key gets the same reply, and isn't done twice" {
+  (method, path, body, status) = each(clerk_writes)
+  with_server(() => {
+    set_up_for_writes()
+    ann = add_clerk("ann").with_header("idempotency-key", "once")
+    first = ann.call(method, path, body)
+    done = test_db.rows(docket_sizes)
+    again = ann.call(method, path, body)
+    expect first.status() == status and again.status() == status and again.body == first.body
+    expect test_db.rows(docket_sizes) == done
+  })
+}
+
+test "a key lasts for 24 hours from its first use" {
+  with_server(() => {
+    client = admin().with_header("idempotency-key", "add-ann")
+    expect client.post("/clerks", named("ann")).int_at("id") == 1
+    move_clock(24h - 1m)
+    expect client.post("/clerks", named("ann")).int_at("id") == 1
+    expect refusal(client.post("/clerks", named("bo"))) == "409 key_reused"
+    move_clock(2m)
+    expect client.post("/clerks", named("ann")).int_at("id") == 2
   })
 }
 
