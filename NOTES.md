@@ -1,10 +1,5 @@
 # Notes
 
-## Open questions for the owner
-- Should a case that has ended show a party's later name? The ticket on renaming says that a party's
-  cases show its new name, but rule 10 says that nothing changes an ended case's parties. Rule 10 is
-  kept, so such a case goes on showing the name that the party had as it ended, even a mistyped one.
-
 ## Rules that must always hold
 1. A parcel is in exactly one open case from each petition until its case ends, and otherwise in none.
    No petition brings it onto the docket a second time under another spelling.
@@ -93,7 +88,8 @@
   finds them all. Either of two such parties may take a free name, and the one that they shared stays
   taken while the other has it.
 - A renamed party has its new name in the list of parties, in open cases and in previews. The search goes
-  by that name alone, and the old one is free for any party, even while an ended case shows it.
+  by that name alone, and the old one is free for any party. An ended case keeps the name that the party
+  had as it ended, even a mistyped one, or one that another party now has.
 - A renaming gets the first of these that applies: 400, 404, `name_taken`. A party may take another
   spelling of its own name, unless another party has that name too. Exactly the name that it has is
   always accepted, and changes nothing.
