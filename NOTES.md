@@ -13,7 +13,8 @@
 6. A former case number always shows where each parcel went, and a former label always finds its
    exhibit.
 7. Only clerks and the admin change the docket. Once the admin is told that a token has been revoked
-   or replaced, nothing that was sent with it is saved.
+   or replaced, nothing that was sent with it is saved. It never works again, even after a restore by
+   README.md's steps.
 8. Every case, parcel, party and exhibit on a docket from an earlier version is still found as it was.
 9. No motion is recorded without a quorum present, or with anyone who wasn't eligible as the case ended,
    even when clerks act at once.

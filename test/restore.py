@@ -1,15 +1,19 @@
 #!/usr/bin/env python3
 """Backs up a docket, goes on using it and restores the backup, around the built server."""
+import gzip
 import json
 import os
+import random
 import subprocess
 import time
 import urllib.error
 import urllib.request
 from contextlib import contextmanager
+from pathlib import Path
 
 URL, DATABASE = os.environ["URL"], os.environ["DATABASE_URL"]
 ADMIN = "the-admin-token-for-this-script"
+PROJECT = Path(__file__).resolve().parent.parent
 
 
 def send(method, path, body=None, token=ADMIN):
@@ -59,11 +63,14 @@ def empty_database():
 
 
 def back_up(backup):
-    subprocess.run(["pg_dump", "--format=custom", f"--file={backup}", DATABASE], check=True)
+    kind = "plain" if backup.endswith(".sql") else "custom"
+    subprocess.run(["pg_dump", f"--format={kind}", f"--file={backup}", DATABASE], check=True)
 
 
 def restore(backup, highest):
     empty_database()
+    if backup.endswith(".sql"):
+        return psql("-f", backup)
     subprocess.run(["pg_restore", "--no-owner", "--no-privileges", "--dbname", DATABASE, backup], check=True)
 
 
@@ -107,4 +114,81 @@ def revoked_token_stays_revoked():
     expect_lee_and_pua_restored(tokens, first_case)
 
 
+def earlier_version_is_restored():
+    """The backup is pg_dump's, of the build at 1636554, with the hashes of tokens that are easier to read."""
+    Path("earlier.sql").write_bytes(gzip.decompress((PROJECT / "test/earlier_backup.sql.gz").read_bytes()))
+    restore("earlier.sql", 3)
+    support = {"parcel": "4-1", "stance": "support", "is_petitioner": True}
+    expect_lee_and_pua_restored(["token-of-Lee", "token-of-Pua"], {
+        "number": 1, "title": "To urban", "origin": "petition", "opened_at": "2027-01-09T12:59:19.451848Z",
+        "status": "open", "formed_from": [], "consolidated_into": None, "parcels": ["4-1"], "former_parcels": [],
+        "parties": [{"id": 1, "name": "Işık", "positions": [support]}], "exhibits": [], "former_exhibits": [],
+        "panel": {"quorum": 5, "has_quorum": False, "eligible": [], "recused": []},
+        "ended_at": None, "motions": None, "reason": None,
+    })
+
+
+def read_docket():
+    cases = [call(200, "GET", f"/cases/{case['number']}") for case in call(200, "GET", "/cases?limit=100")["items"]]
+    return cases, call(200, "GET", "/parties"), call(200, "GET", "/commissioners")
+
+
+def open_cases(rng):
+    """Opens a case in each of the three ways, and returns their numbers."""
+    parcels = [f"P{rng.getrandbits(60)}" for _ in range(2)]
+    filed = call(201, "POST", "/petitions", {"title": "To urban", "petitioner": 1, "parcels": parcels})["number"]
+    severed = call(201, "POST", f"/cases/{filed}/severances", {"parcels": parcels[:1]})["number"]
+    return [filed, severed, call(201, "POST", "/consolidations", {"cases": [filed, severed]})["number"]]
+
+
+def nothing_comes_back(seed):
+    """However often the docket goes back, and to whichever backup, no token returns and no number does."""
+    rng, tokens, numbers, backups = random.Random(seed), [], [0], {}
+
+    def note_backup():
+        backup = f"{seed}-{len(backups)}.{rng.choice(['sql', 'dump'])}"
+        back_up(backup)
+        backups[backup] = read_docket()
+
+    def work():
+        for _ in range(8):
+            clerk = rng.choice(call(200, "GET", "/clerks")["items"])["id"]
+            rng.choice([
+                lambda: tokens.append(add_clerk("Another")),
+                lambda: tokens.append(issue_token(clerk)),
+                lambda: call(204, "DELETE", f"/clerks/{clerk}/token"),
+                lambda: numbers.extend(open_cases(rng)),
+                note_backup,
+            ])()
+        numbers.extend(open_cases(rng))
+        assert numbers == sorted(set(numbers)), (seed, numbers)
+
+    empty_database()
+    with serving():
+        call(201, "POST", "/parties", {"name": "Mauka Farms"})
+        call(201, "POST", "/commissioners", {"name": "Ana"})
+        call(204, "PUT", "/quorum", {"quorum": 1})
+        tokens.append(add_clerk("Lee"))
+        note_backup()
+        work()
+    for _ in range(4):
+        backup = rng.choice(list(backups))
+        restore(backup, numbers[-1])
+        with serving():
+            assert read_docket() == backups[backup], seed
+            assert not any(clerk["has_token"] for clerk in call(200, "GET", "/clerks")["items"]), seed
+            for token in tokens:
+                call(401, "POST", "/parties", {"name": "Pali Ranch"}, token)
+            work()
+
+    # If the number that's given is too low, new cases still come after the backup's own.
+    back_up("last.dump")
+    restore("last.dump", 0)
+    with serving():
+        assert petition("5-1") > numbers[-1], seed
+
+
 revoked_token_stays_revoked()
+earlier_version_is_restored()
+for seed in range(3):
+    nothing_comes_back(seed)
