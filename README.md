@@ -40,6 +40,36 @@ Once it's ready, join two petitions, sever a parcel and decide the rest:
     send POST /petitions '{"title": "Second try", "petitioner": 2, "parcels": ["4-1"]}'  # case 5
     curl 127.0.0.1:8080/parcels/4-1                       # denied in case 3, and now in case 5
 
+## Backing up and restoring
+This backs up the docket, even while the server is running:
+
+    pg_dump --format=custom --file=docket.dump "$DATABASE_URL"
+
+**Restore only by these steps.** Any other way revives the tokens that were revoked since the backup, and
+hands out case numbers again. They also work on an earlier version's backup, and on one that's plain SQL.
+
+1. Stop every copy of the server.
+2. Find the highest case number that was handed out, including by a consolidation or a severance. If the old
+   database can still be read, `select last_value from docket_case_number_seq` gives a safe one. If in
+   doubt, go higher, since gaps do no harm.
+3. Create an empty database that the server's role owns, as in
+   `createdb --owner=ROLE --encoding=UTF8 --template=template0 restored`, and set DATABASE_URL to it.
+4. Restore the backup, with that number in place of 3. If this fails, nothing was restored.
+
+       ops/restore docket.dump 3
+
+5. Start the server on that database. It upgrades an earlier version's docket as usual.
+6. Every clerk is now without a token. The admin issues a new one, by `POST /clerks/:id/token`, to each who
+   should still have one. ADMIN_TOKEN isn't in a backup, so keep the current one.
+
+New cases come after both that number and the backup's own, and a case that was opened since the backup gets
+404. All other changes since then are lost too, so enter them again, starting with interests and seats. The
+ids of lost parties, exhibits, commissioners, interests and clerks may be given to new ones. An ordinary
+restart or upgrade keeps every token.
+
+Postgres's tools don't know all of the server's options, so leave the others out of DATABASE_URL for them.
+In place of `schema=NAME`, set `PGOPTIONS='-c search_path=NAME'`.
+
 ## Routes
 | Anyone | |
 |-|-|
@@ -211,6 +241,8 @@ A rule that was added to a database in use covers its writes from then on.
   that races a declaration, a position, an unseating or a higher quorum, and one that's retried after a
   crash or a lost reply. So is each kind of change that races the end of its case, and a renaming that
   races another, a new party or the end of a case.
+- That no token works after a restore, and no case number is handed out again, over drawn histories and on
+  a backup from an earlier version (test/restore.py, which needs pg_dump and pg_restore).
 - The largest case, which test/largest.py takes through the built server (it needs Python and psql).
 - That the largest moves and endings take under 10 s, however old Postgres's statistics are.
   slow/moves.py takes about ten minutes, so the gate leaves it out. Run it after changing a query or

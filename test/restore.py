@@ -1,5 +1,5 @@
 #!/usr/bin/env python3
-"""Backs up a docket, goes on using it and restores the backup, around the built server."""
+"""Backs up a docket, goes on using it and restores the backup by README.md's steps."""
 import gzip
 import json
 import os
@@ -67,11 +67,13 @@ def back_up(backup):
     subprocess.run(["pg_dump", f"--format={kind}", f"--file={backup}", DATABASE], check=True)
 
 
+def is_restored(*arguments):
+    return subprocess.run([PROJECT / "ops/restore", *arguments]).returncode == 0
+
+
 def restore(backup, highest):
     empty_database()
-    if backup.endswith(".sql"):
-        return psql("-f", backup)
-    subprocess.run(["pg_restore", "--no-owner", "--no-privileges", "--dbname", DATABASE, backup], check=True)
+    assert is_restored(backup, str(highest))
 
 
 def issue_token(clerk):
@@ -188,7 +190,28 @@ def nothing_comes_back(seed):
         assert petition("5-1") > numbers[-1], seed
 
 
+def mistakes_change_nothing():
+    empty_database()
+    with serving():
+        lee = add_clerk("Lee")
+        for backup in ["whole.sql", "whole.dump"]:
+            back_up(backup)
+            whole = Path(backup).read_bytes()
+            Path(backup.replace("whole", "cut")).write_bytes(whole[:whole.rindex(b"CREATE TRIGGER")])
+            assert not is_restored(backup, "3")  # This database isn't empty.
+        call(201, "POST", "/parties", {"name": "Pali Ranch"}, lee)
+
+    empty_database()
+    Path("failing.sql").write_bytes(Path("whole.sql").read_bytes() + b"select 1 / 0;\n")
+    bad_backups = [[backup, "3"] for backup in ["cut.sql", "cut.dump", "failing.sql", "missing.dump"]]
+    bad_numbers = [["whole.dump", number] for number in ["", "-1", "three", "9" * 20]]
+    for arguments in [["whole.dump"]] + bad_backups + bad_numbers:
+        assert not is_restored(*arguments), arguments
+        assert psql("-c", "select to_regclass('clerk') is null") == "t", arguments
+
+
 revoked_token_stays_revoked()
 earlier_version_is_restored()
+mistakes_change_nothing()
 for seed in range(3):
     nothing_comes_back(seed)
