@@ -45,8 +45,8 @@ This backs up the docket, even while the server is running:
 
     pg_dump --format=custom --file=docket.dump "$DATABASE_URL"
 
-**Restore only by these steps.** Any other way revives the tokens that were revoked since the backup, and
-hands out case numbers again. They also work on an earlier version's backup, and on one that's plain SQL.
+**Restore only by these steps,** which also work on an earlier version's backup, and on one that's plain SQL.
+Any other way revives the tokens that were revoked since the backup, and hands out case numbers again.
 
 1. Stop every copy of the server.
 2. Find the highest case number that was handed out, including by a consolidation or a severance. If the old
@@ -67,7 +67,7 @@ New cases come after both that number and the backup's own, and a case that was 
 ids of lost parties, exhibits, commissioners, interests and clerks may be given to new ones. An ordinary
 restart or upgrade keeps every token.
 
-Postgres's tools don't know all of the server's options, so leave the others out of DATABASE_URL for them.
+When you back up or restore, leave any option that psql doesn't know out of DATABASE_URL.
 In place of `schema=NAME`, set `PGOPTIONS='-c search_path=NAME'`.
 
 ## Routes
@@ -241,8 +241,8 @@ A rule that was added to a database in use covers its writes from then on.
   that races a declaration, a position, an unseating or a higher quorum, and one that's retried after a
   crash or a lost reply. So is each kind of change that races the end of its case, and a renaming that
   races another, a new party or the end of a case.
-- That no token works after a restore, and no case number is handed out again, over drawn histories and on
-  a backup from an earlier version (test/restore.py, which needs pg_dump and pg_restore).
+- That no earlier token works after a restore, and no case number is handed out again, over drawn histories
+  and on a backup from an earlier version (test/restore.py, which needs pg_dump and pg_restore).
 - The largest case, which test/largest.py takes through the built server (it needs Python and psql).
 - That the largest moves and endings take under 10 s, however old Postgres's statistics are.
   slow/moves.py takes about ten minutes, so the gate leaves it out. Run it after changing a query or
