@@ -23,7 +23,11 @@ pub fn add_clerk(name: Str) -> TestClient {
   with_token(name, admin().post("/clerks/{id}/token", "").text_at("token"))
 }
 
-pub fn add_party(name: Str) -> Int { admin().post("/parties", named(name)).int_at("id") }
+pub fn post_party(name: Str, client: TestClient = admin()) -> Reply {
+  client.post("/parties", named(name))
+}
+
+pub fn add_party(name: Str) -> Int { post_party(name).int_at("id") }
 
 pub fn rename(party: Int, name: Str) -> Reply { admin().patch("/parties/{party}", named(name)) }
 
@@ -93,11 +97,11 @@ pub fn withdraw_case(case_number: Int, reason: Str = "Sale fell through") -> Rep
 
 pub fn look_up(case_number: Int) -> Reply { anonymous().get("/cases/{case_number}") }
 
+pub fn post_commissioner(name: Str) -> Reply { admin().post("/commissioners", named(name)) }
+
 // Appoints commissioners, whose ids count from 1, and sets the quorum.
 pub fn seat_commission(names: [Str], quorum: Int) {
-  for name in names {
-    expect admin().post("/commissioners", named(name)).status() == 201
-  }
+  for name in names { expect post_commissioner(name).status() == 201 }
 
   expect set_quorum(quorum).status() == 204
 }

@@ -12,7 +12,8 @@ import ./comparison
 import ./helpers {
   Motion, decide, add_case, add_clerk, add_party, admin, consolidate, declare_in_parcel,
   declare_in_party, seat_commission, eligible_in, exhibits_in, file_exhibit, look_up, named,
-  petition, positions_in, refusal, rename, sever, take_position, withdraw_case, withdraw_interest,
+  petition, positions_in, post_commissioner, post_party, refusal, rename, sever, take_position,
+  withdraw_case, withdraw_interest,
 }
 import ./histories
 import ./model
@@ -43,12 +44,12 @@ fn refused_by(statement: sql.Statement) -> Text? {
 test "only the admin hands out tokens, and one that's replaced or revoked stops working" {
   with_server(() => {
     (ann, bo) = (add_clerk("ann"), add_clerk("bo"))
-    expect ann.post("/parties", named("Mauka Farms")).status() == 201
+    expect post_party("Mauka Farms", ann).status() == 201
     expect ann.post("/clerks/2/token", "").status() == 403 and ann.get("/clerks").status() == 403
 
     expect admin().post("/clerks/1/token", "").status() == 201
     expect admin().delete("/clerks/2/token").status() == 204
-    expect each(ann, bo).post("/parties", named("Makai Homes")).status() == 401
+    expect post_party("Makai Homes", each(ann, bo)).status() == 401
     expect admin().get("/clerks").json_at("items.1") == `{"id":2,"name":"bo","has_token":false}`
   })
 }
@@ -57,7 +58,7 @@ test "a write whose body arrives after its token was revoked is refused" {
   with_server(() => {
     ann = add_clerk("ann")
     (late, _) = tasks.all(
-      () => ann.with_slow_body(2s).post("/parties", named("Mauka Farms")),
+      () => post_party("Mauka Farms", ann.with_slow_body(2s)),
       () => {
         wait(1s)
         expect admin().delete("/clerks/1/token").status() == 204
@@ -72,10 +73,10 @@ test "a write whose body arrives after its token was revoked is refused" {
 
 test "a party is registered once, however its name is typed" {
   with_server(() => {
-    expect anonymous().post("/parties", named("Mauka Farms")).status() == 401
-    expect admin().post("/parties", named("Mauka Farms")).body == `{"id":1,"name":"Mauka Farms"}`
-    expect refusal(admin().post("/parties", named(" MAUKA  farms"))) == "409 name_taken"
-    expect admin().post("/parties", named(" ")).status() == 400
+    expect post_party("Mauka Farms", anonymous()).status() == 401
+    expect post_party("Mauka Farms").body == `{"id":1,"name":"Mauka Farms"}`
+    expect refusal(post_party(" MAUKA  farms")) == "409 name_taken"
+    expect post_party(" ").status() == 400
   })
 }
 
@@ -393,7 +394,7 @@ test "only the admin seats commissioners and sets the quorum" {
   with_server(() => {
     expect anonymous().get("/quorum").body == `{"quorum":5}`
     seat_commission(["Ana", "Ben"], quorum: 2)
-    expect refusal(admin().post("/commissioners", named("ana"))) == "409 name_taken"
+    expect refusal(post_commissioner("ana")) == "409 name_taken"
     expect admin().put("/quorum", `{"quorum":0}`).status() == 400
     expect admin().patch("/commissioners/2", `{"is_sitting":false}`).status() == 204
 
@@ -952,7 +953,7 @@ fn approve_by_hand(
 test "the database refuses a motion without a quorum, or with anyone who isn't eligible" {
   with_server(() => {
     set_up_hearing()
-    for name in ["Flo", "Gus"] { _ = admin().post("/commissioners", named(name)) }
+    for name in ["Flo", "Gus"] { _ = post_commissioner(name) }
     _ = (helpers.set_sitting(5, false), declare_in_parcel(6, "04.3"), declare_in_parcel(7, "4-2"))
     for aye in [[2, 3, 3], [1, 2, 3], [2, 3, 5], [2, 3, 6], [2, 3, 9]] {
       expect refused_by(approve_by_hand(aye)) == "motions_need_eligible_quorum"
@@ -1276,11 +1277,9 @@ fn parties_found(part: Str) -> List<Text> {
 test "a party can't be registered again with another apostrophe" {
   with_server(() => {
     set_up_neighbors()
-    for again in ["O’Neil", "oʻneil"] {
-      expect refusal(admin().post("/parties", named(again))) == "409 name_taken"
-    }
+    for again in ["O’Neil", "oʻneil"] { expect refusal(post_party(again)) == "409 name_taken" }
 
-    expect admin().post("/parties", named("ONeil")).status() == 201
+    expect post_party("ONeil").status() == 201
     expect parties_found("O’Neil") == ["O'Neil", "ONeil"]
   })
 }
@@ -1335,7 +1334,7 @@ test "a Turkish name in capitals is the same party, so an interest in it still c
     seat_commission(["Ana", "Ben"], quorum: 2)
     (k, makai) = (add_party("Kılıç Farms"), add_party("Makai Homes"))
     _ = (petition(k, ["4-1"]), declare_in_party(1, k))
-    expect refusal(admin().post("/parties", named("KILIÇ FARMS"))) == "409 name_taken"
+    expect refusal(post_party("KILIÇ FARMS")) == "409 name_taken"
     expect refusal(rename(makai, "KILIÇ FARMS")) == "409 name_taken"
     for part in ["KILIÇ", "kiliç", "KİLİÇ"] { expect parties_found(part) == ["Kılıç Farms"] }
 
@@ -1348,12 +1347,12 @@ test "an I is one letter with or without its dot, but another with an accent" {
   with_server(() => {
     _ = add_party("İpek")
     for again in ["ipek", "IPEK", "ıpek", "I\u{307}pek"] {
-      expect refusal(admin().post("/parties", named(again))) == "409 name_taken"
+      expect refusal(post_party(again)) == "409 name_taken"
     }
 
-    expect admin().post("/parties", named("\u{cd}pek")).status() == 201
+    expect post_party("\u{cd}pek").status() == 201
     seat_commission(["Yıldız"], quorum: 1)
-    expect refusal(admin().post("/commissioners", named("YILDIZ"))) == "409 name_taken"
+    expect refusal(post_commissioner("YILDIZ")) == "409 name_taken"
   })
 }
 
@@ -1362,10 +1361,7 @@ test "of two clerks who enter a Turkish name and its capitals at once, exactly o
     (ann, bo) = (add_clerk("ann"), add_clerk("bo"))
     (first, other) = simulate(
       only: [],
-      () => tasks.all(
-        () => ann.post("/parties", named("Işık")),
-        () => bo.post("/parties", named("IŞIK")),
-      ),
+      () => tasks.all(() => post_party("Işık", ann), () => post_party("IŞIK", bo)),
     )
 
     expect [first.status(), other.status()].sorted() == [201, 409]
@@ -1425,7 +1421,7 @@ test "a search needn't have a name's accents or apostrophes, though they still t
     expect parties_found("Mākai") == [makai] and parties_found("'") == [ranch, kai]
     for part in ["kane ohe", "%"] { expect parties_found(part).is_empty() }
 
-    expect admin().post("/parties", named("Kaneohe Ranch")).status() == 201
+    expect post_party("Kaneohe Ranch").status() == 201
     expect parties_found("Kāneʻohe") == [ranch, "Kaneohe Ranch"]
     expect rename(2, "Zoë Peña").status() == 200
     expect parties_found("zoe") == ["Zoë Peña"] and parties_found("jose").is_empty()
@@ -1451,7 +1447,7 @@ test "a search finds just the names that match it, with or without accents and a
     for _ in 0..15 {
       name = spellings.draw_phrase(edit rng, max_letters: 6)
       is_free = entered.all(other => other.usual != name.usual)
-      expect admin().post("/parties", named(name.typed)).status() == if is_free { 201 } else { 409 }
+      expect post_party(name.typed).status() == if is_free { 201 } else { 409 }
       if is_free { entered.push(name) }
     }
 
@@ -1487,7 +1483,7 @@ test "a name that ends in a direction mark is refused for that, but one with a z
     titled = json.object().put("title", pasted).put("petitioner", kai).put("parcels", ["4-1"])
     before = test_db.rows(docket_sizes)
     for reply in [
-      admin().post("/parties", named(pasted)),
+      post_party(pasted),
       rename(kai, pasted),
       anonymous().get("/parties?name={pasted.percent_encode()}"),
       admin().post("/petitions", titled.finish()),
@@ -1496,8 +1492,8 @@ test "a name that ends in a direction mark is refused for that, but one with a z
     }
 
     expect test_db.rows(docket_sizes) == before
-    expect admin().post("/parties", named("Pali Ranch\u{200b}")).status() == 201
-    expect refusal(admin().post("/parties", named("Pali Ranch"))) == "409 name_taken"
+    expect post_party("Pali Ranch\u{200b}").status() == 201
+    expect refusal(post_party("Pali Ranch")) == "409 name_taken"
   })
 }
 
@@ -1615,7 +1611,7 @@ test "a party may respell its name, a former name is free, and later cases show 
 
     expect look_up(1).text_at("parties.1.name") == "KAI OʻNEIL"
     expect parties_found("o'neil") == ["KAI OʻNEIL"]
-    expect refusal(admin().post("/parties", named("Kai O'Neil"))) == "409 name_taken"
+    expect refusal(post_party("Kai O'Neil")) == "409 name_taken"
 
     newcomer = add_party("Mauka Frams")
     expect newcomer > 3 and eligible_in(petition(newcomer, ["5-1"])) == ["Ana", "Ben", "Cy"]
@@ -1748,8 +1744,8 @@ test "names on an older docket that now match stay separate, and a search finds 
   test_db.run(main, exact_migrations, inserts: [older_rows, seats], () => {
     for mark in spellings.apostrophes {
       expect parties_found("O{mark}Neil") == ["O'Neil", "O’Neil"]
-      expect refusal(admin().post("/parties", named("O{mark}Neil"))) == "409 name_taken"
-      expect refusal(admin().post("/commissioners", named("Ka{mark}i"))) == "409 name_taken"
+      expect refusal(post_party("O{mark}Neil")) == "409 name_taken"
+      expect refusal(post_commissioner("Ka{mark}i")) == "409 name_taken"
     }
 
     _ = (helpers.set_sitting(8, true), helpers.set_sitting(9, true), declare_in_party(9, 2))
@@ -1766,10 +1762,10 @@ test "two such parties keep their names or take free ones, and theirs is taken u
     expect parties_found("neil") == ["O'Neil", "O’Neil"]
 
     expect rename(1, "O'Neil (Hilo)").status() == 200
-    expect refusal(admin().post("/parties", named("O'Neil"))) == "409 name_taken"
+    expect refusal(post_party("O'Neil")) == "409 name_taken"
     expect rename(2, "O'Neil (Kona)").status() == 200
-    expect admin().post("/parties", named("O'Neil")).status() == 201
-    expect refusal(admin().post("/parties", named("O’Neil (Kona)"))) == "409 name_taken"
+    expect post_party("O'Neil").status() == 201
+    expect refusal(post_party("O’Neil (Kona)")) == "409 name_taken"
   })
 }
 
@@ -1791,7 +1787,7 @@ test "in whatever order three such parties are renamed, each name that one of th
 
 // Neither a new party nor `other` can have this name, even by hand.
 fn expect_taken(name: Str, other: Int) {
-  expect refusal(admin().post("/parties", named(name))) == "409 name_taken"
+  expect refusal(post_party(name)) == "409 name_taken"
   expect refusal(rename(other, name)) == "409 name_taken"
   expect refused_by("update party set name_key = lower({name}) where id = {other}")
     == "party_has_one_spelling"
@@ -1894,17 +1890,17 @@ test "Turkish names on an older docket stay separate, and theirs is taken until 
     expect positions_in(look_up(2)) == ["IŞIK support 4-2"]
     expect eligible_in(look_up(2)) == ["Yıldız", "YILDIZ"]
     for part in ["işik", "isik"] { expect parties_found(part) == ["Işık", "IŞIK"] }
-    expect refusal(admin().post("/commissioners", named("Yildiz"))) == "409 name_taken"
+    expect refusal(post_commissioner("Yildiz")) == "409 name_taken"
 
     lee = helpers.with_token("lee", "the token that Lee was issued")
     expect lee.patch("/parties/1", named("Işık")).status() == 200
     expect lee.patch("/parties/2", named("IŞIK")).status() == 200
     for (party, name) in [(1, "Işık (Hilo)"), (2, "Işık (Kona)")] {
-      expect refusal(lee.post("/parties", named("işik"))) == "409 name_taken"
+      expect refusal(post_party("işik", lee)) == "409 name_taken"
       expect rename(party, name).status() == 200
     }
 
-    expect lee.post("/parties", named("işik")).status() == 201
+    expect post_party("işik", lee).status() == 201
   })
 }
 
@@ -2345,7 +2341,7 @@ test "of two new petitions for land whose cases have ended, in either spelling, 
 
 // A way to get a name: as a new party, or as a party that's there already.
 fn ask_for(name: Str, party: Int?) -> Reply {
-  if party is some(id) { rename(id, name) } else { admin().post("/parties", named(name)) }
+  if party is some(id) { rename(id, name) } else { post_party(name) }
 }
 
 // Party 1 is renamed to Pali Ranch, and party 2 or a new one asks for the same.
@@ -2517,9 +2513,9 @@ test "a clerk can't put off the end of their token by overlapping their writes" 
     ann = add_clerk("ann")
     (_, first, _, second) = tasks.all(
       () => hold_up_writes(),
-      () => later(500ms, () => ann.post("/parties", named("Kai"))),
+      () => later(500ms, () => post_party("Kai", ann)),
       () => later(1s, () => end_token("DELETE")),
-      () => later(1500ms, () => ann.post("/parties", named("Lani"))),
+      () => later(1500ms, () => post_party("Lani", ann)),
     )
 
     expect first.status() == 201 and second.status() == 401
@@ -2547,9 +2543,8 @@ test "a request for a token that's repeated with its key gets another, and only 
     expect replies.all(reply => reply.status() == 201)
     tokens = replies.map(reply => reply.text_at("token"))
     expect tokens[0] != tokens[1]
-    expect tokens.map(
-      token => helpers.with_token("ann", token).post("/parties", named("Kai")).status()
-    ) == [401, 201]
+    expect tokens.map(token => post_party("Kai", helpers.with_token("ann", token)).status())
+      == [401, 201]
   })
 }
 
@@ -2583,7 +2578,7 @@ test "a key lasts for 24 hours from its first use" {
 // Gives each route something to work on.
 fn set_up_clerk(name: Str) -> Customer {
   clerk = add_clerk(name)
-  member = admin().post("/commissioners", named(name)).int_at("id")
+  member = post_commissioner(name).int_at("id")
   _ = admin().put("/quorum", `{"quorum":1}`)
   (first, second) = (add_case(["{name}-1", "{name}-2"]), add_case(["{name}-3", "{name}-4"]))
   _ = take_position(add_party(name), "oppose", "{name}-1")
