@@ -16,6 +16,14 @@ pub fn with_token(name: Str, token: Str) -> TestClient {
 
 pub fn admin() -> TestClient { with_token("admin", admin_token) }
 
+pub data Request { method: Text, path: Text, body: Text }
+
+pub fn Request.new(method: Str, path: Str, body: Str = "") -> Request {
+  Request { method, path, body }
+}
+
+pub fn Request.send(self, client: TestClient) -> Reply { client.call(@method, @path, @body) }
+
 pub fn named(name: Str) -> Text { json.object().put("name", name).finish() }
 
 pub fn add_clerk(name: Str) -> TestClient {

@@ -10,7 +10,7 @@ import server/scenarios { Reply, anonymous, kill, move_clock, start, wait }
 import server/test_db
 import ./comparison
 import ./helpers {
-  Motion, decide, add_case, add_clerk, add_party, admin, consolidate, declare_in_parcel,
+  Motion, Request, decide, add_case, add_clerk, add_party, admin, consolidate, declare_in_parcel,
   declare_in_party, seat_commission, eligible_in, exhibits_in, file_exhibit, look_up, named,
   petition, positions_in, post_commissioner, post_party, refusal, rename, sever, take_position,
   withdraw_case, withdraw_interest,
@@ -1498,26 +1498,25 @@ test "a name that ends in a direction mark is refused for that, but one with a z
 }
 
 // Each place where a name, a title, a nature or a reason is typed. TEXT stands for it.
-const typed_fields: List<(Text, Text, Text)> = [
-  ("POST", "/parties", `{"name":TEXT}`),
-  ("PATCH", "/parties/1", `{"name":TEXT}`),
-  ("GET", "/parties?name=TEXT", ""),
-  ("POST", "/commissioners", `{"name":TEXT}`),
-  ("POST", "/clerks", `{"name":TEXT}`),
-  ("POST", "/petitions", `{"title":TEXT,"petitioner":1,"parcels":["P-9"]}`),
-  ("POST", "/cases/1/exhibits", `{"label":"B","title":TEXT}`),
-  ("POST", "/consolidations", `{"cases":[1,2],"title":TEXT}`),
-  ("POST", "/cases/4/severances", `{"parcels":["P-4"],"title":TEXT}`),
-  ("POST", "/commissioners/1/interests", `{"parcel":"P-1","nature":TEXT}`),
-  ("POST", "/cases/4/withdrawal", `{"reason":TEXT}`),
+const typed_fields: List<Request> = [
+  Request("POST", "/parties", `{"name":TEXT}`),
+  Request("PATCH", "/parties/1", `{"name":TEXT}`),
+  Request("GET", "/parties?name=TEXT"),
+  Request("POST", "/commissioners", `{"name":TEXT}`),
+  Request("POST", "/clerks", `{"name":TEXT}`),
+  Request("POST", "/petitions", `{"title":TEXT,"petitioner":1,"parcels":["P-9"]}`),
+  Request("POST", "/cases/1/exhibits", `{"label":"B","title":TEXT}`),
+  Request("POST", "/consolidations", `{"cases":[1,2],"title":TEXT}`),
+  Request("POST", "/cases/4/severances", `{"parcels":["P-4"],"title":TEXT}`),
+  Request("POST", "/commissioners/1/interests", `{"parcel":"P-1","nature":TEXT}`),
+  Request("POST", "/cases/4/withdrawal", `{"reason":TEXT}`),
 ]
 
-fn reason_for_refusing(field: (Text, Text, Text), text: Str) -> Text {
-  (method, path, body) = field
+fn reason_for_refusing(field: Request, text: Str) -> Text {
   reply = admin().call(
-    method,
-    path.replace("TEXT", text.percent_encode()),
-    body.replace("TEXT", json.quote(text)),
+    field.method,
+    field.path.replace("TEXT", text.percent_encode()),
+    field.body.replace("TEXT", json.quote(text)),
   )
   expect reply.status() == 400
   reply.text_at("error")
@@ -2243,25 +2242,23 @@ test "of a decision and a severance at once, exactly one is accepted" {
 }
 
 // Each kind of change to case 4.
-const changes_to_case: List<(Text, Text, Text)> = [
-  ("POST", "/cases/4/exhibits", `{"label":"B","title":"Map"}`),
-  ("PUT", "/parcels/P-1/positions/3", `{"stance":"oppose"}`),
-  ("PUT", "/parcels/P-1/positions/2", `{"stance":"neutral"}`),
-  ("DELETE", "/parcels/P-1/positions/2", ""),
-  ("POST", "/cases/4/severances", `{"parcels":["P-2"]}`),
-  ("POST", "/consolidations", `{"cases":[3,4]}`),
+const changes_to_case: List<Request> = [
+  Request("POST", "/cases/4/exhibits", `{"label":"B","title":"Map"}`),
+  Request("PUT", "/parcels/P-1/positions/3", `{"stance":"oppose"}`),
+  Request("PUT", "/parcels/P-1/positions/2", `{"stance":"neutral"}`),
+  Request("DELETE", "/parcels/P-1/positions/2"),
+  Request("POST", "/cases/4/severances", `{"parcels":["P-2"]}`),
+  Request("POST", "/consolidations", `{"cases":[3,4]}`),
 ]
 
 test "a change that found its case open is refused if the case ends before its commit" {
-  ((method, path, body), is_decided) = (each(changes_to_case), each(true, false))
+  (change, is_decided) = (each(changes_to_case), each(true, false))
   with_server(() => {
     set_up_for_vote()
     _ = take_position(2, "oppose", "P-1")
     overtake(
       "lock table exhibit, party_position, docket_case in share mode",
-      () => {
-        expect refusal(admin().call(method, path, body)) == "409 case_closed"
-      },
+      () => { expect refusal(change.send(admin())) == "409 case_closed" },
       () => {
         ended = if is_decided { approve_both() } else { withdraw_case(4) }
         expect ended.status() == 201
@@ -2419,20 +2416,41 @@ test "a renaming that the end of a case overtakes is accepted, and leaves that c
 
 // ## Races with the end of a token
 
-// Each kind of write that a clerk can make, with the status that it gets after `set_up_for_writes`.
-const clerk_writes: List<(Text, Text, Text, Int)> = [
-  ("POST", "/parties", `{"name":"Lani"}`, 201),
-  ("PATCH", "/parties/1", `{"name":"Lani"}`, 200),
-  ("POST", "/petitions", `{"title":"To urban","petitioner":1,"parcels":["P-9"]}`, 201),
-  ("PUT", "/parcels/P-2/positions/1", `{"stance":"oppose"}`, 204),
-  ("DELETE", "/parcels/P-1/positions/2", "", 204),
-  ("POST", "/cases/1/exhibits", `{"label":"B","title":"Map"}`, 201),
-  ("POST", "/commissioners/1/interests", `{"parcel":"P-1","nature":"Owns it"}`, 201),
-  ("DELETE", "/commissioners/1/interests/1", "", 204),
-  ("POST", "/consolidations", `{"cases":[1,2]}`, 201),
-  ("POST", "/cases/4/severances", `{"parcels":["P-4"]}`, 201),
-  ("POST", "/cases/4/decision", `{"motions":[{"aye":[1,2]}]}`, 201),
-  ("POST", "/cases/4/withdrawal", `{"reason":"Sold"}`, 201),
+// `status` is what it gets after `set_up_for_writes`.
+data ClerkWrite { request: Request, status: Int }
+
+// Each kind of write that a clerk can make.
+const clerk_writes: List<ClerkWrite> = [
+  ClerkWrite { request: Request("POST", "/parties", `{"name":"Lani"}`), status: 201 },
+  ClerkWrite { request: Request("PATCH", "/parties/1", `{"name":"Lani"}`), status: 200 },
+  ClerkWrite {
+    request: Request("POST", "/petitions", `{"title":"To urban","petitioner":1,"parcels":["P-9"]}`),
+    status: 201,
+  },
+  ClerkWrite {
+    request: Request("PUT", "/parcels/P-2/positions/1", `{"stance":"oppose"}`),
+    status: 204,
+  },
+  ClerkWrite { request: Request("DELETE", "/parcels/P-1/positions/2"), status: 204 },
+  ClerkWrite {
+    request: Request("POST", "/cases/1/exhibits", `{"label":"B","title":"Map"}`),
+    status: 201,
+  },
+  ClerkWrite {
+    request: Request("POST", "/commissioners/1/interests", `{"parcel":"P-1","nature":"Owns it"}`),
+    status: 201,
+  },
+  ClerkWrite { request: Request("DELETE", "/commissioners/1/interests/1"), status: 204 },
+  ClerkWrite { request: Request("POST", "/consolidations", `{"cases":[1,2]}`), status: 201 },
+  ClerkWrite {
+    request: Request("POST", "/cases/4/severances", `{"parcels":["P-4"]}`),
+    status: 201,
+  },
+  ClerkWrite {
+    request: Request("POST", "/cases/4/decision", `{"motions":[{"aye":[1,2]}]}`),
+    status: 201,
+  },
+  ClerkWrite { request: Request("POST", "/cases/4/withdrawal", `{"reason":"Sold"}`), status: 201 },
 ]
 
 fn set_up_for_writes() {
@@ -2455,13 +2473,13 @@ fn end_token(method: Str) -> List<List<Text?>> {
 }
 
 test "no write that's still being sent when its token ends is saved" {
-  (method, path, body, _) = each(clerk_writes.filter(write => write.0 != "DELETE"))
+  write = each(clerk_writes.filter(one => not one.request.body.is_empty()))
   ending = each("DELETE", "POST")
   with_server(() => {
     set_up_for_writes()
     ann = add_clerk("ann").with_slow_body(2s)
     (late, found) = tasks.all(
-      () => ann.call(method, path, body),
+      () => write.request.send(ann),
       () => {
         wait(1s)
         end_token(ending)
@@ -2490,21 +2508,21 @@ fn later<T>(delay: Duration, step: fn() -> T) -> T {
 }
 
 test "a write that's under way is saved before the admin is told that its token has ended" {
-  (method, path, body, status) = each(clerk_writes)
+  write = each(clerk_writes)
   ending = each("DELETE", "POST")
   with_server(() => {
     set_up_for_writes()
     (ann, before) = (add_clerk("ann"), test_db.rows(docket_sizes))
     (_, held, found) = tasks.all(
       () => hold_up_writes(),
-      () => later(500ms, () => ann.call(method, path, body)),
+      () => later(500ms, () => write.request.send(ann)),
       () => later(1500ms, () => end_token(ending)),
     )
 
     expect found != before and test_db.rows(docket_sizes) == found
 
     // A clerk whose token ends just as a case is opened is told so, but isn't shown the case.
-    expect held.status() == status or refusal(held) == "409 already_done"
+    expect held.status() == write.status or refusal(held) == "409 already_done"
   })
 }
 
@@ -2549,14 +2567,15 @@ test "a request for a token that's repeated with its key gets another, and only 
 }
 
 test "a clerk's write that's repeated with its key gets the same reply, and isn't done twice" {
-  (method, path, body, status) = each(clerk_writes)
+  write = each(clerk_writes)
   with_server(() => {
     set_up_for_writes()
     ann = add_clerk("ann").with_header("idempotency-key", "once")
-    first = ann.call(method, path, body)
+    first = write.request.send(ann)
     done = test_db.rows(docket_sizes)
-    again = ann.call(method, path, body)
-    expect first.status() == status and again.status() == status and again.body == first.body
+    again = write.request.send(ann)
+    expect first.status() == write.status and again.status() == write.status
+    expect again.body == first.body
     expect test_db.rows(docket_sizes) == done
   })
 }
