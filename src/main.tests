@@ -54,21 +54,6 @@ test "only the admin hands out tokens, and one that's replaced or revoked stops 
   })
 }
 
-test "a write whose body arrives after its token was revoked is refused" {
-  with_server(() => {
-    ann = add_clerk("ann")
-    (late, _) = tasks.all(
-      () => post_party("Mauka Farms", ann.with_slow_body(2s)),
-      () => {
-        wait(1s)
-        expect admin().delete("/clerks/1/token").status() == 204
-      },
-    )
-
-    expect late.status() == 401 and anonymous().get("/parties").int_at("items.size") == 0
-  })
-}
-
 // ## Parties
 
 test "a party is registered once, however its name is typed" {
@@ -2301,36 +2286,34 @@ test "whatever fails, a decision that's sent again with its key is recorded once
 
 // ## Races for a parcel
 
-test "of two petitions that both found a parcel free, in any spelling, one is refused" {
-  second = each("4-1", "04.1")
-  with_server(() => {
-    // Postgres only reads by an index, and notices fewer conflicts, once there are many rows.
-    _ = (add_party("Mauka"), add_party("Kai"))
-    for batch in 0..4 { _ = petition(1, List.filled_by(500, i => "P-{batch}-{i}")) }
-    (_, first, other) = tasks.all(
-      () => hold_up_writes(),
-      () => later(500ms, () => petition(1, ["4-1"])),
-      () => later(1s, () => petition(2, [second])),
-    )
+// Parties 1 and 2 petition for 4-1, the second as `spelling`. Both find it free before either
+// saves.
+fn expect_one_petition_filed(spelling: Str) {
+  // Postgres only reads by an index, and notices fewer conflicts, once there are many rows.
+  for batch in 0..4 { _ = petition(1, List.filled_by(500, i => "P-{batch}-{i}")) }
+  (_, first, other) = tasks.all(
+    () => hold_up_writes(),
+    () => later(500ms, () => petition(1, ["4-1"])),
+    () => later(1s, () => petition(2, [spelling])),
+  )
 
-    (filed, refused) = if first.status() == 201 { (first, other) } else { (other, first) }
-    expect filed.status() == 201 and refusal(refused) == "409 parcel_taken"
+  (filed, refused) = if first.status() == 201 { (first, other) } else { (other, first) }
+  expect filed.status() == 201 and refusal(refused) == "409 parcel_taken"
+}
+
+test "of two petitions that both found a parcel free, in any spelling, one is refused" {
+  spelling = each("4-1", "04.1")
+  with_server(() => {
+    _ = (add_party("Mauka"), add_party("Kai"))
+    expect_one_petition_filed(spelling)
   })
 }
 
 test "of two new petitions for land whose cases have ended, in either spelling, one is refused" {
-  second = each("4-1", "04-1")
+  spelling = each("4-1", "04-1")
   with_older_docket(() => {
     _ = (withdraw_case(1), withdraw_case(2))
-    for batch in 0..4 { _ = petition(1, List.filled_by(500, i => "P-{batch}-{i}")) }
-    (_, first, other) = tasks.all(
-      () => hold_up_writes(),
-      () => later(500ms, () => petition(1, ["4-1"])),
-      () => later(1s, () => petition(2, [second])),
-    )
-
-    (filed, refused) = if first.status() == 201 { (first, other) } else { (other, first) }
-    expect filed.status() == 201 and refusal(refused) == "409 parcel_taken"
+    expect_one_petition_filed(spelling)
   })
 }
 
@@ -2468,7 +2451,8 @@ const docket_sizes: Sql = """
 
 // Revokes or replaces the first clerk's token, and returns the docket as the admin then finds it.
 fn end_token(method: Str) -> List<List<Text?>> {
-  expect admin().call(method, "/clerks/1/token", "").status() < 300
+  status = admin().call(method, "/clerks/1/token", "").status()
+  expect status == if method == "DELETE" { 204 } else { 201 }
   test_db.rows(docket_sizes)
 }
 
@@ -2477,16 +2461,10 @@ test "no write that's still being sent when its token ends is saved" {
   ending = each("DELETE", "POST")
   with_server(() => {
     set_up_for_writes()
-    ann = add_clerk("ann").with_slow_body(2s)
-    (late, found) = tasks.all(
-      () => write.request.send(ann),
-      () => {
-        wait(1s)
-        end_token(ending)
-      },
-    )
-
-    expect late.status() == 401 and test_db.rows(docket_sizes) == found
+    (ann, before) = (add_clerk("ann").with_slow_body(2s), test_db.rows(docket_sizes))
+    (late, found) =
+      tasks.all(() => write.request.send(ann), () => later(1s, () => end_token(ending)))
+    expect late.status() == 401 and found == before and test_db.rows(docket_sizes) == before
   })
 }
 
