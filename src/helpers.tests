@@ -1,7 +1,11 @@
 // Steps for the scenes, which run the real server beside an empty database.
 import json { Json }
 import keys { FakeKeys }
+import server/db { Schema }
 import server/scenarios { Reply, TestClient, anonymous, as_user }
+import server/test_db
+import ./database
+import ./main
 
 const admin_token: Str = "the admin's token for tests"
 
@@ -9,6 +13,8 @@ const admin_token: Str = "the admin's token for tests"
 pub fn fake_keys() -> FakeKeys {
   FakeKeys.with_keys([("DATABASE_URL", "".bytes), ("ADMIN_TOKEN", admin_token.bytes)])
 }
+
+pub fn with_server(scene: fn()) { test_db.run(main.main, database.Migrations.steps, scene) }
 
 pub fn with_token(name: Str, token: Str) -> TestClient {
   as_user(name).with_header("authorization", "Bearer {token}")
@@ -38,6 +44,12 @@ pub fn post_party(name: Str, client: TestClient = admin()) -> Reply {
 pub fn add_party(name: Str) -> Int { post_party(name).int_at("id") }
 
 pub fn rename(party: Int, name: Str) -> Reply { admin().patch("/parties/{party}", named(name)) }
+
+// The names that a search for parties finds.
+pub fn parties_found(part: Str) -> List<Text> {
+  doc = json.parse(anonymous().get("/parties?name={part.percent_encode()}").body)
+  doc.at("items").items().map(party => party.at("name").text())
+}
 
 pub fn petition(petitioner: Int, parcels: List<Text>) -> Reply {
   body =
@@ -105,6 +117,14 @@ pub fn withdraw_case(case_number: Int, reason: Str = "Sale fell through") -> Rep
 
 pub fn look_up(case_number: Int) -> Reply { anonymous().get("/cases/{case_number}") }
 
+// The numbers of the cases that have a status.
+pub fn listed_as(status: Str) -> List<Int> {
+  doc = json.parse(anonymous().get("/cases?status={status}").body)
+  doc.at("items").items().map(heading => heading.at("number").int())
+}
+
+pub fn now_in(parcel: Str) -> Int { anonymous().get("/parcels/{parcel}").int_at("now_in") }
+
 pub fn post_commissioner(name: Str) -> Reply { admin().post("/commissioners", named(name)) }
 
 // Appoints commissioners, whose ids count from 1, and sets the quorum.
@@ -141,6 +161,11 @@ pub fn withdraw_interest(commissioner: Int, id: Int) -> Reply {
 pub fn eligible_in(case: Reply) -> List<Text> {
   doc = json.parse(case.body)
   doc.at("panel").at("eligible").items().map(member => member.at("name").text())
+}
+
+pub fn recused_in(case: Reply) -> List<Text> {
+  doc = json.parse(case.body)
+  doc.at("panel").at("recused").items().map(recusal => recusal.at("commissioner").at("name").text())
 }
 
 // A refusal's status and code, such as "409 name_taken".

@@ -10,34 +10,25 @@ import server/scenarios { Reply, anonymous, kill, move_clock, start, wait }
 import server/test_db
 import ./comparison
 import ./helpers {
-  Motion, Request, decide, add_case, add_clerk, add_party, admin, consolidate, declare_in_parcel,
-  declare_in_party, seat_commission, eligible_in, exhibits_in, file_exhibit, look_up, named,
-  petition, positions_in, post_commissioner, post_party, refusal, rename, sever, take_position,
+  Motion, Request, add_case, add_clerk, add_party, admin, consolidate, decide, declare_in_parcel,
+  declare_in_party, eligible_in, exhibits_in, file_exhibit, listed_as, look_up, named, now_in,
+  parties_found, petition, positions_in, post_commissioner, post_party, recused_in, refusal, rename,
+  seat_commission, set_quorum, set_sitting, sever, take_position, with_server, with_token,
   withdraw_case, withdraw_interest,
 }
 import ./histories
 import ./model
 import ./spellings
+import ./scenes/support/by_hand { open_by_hand, refused_by }
+import ./scenes/support/races { Setback, hold_up_writes, later, overtake }
+import ./scenes/support/set_ups {
+  approve_both, carried, change_commission, clerk_writes, decide_z, docket_sizes,
+  set_up_for_setback, set_up_for_vote, set_up_for_writes, set_up_hearing, set_up_neighbors,
+  set_up_three_cases,
+}
 
 with scenarios
 with Keys, KeyChecks = helpers.fake_keys()
-
-fn with_server(scene: fn()) { test_db.run(main, database.Migrations.steps, scene) }
-
-// Sends a write that no route would, and returns the name of the rule or constraint that refuses
-// it, or none if it's saved. Any other error fails the test, so a typo can't pass for a refusal.
-fn refused_by(statement: sql.Statement) -> Text? {
-  with db.Pool = db.new_pool(), db.Db = test_db.of_scene() {
-    db.transaction(tx => tx.execute(statement)) catch e {
-      match e.cause {
-        :duplicate(name) | :foreign_key(name) | :constraint(name) => return name
-        else => return "{e}".strip_prefix("it broke the rule ") else fail e
-      }
-    }
-  }
-
-  none
-}
 
 // ## Clerks
 
@@ -365,14 +356,6 @@ test "the database won't move a parcel without its exhibits" {
   })
 }
 
-fn open_by_hand(origin: Str, parcels: List<Text>) -> sql.Statement {
-  """
-    with opened as (insert into docket_case values (9, 'By hand', {origin})),
-      moved as (update placement set went_to = 9 where parcel = any({parcels}) returning parcel)
-    insert into placement (case_number, parcel) select 9, parcel from moved
-    """
-}
-
 // ## The commission
 
 test "only the admin seats commissioners and sets the quorum" {
@@ -579,7 +562,7 @@ test "the database refuses a consolidation without a quorum" {
 test "the database doesn't count a commissioner who isn't sitting" {
   with_server(() => {
     seat_commission(["Ana", "Ben"], quorum: 2)
-    _ = (add_case(["P-1"]), add_case(["P-2"]), helpers.set_sitting(2, false))
+    _ = (add_case(["P-1"]), add_case(["P-2"]), set_sitting(2, false))
     expect refused_by(open_by_hand("consolidation", ["P-1", "P-2"])) == "consolidation_needs_quorum"
   })
 }
@@ -682,12 +665,6 @@ test "anyone can page through the cases, or just the open ones" {
 
 // ## Withdrawal
 
-// The numbers of the cases that have a status.
-fn listed_as(status: Str) -> List<Int> {
-  doc = json.parse(anonymous().get("/cases?status={status}").body)
-  doc.at("items").items().map(heading => heading.at("number").int())
-}
-
 test "a case is withdrawn with a reason, and needs no quorum" {
   with_server(() => {
     _ = (add_case(["P-1", "P-2"]), sever(1, ["P-2"]))
@@ -721,8 +698,8 @@ test "a withdrawn case stays as it stood, and can't be changed" {
       expect ended.json_at(field) == open.json_at(field)
     }
 
-    _ = (withdraw_interest(1, 1), declare_in_parcel(2, "P-1"), helpers.set_sitting(3, false))
-    _ = helpers.set_quorum(2)
+    _ = (withdraw_interest(1, 1), declare_in_parcel(2, "P-1"), set_sitting(3, false))
+    _ = set_quorum(2)
     for refused in [
       withdraw_case(4),
       withdraw_case(1),
@@ -780,7 +757,7 @@ test "a new petition for a parcel starts afresh, and its positions leave the end
 test "an earlier party doesn't cost a new petition its quorum" {
   with_server(() => {
     set_up_ended_case()
-    _ = (helpers.set_quorum(3), petition(3, ["4-1"]), petition(3, ["5-1"]))
+    _ = (set_quorum(3), petition(3, ["4-1"]), petition(3, ["5-1"]))
     expect eligible_in(consolidate([3, 4])) == ["Ana", "Ben", "Cy"]
   })
 }
@@ -812,27 +789,6 @@ test "a parcel's trail goes through all of its petitions, but a former case foll
 }
 
 // ## Deciding
-
-// The scenes below have cases X, Y, Z and S, which are numbered 1 to 4. X had 4-1 and 4-2, and Y
-// had 4-3. They were consolidated into Z, and then 4-2 was severed into S.
-fn set_up_hearing() {
-  seat_commission(["Ana", "Ben", "Cy", "Di", "Ed"], quorum: 3)
-  _ = (add_party("Mauka"), add_party("Makai"), add_party("Kai"))
-  _ = (petition(1, ["4-1", "4-2"]), petition(2, ["4-3"]))
-  _ = (file_exhibit(1, "A", "Survey"), file_exhibit(2, "A", "Deed"))
-  _ = (take_position(3, "oppose", "4-1"), declare_in_party(1, 3))
-  _ = (consolidate([1, 2]), sever(3, ["4-2"]))
-}
-
-// Ben, Cy and Di say aye.
-fn carried(parcels: List<Text>?) -> Motion { Motion { parcels, aye: [2, 3, 4] } }
-
-fn decide_z() -> Reply {
-  decide(3, [
-    Motion { parcels: ["04.1"], aye: [2, 3], no: [4], abstain: [5] },
-    Motion { parcels: ["4-3"], aye: [2, 3], abstain: [4] },
-  ])
-}
 
 test "a decision is refused for the first thing that's wrong with it, and changes nothing" {
   with_server(() => {
@@ -876,7 +832,7 @@ test "a decision is refused for the first thing that's wrong with it, and change
 test "a refusal names the commissioner who is unknown, not sitting or recused" {
   with_server(() => {
     set_up_hearing()
-    _ = helpers.set_sitting(5, false)
+    _ = set_sitting(5, false)
     for id in [77, 0, -1, 5, 1] {
       refused = decide(3, [Motion { ..carried(none), no: [id] }])
       expect refusal(refused) == "409 not_eligible" and refused.contains("commissioner {id} ")
@@ -939,7 +895,7 @@ test "the database refuses a motion without a quorum, or with anyone who isn't e
   with_server(() => {
     set_up_hearing()
     for name in ["Flo", "Gus"] { _ = post_commissioner(name) }
-    _ = (helpers.set_sitting(5, false), declare_in_parcel(6, "04.3"), declare_in_parcel(7, "4-2"))
+    _ = (set_sitting(5, false), declare_in_parcel(6, "04.3"), declare_in_parcel(7, "4-2"))
     for aye in [[2, 3, 3], [1, 2, 3], [2, 3, 5], [2, 3, 6], [2, 3, 9]] {
       expect refused_by(approve_by_hand(aye)) == "motions_need_eligible_quorum"
     }
@@ -1044,11 +1000,6 @@ test "the database won't change a case that has ended, even once its land is in 
   })
 }
 
-fn change_commission() {
-  _ = (withdraw_interest(1, 1), declare_in_parcel(2, "4-1"))
-  _ = (helpers.set_sitting(5, false), helpers.set_quorum(2))
-}
-
 test "a decided case outlasts its commission and a restart, and can't be changed" {
   with_server(() => {
     set_up_hearing()
@@ -1105,7 +1056,7 @@ test "denied land is petitioned for again, joined to its old neighbor, severed a
         .map(cited => (cited.at("case").int(), cited.at("is_current").bool()))
       == [(1, false), (3, true), (4, false), (6, true)]
 
-    _ = helpers.set_quorum(9)
+    _ = set_quorum(9)
     expect admin().post("/cases/7/withdrawal", "\{}").status() == 400
     t = withdraw_case(7, "Sale fell through")
     expect t.text_at("status") == "withdrawn" and t.text_at("reason") == "Sale fell through"
@@ -1123,13 +1074,6 @@ test "denied land is petitioned for again, joined to its old neighbor, severed a
 }
 
 // ## Spellings of a parcel
-
-// O'Neil, who is party 1, has cases 1 and 2. Kai is party 2, and both commissioners are needed.
-fn set_up_neighbors() {
-  seat_commission(["Ana", "Ben"], quorum: 2)
-  _ = (add_party("O'Neil"), add_party("Kai"))
-  _ = (petition(1, ["4-8-003:034"]), petition(1, ["4-8-003:035"]))
-}
 
 test "an interest in another spelling of a parcel disqualifies, and can cost the quorum" {
   with_server(() => {
@@ -1252,12 +1196,6 @@ test "the database's key for a parcel is also its plainest spelling" {
 }
 
 // ## Apostrophes
-
-// The names that a search for parties finds.
-fn parties_found(part: Str) -> List<Text> {
-  doc = json.parse(anonymous().get("/parties?name={part.percent_encode()}").body)
-  doc.at("items").items().map(party => party.at("name").text())
-}
 
 test "a party can't be registered again with another apostrophe" {
   with_server(() => {
@@ -1536,11 +1474,6 @@ fn set_up_mistyped_name() {
   _ = (take_position(3, "oppose", "4-1"), declare_in_party(1, 1))
 }
 
-fn recused_in(case: Reply) -> List<Text> {
-  doc = json.parse(case.body)
-  doc.at("panel").at("recused").items().map(recusal => recusal.at("commissioner").at("name").text())
-}
-
 test "a renamed party keeps its positions and interests, and is only found by its new name" {
   with_server(() => {
     set_up_mistyped_name()
@@ -1732,7 +1665,7 @@ test "names on an older docket that now match stay separate, and a search finds 
       expect refusal(post_commissioner("Ka{mark}i")) == "409 name_taken"
     }
 
-    _ = (helpers.set_sitting(8, true), helpers.set_sitting(9, true), declare_in_party(9, 2))
+    _ = (set_sitting(8, true), set_sitting(9, true), declare_in_party(9, 2))
     expect eligible_in(look_up(1)) == ["Ben", "Ka’i", "Kaʻi"]
     expect eligible_in(look_up(2)) == ["Ben", "Ka’i"]
   })
@@ -1876,7 +1809,7 @@ test "Turkish names on an older docket stay separate, and theirs is taken until 
     for part in ["işik", "isik"] { expect parties_found(part) == ["Işık", "IŞIK"] }
     expect refusal(post_commissioner("Yildiz")) == "409 name_taken"
 
-    lee = helpers.with_token("lee", "the token that Lee was issued")
+    lee = with_token("lee", "the token that Lee was issued")
     expect lee.patch("/parties/1", named("Işık")).status() == 200
     expect lee.patch("/parties/2", named("IŞIK")).status() == 200
     for (party, name) in [(1, "Işık (Hilo)"), (2, "Işık (Kona)")] {
@@ -1989,16 +1922,6 @@ test "the server agrees with a plain docket that a case stays closed when some o
 
 // ## Races and faults
 
-// Three cases of one parcel each, and two commissioners, who are both needed.
-fn set_up_three_cases() {
-  seat_commission(["Ana", "Ben"], quorum: 2)
-  for parcel in ["P-1", "P-2", "P-3"] {
-    _ = file_exhibit(add_case([parcel]), "A", "Deed to {parcel}")
-  }
-}
-
-fn now_in(parcel: Str) -> Int { anonymous().get("/parcels/{parcel}").int_at("now_in") }
-
 test "of two consolidations that want the same case at once, only one gets it" {
   with_server(() => {
     set_up_three_cases()
@@ -2042,57 +1965,6 @@ test "whatever fails, a consolidation that's sent again with its key happens onc
 }
 
 // ## Races for the quorum
-
-// The changes that can cost a consolidation of cases 1 and 2 its quorum.
-type Setback =
-  | parcel_declared
-  | respelled_parcel_declared
-  | party_declared
-  | position_taken
-  | member_unseated
-  | quorum_raised
-
-// Ben works for Kai, who is party 4 and has no position yet.
-fn set_up_for_setback() {
-  set_up_three_cases()
-  _ = declare_in_party(2, add_party("Kai"))
-}
-
-// None of them is ever refused.
-fn Setback.send(self) {
-  match self {
-    :parcel_declared => expect declare_in_parcel(1, "P-2").status() == 201
-    :respelled_parcel_declared => expect declare_in_parcel(1, "p.02").status() == 201
-    :party_declared => expect declare_in_party(1, 2).status() == 201
-    :position_taken => expect take_position(4, "oppose", "P-2").status() == 204
-    :member_unseated => expect helpers.set_sitting(1, false).status() == 204
-    :quorum_raised => expect helpers.set_quorum(3).status() == 204
-  }
-}
-
-// Starts `held`, which has to wait for `lock` at its first write, and runs `meanwhile` before
-// letting it go on. So it has made its decisions from rows that are out of date by its commit.
-fn overtake(lock: sql.Statement, held: fn(), meanwhile: concurrent fn()) {
-  with db.Pool = db.new_pool(), db.Db = test_db.of_scene() {
-    _ = tasks.all(
-      () => {
-        wait(500ms)
-        held()
-      },
-      () => db.transaction_no_retry(tx => {
-        _ = tx.execute_and_count(lock)
-        wait(1500ms)
-        expect test_db.rows(waiting_for_lock) == [["1"]]
-        meanwhile()
-      }),
-    )
-  }
-}
-
-const waiting_for_lock: Sql = """
-  select count(*) from pg_locks
-  where not granted and pid in (select pid from pg_stat_activity where datname = current_database())
-  """
 
 test "a consolidation that loses its quorum between its count and its commit is refused" {
   setback = each(Setback.all)
@@ -2151,14 +2023,6 @@ test "in any order, cases aren't joined once the public has seen them apart and 
 }
 
 // ## Races with the end of a case
-
-// Case 4 has P-1 and P-2, and an exhibit on each. Ana and Ben are both needed, and both vote.
-fn set_up_for_vote() {
-  set_up_for_setback()
-  expect consolidate([1, 2]).int_at("number") == 4
-}
-
-fn approve_both() -> Reply { decide(4, [Motion { parcels: ["P-1", "P-2"], aye: [1, 2] }]) }
 
 test "a decision that loses a voter or its quorum between its count and its commit is refused" {
   setback = each(Setback.all)
@@ -2399,56 +2263,6 @@ test "a renaming that the end of a case overtakes is accepted, and leaves that c
 
 // ## Races with the end of a token
 
-// `status` is what it gets after `set_up_for_writes`.
-data ClerkWrite { request: Request, status: Int }
-
-// Each kind of write that a clerk can make.
-const clerk_writes: List<ClerkWrite> = [
-  ClerkWrite { request: Request("POST", "/parties", `{"name":"Lani"}`), status: 201 },
-  ClerkWrite { request: Request("PATCH", "/parties/1", `{"name":"Lani"}`), status: 200 },
-  ClerkWrite {
-    request: Request("POST", "/petitions", `{"title":"To urban","petitioner":1,"parcels":["P-9"]}`),
-    status: 201,
-  },
-  ClerkWrite {
-    request: Request("PUT", "/parcels/P-2/positions/1", `{"stance":"oppose"}`),
-    status: 204,
-  },
-  ClerkWrite { request: Request("DELETE", "/parcels/P-1/positions/2"), status: 204 },
-  ClerkWrite {
-    request: Request("POST", "/cases/1/exhibits", `{"label":"B","title":"Map"}`),
-    status: 201,
-  },
-  ClerkWrite {
-    request: Request("POST", "/commissioners/1/interests", `{"parcel":"P-1","nature":"Owns it"}`),
-    status: 201,
-  },
-  ClerkWrite { request: Request("DELETE", "/commissioners/1/interests/1"), status: 204 },
-  ClerkWrite { request: Request("POST", "/consolidations", `{"cases":[1,2]}`), status: 201 },
-  ClerkWrite {
-    request: Request("POST", "/cases/4/severances", `{"parcels":["P-4"]}`),
-    status: 201,
-  },
-  ClerkWrite {
-    request: Request("POST", "/cases/4/decision", `{"motions":[{"aye":[1,2]}]}`),
-    status: 201,
-  },
-  ClerkWrite { request: Request("POST", "/cases/4/withdrawal", `{"reason":"Sold"}`), status: 201 },
-]
-
-fn set_up_for_writes() {
-  set_up_three_cases()
-  _ = (add_case(["P-4", "P-5"]), take_position(2, "oppose", "P-1"), declare_in_parcel(1, "P-9"))
-}
-
-// Each of those writes changes one of these.
-const docket_sizes: Sql = """
-  select (select count(*) from party), (select count(*) from docket_case),
-    (select count(*) from party_position), (select count(*) from exhibit),
-    (select count(*) from interest where withdrawn_at is null), (select count(*) from ending),
-    (select name from party where id = 1)
-  """
-
 // Revokes or replaces the first clerk's token, and returns the docket as the admin then finds it.
 fn end_token(method: Str) -> List<List<Text?>> {
   status = admin().call(method, "/clerks/1/token", "").status()
@@ -2466,23 +2280,6 @@ test "no write that's still being sent when its token ends is saved" {
       tasks.all(() => write.request.send(ann), () => later(1s, () => end_token(ending)))
     expect late.status() == 401 and found == before and test_db.rows(docket_sizes) == before
   })
-}
-
-// Makes each of those writes wait in the database for the next two seconds.
-fn hold_up_writes() {
-  with db.Pool = db.new_pool(), db.Db = test_db.of_scene() {
-    db.transaction_no_retry(tx => {
-      _ = tx.execute_and_count(
-        "lock table party, docket_case, party_position, exhibit, interest, ending in share mode"
-      )
-      wait(2s)
-    })
-  }
-}
-
-fn later<T>(delay: Duration, step: fn() -> T) -> T {
-  wait(delay)
-  step()
 }
 
 test "a write that's under way is saved before the admin is told that its token has ended" {
@@ -2539,8 +2336,7 @@ test "a request for a token that's repeated with its key gets another, and only 
     expect replies.all(reply => reply.status() == 201)
     tokens = replies.map(reply => reply.text_at("token"))
     expect tokens[0] != tokens[1]
-    expect tokens.map(token => post_party("Kai", helpers.with_token("ann", token)).status())
-      == [401, 201]
+    expect tokens.map(token => post_party("Kai", with_token("ann", token)).status()) == [401, 201]
   })
 }
 
@@ -2625,7 +2421,7 @@ test "a clerk can do all of the docket's work, but can't manage other clerks" {
 test "the public can't change anything" {
   with_server(() => {
     set_up_three_cases()
-    for client in [anonymous(), helpers.with_token("stranger", "a token that was never issued")] {
+    for client in [anonymous(), with_token("stranger", "a token that was never issued")] {
       for path in [
         "/clerks", "/clerks/1/token", "/parties", "/petitions", "/consolidations",
         "/cases/1/severances", "/cases/1/exhibits", "/commissioners", "/commissioners/1/interests",
