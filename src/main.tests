@@ -4,7 +4,6 @@ import random
 import sql
 import tasks
 import server/access_test { Customer }
-import server/db { Schema }
 import server/request_search
 import server/scenarios { Reply, anonymous, kill, move_clock, start, wait }
 import server/test_db
@@ -20,6 +19,10 @@ import ./histories
 import ./model
 import ./spellings
 import ./scenes/support/by_hand { open_by_hand, refused_by }
+import ./scenes/support/older_dockets {
+  older_consolidation, third_twin, with_docket_before_one_letter_i, with_docket_before_renaming,
+  with_docket_before_spellings,
+}
 import ./scenes/support/races { Setback, hold_up_writes, later, overtake }
 import ./scenes/support/set_ups {
   approve_both, carried, change_commission, clerk_writes, decide_z, docket_sizes,
@@ -1571,32 +1574,8 @@ test "a commissioner can't be renamed" {
 
 // ## A docket from before spellings were compared
 
-const exact_migrations = database.Migrations.steps[..33]
-
-// Case 1 has 4-1, and case 2 has 04-1 and 05-1. Ana has an interest in a third spelling of the
-// first two. The block makes it one transaction.
-const older_rows: Sql = """
-  do $$ begin
-  update commission set quorum = 1;
-  insert into commissioner (name, name_key) values ('Ana', 'ana'), ('Ben', 'ben');
-  insert into party (name, name_key) values ('O''Neil', 'o''neil'), ('O’Neil', 'o’neil');
-  insert into docket_case (title, origin) values ('To urban', 'petition'), ('To rural', 'petition');
-  insert into parcel values ('4-1', 1), ('04-1', 2), ('05-1', 2);
-  insert into placement select petition, number from parcel;
-  insert into party_position select number, petition, 'support', true from parcel;
-  insert into exhibit (title, filed_in, filed_as) values ('Deed', 2, 'A');
-  insert into exhibit_parcel values (1, '04-1');
-  insert into exhibit_label values (2, 1, 'A');
-  insert into interest (commissioner, parcel, nature) values (1, '004-1', 'Owns it');
-  end $$
-  """
-
-fn with_older_docket(scene: fn()) {
-  test_db.run(main, exact_migrations, inserts: [older_rows], scene)
-}
-
 test "two spellings on an older docket stay two parcels, and a third finds neither" {
-  with_older_docket(() => {
+  with_docket_before_spellings(() => {
     expect now_in("4-1") == 1 and now_in("04-1") == 2 and now_in("5.01") == 2
     expect anonymous().get("/cases/2/exhibits/A").json_at("parcels") == `["04-1"]`
     expect eligible_in(look_up(1)) == ["Ben"] and eligible_in(look_up(2)) == ["Ben"]
@@ -1615,7 +1594,7 @@ test "two spellings on an older docket stay two parcels, and a third finds neith
 }
 
 test "two such parcels can be joined, named in one list, and severed together or apart" {
-  with_older_docket(() => {
+  with_docket_before_spellings(() => {
     expect consolidate([1, 2]).json_at("parcels") == `["04-1","05-1","4-1"]`
     expect file_exhibit(3, "B", "Map", ["4-1", "04-1"]).status() == 201
     expect sever(3, ["4-1", "04-1"]).json_at("parcels") == `["04-1","4-1"]`
@@ -1629,7 +1608,7 @@ test "two such parcels can be joined, named in one list, and severed together or
 }
 
 test "two such parcels are decided separately, each by its exact spelling" {
-  with_older_docket(() => {
+  with_docket_before_spellings(() => {
     _ = consolidate([1, 2])
     rest = Motion { parcels: ["04-1", "5-1"], no: [2] }
     expect refusal(decide(3, [Motion { parcels: ["004-1"], aye: [2] }, rest])) == "409 not_in_case"
@@ -1641,7 +1620,7 @@ test "two such parcels are decided separately, each by its exact spelling" {
 }
 
 test "a new petition may name just one of two such parcels, exactly, once both are free" {
-  with_older_docket(() => {
+  with_docket_before_spellings(() => {
     expect withdraw_case(2).status() == 201 and refusal(petition(1, ["04-1"])) == "409 parcel_taken"
     expect withdraw_case(1).status() == 201
     for again in [petition(1, ["004-1"]), petition(1, ["4-1", "04-1"])] {
@@ -1658,7 +1637,7 @@ test "a new petition may name just one of two such parcels, exactly, once both a
 test "names on an older docket that now match stay separate, and a search finds them all" {
   seats: Sql =
     "insert into commissioner values (8, 'Ka’i', 'ka’i', false), (9, 'Kaʻi', 'kaʻi', false)"
-  test_db.run(main, exact_migrations, inserts: [older_rows, seats], () => {
+  with_docket_before_spellings([seats], () => {
     for mark in spellings.apostrophes {
       expect parties_found("O{mark}Neil") == ["O'Neil", "O’Neil"]
       expect refusal(post_party("O{mark}Neil")) == "409 name_taken"
@@ -1672,7 +1651,7 @@ test "names on an older docket that now match stay separate, and a search finds 
 }
 
 test "two such parties keep their names or take free ones, and theirs is taken until both have" {
-  with_older_docket(() => {
+  with_docket_before_spellings(() => {
     expect rename(1, "O'Neil").status() == 200 and rename(2, "O’Neil").status() == 200
     expect refusal(rename(1, "O'NEIL")) == "409 name_taken"
     expect refusal(rename(2, "O’NEIL")) == "409 name_taken"
@@ -1686,11 +1665,9 @@ test "two such parties keep their names or take free ones, and theirs is taken u
   })
 }
 
-const third_twin: Sql = "insert into party (name, name_key) values ('OʻNeil', 'oʻneil')"
-
 test "in whatever order three such parties are renamed, each name that one of them has is taken" {
   order = each([1, 2, 3], [1, 3, 2], [2, 1, 3], [2, 3, 1], [3, 1, 2], [3, 2, 1])
-  test_db.run(main, exact_migrations, inserts: [older_rows, third_twin], () => {
+  with_docket_before_spellings([third_twin], () => {
     kai = add_party("Kai")
     for party in order {
       expect_taken("O`Neil", kai)
@@ -1710,18 +1687,8 @@ fn expect_taken(name: Str, other: Int) {
     == "party_has_one_spelling"
 }
 
-const older_consolidation: Sql = """
-  do $$ begin
-  insert into docket_case (title, origin) values ('Both', 'consolidation');
-  update placement set went_to = 3;
-  insert into placement select 3, number from parcel;
-  insert into exhibit_label values (3, 1, 'A');
-  insert into interest (commissioner, parcel, nature) values (2, '5-1', 'Owns it');
-  end $$
-  """
-
 test "an older consolidation stands, though its commissioners' interests now count" {
-  test_db.run(main, exact_migrations, inserts: [older_rows, older_consolidation], () => {
+  with_docket_before_spellings([older_consolidation], () => {
     expect look_up(3).text_at("status") == "open" and eligible_in(look_up(3)).is_empty()
     expect sever(3, ["4-1"]).status() == 201
   })
@@ -1729,44 +1696,8 @@ test "an older consolidation stands, though its commissioners' interests now cou
 
 // ## A docket from before parties could be renamed
 
-const fixed_name_migrations = database.Migrations.steps[..65]
-
-// Mauka petitioned for 4-1 and 4-2 in case 1. Kai opposes 4-1, and Lani opposes 4-2, which was
-// severed into case 2. Case 1 was withdrawn, and so was Lani's petition for 4-1, in case 3.
-const older_endings: List<Sql> = [
-  """
-    do $$ begin
-    insert into party (name, name_key) values ('Mauka', 'mauka'), ('Kai', 'kai'), ('Lani', 'lani');
-    insert into docket_case (title, origin) values ('To urban', 'petition'), ('Shore', 'severance');
-    insert into parcel values ('4-1', 1), ('4-2', 1);
-    insert into placement values (1, '4-1', null), (1, '4-2', 2), (2, '4-2', null);
-    insert into party_position values ('4-1', 1, 'support', true), ('4-2', 1, 'support', true),
-      ('4-1', 2, 'oppose', false), ('4-2', 3, 'oppose', false);
-    end $$
-    """,
-  withdraw_older_case,
-  """
-    do $$ begin
-    insert into docket_case (title, origin) values ('Again', 'petition');
-    insert into placement (case_number, parcel, round) values (3, '4-1', 1);
-    insert into party_position values ('4-1', 3, 'support', true, 1);
-    end $$
-    """,
-  withdraw_older_case,
-]
-
-const withdraw_older_case: Sql = """
-  with ended as (
-    update placement set outcome = 'withdrawn' where parcel = '4-1' and outcome is null
-    returning case_number)
-  insert into ending
-  select case_number, 'withdrawn', 'Sold',
-    '\{"quorum": 5, "has_quorum": false, "eligible": [], "recused": []}'
-  from ended
-  """
-
 test "the cases that had ended on an older docket keep their parties' names" {
-  test_db.run(main, fixed_name_migrations, inserts: older_endings, () => {
+  with_docket_before_renaming(() => {
     expect refused_by("update party set name = upper(name)") is none
     expect positions_in(look_up(1)) == ["Mauka support 4-1", "Kai oppose 4-1"]
     expect positions_in(look_up(2)) == ["MAUKA support 4-2", "LANI oppose 4-2"]
@@ -1776,32 +1707,8 @@ test "the cases that had ended on an older docket keep their parties' names" {
 
 // ## A docket from before I was one letter
 
-const two_i_migrations = database.Migrations.steps[..70]
-
-// Işık's case 1 was withdrawn, and IŞIK's case 2 is open.
-const turkish_twins: Sql = """
-  do $$ begin
-  insert into clerk (name, token_hash) values ('Lee', sha256('the token that Lee was issued'));
-  insert into commissioner (name, name_key) values ('Yıldız', 'yıldız'), ('YILDIZ', 'yildiz');
-  insert into party (name, name_key) values ('Işık', 'işık'), ('IŞIK', 'işik');
-  insert into docket_case (title, origin) values ('To urban', 'petition'), ('To rural', 'petition');
-  insert into parcel values ('4-1', 1), ('4-2', 2);
-  insert into placement select petition, number from parcel;
-  insert into party_position select number, petition, 'support', true from parcel;
-  end $$
-  """
-
-const withdraw_first_twin: Sql = """
-  do $$ begin
-  update placement set outcome = 'withdrawn' where case_number = 1;
-  insert into ending
-    values (1, 'withdrawn', 'Sold', '\{"quorum": 5, "has_quorum": false, "eligible": [], "recused": []}');
-  insert into ending_party values (1, 1, 'Işık');
-  end $$
-  """
-
 test "Turkish names on an older docket stay separate, and theirs is taken until both give it up" {
-  test_db.run(main, two_i_migrations, inserts: [turkish_twins, withdraw_first_twin], () => {
+  with_docket_before_one_letter_i(() => {
     expect look_up(1).text_at("status") == "withdrawn" and look_up(2).text_at("status") == "open"
     expect positions_in(look_up(1)) == ["Işık support 4-1"]
     expect positions_in(look_up(2)) == ["IŞIK support 4-2"]
@@ -2175,7 +2082,7 @@ test "of two petitions that both found a parcel free, in any spelling, one is re
 
 test "of two new petitions for land whose cases have ended, in either spelling, one is refused" {
   spelling = each("4-1", "04-1")
-  with_older_docket(() => {
+  with_docket_before_spellings(() => {
     _ = (withdraw_case(1), withdraw_case(2))
     expect_one_petition_filed(spelling)
   })
@@ -2223,7 +2130,7 @@ test "a renaming that found its name free is refused if it's taken before the co
 }
 
 test "when two of three twins are renamed at once, the name stays taken for the third" {
-  test_db.run(main, exact_migrations, inserts: [older_rows, third_twin], () => {
+  with_docket_before_spellings([third_twin], () => {
     kai = add_party("Kai")
     statuses =
       simulate(only: [], () => tasks.map_index(2, i => rename(i + 1, "O'Neil {i}").status()))
