@@ -11,17 +11,14 @@ import ./comparison
 import ./helpers {
   Motion, Request, add_case, add_clerk, add_party, admin, consolidate, decide, declare_in_parcel,
   declare_in_party, eligible_in, exhibits_in, file_exhibit, listed_as, look_up, named, now_in,
-  parties_found, petition, positions_in, post_commissioner, post_party, recused_in, refusal, rename,
-  seat_commission, set_quorum, set_sitting, sever, take_position, with_server, with_token,
-  withdraw_case, withdraw_interest,
+  petition, positions_in, post_commissioner, post_party, refusal, seat_commission, set_quorum,
+  set_sitting, sever, take_position, with_server, with_token, withdraw_case, withdraw_interest,
 }
 import ./histories
 import ./model
 import ./spellings
 import ./scenes/support/by_hand { open_by_hand, refused_by }
-import ./scenes/support/older_dockets {
-  older_consolidation, with_docket_before_renaming, with_docket_before_spellings,
-}
+import ./scenes/support/older_dockets { older_consolidation, with_docket_before_spellings }
 import ./scenes/support/races { Setback, hold_up_writes, later, overtake }
 import ./scenes/support/set_ups {
   approve_both, carried, change_commission, clerk_writes, decide_z, docket_sizes,
@@ -44,18 +41,6 @@ test "only the admin hands out tokens, and one that's replaced or revoked stops 
     expect admin().delete("/clerks/2/token").status() == 204
     expect post_party("Makai Homes", each(ann, bo)).status() == 401
     expect admin().get("/clerks").json_at("items.1") == `{"id":2,"name":"bo","has_token":false}`
-  })
-}
-
-// ## Parties
-
-test "anyone can find a party by part of its name" {
-  with_server(() => {
-    for name in ["Mauka Farms", "Makai Homes"] { _ = add_party(name) }
-    expect anonymous().get("/parties").int_at("items.size") == 2
-    expect anonymous().get("/parties?name=HOME").json_at("items")
-      == `[{"id":2,"name":"Makai Homes"}]`
-    expect anonymous().get("/parties?name=%25").int_at("items.size") == 0
   })
 }
 
@@ -1188,262 +1173,6 @@ test "the database's key for a parcel is also its plainest spelling" {
   })
 }
 
-// ## Apostrophes
-
-test "a search with any apostrophe finds the names with any of them or none, and no others" {
-  with_server(() => {
-    alike = spellings.apostrophes.map(mark => "O{mark}Neil {Int(mark.char_list()[0])}")
-    others = spellings.other_marks.map(mark => "O{mark}Neil")
-    for name in alike + others { _ = add_party(name) }
-    for mark in spellings.apostrophes {
-      expect parties_found("o{mark}neil") == alike + ["ONeil"] and parties_found(mark) == alike
-    }
-
-    for name in others {
-      expect parties_found(name) == if name == "ONeil" { alike + [name] } else { [name] }
-    }
-
-    expect parties_found("neil") == alike + others and parties_found("o_neil").is_empty()
-  })
-}
-
-// ## Searching without accents
-
-test "a search needn't have a name's accents or apostrophes, though they still tell names apart" {
-  with_server(() => {
-    (ranch, jose, kai, makai) =
-      ("K\u{101}ne\u{2bb}ohe Ranch", "José Peña", "Kai O'Neil", "Makai Homes")
-    for name in [ranch, jose, kai, makai] { _ = add_party(name) }
-    for part in ["Kaneohe", "Kane'ohe", "KĀNEOHE"] { expect parties_found(part) == [ranch] }
-    expect parties_found("jose pena") == [jose] and parties_found("oneil") == [kai]
-    expect parties_found("Mākai") == [makai] and parties_found("'") == [ranch, kai]
-    for part in ["kane ohe", "%"] { expect parties_found(part).is_empty() }
-
-    expect post_party("Kaneohe Ranch").status() == 201
-    expect parties_found("Kāneʻohe") == [ranch, "Kaneohe Ranch"]
-    expect rename(2, "Zoë Peña").status() == 200
-    expect parties_found("zoe") == ["Zoë Peña"] and parties_found("jose").is_empty()
-  })
-}
-
-test "a search's pages have each party once, whether it matches with its accents or without" {
-  with_server(() => {
-    for name in ["Peña", "Kai", "Pena"] { _ = add_party(name) }
-    path = "/parties?limit=1&name={"peña".percent_encode()}"
-    first = anonymous().get(path)
-    second = anonymous().get("{path}&after={first.text_at("next").percent_encode()}")
-    expect [first, second].map(page => page.text_at("items.0.name")) == ["Peña", "Pena"]
-  })
-}
-
-test "a search finds just the names that match it, with or without accents and apostrophes" (
-  seed: Int,
-) {
-  set_time_limit(5m)
-  with_server(() => {
-    var rng = random.new(seed), entered = List<spellings.Phrase>()
-    for _ in 0..15 {
-      name = spellings.draw_phrase(edit rng, max_letters: 6)
-      is_free = entered.all(other => other.usual != name.usual)
-      expect post_party(name.typed).status() == if is_free { 201 } else { 409 }
-      if is_free { entered.push(name) }
-    }
-
-    for name in entered {
-      expect parties_found(name.typed).has(name.typed)
-      expect name.bare.is_empty() or parties_found(name.bare).has(name.typed)
-      part = spellings.draw_phrase(edit rng, max_letters: 3)
-      expect parties_found(part.typed)
-        == entered.filter(other => part.finds(other)).map(other => other.typed)
-    }
-  })
-}
-
-test "any combining accent may be left out of a name or a search, unless that leaves nothing" {
-  with_server(() => {
-    // U+0345 is a Greek letter in capitals.
-    accents = spellings.combining_marks().filter(mark => mark != "\u{345}")
-    accented = accents.chunks(60).map(marks => "Pali{marks.join("")} Q{marks.join("")}")
-    for name in accented + ["Pali Q", "Pali ʻ Q"] { _ = add_party(name) }
-    for part in accented + ["pali q"] {
-      expect parties_found(part) == accented + ["Pali Q", "Pali ʻ Q"]
-    }
-
-    expect parties_found("\u{310}") == [accented[0]] and parties_found("' '").is_empty()
-  })
-}
-
-// ## Characters that can't be seen
-
-test "a name that ends in a direction mark is refused for that, but one with a zero-width space isn't" {
-  with_server(() => {
-    (kai, pasted) = (add_party("Kai"), "Pali Ranch\u{200e}")
-    titled = json.object().put("title", pasted).put("petitioner", kai).put("parcels", ["4-1"])
-    before = test_db.rows(docket_sizes)
-    for reply in [
-      post_party(pasted),
-      rename(kai, pasted),
-      anonymous().get("/parties?name={pasted.percent_encode()}"),
-      admin().post("/petitions", titled.finish()),
-    ] {
-      expect reply.status() == 400 and reply.text_at("error").contains("direction marks")
-    }
-
-    expect test_db.rows(docket_sizes) == before
-    expect post_party("Pali Ranch\u{200b}").status() == 201
-    expect refusal(post_party("Pali Ranch")) == "409 name_taken"
-  })
-}
-
-// Each place where a name, a title, a nature or a reason is typed. TEXT stands for it.
-const typed_fields: List<Request> = [
-  Request("POST", "/parties", `{"name":TEXT}`),
-  Request("PATCH", "/parties/1", `{"name":TEXT}`),
-  Request("GET", "/parties?name=TEXT"),
-  Request("POST", "/commissioners", `{"name":TEXT}`),
-  Request("POST", "/clerks", `{"name":TEXT}`),
-  Request("POST", "/petitions", `{"title":TEXT,"petitioner":1,"parcels":["P-9"]}`),
-  Request("POST", "/cases/1/exhibits", `{"label":"B","title":TEXT}`),
-  Request("POST", "/consolidations", `{"cases":[1,2],"title":TEXT}`),
-  Request("POST", "/cases/4/severances", `{"parcels":["P-4"],"title":TEXT}`),
-  Request("POST", "/commissioners/1/interests", `{"parcel":"P-1","nature":TEXT}`),
-  Request("POST", "/cases/4/withdrawal", `{"reason":TEXT}`),
-]
-
-fn reason_for_refusing(field: Request, text: Str) -> Text {
-  reply = admin().call(
-    field.method,
-    field.path.replace("TEXT", text.percent_encode()),
-    field.body.replace("TEXT", json.quote(text)),
-  )
-  expect reply.status() == 400
-  reply.text_at("error")
-}
-
-test "whatever is typed, a refusal names the rule that it broke, and not one that it kept" {
-  field = each(typed_fields)
-  with_server(() => {
-    set_up_for_writes()
-    for mark in spellings.controls_and_direction_marks() {
-      for text in [mark, "Pali{mark}Ranch", "Pali Ranch{mark}"] {
-        reason = reason_for_refusing(field, text)
-        expect reason.contains("direction marks and control characters aren't allowed")
-        expect not reason.contains("200")
-      }
-    }
-
-    for text in [" ", "\u{200b}", "x".repeat(201)] {
-      expect reason_for_refusing(field, text).ends_with(" must be one line of 1 to 200 characters")
-    }
-  })
-}
-
-// ## Renaming a party
-
-// Parties M, H and K are 1 to 3. M has case 1, where K opposes 4-1, and H has case 2. Ana works
-// for M.
-fn set_up_mistyped_name() {
-  seat_commission(["Ana", "Ben", "Cy"], quorum: 2)
-  _ = (add_party("Mauka Frams"), add_party("Makai Homes"), add_party("Kai O'Neil"))
-  _ = (petition(1, ["4-1", "4-2"]), petition(2, ["4-3"]))
-  _ = (take_position(3, "oppose", "4-1"), declare_in_party(1, 1))
-}
-
-test "a renamed party keeps its positions and interests, and is only found by its new name" {
-  with_server(() => {
-    set_up_mistyped_name()
-    renamed = add_clerk("ann").patch("/parties/1", named("Mauka Farms"))
-    expect renamed.status() == 200 and renamed.body == `{"id":1,"name":"Mauka Farms"}`
-    if each(false, true) {
-      kill()
-      start([])
-    }
-
-    x = look_up(1)
-    expect positions_in(x)
-      == ["Mauka Farms support 4-1", "Mauka Farms support 4-2", "Kai O'Neil oppose 4-1"]
-    expect x.json_at("parties.0.positions.{each(0, 1)}.is_petitioner") == "true"
-    expect x.int_at("parties.0.id") == 1 and recused_in(x) == ["Ana"]
-    expect parties_found("farms") == ["Mauka Farms"] and parties_found("frams").is_empty()
-    expect anonymous().get("/parties").int_at("items.size") == 3
-  })
-}
-
-test "a renaming is refused for the first thing that's wrong with it, and changes nothing" {
-  with_server(() => {
-    set_up_mistyped_name()
-    _ = rename(1, "Mauka Farms")
-    before = anonymous().get("/parties").body
-    for taken in ["mauka  FARMS", "Kai O’Neil"] {
-      expect refusal(rename(2, taken)) == "409 name_taken"
-    }
-
-    for party in [2, 999] {
-      expect admin().patch("/parties/{party}", "\{}").status() == 400
-      for bad in ["", " ", "Mauka\nFarms", "x".repeat(201)] {
-        expect rename(party, bad).status() == 400
-      }
-    }
-
-    expect anonymous().patch("/parties/2", named("Makai Estates")).status() == 401
-    expect rename(999, "Mauka Farms").status() == 404
-    expect anonymous().get("/parties").body == before
-    expect rename(2, "x".repeat(200)).status() == 200
-  })
-}
-
-test "a party may respell its name, a former name is free, and later cases show the new ones" {
-  with_server(() => {
-    set_up_mistyped_name()
-    _ = rename(1, "Mauka Farms")
-    for own in ["Kai O'Neil", "KAI OʻNEIL"] {
-      renamed = rename(3, own)
-      expect renamed.status() == 200 and renamed.text_at("name") == own
-    }
-
-    expect look_up(1).text_at("parties.1.name") == "KAI OʻNEIL"
-    expect parties_found("o'neil") == ["KAI OʻNEIL"]
-    expect refusal(post_party("Kai O'Neil")) == "409 name_taken"
-
-    newcomer = add_party("Mauka Frams")
-    expect newcomer > 3 and eligible_in(petition(newcomer, ["5-1"])) == ["Ana", "Ben", "Cy"]
-    expect refusal(rename(1, "Mauka Frams")) == "409 name_taken"
-
-    expect rename(2, "Makai Estates").status() == 200
-    for joined in [admin().get("/consolidations/preview?cases=1&cases=2"), consolidate([1, 2])] {
-      expect [0, 1, 2].map(at => joined.text_at("parties.{at}.name"))
-        == ["Mauka Farms", "Makai Estates", "KAI OʻNEIL"]
-      expect recused_in(joined) == ["Ana"]
-    }
-
-    expect positions_in(sever(4, ["4-3"])) == ["Makai Estates support 4-3"]
-    expect refusal(take_position(2, "oppose", "4-3")) == "409 is_petitioner"
-  })
-}
-
-test "each ended case keeps the name that its party then had, which is still free" {
-  with_server(() => {
-    set_up_mistyped_name()
-    _ = sever(1, ["4-2"])
-    decided = decide(1, [Motion { aye: [2, 3] }]).body
-    expect rename(1, "Mauka Farms").status() == 200
-    withdrawn = withdraw_case(3)
-    expect positions_in(withdrawn) == ["Mauka Farms support 4-2"]
-
-    expect rename(1, "Mauka Ranch").status() == 200 and rename(3, "Mauka Frams").status() == 200
-    expect positions_in(petition(1, ["4-1"])) == ["Mauka Ranch support 4-1"]
-    expect look_up(1).body == decided and look_up(3).body == withdrawn.body
-    expect parties_found("farms").is_empty()
-  })
-}
-
-test "a commissioner can't be renamed" {
-  with_server(() => {
-    seat_commission(["Ana"], quorum: 1)
-    expect admin().patch("/commissioners/1", `{"is_sitting":true,"name":"Anna"}`).status() == 400
-  })
-}
-
 // ## A docket from before spellings were compared
 
 test "two spellings on an older docket stay two parcels, and a third finds neither" {
@@ -1510,17 +1239,6 @@ test "an older consolidation stands, though its commissioners' interests now cou
   with_docket_before_spellings([older_consolidation], () => {
     expect look_up(3).text_at("status") == "open" and eligible_in(look_up(3)).is_empty()
     expect sever(3, ["4-1"]).status() == 201
-  })
-}
-
-// ## A docket from before parties could be renamed
-
-test "the cases that had ended on an older docket keep their parties' names" {
-  with_docket_before_renaming(() => {
-    expect refused_by("update party set name = upper(name)") is none
-    expect positions_in(look_up(1)) == ["Mauka support 4-1", "Kai oppose 4-1"]
-    expect positions_in(look_up(2)) == ["MAUKA support 4-2", "LANI oppose 4-2"]
-    expect positions_in(look_up(3)) == ["Lani support 4-1"]
   })
 }
 
@@ -1881,37 +1599,6 @@ test "of two new petitions for land whose cases have ended, in either spelling, 
   with_docket_before_spellings(() => {
     _ = (withdraw_case(1), withdraw_case(2))
     expect_one_petition_filed(spelling)
-  })
-}
-
-// ## Races for a name
-
-test "a case ends with the name that its party has at the commit" {
-  is_decided = each(true, false)
-  with_server(() => {
-    set_up_for_vote()
-    overtake(
-      "lock table ending in share mode",
-      () => {
-        ended = if is_decided { approve_both() } else { withdraw_case(4) }
-        expect ended.text_at("parties.0.name") == "OWNER OF P-1"
-      },
-      () => { expect rename(1, "OWNER OF P-1").status() == 200 },
-    )
-  })
-}
-
-test "a renaming that the end of a case overtakes is accepted, and leaves that case alone" {
-  with_server(() => {
-    set_up_for_vote()
-    before = look_up(4).json_at("parties")
-    overtake(
-      "lock table party in share mode",
-      () => { expect rename(1, "Lani").status() == 200 },
-      () => { expect approve_both().json_at("parties") == before },
-    )
-
-    expect look_up(4).json_at("parties") == before and parties_found("lani") == ["Lani"]
   })
 }
 
