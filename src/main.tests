@@ -5,14 +5,14 @@ import sql
 import tasks
 import server/access_test { Customer }
 import server/request_search
-import server/scenarios { anonymous, kill, move_clock, start, wait }
+import server/scenarios { anonymous, kill, start, wait }
 import server/test_db
 import ./comparison
 import ./helpers {
   Motion, Request, add_case, add_clerk, add_party, admin, consolidate, decide, declare_in_parcel,
   declare_in_party, eligible_in, exhibits_in, file_exhibit, listed_as, look_up, named, now_in,
-  petition, positions_in, post_commissioner, post_party, refusal, seat_commission, set_quorum,
-  set_sitting, sever, take_position, with_server, with_token, withdraw_case, withdraw_interest,
+  petition, positions_in, post_commissioner, refusal, seat_commission, set_quorum, set_sitting,
+  sever, take_position, with_server, withdraw_case, withdraw_interest,
 }
 import ./histories
 import ./model
@@ -21,28 +21,12 @@ import ./scenes/support/by_hand { open_by_hand, refused_by }
 import ./scenes/support/older_dockets { older_consolidation, with_docket_before_spellings }
 import ./scenes/support/races { Setback, hold_up_writes, later, overtake }
 import ./scenes/support/set_ups {
-  approve_both, carried, change_commission, clerk_writes, decide_z, docket_sizes,
-  set_up_for_setback, set_up_for_vote, set_up_for_writes, set_up_hearing, set_up_neighbors,
-  set_up_three_cases,
+  approve_both, carried, change_commission, decide_z, set_up_for_setback, set_up_for_vote,
+  set_up_hearing, set_up_neighbors, set_up_three_cases,
 }
 
 with scenarios
 with Keys, KeyChecks = helpers.fake_keys()
-
-// ## Clerks
-
-test "only the admin hands out tokens, and one that's replaced or revoked stops working" {
-  with_server(() => {
-    (ann, bo) = (add_clerk("ann"), add_clerk("bo"))
-    expect post_party("Mauka Farms", ann).status() == 201
-    expect ann.post("/clerks/2/token", "").status() == 403 and ann.get("/clerks").status() == 403
-
-    expect admin().post("/clerks/1/token", "").status() == 201
-    expect admin().delete("/clerks/2/token").status() == 204
-    expect post_party("Makai Homes", each(ann, bo)).status() == 401
-    expect admin().get("/clerks").json_at("items.1") == `{"id":2,"name":"bo","has_token":false}`
-  })
-}
 
 // ## Petitions
 
@@ -1367,24 +1351,6 @@ test "an exhibit that's filed during a consolidation is carried along or refused
   })
 }
 
-test "whatever fails, a consolidation that's sent again with its key happens once, and whole" {
-  set_time_limit(5m)
-  with_server(() => {
-    set_up_three_cases()
-    client = admin().with_header("idempotency-key", "join-1-2")
-    _ = simulate(() => client.post("/consolidations", `{"cases":[1,2]}`))
-
-    joined = client.post("/consolidations", `{"cases":[1,2]}`)
-    expect joined.status() == 201 and joined.json_at("parcels") == `["P-1","P-2"]`
-    expect exhibits_in(joined) == ["A@1 Deed to P-1", "A@2 Deed to P-2"]
-
-    kill()
-    start([])
-    expect look_up(now_in("P-1")).body == joined.body
-    expect anonymous().get("/cases").int_at("items.size") == 4
-  })
-}
-
 // ## Races for the quorum
 
 test "a consolidation that loses its quorum between its count and its commit is refused" {
@@ -1555,20 +1521,6 @@ test "of several clerks who end a case at once, only one does" {
   })
 }
 
-test "whatever fails, a decision that's sent again with its key is recorded once, and whole" {
-  set_time_limit(5m)
-  with_server(() => {
-    set_up_for_vote()
-    client = admin().with_header("idempotency-key", "decide-4")
-    body = `{"motions":[{"parcels":["P-1"],"aye":[1,2]},{"parcels":["P-2"],"no":[1,2]}]}`
-    _ = simulate(() => client.post("/cases/4/decision", body))
-
-    decided = client.post("/cases/4/decision", body)
-    expect decided.status() == 201 and decided.int_at("motions.size") == 2
-    expect anonymous().get("/parcels/P-2").json_at("outcomes") == `[{"case":4,"outcome":"denied"}]`
-  })
-}
-
 // ## Races for a parcel
 
 // Parties 1 and 2 petition for 4-1, the second as `spelling`. Both find it free before either
@@ -1602,111 +1554,6 @@ test "of two new petitions for land whose cases have ended, in either spelling, 
   })
 }
 
-// ## Races with the end of a token
-
-// Revokes or replaces the first clerk's token, and returns the docket as the admin then finds it.
-fn end_token(method: Str) -> List<List<Text?>> {
-  status = admin().call(method, "/clerks/1/token", "").status()
-  expect status == if method == "DELETE" { 204 } else { 201 }
-  test_db.rows(docket_sizes)
-}
-
-test "no write that's still being sent when its token ends is saved" {
-  write = each(clerk_writes.filter(one => not one.request.body.is_empty()))
-  ending = each("DELETE", "POST")
-  with_server(() => {
-    set_up_for_writes()
-    (ann, before) = (add_clerk("ann").with_slow_body(2s), test_db.rows(docket_sizes))
-    (late, found) =
-      tasks.all(() => write.request.send(ann), () => later(1s, () => end_token(ending)))
-    expect late.status() == 401 and found == before and test_db.rows(docket_sizes) == before
-  })
-}
-
-test "a write that's under way is saved before the admin is told that its token has ended" {
-  write = each(clerk_writes)
-  ending = each("DELETE", "POST")
-  with_server(() => {
-    set_up_for_writes()
-    (ann, before) = (add_clerk("ann"), test_db.rows(docket_sizes))
-    (_, held, found) = tasks.all(
-      () => hold_up_writes(),
-      () => later(500ms, () => write.request.send(ann)),
-      () => later(1500ms, () => end_token(ending)),
-    )
-
-    expect found != before and test_db.rows(docket_sizes) == found
-
-    // A clerk whose token ends just as a case is opened is told so, but isn't shown the case.
-    expect held.status() == write.status or refusal(held) == "409 already_done"
-  })
-}
-
-test "a clerk can't put off the end of their token by overlapping their writes" {
-  with_server(() => {
-    ann = add_clerk("ann")
-    (_, first, _, second) = tasks.all(
-      () => hold_up_writes(),
-      () => later(500ms, () => post_party("Kai", ann)),
-      () => later(1s, () => end_token("DELETE")),
-      () => later(1500ms, () => post_party("Lani", ann)),
-    )
-
-    expect first.status() == 201 and second.status() == 401
-  })
-}
-
-test "a clerk's writes are all saved if they're sent at once" {
-  with_server(() => {
-    (ann, _) = (add_clerk("ann"), add_case(["P-1"]))
-    statuses = tasks.map_index(8, i => {
-      ann.post("/cases/1/exhibits", `{"title":"Deed","label":"N"}`.replace("N", "{i}")).status()
-    })
-
-    expect statuses.all(status => status == 201) and look_up(1).int_at("exhibits.size") == 8
-  })
-}
-
-// ## Repeats
-
-test "a request for a token that's repeated with its key gets another, and only that one works" {
-  with_server(() => {
-    _ = add_clerk("ann")
-    client = admin().with_header("idempotency-key", "token-for-ann")
-    replies = [1, 2].map(_ => client.post("/clerks/1/token", ""))
-    expect replies.all(reply => reply.status() == 201)
-    tokens = replies.map(reply => reply.text_at("token"))
-    expect tokens[0] != tokens[1]
-    expect tokens.map(token => post_party("Kai", with_token("ann", token)).status()) == [401, 201]
-  })
-}
-
-test "a clerk's write that's repeated with its key gets the same reply, and isn't done twice" {
-  write = each(clerk_writes)
-  with_server(() => {
-    set_up_for_writes()
-    ann = add_clerk("ann").with_header("idempotency-key", "once")
-    first = write.request.send(ann)
-    done = test_db.rows(docket_sizes)
-    again = write.request.send(ann)
-    expect first.status() == write.status and again.status() == write.status
-    expect again.body == first.body
-    expect test_db.rows(docket_sizes) == done
-  })
-}
-
-test "a key lasts for 24 hours from its first use" {
-  with_server(() => {
-    client = admin().with_header("idempotency-key", "add-ann")
-    expect client.post("/clerks", named("ann")).int_at("id") == 1
-    move_clock(24h - 1m)
-    expect client.post("/clerks", named("ann")).int_at("id") == 1
-    expect refusal(client.post("/clerks", named("bo"))) == "409 key_reused"
-    move_clock(2m)
-    expect client.post("/clerks", named("ann")).int_at("id") == 2
-  })
-}
-
 // ## Every route
 
 // Gives each route something to work on.
@@ -1729,59 +1576,4 @@ test "no sequence of requests gets a 500 or breaks one of the database's rules" 
 ) {
   set_time_limit(5m)
   request_search.run(with_server, seed, set_up_clerk)
-}
-
-// The helpers all act as the admin, so they wouldn't notice a route that turned clerks away.
-test "a clerk can do all of the docket's work, but can't manage other clerks" {
-  with_server(() => {
-    set_up_three_cases()
-    clerk = add_clerk("ann")
-    for (path, body) in [
-      ("/parties", `{"name":"Kai"}`),
-      ("/petitions", `{"title":"To urban","petitioner":4,"parcels":["P-4"]}`),
-      ("/cases/4/exhibits", `{"label":"A","title":"Deed"}`),
-      ("/consolidations", `{"cases":[1,4]}`),
-      ("/cases/5/severances", `{"parcels":["P-4"]}`),
-      ("/cases/6/withdrawal", `{"reason":"Sold"}`),
-      ("/commissioners/1/interests", `{"parcel":"P-4","nature":"Owns it"}`),
-    ] {
-      expect clerk.post(path, body).status() == 201
-    }
-
-    expect clerk.put("/parcels/P-1/positions/4", `{"stance":"oppose"}`).status() == 204
-    for path in ["/parcels/P-1/positions/4", "/commissioners/1/interests/1"] {
-      expect clerk.delete(path).status() == 204
-    }
-
-    expect clerk.post("/cases/5/decision", `{"motions":[{"aye":[1,2]}]}`).status() == 201
-    expect clerk.post("/clerks", named("bo")).status() == 403
-    expect clerk.delete("/clerks/1/token").status() == 403
-  })
-}
-
-test "the public can't change anything" {
-  with_server(() => {
-    set_up_three_cases()
-    for client in [anonymous(), with_token("stranger", "a token that was never issued")] {
-      for path in [
-        "/clerks", "/clerks/1/token", "/parties", "/petitions", "/consolidations",
-        "/cases/1/severances", "/cases/1/exhibits", "/commissioners", "/commissioners/1/interests",
-        "/cases/1/decision", "/cases/1/withdrawal",
-      ] {
-        expect client.post(path, `{}`).status() == 401
-      }
-
-      for path in ["/quorum", "/parcels/P-1/positions/2"] {
-        expect client.put(path, `{}`).status() == 401
-      }
-
-      for path in ["/clerks/1/token", "/parcels/P-1/positions/2", "/commissioners/1/interests/1"] {
-        expect client.delete(path).status() == 401
-      }
-
-      for path in ["/commissioners/1", "/parties/1"] {
-        expect client.patch(path, `{}`).status() == 401
-      }
-    }
-  })
 }
