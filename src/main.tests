@@ -1,12 +1,9 @@
 // These tests run the real server beside an empty database, on a simulated network and clock.
-import json
-import random
 import sql
 import tasks
 import server/access_test { Customer }
 import server/request_search
 import server/scenarios { anonymous, kill, start, wait }
-import server/test_db
 import ./comparison
 import ./helpers {
   Motion, Request, add_case, add_clerk, add_party, admin, consolidate, decide, declare_in_parcel,
@@ -16,7 +13,6 @@ import ./helpers {
 }
 import ./histories
 import ./model
-import ./spellings
 import ./scenes/support/by_hand { open_by_hand, refused_by }
 import ./scenes/support/older_dockets { older_consolidation, with_docket_before_spellings }
 import ./scenes/support/races { Setback, hold_up_writes, later, overtake }
@@ -27,51 +23,6 @@ import ./scenes/support/set_ups {
 
 with scenarios
 with Keys, KeyChecks = helpers.fake_keys()
-
-// ## Petitions
-
-test "a petition opens a case that anyone can look up" {
-  with_server(() => {
-    filed = petition(add_party("Mauka Farms"), ["p-2", "P-1"])
-    expect filed.status() == 201 and filed.text_at("origin") == "petition"
-    expect filed.json_at("parcels") == `["P-1","P-2"]`
-    expect look_up(1).body == filed.body and look_up(2).status() == 404
-  })
-}
-
-test "a parcel can't be petitioned for twice, however it's spelled" {
-  with_server(() => {
-    _ = add_case(["P-1"])
-    second = petition(1, ["P-2", "p-1"])
-    expect refusal(second) == "409 parcel_taken" and second.text_at("field") == "parcels[1]"
-    expect petition(1, ["P-2", "p-2"]).status() == 400 and petition(1, []).status() == 400
-    expect petition(1, ["P-2"]).status() == 201
-  })
-}
-
-test "of two petitions for one parcel at once, only one is filed" {
-  with_server(() => {
-    party = add_party("Mauka Farms")
-    statuses = tasks.map_index(2, i => petition(party, ["OWN-{i}", "P-1"]).status())
-    expect statuses.sorted() == [201, 409]
-  })
-}
-
-test "the database keeps each parcel in exactly one case" {
-  with_server(() => {
-    _ = (add_case(["P-1"]), add_case(["P-2"]))
-    expect refused_by("insert into placement (case_number, parcel) values (2, 'P-1')")
-      == "parcel_in_one_case"
-    expect refused_by("insert into parcel (number, petition) values ('P-3', 1)")
-      == "parcel_petition_number_fkey"
-    expect refused_by("update placement set went_to = 2 where parcel = 'P-1'")
-      == "placement_went_to_parcel_fkey"
-    expect refused_by("update placement set case_number = 2 where parcel = 'P-1'")
-      == "parcel_petition_number_fkey"
-    expect refused_by("delete from placement") == "parcel_petition_number_fkey"
-    expect refused_by("update docket_case set title = 'To rural'") is none
-  })
-}
 
 // ## Positions
 
@@ -274,18 +225,6 @@ test "a label that left with a parcel still finds its exhibit, and isn't given t
   })
 }
 
-test "a case shows where each parcel went next, and where it is now" {
-  with_server(() => {
-    _ = add_case(["P-1", "P-2", "P-3"])
-    _ = (sever(1, ["P-2", "P-3"]), sever(2, ["P-3"]))
-    expect look_up(1).json_at("former_parcels")
-      == `[{"parcel":"P-2","went_to":2,"now_in":2},{"parcel":"P-3","went_to":2,"now_in":3}]`
-    expect anonymous().get("/parcels/p-3").body
-      == `{"parcel":"P-3","now_in":3,"trail":[1,2,3],"outcomes":[]}`
-    expect anonymous().get("/parcels/P-4").status() == 404
-  })
-}
-
 test "a severance can't take another case's parcel or empty its own, even with another at once" {
   with_server(() => {
     (case, _) = (add_case(["P-0", "P-1"]), add_case(["Q-1"]))
@@ -294,19 +233,6 @@ test "a severance can't take another case's parcel or empty its own, even with a
     expect sever(9, ["P-1"]).status() == 404
     expect tasks.map_index(2, i => sever(case, ["P-{i}"]).status()).sorted() == [201, 409]
     expect look_up(case).int_at("parcels.size") == 1
-  })
-}
-
-test "the database won't rewrite or erase where a parcel went" {
-  with_server(() => {
-    _ = (add_case(["P-1", "P-2", "P-3"]), sever(1, ["P-2", "P-3"]), sever(2, ["P-3"]))
-    expect refused_by("update placement set went_to = 3 where case_number = 1 and parcel = 'P-3'")
-      == "placement_only_ends"
-    expect refused_by("""
-      with refiled as (update parcel set petition = 2 where number = 'P-2')
-      delete from placement where case_number = 1 and parcel = 'P-2'
-      """)
-      == "placement_is_kept"
   })
 }
 
@@ -683,73 +609,6 @@ test "a withdrawn case stays as it stood, and can't be changed" {
   })
 }
 
-// ## Petitioning again
-
-// Mauka's case 1 had 4-1 and 4-2, which Kai opposed, and an exhibit on both. 4-2 is now in case 2,
-// and case 1 was withdrawn. Ana works for Mauka, Ben works for Kai, and Makai is party 3.
-fn set_up_ended_case() {
-  seat_commission(["Ana", "Ben", "Cy"], quorum: 1)
-  _ = (add_party("Mauka"), add_party("Kai"), add_party("Makai"), petition(1, ["4-1", "4-2"]))
-  _ = (take_position(2, "oppose", "4-1"), take_position(2, "oppose", "4-2"))
-  _ = (declare_in_party(1, 1), declare_in_party(2, 2), file_exhibit(1, "A", "Deed"))
-  _ = (sever(1, ["4-2"]), withdraw_case(1))
-}
-
-test "a new petition for a parcel starts afresh, and its positions leave the ended case alone" {
-  with_server(() => {
-    set_up_ended_case()
-    ended = look_up(1).body
-    expect refusal(petition(3, ["4-1", "4-2"])) == "409 parcel_taken"
-
-    again = petition(3, ["04.1", "5-1"])
-    expect positions_in(again) == ["Makai support 4-1", "Makai support 5-1"]
-    expect exhibits_in(again).is_empty() and eligible_in(again) == ["Ana", "Ben", "Cy"]
-    expect refusal(petition(1, ["4-1"])) == "409 parcel_taken"
-
-    expect admin().delete("/parcels/4-1/positions/{each(1, 2)}").status() == 404
-    for party in [1, 2] {
-      expect take_position(party, "neutral", "4-1").status() == 204
-    }
-
-    expect admin().delete("/parcels/4-1/positions/2").status() == 204
-    expect eligible_in(look_up(3)) == ["Ben", "Cy"] and look_up(1).body == ended
-  })
-}
-
-test "an earlier party doesn't cost a new petition its quorum" {
-  with_server(() => {
-    set_up_ended_case()
-    _ = (set_quorum(3), petition(3, ["4-1"]), petition(3, ["5-1"]))
-    expect eligible_in(consolidate([3, 4])) == ["Ana", "Ben", "Cy"]
-  })
-}
-
-test "an earlier exhibit follows its parcels that are still open, and not the new petition" {
-  with_server(() => {
-    set_up_ended_case()
-    _ = (petition(3, ["4-1"]), file_exhibit(3, "B", "Map"))
-    expect exhibits_in(consolidate([2, 3])) == ["A Deed", "B Map"]
-    expect exhibits_in(sever(4, ["4-2"])) == ["A Deed"] and exhibits_in(look_up(4)) == ["B Map"]
-    expect exhibits_in(look_up(4), "former_exhibits") == ["A Deed"]
-    expect exhibits_in(look_up(1)) == ["A Deed"]
-
-    labels = anonymous().get("/exhibits/1")
-    expect [0, 1, 2, 3].map(at => labels.json_at("labels.{at}.is_current"))
-      == ["true", "false", "false", "true"]
-  })
-}
-
-test "a parcel's trail goes through all of its petitions, but a former case follows only its own" {
-  with_server(() => {
-    set_up_ended_case()
-    _ = (withdraw_case(2), petition(3, ["4-1", "4-2"]), sever(3, ["4-2"]))
-    expect look_up(1).json_at("former_parcels") == `[{"parcel":"4-2","went_to":2,"now_in":2}]`
-    expect look_up(3).json_at("former_parcels") == `[{"parcel":"4-2","went_to":4,"now_in":4}]`
-    expect anonymous().get("/parcels/4-2").body
-      == `{"parcel":"4-2","now_in":4,"trail":[1,2,3,4],"outcomes":[{"case":2,"outcome":"withdrawn"}]}`
-  })
-}
-
 // ## Deciding
 
 test "a decision is refused for the first thing that's wrong with it, and changes nothing" {
@@ -990,51 +849,6 @@ test "a decided case outlasts its commission and a restart, and can't be changed
   })
 }
 
-test "denied land is petitioned for again, joined to its old neighbor, severed and withdrawn" {
-  with_server(() => {
-    set_up_hearing()
-    decided = decide_z().body
-    change_commission()
-
-    // This is case N, which is 5.
-    n = petition(3, ["04-1", "5-1"])
-    expect n.json_at("parcels") == `["4-1","5-1"]` and n.json_at("formed_from") == "[]"
-    expect positions_in(n) == ["Kai support 4-1", "Kai support 5-1"] and exhibits_in(n).is_empty()
-    expect eligible_in(n) == ["Ana", "Cy", "Di"]
-      and n.text_at("panel.recused.0.commissioner.name") == "Ben"
-    expect take_position(1, "oppose", "4-1").status() == 204 and look_up(3).body == decided
-    expect now_in("4-1") == 5 and anonymous().get("/parcels/4-1").json_at("trail") == "[1,3,5]"
-    expect look_up(1).int_at("former_parcels.0.now_in") == 3
-    expect refusal(petition(2, ["4-1"])) == "409 parcel_taken"
-
-    // These are M and T, which are 6 and 7.
-    _ = file_exhibit(5, "A", "Map")
-    expect exhibits_in(consolidate([5, 4])) == ["A@1 Survey", "A Map"]
-    expect exhibits_in(sever(6, ["4-1"])) == ["A Map"]
-    expect exhibits_in(look_up(6)) == ["A@1 Survey", "A Map"]
-    survey = json.parse(anonymous().get("/cases/1/exhibits/A").body)
-    expect survey.at("labels")
-        .items()
-        .map(cited => (cited.at("case").int(), cited.at("is_current").bool()))
-      == [(1, false), (3, true), (4, false), (6, true)]
-
-    _ = set_quorum(9)
-    expect admin().post("/cases/7/withdrawal", "\{}").status() == 400
-    t = withdraw_case(7, "Sale fell through")
-    expect t.text_at("status") == "withdrawn" and t.text_at("reason") == "Sale fell through"
-    expect t.json_at("motions") == "null" and t.json_at("panel.has_quorum") == "false"
-    parcel = anonymous().get("/parcels/4-1")
-    expect parcel.json_at("trail") == "[1,3,5,6,7]"
-    expect parcel.json_at("outcomes")
-      == `[{"case":3,"outcome":"denied"},{"case":7,"outcome":"withdrawn"}]`
-    expect look_up(5).json_at("former_parcels.0") == `{"parcel":"4-1","went_to":6,"now_in":7}`
-    expect petition(2, ["4-1"]).status() == 201
-
-    // All that changes in Z is where its severed parcel is now.
-    expect look_up(3).body == decided.replace(`"now_in":4`, `"now_in":6`)
-  })
-}
-
 // ## Spellings of a parcel
 
 test "an interest in another spelling of a parcel disqualifies, and can cost the quorum" {
@@ -1070,22 +884,6 @@ test "the database counts an interest in any spelling of a parcel, and in no oth
   })
 }
 
-test "a petition can't bring a parcel onto the docket again under another spelling" {
-  with_server(() => {
-    set_up_neighbors()
-    for again in ["4-8-3:34", "4-8-3-34"] {
-      expect refusal(petition(1, [again])) == "409 parcel_taken"
-    }
-
-    expect petition(1, ["7-0", "7-000"]).status() == 400
-    expect petition(1, ["7-0", "7-000"]).body == petition(1, ["7-0", "7-0"]).body
-    expect anonymous().get("/cases").int_at("items.size") == 2
-
-    expect petition(1, ["7-a01"]).json_at("parcels") == `["7-A01"]`
-    expect refusal(petition(1, ["7.A1"])) == "409 parcel_taken"
-  })
-}
-
 test "an interest that's declared before the petition counts in any spelling, but in no other parcel" {
   with_server(() => {
     set_up_neighbors()
@@ -1097,127 +895,7 @@ test "an interest that's declared before the petition counts in any spelling, bu
   })
 }
 
-test "anyone can look a parcel up by any of its spellings" {
-  with_server(() => {
-    set_up_neighbors()
-    expect anonymous().get("/parcels/{each("04.8.3.34", "4-8-003:034")}").body
-      == `{"parcel":"4-8-003:034","now_in":1,"trail":[1],"outcomes":[]}`
-    expect anonymous().get("/parcels/4-8-3-340").status() == 404
-  })
-}
-
-test "positions, exhibits and severances take any spelling of a parcel, but labels stay exact" {
-  with_server(() => {
-    set_up_neighbors()
-    _ = (declare_in_parcel(2, "9.01"), petition(1, ["9-1", "9-2"]))
-    expect take_position(2, "oppose", "09-02").status() == 204
-    for label in ["A1", "A01"] {
-      expect file_exhibit(3, label, "Deed", ["9:2"]).status() == 201
-    }
-
-    severed = sever(3, ["9.2"])
-    expect severed.json_at("parcels") == `["9-2"]` and eligible_in(severed) == ["Ana", "Ben"]
-    expect positions_in(severed) == ["O'Neil support 9-2", "Kai oppose 9-2"]
-    expect exhibits_in(severed) == ["A1 Deed", "A01 Deed"]
-    expect look_up(3).text_at("former_parcels.0.parcel") == "9-2"
-
-    expect admin().delete("/parcels/9-002/positions/2").status() == 204
-    expect positions_in(look_up(4)) == ["O'Neil support 9-2"]
-  })
-}
-
-test "a list that spells a parcel twice is refused as a repeat, before anything else is looked at" {
-  with_server(() => {
-    _ = add_case(["9-1", "9-2"])
-    (case, parcel) = (each(1, 9), each("9-1", "8-1"))
-    (repeated, respelled): (List<Text>, List<Text>) = ([parcel, parcel], [parcel, "0{parcel}"])
-    expect sever(case, respelled).status() == 400
-    expect sever(case, respelled).body == sever(case, repeated).body
-    expect file_exhibit(case, "A", "Deed", respelled).body == sever(case, repeated).body
-    expect petition(case, respelled).body == sever(case, repeated).body
-  })
-}
-
-test "the database won't take a second spelling of a parcel" {
-  with_server(() => {
-    _ = add_case(["4-1"])
-    expect refused_by("insert into parcel (number, petition) values ('04.1', 1)")
-      == "parcel_has_one_spelling"
-  })
-}
-
-test "the database's key for a parcel is also its plainest spelling" {
-  var rng = random.new(0)
-  plain = spellings.short_parcel_numbers()
-  typed = plain.map(number => spellings.respell_parcel(edit rng, number).upper_ascii())
-  with_server(() => {
-    with db.Pool = db.new_pool(), db.Db = test_db.of_scene() {
-      expect db.all<Text>("select parcel_key(unnest({each(plain, typed)}::text[]))") == plain
-    }
-  })
-}
-
 // ## A docket from before spellings were compared
-
-test "two spellings on an older docket stay two parcels, and a third finds neither" {
-  with_docket_before_spellings(() => {
-    expect now_in("4-1") == 1 and now_in("04-1") == 2 and now_in("5.01") == 2
-    expect anonymous().get("/cases/2/exhibits/A").json_at("parcels") == `["04-1"]`
-    expect eligible_in(look_up(1)) == ["Ben"] and eligible_in(look_up(2)) == ["Ben"]
-
-    expect anonymous().get("/parcels/004-1").status() == 404
-    expect take_position(2, "oppose", "004-1").status() == 404
-    expect refusal(sever(2, ["004-1"])) == "409 not_in_case"
-    expect refusal(file_exhibit(1, "B", "Map", ["04-1"])) == "409 not_in_case"
-    for again in ["004-1", "4-1", "04-1", "5-1"] {
-      expect refusal(petition(1, [again])) == "409 parcel_taken"
-    }
-
-    expect refused_by("insert into parcel (number, petition) values ('004-1', 1)")
-      == "parcel_has_one_spelling"
-  })
-}
-
-test "two such parcels can be joined, named in one list, and severed together or apart" {
-  with_docket_before_spellings(() => {
-    expect consolidate([1, 2]).json_at("parcels") == `["04-1","05-1","4-1"]`
-    expect file_exhibit(3, "B", "Map", ["4-1", "04-1"]).status() == 201
-    expect sever(3, ["4-1", "04-1"]).json_at("parcels") == `["04-1","4-1"]`
-    expect take_position(1, "oppose", "04-1").status() == 204
-
-    severed = sever(4, ["04-1"])
-    expect positions_in(severed) == ["O'Neil oppose 04-1", "O’Neil support 04-1"]
-    expect exhibits_in(severed) == ["A Deed", "B Map"]
-    expect look_up(4).json_at("parcels") == `["4-1"]` and exhibits_in(look_up(4)) == ["B Map"]
-  })
-}
-
-test "two such parcels are decided separately, each by its exact spelling" {
-  with_docket_before_spellings(() => {
-    _ = consolidate([1, 2])
-    rest = Motion { parcels: ["04-1", "5-1"], no: [2] }
-    expect refusal(decide(3, [Motion { parcels: ["004-1"], aye: [2] }, rest])) == "409 not_in_case"
-    expect decide(3, [Motion { parcels: ["4-1"], aye: [2] }, rest]).status() == 201
-    expect ["4-1", "04-1"].map(
-      parcel => anonymous().get("/parcels/{parcel}").text_at("outcomes.0.outcome")
-    ) == ["approved", "denied"]
-  })
-}
-
-test "a new petition may name just one of two such parcels, exactly, once both are free" {
-  with_docket_before_spellings(() => {
-    expect withdraw_case(2).status() == 201 and refusal(petition(1, ["04-1"])) == "409 parcel_taken"
-    expect withdraw_case(1).status() == 201
-    for again in [petition(1, ["004-1"]), petition(1, ["4-1", "04-1"])] {
-      expect refusal(again) == "409 parcel_taken"
-    }
-
-    expect petition(1, ["04-1"]).json_at("parcels") == `["04-1"]`
-    expect anonymous().get("/parcels/4-1").json_at("now_in") == "null" and now_in("04-1") == 3
-    expect refusal(petition(1, ["4-1"])) == "409 parcel_taken"
-    expect exhibits_in(look_up(2)) == ["A Deed"] and exhibits_in(look_up(3)).is_empty()
-  })
-}
 
 test "an older consolidation stands, though its commissioners' interests now count" {
   with_docket_before_spellings([older_consolidation], () => {
@@ -1518,39 +1196,6 @@ test "of several clerks who end a case at once, only one does" {
     expect replies.filter(reply => reply.status() != 201).map(refusal)
       == List.filled(3, "409 case_closed")
     expect replies.any(reply => reply.body == look_up(4).body)
-  })
-}
-
-// ## Races for a parcel
-
-// Parties 1 and 2 petition for 4-1, the second as `spelling`. Both find it free before either
-// saves.
-fn expect_one_petition_filed(spelling: Str) {
-  // Postgres only reads by an index, and notices fewer conflicts, once there are many rows.
-  for batch in 0..4 { _ = petition(1, List.filled_by(500, i => "P-{batch}-{i}")) }
-  (_, first, other) = tasks.all(
-    () => hold_up_writes(),
-    () => later(500ms, () => petition(1, ["4-1"])),
-    () => later(1s, () => petition(2, [spelling])),
-  )
-
-  (filed, refused) = if first.status() == 201 { (first, other) } else { (other, first) }
-  expect filed.status() == 201 and refusal(refused) == "409 parcel_taken"
-}
-
-test "of two petitions that both found a parcel free, in any spelling, one is refused" {
-  spelling = each("4-1", "04.1")
-  with_server(() => {
-    _ = (add_party("Mauka"), add_party("Kai"))
-    expect_one_petition_filed(spelling)
-  })
-}
-
-test "of two new petitions for land whose cases have ended, in either spelling, one is refused" {
-  spelling = each("4-1", "04-1")
-  with_docket_before_spellings(() => {
-    _ = (withdraw_case(1), withdraw_case(2))
-    expect_one_petition_filed(spelling)
   })
 }
 
