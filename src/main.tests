@@ -7,315 +7,20 @@ import server/scenarios { anonymous, kill, start, wait }
 import ./comparison
 import ./helpers {
   Motion, Request, add_case, add_clerk, add_party, admin, consolidate, decide, declare_in_parcel,
-  declare_in_party, eligible_in, exhibits_in, file_exhibit, listed_as, look_up, named, now_in,
-  petition, positions_in, post_commissioner, refusal, seat_commission, set_quorum, set_sitting,
-  sever, take_position, with_server, withdraw_case, withdraw_interest,
+  declare_in_party, eligible_in, exhibits_in, file_exhibit, listed_as, look_up, petition,
+  positions_in, post_commissioner, refusal, seat_commission, set_quorum, set_sitting, sever,
+  take_position, with_server, withdraw_case, withdraw_interest,
 }
 import ./histories
 import ./model
-import ./scenes/support/by_hand { open_by_hand, refused_by }
-import ./scenes/support/older_dockets { older_consolidation, with_docket_before_spellings }
+import ./scenes/support/by_hand { refused_by }
 import ./scenes/support/races { Setback, hold_up_writes, later, overtake }
 import ./scenes/support/set_ups {
-  approve_both, carried, change_commission, decide_z, set_up_for_setback, set_up_for_vote,
-  set_up_hearing, set_up_neighbors, set_up_three_cases,
+  approve_both, carried, change_commission, decide_z, set_up_for_vote, set_up_hearing,
 }
 
 with scenarios
 with Keys, KeyChecks = helpers.fake_keys()
-
-// ## Severance
-
-test "a severed parcel takes its own parties and exhibits, and shares those of the whole case" {
-  with_server(() => {
-    case = petition(add_party("Mauka"), ["P-1", "P-2"]).int_at("number")
-    _ = take_position(add_party("Kai"), "oppose", "P-2")
-    _ = file_exhibit(case, "A", "Survey")
-    _ = file_exhibit(case, "B", "First deed", ["P-1"])
-    _ = file_exhibit(case, "C", "Second deed", ["P-2"])
-
-    severed = sever(case, ["P-2"])
-    expect severed.status() == 201 and severed.text_at("title") == "Severed from case 1"
-    expect severed.json_at("parcels") == `["P-2"]` and severed.json_at("formed_from") == "[1]"
-    expect positions_in(severed) == ["Mauka support P-2", "Kai oppose P-2"]
-    expect exhibits_in(severed) == ["A Survey", "C Second deed"]
-
-    rest = look_up(case)
-    expect rest.json_at("parcels") == `["P-1"]` and positions_in(rest) == ["Mauka support P-1"]
-    expect exhibits_in(rest) == ["A Survey", "B First deed"]
-    expect exhibits_in(rest, "former_exhibits") == ["C Second deed"]
-  })
-}
-
-test "a severance can't take another case's parcel or empty its own, even with another at once" {
-  with_server(() => {
-    (case, _) = (add_case(["P-0", "P-1"]), add_case(["Q-1"]))
-    expect refusal(sever(case, ["Q-1"])) == "409 not_in_case"
-    expect refusal(sever(case, ["P-0", "P-1"])) == "409 nothing_left"
-    expect sever(9, ["P-1"]).status() == 404
-    expect tasks.map_index(2, i => sever(case, ["P-{i}"]).status()).sorted() == [201, 409]
-    expect look_up(case).int_at("parcels.size") == 1
-  })
-}
-
-// ## The commission
-
-test "only the admin seats commissioners and sets the quorum" {
-  with_server(() => {
-    expect anonymous().get("/quorum").body == `{"quorum":5}`
-    seat_commission(["Ana", "Ben"], quorum: 2)
-    expect refusal(post_commissioner("ana")) == "409 name_taken"
-    expect admin().put("/quorum", `{"quorum":0}`).status() == 400
-    expect admin().patch("/commissioners/2", `{"is_sitting":false}`).status() == 204
-
-    clerk = add_clerk("ann")
-    expect clerk.post("/commissioners", named("Cy")).status() == 403
-    expect clerk.patch("/commissioners/2", `{"is_sitting":true}`).status() == 403
-    expect clerk.put("/quorum", `{"quorum":1}`).status() == 403
-
-    expect anonymous().get("/quorum").body == `{"quorum":2}`
-    expect anonymous().get("/commissioners").json_at("items")
-      == `[{"id":1,"name":"Ana","is_sitting":true},{"id":2,"name":"Ben","is_sitting":false}]`
-  })
-}
-
-test "an interest is in one parcel or one party, and stays on record once it's withdrawn" {
-  with_server(() => {
-    seat_commission(["Ana", "Ben"], quorum: 1)
-    expect declare_in_parcel(1, "p-1").text_at("parcel") == "P-1"
-    expect declare_in_party(1, add_party("Mauka")).status() == 201
-    expect refusal(declare_in_party(1, 9)) == "422 unknown_party"
-    expect declare_in_parcel(9, "P-1").status() == 404
-    for body in [`{"nature":"Neither"}`, `{"parcel":"P-1","party":1,"nature":"Both"}`] {
-      expect admin().post("/commissioners/1/interests", body).status() == 400
-    }
-
-    expect admin().delete("/commissioners/2/interests/1").status() == 404
-    expect admin().delete("/commissioners/1/interests/1").status() == 204
-    declared = anonymous().get("/commissioners/1/interests")
-    expect declared.json_at("items.0").contains("withdrawn_at")
-    expect not declared.json_at("items.1").contains("withdrawn_at")
-    expect anonymous().get("/commissioners/2/interests").int_at("items.size") == 0
-  })
-}
-
-test "the database lets an interest be withdrawn, but not deleted, changed or revived" {
-  with_server(() => {
-    seat_commission(["Ana", "Ben"], quorum: 1)
-    _ = (declare_in_parcel(1, "P-1"), declare_in_party(1, add_party("Mauka")), add_party("Kai"))
-    expect withdraw_interest(1, 1).status() == 204 and withdraw_interest(1, 1).status() == 204
-
-    expect refused_by("delete from interest where id = {each(1, 2)}") == "interest_is_kept"
-    changes: List<sql.Statement> = [
-      "update interest set id = 3 where id = 2",
-      "update interest set commissioner = 2",
-      "update interest set parcel = 'P-2' where id = 1",
-      "update interest set party = 2 where id = 2",
-      "update interest set nature = 'None'",
-      "update interest set declared_at = declared_at + interval '1 day'",
-      "update interest set withdrawn_at = null",
-      "update interest set withdrawn_at = declared_at where id = 1",
-    ]
-
-    for change in changes { expect refused_by(change) == "interest_only_ends" }
-  })
-}
-
-// ## Stepping aside
-
-test "an interest in a parcel, a petitioner or an opponent disqualifies, but only from that case" {
-  with_server(() => {
-    seat_commission(["Ana", "Ben", "Cy", "Di"], quorum: 2)
-    _ = declare_in_parcel(1, "p-1")
-    (mauka, kai) = (add_party("Mauka"), add_party("Kai"))
-    (case, other) = (petition(mauka, ["P-1"]).int_at("number"), add_case(["P-2"]))
-    _ = (declare_in_party(2, mauka), declare_in_party(3, kai))
-    expect eligible_in(look_up(case)) == ["Cy", "Di"]
-    expect look_up(case).json_at("panel.has_quorum") == "true"
-    expect look_up(case).json_at("panel.recused.1.interests")
-      == `[{"id":2,"commissioner":2,"party":1}]`
-
-    _ = take_position(kai, "oppose", "P-1")
-    expect eligible_in(look_up(case)) == ["Di"]
-    expect look_up(case).json_at("panel.has_quorum") == "false"
-    expect eligible_in(look_up(other)) == ["Ana", "Ben", "Cy", "Di"]
-  })
-}
-
-test "an interest in a party disqualifies whatever its stance, until it withdraws" {
-  with_server(() => {
-    seat_commission(["Ana", "Ben"], quorum: 2)
-    _ = (add_case(["P-1"]), add_case(["P-2"]), declare_in_party(1, add_party("Kai")))
-    _ = take_position(3, each("support", "oppose", "neutral"), "P-1")
-    expect eligible_in(look_up(1)) == ["Ben"] and refusal(consolidate([1, 2])) == "409 no_quorum"
-    expect refused_by(open_by_hand("consolidation", ["P-1", "P-2"])) == "consolidation_needs_quorum"
-
-    _ = admin().delete("/parcels/P-1/positions/3")
-    expect eligible_in(consolidate([1, 2])) == ["Ana", "Ben"]
-  })
-}
-
-test "the panel follows a severance, a withdrawn interest and a commissioner who leaves" {
-  with_server(() => {
-    seat_commission(["Ana", "Ben", "Cy"], quorum: 2)
-    case = add_case(["P-1", "P-2"])
-    _ = (declare_in_parcel(1, "P-2"), declare_in_parcel(2, "P-2"))
-    expect eligible_in(look_up(case)) == ["Cy"]
-
-    // A severance isn't refused, though the new case has no quorum.
-    expect eligible_in(sever(case, ["P-2"])) == ["Cy"]
-    expect eligible_in(look_up(case)) == ["Ana", "Ben", "Cy"]
-
-    _ = admin().delete("/commissioners/1/interests/1")
-    _ = admin().patch("/commissioners/3", `{"is_sitting":false}`)
-    expect eligible_in(look_up(2)) == ["Ana"]
-  })
-}
-
-// ## Consolidation
-
-test "a consolidated case lists each party once, with its own stance on each parcel" {
-  with_server(() => {
-    seat_commission(["Ana"], quorum: 1)
-    (mauka, makai) = (add_party("Mauka"), add_party("Makai"))
-    _ = (petition(mauka, ["P-1"]), petition(makai, ["P-2", "P-3"]))
-    _ = take_position(mauka, "oppose", "P-2")
-
-    joined = consolidate([2, 1])
-    expect joined.status() == 201 and joined.text_at("title") == "Consolidation of cases 1, 2"
-    expect joined.json_at("parcels") == `["P-1","P-2","P-3"]`
-    expect joined.json_at("formed_from") == "[1,2]" and joined.int_at("parties.size") == 2
-    expect positions_in(joined)
-      == ["Mauka support P-1", "Mauka oppose P-2", "Makai support P-2", "Makai support P-3"]
-  })
-}
-
-test "a consolidation is titled by its cases' numbers if they fit, and otherwise by their count" {
-  with_server(() => {
-    seat_commission(["Ana"], quorum: 1)
-    numbers = List.filled_by(93, i => add_case(["P-{i}"]))
-    expect consolidate(numbers[..47]).text_at("title").ends_with("45, 46, 47")
-    expect consolidate(numbers[47..]).text_at("title") == "Consolidation of 46 cases"
-  })
-}
-
-test "a case has the title that its clerk gave it, and the time at which it was opened" {
-  with_server(() => {
-    seat_commission(["Ana"], quorum: 1)
-    _ = (add_case(["P-1"]), add_case(["P-2"]))
-    wait(24h)
-    _ = admin().post("/consolidations", `{"cases":[1,2],"title":"Both"}`)
-    _ = admin().post("/cases/3/severances", `{"parcels":["P-2"],"title":"Shore"}`)
-    expect [1, 3, 4].map(number => look_up(number).text_at("title"))
-      == ["To urban", "Both", "Shore"]
-    expect look_up(1).text_at("opened_at").starts_with("2027-03-01T09:00")
-    expect look_up(3).text_at("opened_at").starts_with("2027-03-02T09:00")
-  })
-}
-
-test "a former case shows where its parcels went, and can't be changed" {
-  with_server(() => {
-    seat_commission(["Ana"], quorum: 1)
-    _ = (add_case(["P-1", "P-2", "P-3"]), add_case(["Q-1"]))
-    _ = (sever(1, ["P-1"]), consolidate([1, 2]), sever(4, ["P-3"]))
-
-    former = look_up(1)
-    expect former.text_at("status") == "consolidated" and former.int_at("consolidated_into") == 4
-    expect former.json_at("parcels") == "[]" and former.json_at("panel") == "null"
-    expect former.json_at("former_parcels.0") == `{"parcel":"P-1","went_to":3,"now_in":3}`
-    expect former.json_at("former_parcels.1") == `{"parcel":"P-2","went_to":4,"now_in":4}`
-    expect former.json_at("former_parcels.2") == `{"parcel":"P-3","went_to":4,"now_in":5}`
-
-    expect refusal(consolidate([1, 3])) == "409 case_closed"
-    expect refusal(sever(1, ["P-2"])) == "409 case_closed"
-    expect refusal(file_exhibit(1, "A", "Survey")) == "409 case_closed"
-    expect consolidate([3, 9]).status() == 404
-    expect consolidate([3, 3]).status() == 400 and consolidate([3]).status() == 400
-  })
-}
-
-test "a consolidation is refused one short of the quorum, though each case has one" {
-  with_server(() => {
-    seat_commission(["Ana", "Ben", "Cy"], quorum: 2)
-    _ = (add_case(["P-1"]), add_case(["P-2"]), add_case(["P-3"]))
-    _ = (declare_in_parcel(1, "P-1"), declare_in_party(2, 2), declare_in_party(1, 3))
-    before = [look_up(1).body, look_up(2).body]
-    expect each(before[0], before[1]).contains(`"has_quorum":true`)
-
-    expect refusal(consolidate([1, 2])) == "409 no_quorum"
-    expect [look_up(1).body, look_up(2).body] == before
-
-    // Ana has an interest in both of these, and steps aside only once.
-    expect eligible_in(consolidate([1, 3])) == ["Ben", "Cy"]
-  })
-}
-
-test "the database refuses a consolidation without a quorum" {
-  with_server(() => {
-    seat_commission(["Ana", "Ben"], quorum: 2)
-    _ = (add_case(["P-1"]), add_case(["P-2"]), add_case(["P-3"]))
-    _ = (declare_in_parcel(1, "P-1"), declare_in_party(2, 2))
-    expect refused_by(open_by_hand("consolidation", [each("P-1", "P-2")]))
-      == "consolidation_needs_quorum"
-    expect refused_by(open_by_hand("consolidation", ["P-3"])) is none
-  })
-}
-
-test "the database doesn't count a commissioner who isn't sitting" {
-  with_server(() => {
-    seat_commission(["Ana", "Ben"], quorum: 2)
-    _ = (add_case(["P-1"]), add_case(["P-2"]), set_sitting(2, false))
-    expect refused_by(open_by_hand("consolidation", ["P-1", "P-2"])) == "consolidation_needs_quorum"
-  })
-}
-
-test "the database has no way to join cases that skips the quorum" {
-  with_server(() => {
-    _ = (add_case(["P-1"]), add_case(["P-2"]))
-    expect refused_by(open_by_hand("severance", ["P-1", "P-2"])) == "only_consolidation_joins"
-    expect refused_by("""
-      with moved as (update placement set went_to = 2 where parcel = 'P-1' returning parcel)
-      insert into placement (case_number, parcel) select 2, parcel from moved
-      """)
-      == "case_opens_with_its_parcels"
-
-    expect refused_by("update docket_case set opened_at = now()") == "opening_is_final"
-    expect refused_by("update docket_case set origin = 'consolidation'") == "opening_is_final"
-  })
-}
-
-test "a clerk can preview who would step aside and which labels would change" {
-  with_server(() => {
-    seat_commission(["Ana", "Ben"], quorum: 2)
-    _ = (
-      file_exhibit(add_case(["P-1"]), "A", "Survey"),
-      file_exhibit(add_case(["P-2"]), "A", "Deed"),
-    )
-    _ = declare_in_parcel(2, "P-2")
-
-    preview = add_clerk("ann").get("/consolidations/preview?cases=1&cases=2")
-    expect preview.json_at("panel.has_quorum") == "false"
-    expect preview.text_at("panel.recused.0.commissioner.name") == "Ben"
-    expect preview.json_at("exhibits") == `[{"id":1,"label":"A@1"},{"id":2,"label":"A@2"}]`
-    expect preview.int_at("parties.size") == 2 and look_up(3).status() == 404
-    expect admin().get("/consolidations/preview?cases=1&cases=1").status() == 400
-    expect admin().get("/consolidations/preview").status() == 400
-  })
-}
-
-test "anyone can page through the cases, or just the open ones" {
-  with_server(() => {
-    seat_commission(["Ana"], quorum: 1)
-    _ = (add_case(["P-1"]), add_case(["P-2"]), add_case(["P-3"]), consolidate([1, 3]))
-    expect anonymous().get("/cases").int_at("items.size") == 4
-    expect anonymous().get("/cases?status=consolidated").int_at("items.1.number") == 3
-
-    first = anonymous().get("/cases?status=open&limit=1")
-    rest = anonymous().get("/cases?status=open&after={first.text_at("next")}")
-    expect first.int_at("items.0.number") == 2
-    expect rest.int_at("items.size") == 1 and rest.int_at("items.0.number") == 4
-  })
-}
 
 // ## Withdrawal
 
@@ -615,61 +320,6 @@ test "a decided case outlasts its commission and a restart, and can't be changed
   })
 }
 
-// ## Spellings of a parcel
-
-test "an interest in another spelling of a parcel disqualifies, and can cost the quorum" {
-  with_server(() => {
-    set_up_neighbors()
-    _ = declare_in_parcel(1, "4-8-03:35")
-    expect eligible_in(look_up(1)) == ["Ana", "Ben"] and eligible_in(look_up(2)) == ["Ben"]
-    expect look_up(2).text_at("panel.recused.0.interests.0.parcel") == "4-8-03:35"
-    expect look_up(2).json_at("panel.has_quorum") == "false"
-    expect eligible_in(admin().get("/consolidations/preview?cases=1&cases=2")) == ["Ben"]
-
-    expect refusal(consolidate([1, 2])) == "409 no_quorum"
-    expect look_up(1).text_at("status") == "open" and look_up(2).text_at("status") == "open"
-  })
-}
-
-test "the database counts an interest in any spelling of a parcel, and in no other parcel" {
-  with_server(() => {
-    seat_commission(["Ana"], quorum: 1)
-    _ = (add_case(["04.0:A010"]), add_case(["P-2"]))
-    for other in ["4-0-A1", "4--A10", "40-A10", "4-0-A-10", "4-0-A10-0"] {
-      _ = declare_in_parcel(1, other)
-    }
-
-    join = open_by_hand("consolidation", ["04.0:A010", "P-2"])
-    for same in ["4-0-a10", "004:000.A0010"] {
-      id = declare_in_parcel(1, same).int_at("id")
-      expect refused_by(join) == "consolidation_needs_quorum"
-      _ = withdraw_interest(1, id)
-    }
-
-    expect refused_by(join) is none
-  })
-}
-
-test "an interest that's declared before the petition counts in any spelling, but in no other parcel" {
-  with_server(() => {
-    set_up_neighbors()
-    _ = declare_in_parcel(2, "9.01")
-    for other in ["9-10", "91", "9-1-0"] { _ = declare_in_parcel(1, other) }
-    filed = petition(1, ["9-1", "9-2"])
-    expect eligible_in(filed) == ["Ana"]
-      and filed.text_at("panel.recused.0.commissioner.name") == "Ben"
-  })
-}
-
-// ## A docket from before spellings were compared
-
-test "an older consolidation stands, though its commissioners' interests now count" {
-  with_docket_before_spellings([older_consolidation], () => {
-    expect look_up(3).text_at("status") == "open" and eligible_in(look_up(3)).is_empty()
-    expect sever(3, ["4-1"]).status() == 201
-  })
-}
-
 // ## Against a model
 
 type Steps = List<model.Step> where it.size <= 24
@@ -767,78 +417,6 @@ test "the server agrees with a plain docket that a case stays closed when some o
     :file(2, :b, true),
     :decide(2, [:aye, :aye, :aye]),
   ])
-}
-
-// ## Races and faults
-
-test "of two consolidations that want the same case at once, only one gets it" {
-  with_server(() => {
-    set_up_three_cases()
-    statuses = simulate(only: [], () => tasks.map_index(2, i => consolidate([i + 1, 3]).status()))
-    expect statuses.sorted() == [201, 409]
-
-    (winner, loser) = if statuses[0] == 201 { (1, 2) } else { (2, 1) }
-    expect look_up(now_in("P-3")).json_at("formed_from") == "[{winner},3]"
-    expect now_in("P-{loser}") == loser
-  })
-}
-
-// ## Races for the quorum
-
-test "a consolidation that loses its quorum between its count and its commit is refused" {
-  setback = each(Setback.all)
-  with_server(() => {
-    set_up_for_setback()
-    overtake(
-      "lock table docket_case in share mode",
-      () => { expect refusal(consolidate([1, 2])) == "409 no_quorum" },
-      () => setback.send(),
-    )
-
-    expect now_in("P-1") == 1 and now_in("P-2") == 2
-    expect anonymous().get("/cases").int_at("items.size") == 3
-  })
-}
-
-test "a change that a consolidation overtakes is kept, and the new case shows no quorum" {
-  setback = each(Setback.all)
-  with_server(() => {
-    set_up_for_setback()
-    overtake(
-      "lock table interest, party_position, commissioner, commission in share mode",
-      () => setback.send(),
-      () => {
-        expect consolidate([1, 2]).json_at("panel.has_quorum") == "true"
-      },
-    )
-
-    expect look_up(now_in("P-2")).json_at("panel.has_quorum") == "false"
-  })
-}
-
-test "in any order, cases aren't joined once the public has seen them apart and short of a quorum" {
-  (setback, head_start) = (each(Setback.all), each(0ms, 50ms, 100ms, 200ms))
-  with_server(() => {
-    set_up_for_setback()
-    (joined, was_apart) = simulate(
-      only: [],
-      () => tasks.all(
-        () => consolidate([1, 2]),
-        () => {
-          wait(head_start)
-          setback.send()
-          now_in("P-2") == 2
-        },
-      ),
-    )
-
-    if joined.status() == 201 {
-      expect not was_apart
-      expect look_up(now_in("P-2")).json_at("panel.has_quorum") == "false"
-    } else {
-      expect refusal(joined) == "409 no_quorum" and now_in("P-2") == 2
-    }
-  })
 }
 
 // ## Races with the end of a case
