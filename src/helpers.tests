@@ -10,8 +10,8 @@ import ./main
 const admin_token: Str = "the admin's token for tests"
 
 // The test database accepts any client, so its password is empty.
-pub fn fake_keys() -> FakeKeys {
-  FakeKeys.with_keys([("DATABASE_URL", "".bytes), ("ADMIN_TOKEN", admin_token.bytes)])
+pub fn fake_keys(token: Str = admin_token) -> FakeKeys {
+  FakeKeys.with_keys([("DATABASE_URL", "".bytes), ("ADMIN_TOKEN", token.bytes)])
 }
 
 pub fn with_server(scene: fn()) { test_db.run(main.main, database.Migrations.steps, scene) }

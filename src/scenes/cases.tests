@@ -56,3 +56,11 @@ test "anyone can page through the cases, or just the open ones" {
     expect rest.int_at("items.size") == 1 and rest.int_at("items.0.number") == 4
   })
 }
+
+test "a list of cases refuses an unknown status, a page of the wrong size and a made-up place" {
+  with_server(() => {
+    for query in ["status=closed", "limit=0", "limit=101", "after=x"] {
+      expect anonymous().get("/cases?{query}").status() == 400
+    }
+  })
+}

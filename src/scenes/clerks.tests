@@ -93,6 +93,22 @@ test "a clerk's writes are all saved if they're sent at once" {
   })
 }
 
+test "two clerks may share a name, and a token can be revoked that was never issued" {
+  with_server(() => {
+    for id in [1, 2] {
+      expect admin().post("/clerks", named("Lee")).int_at("id") == id
+    }
+
+    for _ in 0..2 { expect admin().delete("/clerks/1/token").status() == 204 }
+  })
+}
+
+test "an unknown clerk has no token to issue or revoke" {
+  with_server(() => {
+    expect admin().call(each("POST", "DELETE"), "/clerks/9/token", "").status() == 404
+  })
+}
+
 // ## Races with the end of a token
 
 // Revokes or replaces the first clerk's token, and returns the docket as the admin then finds it.

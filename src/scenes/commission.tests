@@ -4,8 +4,8 @@ import sql
 import server/scenarios { anonymous }
 import ../helpers {
   add_case, add_clerk, add_party, admin, consolidate, declare_in_parcel, declare_in_party,
-  eligible_in, look_up, named, petition, post_commissioner, refusal, seat_commission, sever,
-  take_position, with_server, withdraw_interest,
+  eligible_in, look_up, named, petition, post_commissioner, refusal, seat_commission, set_sitting,
+  sever, take_position, with_server, withdraw_interest,
 }
 import ./support/by_hand { open_by_hand, refused_by }
 import ./support/older_dockets { older_consolidation, with_docket_before_spellings }
@@ -32,6 +32,13 @@ test "only the admin seats commissioners and sets the quorum" {
     expect anonymous().get("/quorum").body == `{"quorum":2}`
     expect anonymous().get("/commissioners").json_at("items")
       == `[{"id":1,"name":"Ana","is_sitting":true},{"id":2,"name":"Ben","is_sitting":false}]`
+  })
+}
+
+test "an unknown commissioner has no seat to give up, and no interests to list" {
+  with_server(() => {
+    expect set_sitting(9, false).status() == 404
+    expect anonymous().get("/commissioners/9/interests").status() == 404
   })
 }
 

@@ -4,8 +4,8 @@ import sql
 import tasks
 import server/scenarios { anonymous, wait }
 import ../helpers {
-  Motion, admin, decide, declare_in_parcel, eligible_in, exhibits_in, listed_as, look_up,
-  positions_in, post_commissioner, refusal, set_sitting, sever, with_server,
+  Motion, add_case, admin, decide, declare_in_parcel, eligible_in, exhibits_in, listed_as, look_up,
+  positions_in, post_commissioner, refusal, seat_commission, set_sitting, sever, with_server,
 }
 import ./support/by_hand { refused_by }
 import ./support/races { Setback, overtake }
@@ -61,6 +61,18 @@ test "a refusal names the commissioner who is unknown, not sitting or recused" {
       refused = decide(3, [Motion { ..carried(none), no: [id] }])
       expect refusal(refused) == "409 not_eligible" and refused.contains("commissioner {id} ")
     }
+  })
+}
+
+test "a refusal names the motion that has no quorum, or the list that has a parcel twice" {
+  with_server(() => {
+    seat_commission(["Ana", "Ben"], quorum: 2)
+    case = add_case(["4-1", "4-2"])
+    first = Motion { parcels: ["4-1"], aye: [1, 2] }
+    short = decide(case, [first, Motion { parcels: ["4-2"], aye: [1] }])
+    expect refusal(short) == "409 no_quorum" and short.text_at("field") == "motions[1]"
+    repeated = decide(case, [first, Motion { parcels: ["04.1"], aye: [1] }])
+    expect repeated.status() == 400 and repeated.text_at("field") == "motions"
   })
 }
 

@@ -1,4 +1,5 @@
 // Exhibits and their labels.
+import json
 import keys
 import sql
 import tasks
@@ -53,6 +54,13 @@ test "a search matches the whole label" {
   })
 }
 
+test "an unknown exhibit isn't found, and a search needs a label" {
+  with_server(() => {
+    expect anonymous().get("/exhibits/9").status() == 404
+    expect anonymous().get("/exhibits").status() == 400
+  })
+}
+
 // ## When parcels move
 
 test "a label that left with a parcel still finds its exhibit, and isn't given to another" {
@@ -78,6 +86,22 @@ test "exhibits whose labels clash get new ones, and the former labels still find
     expect anonymous().get("/cases/3/exhibits/a@2").body == cited.body
     expect anonymous().get("/exhibits?label=A&case=3").int_at("items.size") == 2
     expect exhibits_in(look_up(1), "former_exhibits") == ["A Survey"]
+  })
+}
+
+test "a case only finds the labels that it gave, and may give out the plain one after a clash" {
+  with_server(() => {
+    seat_commission(["Ana", "Ben"], quorum: 2)
+    _ = (add_case(["4-1"]), add_case(["4-2"]))
+    _ = (file_exhibit(1, "A", "Survey"), file_exhibit(2, "A", "Deed"), consolidate([1, 2]))
+    for path in ["/cases/3/exhibits/A", "/cases/1/exhibits/A@1"] {
+      expect anonymous().get(path).status() == 404
+    }
+
+    expect file_exhibit(3, "A", "Map").status() == 201
+    expect anonymous().get("/cases/3/exhibits/A").text_at("title") == "Map"
+    found = json.parse(anonymous().get("/exhibits?label=A&case=3").body)
+    expect found.at("items").items().map(one => one.at("title").text()) == ["Survey", "Deed", "Map"]
   })
 }
 

@@ -66,6 +66,13 @@ test "any combining accent may be left out of a name or a search, unless that le
   })
 }
 
+test "a search for just an accent doesn't find one that Unicode joins to its letter" {
+  with_server(() => {
+    for name in ["K\u{101}ne", "Q\u{304} Ranch"] { _ = add_party(name) }
+    expect parties_found("\u{304}") == ["Q\u{304} Ranch"]
+  })
+}
+
 test "a search finds just the names that match it, with or without accents and apostrophes" (
   seed: Int,
 ) {

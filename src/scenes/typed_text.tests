@@ -30,6 +30,14 @@ test "a name that ends in a direction mark is refused for that, but one with a z
   })
 }
 
+test "a name that's too long and has a direction mark is refused for the mark" {
+  with_server(() => {
+    refused = post_party("{"x".repeat(201)}\u{200e}")
+    expect refused.status() == 400 and refused.text_at("error").contains("direction marks")
+    expect not refused.text_at("error").contains("200")
+  })
+}
+
 // Each place where a name, a title, a nature or a reason is typed. TEXT stands for it.
 const typed_fields: List<Request> = [
   Request("POST", "/parties", `{"name":TEXT}`),
