@@ -1,15 +1,19 @@
 // Dockets that earlier versions left. Each scene starts the server on one, which upgrades it.
 import sql
-import server/db { Schema }
 import server/test_db
-import ../../database
+import ../../database/history
 import ../../main
+
+// The migrations that each had run, which stop just before the group that's in its name.
+const before_spellings = history.first_docket
+const before_renaming = before_spellings + history.spellings + history.endings
+const before_one_letter_i = before_renaming + history.renaming
 
 // ## From before spellings were compared
 
 // `more` are added to `older_rows`.
 pub fn with_docket_before_spellings(more: List<Sql> = [], scene: fn()) {
-  test_db.run(main.main, database.Migrations.steps[..33], inserts: [older_rows] + more, scene)
+  test_db.run(main.main, before_spellings, inserts: [older_rows] + more, scene)
 }
 
 // Case 1 has 4-1, and case 2 has 04-1 and 05-1. Ana has an interest in a third spelling of the
@@ -45,7 +49,7 @@ pub const older_consolidation: Sql = """
 // ## From before parties could be renamed
 
 pub fn with_docket_before_renaming(scene: fn()) {
-  test_db.run(main.main, database.Migrations.steps[..65], inserts: older_endings, scene)
+  test_db.run(main.main, before_renaming, inserts: older_endings, scene)
 }
 
 // Mauka petitioned for 4-1 and 4-2 in case 1. Kai opposes 4-1, and Lani opposes 4-2, which was
@@ -86,7 +90,7 @@ const withdraw_older_case: Sql = """
 
 pub fn with_docket_before_one_letter_i(scene: fn()) {
   inserts = [turkish_twins, withdraw_first_twin]
-  test_db.run(main.main, database.Migrations.steps[..70], inserts: inserts, scene)
+  test_db.run(main.main, before_one_letter_i, inserts: inserts, scene)
 }
 
 // Işık's case 1 was withdrawn, and IŞIK's case 2 is open.
