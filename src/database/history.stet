@@ -1,5 +1,5 @@
 // Every migration, in the order that they run, and grouped by the change that needed them. Later
-// steps undo parts of earlier ones, so to learn what holds today, read rules.stet.
+// steps undo parts of earlier ones, so to learn what holds today, read tables.sql and rules.stet.
 import server/db
 import server/db_rules
 import server/idempotency_sql
