@@ -9,7 +9,7 @@ import server/verbs { Verbs }
 import ./access { CaseNumber, Clerk }
 import ./docket { Origin }
 import ./endings
-import ./names { ParcelNumber }
+import ./parcel_numbers { ParcelNumber }
 import ./parties
 import ./positions
 import ./exhibits

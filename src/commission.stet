@@ -9,7 +9,8 @@ import server/row
 import server/verbs { Verbs }
 import ./access { Admin, CommissionerId, PartyId }
 import ./docket
-import ./names { Name, ParcelNumber }
+import ./names { Name }
+import ./parcel_numbers { ParcelNumber }
 import ./recusal { Panel }
 
 pub fn add_routes(edit router: http.Router<access.User>) {

@@ -6,7 +6,8 @@ import sql { Row }
 import server/db { Tx }
 import server/row
 import ./access { CaseNumber, Clerk }
-import ./names { Name, ParcelKey, ParcelNumber }
+import ./names { Name }
+import ./parcel_numbers { ParcelKey, ParcelNumber }
 
 // How a case came to be opened.
 pub type Origin = petition | consolidation | severance

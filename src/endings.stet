@@ -9,7 +9,8 @@ import ./access { CaseNumber, Clerk, PartyId }
 import ./cases
 import ./commission
 import ./docket
-import ./names { Name, ParcelNumber }
+import ./names { Name }
+import ./parcel_numbers { ParcelNumber }
 import ./parties { Party }
 import ./recusal { Panel }
 import ./voting { Motion, NewMotion }

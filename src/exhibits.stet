@@ -12,7 +12,8 @@ import server/verbs { Verbs }
 import ./access { CaseNumber, Clerk, ExhibitId }
 import ./docket { ParcelList }
 import ./labels { Label, PlainLabel }
-import ./names { Name, ParcelNumber }
+import ./names { Name }
+import ./parcel_numbers { ParcelNumber }
 import ./quotas
 
 pub fn add_routes(edit router: http.Router<access.User>) {

@@ -9,7 +9,8 @@ import server/row
 import server/verbs { Verbs }
 import ./access { Clerk, CommissionerId, InterestId, PartyId }
 import ./commission
-import ./names { Name, ParcelNumber }
+import ./names { Name }
+import ./parcel_numbers { ParcelNumber }
 import ./parties
 
 pub fn add_routes(edit router: http.Router<access.User>) {

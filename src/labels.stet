@@ -6,12 +6,12 @@
 import error
 import sql { Row }
 import ./access { CaseNumber, ExhibitId }
-import ./names
+import ./codes
 
 pub data Label { name: Text, qualifier: CaseNumber? = none }
 
 pub Label is Shown, FromText {
-  misfit = names.code_format
+  misfit = codes.misfit
 
   fn text(self) -> Text {
     if @qualifier is some(case) { "{@name}@{case.value}" } else { @name }
@@ -19,7 +19,7 @@ pub Label is Shown, FromText {
 
   fn read(text: Str) -> Label? {
     (before, after) = text.cut('@')
-    name = try names.read_code(before)
+    name = try codes.parse(before)
     digits = after else return Label { name }
     Label { name, qualifier: CaseNumber(try Int.of(try digits.to_u64())) }
   }

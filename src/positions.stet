@@ -9,7 +9,7 @@ import server/http
 import server/verbs { Verbs }
 import ./access { Clerk, PartyId }
 import ./docket { Stay }
-import ./names { ParcelNumber }
+import ./parcel_numbers { ParcelNumber }
 import ./parties
 import ./quotas
 

@@ -5,7 +5,7 @@ import server/row
 import ./access { CaseNumber }
 import ./docket
 import ./exhibits
-import ./names { ParcelNumber }
+import ./parcel_numbers { ParcelNumber }
 
 pub table Quota | most: Int {
   parcels       | 500

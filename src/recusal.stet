@@ -2,7 +2,7 @@
 import json { Json }
 import sql { Row }
 import ./access { CommissionerId, InterestId, PartyId }
-import ./names { ParcelKey, ParcelNumber }
+import ./parcel_numbers { ParcelKey, ParcelNumber }
 
 // A sitting commissioner.
 pub data Member is Json, Row { id: CommissionerId, name: Text }

@@ -10,7 +10,8 @@ import ./cases
 import ./docket { ParcelList }
 import ./exhibits
 import ./labels { Label }
-import ./names { Name, ParcelNumber }
+import ./names { Name }
+import ./parcel_numbers { ParcelNumber }
 import ./commission
 import ./parties
 import ./positions

@@ -4,7 +4,7 @@ import json { Json }
 import sql { Row }
 import ./access { CommissionerId }
 import ./docket { Outcome, ParcelList }
-import ./names { ParcelNumber }
+import ./parcel_numbers { ParcelNumber }
 import ./recusal { Panel }
 
 // A motion as a clerk sends it. Without `parcels`, it covers the whole case.
