@@ -8,7 +8,7 @@ import server/owned
 import server/row
 import server/verbs { Verbs }
 import ./access { Admin }
-import ./names { Name }
+import ./typed_text { Line }
 
 pub fn add_routes(edit router: http.Router<access.User>) {
   router.read("GET /clerks", list)
@@ -27,7 +27,7 @@ fn list(admin: Admin, paging: owned.Wanted<100>) -> Page<Account> {
   db.page<Account>(accounts, "id", paging.page())
 }
 
-data NewClerk is Json { name: Name }
+data NewClerk is Json { name: Line }
 data Added is Json, Row { id: Int }
 
 fn add(admin: Admin, edit tx: Tx, new: NewClerk) -> Created<Added> {

@@ -9,9 +9,10 @@ import server/row
 import server/verbs { Verbs }
 import ./access { Admin, CommissionerId, PartyId }
 import ./docket
-import ./names { Name }
+import ./names
 import ./parcel_numbers { ParcelNumber }
 import ./recusal { Panel }
+import ./typed_text { Line }
 
 pub fn add_routes(edit router: http.Router<access.User>) {
   router.query("GET /quorum", show_quorum)
@@ -46,13 +47,13 @@ pub fn check_exists(edit tx: Tx, id: CommissionerId) {
   _ = error.found(tx.find<Commissioner>(access.commissioners(), id))
 }
 
-data Appointment is Json { name: Name }
+data Appointment is Json { name: Line }
 
 // A name is only entered once, or one person could count twice, and once without their interests.
 fn appoint(admin: Admin, edit tx: Tx, new: Appointment) -> Created<Commissioner> {
   appointed = tx.execute_one<Commissioner>("""
     insert into {access.commissioners_for(admin)} (name, name_key)
-    values ({new.name}, {names.key(new.name)})
+    values ({new.name}, {names.fold(new.name)})
     on conflict do nothing returning *
     """)
     else fail error.conflict("a commissioner already has that name", code: "name_taken")

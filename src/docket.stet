@@ -6,8 +6,8 @@ import sql { Row }
 import server/db { Tx }
 import server/row
 import ./access { CaseNumber, Clerk }
-import ./names { Name }
 import ./parcel_numbers { ParcelKey, ParcelNumber }
+import ./typed_text { Line }
 
 // How a case came to be opened.
 pub type Origin = petition | consolidation | severance
@@ -86,7 +86,7 @@ data NewParcel is Row { number: ParcelNumber, petition: CaseNumber }
 pub fn open_petition(
   edit tx: Tx,
   clerk: Clerk,
-  title: Name,
+  title: Line,
   parcels: [ParcelNumber],
 ) -> CaseNumber {
   check_all_free(edit tx, parcels)
@@ -138,7 +138,7 @@ fn check_all_free(edit tx: Tx, parcels: [ParcelNumber]) {
 pub fn move_to_new_case(
   edit tx: Tx,
   clerk: Clerk,
-  title: Name,
+  title: Line,
   origin: Origin,
   parcels: [ParcelNumber],
 ) -> CaseNumber {
@@ -152,7 +152,7 @@ pub fn move_to_new_case(
   opened
 }
 
-fn add_case(edit tx: Tx, clerk: Clerk, title: Name, origin: Origin) -> CaseNumber {
+fn add_case(edit tx: Tx, clerk: Clerk, title: Line, origin: Origin) -> CaseNumber {
   row.required(tx.execute_one<CaseNumber>("""
     insert into {access.cases_for(clerk)} (title, origin) values ({title}, {origin})
     returning number

@@ -9,10 +9,10 @@ import ./access { CaseNumber, Clerk, PartyId }
 import ./cases
 import ./commission
 import ./docket
-import ./names { Name }
 import ./parcel_numbers { ParcelNumber }
 import ./parties { Party }
 import ./recusal { Panel }
+import ./typed_text { Line }
 import ./voting { Motion, NewMotion }
 
 pub fn add_routes(edit router: http.Router<access.User>) {
@@ -89,7 +89,7 @@ fn record_decision(
 
 // ## Withdrawing
 
-data Withdrawal is Json { reason: Name }
+data Withdrawal is Json { reason: Line }
 
 // No quorum is needed, since nobody votes.
 fn withdraw(clerk: Clerk, edit tx: Tx, number: CaseNumber, wanted: Withdrawal) -> cases.Changed {

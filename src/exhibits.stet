@@ -12,9 +12,9 @@ import server/verbs { Verbs }
 import ./access { CaseNumber, Clerk, ExhibitId }
 import ./docket { ParcelList }
 import ./labels { Label, PlainLabel }
-import ./names { Name }
 import ./parcel_numbers { ParcelNumber }
 import ./quotas
+import ./typed_text { Line }
 
 pub fn add_routes(edit router: http.Router<access.User>) {
   router.change("POST /cases/:number/exhibits", file)
@@ -26,7 +26,7 @@ pub fn add_routes(edit router: http.Router<access.User>) {
 // ## Filing
 
 // Without `parcels`, it concerns all that the case holds now.
-data NewExhibit is Json { label: PlainLabel, title: Name, parcels: ParcelList? = none }
+data NewExhibit is Json { label: PlainLabel, title: Line, parcels: ParcelList? = none }
 
 pub data ExhibitInCase is Json, Row { id: ExhibitId, label: Label, title: Text }
 

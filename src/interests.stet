@@ -9,9 +9,9 @@ import server/row
 import server/verbs { Verbs }
 import ./access { Clerk, CommissionerId, InterestId, PartyId }
 import ./commission
-import ./names { Name }
 import ./parcel_numbers { ParcelNumber }
 import ./parties
+import ./typed_text { Line }
 
 pub fn add_routes(edit router: http.Router<access.User>) {
   router.query("GET /commissioners/:commissioner/interests", list)
@@ -42,7 +42,7 @@ fn list(
   )
 }
 
-data NewInterest is Json { parcel: ParcelNumber? = none, party: PartyId? = none, nature: Name }
+data NewInterest is Json { parcel: ParcelNumber? = none, party: PartyId? = none, nature: Line }
 
 // The parcel needn't be on the docket yet. A declaration is accepted even if it costs a case its
 // quorum, since the interest exists either way.

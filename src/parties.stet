@@ -8,7 +8,8 @@ import server/http { Anyone, Created }
 import server/owned
 import server/verbs { Verbs }
 import ./access { Clerk, PartyId }
-import ./names { Name }
+import ./names
+import ./typed_text { Line }
 
 pub fn add_routes(edit router: http.Router<access.User>) {
   router.read("GET /parties", search)
@@ -17,24 +18,15 @@ pub fn add_routes(edit router: http.Router<access.User>) {
 }
 
 pub data Party is Json, Row { id: PartyId, name: Text }
-data Search is http.Query { name: Name? = none }
+data Search is http.Query { name: Line? = none }
 
 fn search(_: Anyone, wanted: Search, paging: owned.Wanted<100>) -> Page<Party> {
   var found = access.parties()
-  if wanted.name is some(part) {
-    // In a subquery, the search is converted once, and not again for each party. If it has only
-    // accents and apostrophes, its bare form is empty, and mustn't match every name.
-    key = names.key(part)
-    found = found.where("""
-      strpos(plain_key, (select plain_name({key}))) > 0
-      or strpos(bare_key, (select nullif(bare_name({key}), ''))) > 0
-      """)
-  }
-
+  if wanted.name is some(part) { found = found.where(names.found_by(part)) }
   db.page<Party>(found, "id", paging.page())
 }
 
-data NewName is Json { name: Name }
+data NewName is Json { name: Line }
 
 fn name_taken() -> error.Error {
   error.conflict("a party already has that name", code: "name_taken")
@@ -43,7 +35,7 @@ fn name_taken() -> error.Error {
 fn register(clerk: Clerk, edit tx: Tx, new: NewName) -> Created<Party> {
   party = tx.execute_one<Party>("""
     insert into {access.parties_for(clerk)} (name, name_key)
-    values ({new.name}, {names.key(new.name)})
+    values ({new.name}, {names.fold(new.name)})
     on conflict do nothing returning *
     """)
     else fail name_taken()
@@ -64,14 +56,14 @@ fn rename(clerk: Clerk, edit tx: Tx, id: PartyId, new: NewName) -> Party {
   Party { id, name: new.name }
 }
 
-fn take_name(edit tx: Tx, clerk: Clerk, id: PartyId, name: Name) {
-  key = names.key(name)
-  if holders_of(edit tx, key).any(holder => holder != id) { fail name_taken() }
+fn take_name(edit tx: Tx, clerk: Clerk, id: PartyId, name: Line) {
+  folded = names.fold(name)
+  if holders_of(edit tx, folded).any(holder => holder != id) { fail name_taken() }
 
   // A duplicate is a party that this transaction can't see. An update has no `on conflict` to make
   // Postgres run it again.
   _ = tx.execute_and_count(
-    "update {access.parties_for(clerk)} set name = {name}, name_key = {key}, twin = 0 where id = {id}"
+    "update {access.parties_for(clerk)} set name = {name}, name_key = {folded}, twin = 0 where id = {id}"
   ) catch error.Error { cause: :duplicate(_), .. } {
     fail name_taken()
   }
@@ -79,16 +71,14 @@ fn take_name(edit tx: Tx, clerk: Clerk, id: PartyId, name: Name) {
 
 // The unique index only keeps a name from others while a party has it with a `twin` of 0. So when
 // one of an older docket's twins gives its name up, the first of the rest has to take that place.
-fn keep_taken(edit tx: Tx, clerk: Clerk, key: Str) {
-  first = holders_of(edit tx, key).first() else return
+fn keep_taken(edit tx: Tx, clerk: Clerk, folded: Str) {
+  first = holders_of(edit tx, folded).first() else return
   tx.execute("update {access.parties_for(clerk)} set twin = 0 where id = {first} and twin > 0")
 }
 
-// The parties whose name is the same as one with this key. Only an older docket can have several.
-fn holders_of(edit tx: Tx, key: Str) -> List<PartyId> {
-  tx.all<PartyId>(
-    "select id from {access.parties()} where plain_key = plain_name({key}) order by id"
-  )
+// Only an older docket can have several holders of a name.
+fn holders_of(edit tx: Tx, folded: Str) -> List<PartyId> {
+  tx.all<PartyId>("select id from {access.parties().where(names.same_as(folded))} order by id")
 }
 
 // Every party, under the name that it has now.

@@ -6,16 +6,16 @@ import server/verbs { Verbs }
 import ./access { CaseNumber, Clerk, PartyId }
 import ./cases
 import ./docket { ParcelList }
-import ./names { Name }
 import ./parties
 import ./positions
 import ./quotas
+import ./typed_text { Line }
 
 pub fn add_routes(edit router: http.Router<access.User>) {
   router.change_then("POST /petitions", file, cases.show_changed)
 }
 
-data Petition is Json { title: Name, petitioner: PartyId, parcels: ParcelList }
+data Petition is Json { title: Line, petitioner: PartyId, parcels: ParcelList }
 
 fn file(clerk: Clerk, edit tx: Tx, petition: Petition) -> cases.Changed {
   parcels = docket.identify_all(edit tx, petition.parcels)

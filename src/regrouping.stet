@@ -10,13 +10,13 @@ import ./cases
 import ./docket { ParcelList }
 import ./exhibits
 import ./labels { Label }
-import ./names { Name }
 import ./parcel_numbers { ParcelNumber }
 import ./commission
 import ./parties
 import ./positions
 import ./recusal
 import ./quotas
+import ./typed_text { Line }
 
 pub fn add_routes(edit router: http.Router<access.User>) {
   router.query("GET /consolidations/preview", preview)
@@ -55,7 +55,7 @@ fn preview(_: Clerk, edit tx: Tx, proposal: Proposal) -> Preview {
   }
 }
 
-data Consolidation is Json { cases: CaseList, title: Name? = none }
+data Consolidation is Json { cases: CaseList, title: Line? = none }
 
 // The cases close, and a new one has all of their parcels.
 fn consolidate(clerk: Clerk, edit tx: Tx, wanted: Consolidation) -> cases.Changed {
@@ -81,14 +81,14 @@ fn consolidate(clerk: Clerk, edit tx: Tx, wanted: Consolidation) -> cases.Change
 }
 
 // Lists the cases, unless that would be too long for a title.
-fn default_title(joined: [CaseNumber]) -> Name {
+fn default_title(joined: [CaseNumber]) -> Line {
   numbers = joined.map(number => number.value).sorted().map(number => "{number}")
-  Name.of("Consolidation of cases {numbers.join(", ")}") else "Consolidation of {joined.size} cases"
+  Line.of("Consolidation of cases {numbers.join(", ")}") else "Consolidation of {joined.size} cases"
 }
 
 // ## Severance
 
-data Severance is Json { parcels: ParcelList, title: Name? = none }
+data Severance is Json { parcels: ParcelList, title: Line? = none }
 
 // The case keeps its number and its other parcels. No quorum is needed, since neither part can have
 // a conflict that the whole didn't.
@@ -100,7 +100,7 @@ fn sever(clerk: Clerk, edit tx: Tx, number: CaseNumber, wanted: Severance) -> ca
     fail error.conflict("at least one parcel has to stay in the case", code: "nothing_left")
   }
 
-  title: Name = wanted.title else "Severed from case {number.value}"
+  title: Line = wanted.title else "Severed from case {number.value}"
   carried = exhibits.labels_for_new_case(edit tx, parcels)
   opened = docket.move_to_new_case(edit tx, clerk, title, :severance, parcels)
   exhibits.enter(edit tx, clerk, opened, carried)
