@@ -94,8 +94,7 @@ pub fn show_changed(_: Clerk, edit tx: Tx, number: CaseNumber) -> Created<Case>?
 fn find(edit tx: Tx, number: CaseNumber) -> Case? {
   heading = try tx.one<Heading>("select * from {headings()} heading where number = {number}")
   parcels = docket.parcels_in(edit tx, number)
-  ending = if heading.status is :decided | :withdrawn { endings.of(edit tx, number) } else { none }
-  named = if ending is none { parties.current() } else { endings.parties_in(number) }
+  standing = standing_of(edit tx, heading, parcels)
   every_exhibit = exhibits.ever_in(edit tx, number)
   current = Set.of(exhibits.now_in(edit tx, number, parcels))
 
@@ -106,24 +105,47 @@ fn find(edit tx: Tx, number: CaseNumber) -> Case? {
     opened_at: heading.opened_at,
     status: heading.status,
     formed_from: docket.sources_of(edit tx, number),
-    consolidated_into: if heading.status == :consolidated {
-      docket.last_destination(edit tx, number)
-    } else {
-      none
-    },
+    consolidated_into: standing.consolidated_into,
     parcels,
     former_parcels: docket.departures_from(edit tx, number),
-    parties: positions.parties_to(edit tx, docket.held_by(number), named),
+    parties: standing.parties,
     exhibits: every_exhibit.filter(exhibit => current.has(exhibit.id)),
     former_exhibits: every_exhibit.filter(exhibit => not current.has(exhibit.id)),
-    panel: if heading.status == :open {
-      commission.panel_for(edit tx, parcels)
-    } else {
-      ending?.panel.value
-    },
-    ended_at: ending?.ended_at,
-    motions: if heading.status == :decided { endings.motions_in(edit tx, number) } else { none },
-    reason: ending?.reason,
+    panel: standing.panel,
+    ended_at: standing.ended_at,
+    motions: standing.motions,
+    reason: standing.reason,
+  }
+}
+
+// The parts of a case that depend on its status.
+data Standing {
+  consolidated_into: CaseNumber? = none,
+  parties: List<positions.PartyInCase> = [],
+  panel: recusal.Panel? = none,
+  ended_at: Moment? = none,
+  motions: List<voting.Motion>? = none,
+  reason: Text? = none,
+}
+
+fn standing_of(edit tx: Tx, heading: Heading, parcels: [ParcelNumber]) -> Standing {
+  number = heading.number
+  match heading.status {
+    :open => Standing {
+      parties: positions.parties_to(edit tx, docket.held_by(number), parties.current()),
+      panel: commission.panel_for(edit tx, parcels),
+    }
+    :consolidated => Standing { consolidated_into: docket.last_destination(edit tx, number) }
+    :decided | :withdrawn => {
+      ending = endings.of(edit tx, number)
+      Standing {
+        parties: positions.parties_to(edit tx, docket.held_by(number), endings.parties_in(number)),
+        panel: ending.panel,
+        ended_at: ending.ended_at,
+        motions: ending.motions,
+        reason: ending.reason,
+      }
+    }
   }
 }
 

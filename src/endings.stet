@@ -1,78 +1,24 @@
-// How a case ends. Its parcels each get an outcome, and its panel and its parties' names are kept
-// as they then stood.
-import json { Json }
+// The record of how a case ended. Its parcels each get an outcome, and its panel and its parties'
+// names are kept as they then stood. decisions.stet and withdrawals.stet have the routes.
+import json
 import sql { Row }
 import server/db { Tx }
-import server/http
-import server/verbs { Verbs }
+import server/row
 import ./access { CaseNumber, Clerk, PartyId }
-import ./cases
-import ./commission
 import ./docket
 import ./parcel_numbers { ParcelNumber }
 import ./parties { Party }
 import ./recusal { Panel }
-import ./typed_text { Line }
-import ./voting { Motion, NewMotion }
+import ./voting { Motion }
 
-pub fn add_routes(edit router: http.Router<access.User>) {
-  router.change_then("POST /cases/:number/withdrawal", withdraw, cases.show_changed)
+type Status = decided | withdrawn
+Status is Row
 
-  // A decision may list the whole commission once for each parcel.
-  router.with(http.Options { max_body: 1 << 20 }, group => {
-    group.change_then("POST /cases/:number/decision", decide, cases.show_changed)
-  })
-}
-
-// ## Deciding
-
-type MotionList = List<NewMotion>
-  where it.size == 1 or (it.size > 1 and it.all(motion => motion.parcels is not none)),
-    "must be one motion, or several that each name their parcels"
-
-data Decision is Json { motions: MotionList }
-
-fn decide(clerk: Clerk, edit tx: Tx, number: CaseNumber, decision: Decision) -> cases.Changed {
-  // Motions are only recorded once they've passed the check against the panel for all of their
-  // case's parcels, and that's the panel that is kept.
-  claim before record_decision(_, _, decided, recorded, kept) {
-    last docket.parcels_in_open_case(_, decided) returned all
-      and (last commission.panel_for(_, all) returned found and found == kept)
-      and last voting.check(recorded, all, kept) returned _
-  }
-
-  named = identify_parcels(edit tx, decision.motions)
-  held = docket.parcels_in_open_case(edit tx, number)
-  var motions = List<Motion>()
-  for index, new in decision.motions {
-    parcels = if new.parcels is none { held } else { named[index] }
-    docket.check_all_held(parcels, held, "motions[{index}].parcels")
-    motions.push(voting.tally(new, parcels))
-  }
-
-  panel = commission.panel_for(edit tx, held)
-  voting.check(motions, held, panel)
-  record_decision(edit tx, clerk, number, motions, panel)
-  cases.changed(number)
-}
-
-// The parcels that each motion names, as the docket spells them. They're looked up together, so one
-// that's in two motions is refused as a repeat.
-fn identify_parcels(edit tx: Tx, motions: [NewMotion]) -> List<List<ParcelNumber>> {
-  typed: List<List<ParcelNumber>> = motions.map(motion => motion.parcels else [])
-  found = docket.identify_all(edit tx, typed.flat_map(own => own), "motions")
-  var named = List<List<ParcelNumber>>(), from = 0
-  for own in typed {
-    named.push(copy found[from..from + own.size])
-    from += own.size
-  }
-
-  named
-}
+// ## Writing it
 
 data StoredMotion is Row { case_number: CaseNumber, place: Int, motion: Motion }
 
-fn record_decision(
+pub fn record_decision(
   edit tx: Tx,
   clerk: Clerk,
   case_number: CaseNumber,
@@ -87,30 +33,23 @@ fn record_decision(
   }
 }
 
-// ## Withdrawing
-
-data Withdrawal is Json { reason: Line }
-
-// No quorum is needed, since nobody votes.
-fn withdraw(clerk: Clerk, edit tx: Tx, number: CaseNumber, wanted: Withdrawal) -> cases.Changed {
-  held = docket.parcels_in_open_case(edit tx, number)
-  panel = commission.panel_for(edit tx, held)
-  add_ending(edit tx, clerk, NewEnding {
-    case_number: number,
-    status: :withdrawn,
-    reason: wanted.reason,
-    panel: json.AsText(panel),
-  })
-
+// `held` are all of the case's parcels.
+pub fn record_withdrawal(
+  edit tx: Tx,
+  clerk: Clerk,
+  case_number: CaseNumber,
+  held: [ParcelNumber],
+  reason: Str,
+  panel: Panel,
+) {
+  ending = NewEnding { case_number, status: :withdrawn, reason, panel: json.AsText(panel) }
+  add_ending(edit tx, clerk, ending)
   docket.give_outcome(edit tx, clerk, held, :withdrawn)
-  cases.changed(number)
 }
-
-// ## The record
 
 data NewEnding is Row {
   case_number: CaseNumber,
-  status: cases.Status,
+  status: Status,
   reason: Text? = none,
   panel: json.AsText<Panel>,
 }
@@ -135,11 +74,23 @@ fn keep_party_names(edit tx: Tx, clerk: Clerk, number: CaseNumber) {
     """)
 }
 
-pub data Ending is Row { ended_at: Moment, reason: Text?, panel: json.AsText<Panel> }
+// ## Reading it
 
-// How a case ended, or none if it's open or was consolidated.
-pub fn of(edit tx: Tx, number: CaseNumber) -> Ending? {
-  tx.one<Ending>("select * from {access.endings()} where case_number = {number}")
+data Stored is Row { status: Status, ended_at: Moment, reason: Text?, panel: json.AsText<Panel> }
+
+// A decided case has `motions`, and a withdrawn one has a `reason`.
+pub data Ending { ended_at: Moment, panel: Panel, motions: List<Motion>?, reason: Text? }
+
+// The case has to be one that has ended.
+pub fn of(edit tx: Tx, number: CaseNumber) -> Ending {
+  stored =
+    row.required(tx.one<Stored>("select * from {access.endings()} where case_number = {number}"))
+  Ending {
+    ended_at: stored.ended_at,
+    panel: stored.panel.value,
+    motions: if stored.status == :decided { motions_in(edit tx, number) } else { none },
+    reason: stored.reason,
+  }
 }
 
 // An ended case's parties, under the names that they had as it ended.
@@ -147,6 +98,6 @@ pub fn parties_in(number: CaseNumber) -> sql.Rows<Party> {
   "select party_id as id, name from {access.ending_parties()} where case_number = {number}"
 }
 
-pub fn motions_in(edit tx: Tx, number: CaseNumber) -> List<Motion> {
+fn motions_in(edit tx: Tx, number: CaseNumber) -> List<Motion> {
   tx.all<Motion>("select * from {access.motions()} where case_number = {number} order by place")
 }

@@ -14,13 +14,14 @@ import ./cases
 import ./clerks
 import ./commission
 import ./database
-import ./endings
+import ./decisions
 import ./exhibits
 import ./interests
 import ./parties
 import ./petitions
 import ./positions
 import ./regrouping
+import ./withdrawals
 
 fn add_routes(edit router: http.Router<access.User>) {
   // Only someone who is signed in can call a route that writes.
@@ -35,7 +36,8 @@ fn add_routes(edit router: http.Router<access.User>) {
   positions.add_routes(edit router)
   exhibits.add_routes(edit router)
   regrouping.add_routes(edit router)
-  endings.add_routes(edit router)
+  withdrawals.add_routes(edit router)
+  decisions.add_routes(edit router)
   commission.add_routes(edit router)
   interests.add_routes(edit router)
   router.health("/healthz", () => true)
