@@ -115,15 +115,23 @@ Parcels is tables.Shared { name = "parcel" }
 pub fn parcels() -> sql.Rows<Parcels> { Parcels.rows().read_only() }
 pub fn parcels_for(_: Clerk) -> sql.Writable<Parcels, sql.Everyone> { Parcels.rows() }
 
-pub type Placements {}
-Placements is tables.Shared { name = "placement" }
+// A stay is a parcel's time in a case. It's open while the parcel is there and the case is open,
+// ended if the case ended with the parcel in it, and former once the parcel has left.
+pub type Stays {}
+Stays is tables.Shared { name = "placement" }
 
-pub fn placements() -> sql.Rows<Placements> { Placements.rows().read_only() }
-pub fn placements_for(_: Clerk) -> sql.Writable<Placements, sql.Everyone> { Placements.rows() }
+pub fn stays() -> sql.Rows<Stays> { Stays.rows().read_only() }
+pub fn stays_for(_: Clerk) -> sql.Writable<Stays, sql.Everyone> { Stays.rows() }
 
-// The stays that no other follows: those in open cases, and those in cases that have ended.
-pub fn last_placements() -> sql.Rows<Placements> { placements().where("went_to is null") }
-pub fn current_placements() -> sql.Rows<Placements> { last_placements().where("outcome is null") }
+pub fn open_or_ended_stays() -> sql.Rows<Stays> { stays().where("went_to is null") }
+
+fn is_open() -> sql.Where<Stays> { "went_to is null and outcome is null" }
+
+pub fn open_stays() -> sql.Rows<Stays> { stays().where(is_open()) }
+
+pub fn open_stays_for(clerk: Clerk) -> sql.Writable<Stays, sql.Everyone> {
+  stays_for(clerk).where(is_open())
+}
 
 pub type Endings {}
 Endings is tables.Shared { name = "ending" }

@@ -39,7 +39,7 @@ fn headings() -> sql.Rows<Heading> {
   """
     select number, title, origin, opened_at,
       case when exists (
-        select 1 from {access.current_placements()} held where held.case_number = docket_case.number)
+        select 1 from {access.open_stays()} held where held.case_number = docket_case.number)
       then 'open' else coalesce(
         (select ended.status from {access.endings()} ended where ended.case_number = docket_case.number),
         'consolidated')
@@ -132,14 +132,22 @@ fn standing_of(edit tx: Tx, heading: Heading, parcels: [ParcelNumber]) -> Standi
   number = heading.number
   match heading.status {
     :open => Standing {
-      parties: positions.parties_to(edit tx, docket.held_by(number), parties.current()),
+      parties: positions.parties_to(
+        edit tx,
+        docket.open_or_ended_stays_in(number),
+        parties.current(),
+      ),
       panel: commission.panel_for(edit tx, parcels),
     }
     :consolidated => Standing { consolidated_into: docket.last_destination(edit tx, number) }
     :decided | :withdrawn => {
       ending = endings.of(edit tx, number)
       Standing {
-        parties: positions.parties_to(edit tx, docket.held_by(number), endings.parties_in(number)),
+        parties: positions.parties_to(
+          edit tx,
+          docket.open_or_ended_stays_in(number),
+          endings.parties_in(number),
+        ),
         panel: ending.panel,
         ended_at: ending.ended_at,
         motions: ending.motions,
@@ -164,7 +172,7 @@ fn show_parcel(_: Anyone, edit tx: Tx, parcel: ParcelNumber) -> Parcel {
   if trail.is_empty() { fail error.not_found() }
   Parcel {
     parcel: number,
-    now_in: docket.stays_of(edit tx, [number]).first()?.case_number,
+    now_in: docket.read_open_stays(edit tx, [number]).first()?.case_number,
     trail,
     outcomes: docket.outcomes_of(edit tx, number),
   }

@@ -90,7 +90,7 @@ pub fn panel_for(edit tx: Tx, parcels: [ParcelNumber]) -> Panel {
     """)
 
   parties = tx.all<PartyId>(
-    "select distinct party_id from {docket.current(parcels)} join {access.positions()} using (parcel, round)"
+    "select distinct party_id from {docket.open_stays_of(parcels)} join {access.positions()} using (parcel, round)"
   )
   matter = recusal.Matter {
     parcels: Set.of(parcels.map(parcel => parcel.key())),

@@ -100,7 +100,7 @@ pub fn open_petition(
     parcels.map(number => NewParcel { number, petition }),
     on_conflict: "do nothing",
   )
-  place(edit tx, clerk, parcels, petition)
+  add_stays(edit tx, clerk, parcels, petition)
   petition
 }
 
@@ -110,7 +110,7 @@ fn check_all_free(edit tx: Tx, parcels: [ParcelNumber]) {
   docketed = docketed_by_key(edit tx, parcels)
   if docketed.is_empty() { return }
 
-  open = stays_of(edit tx, docketed.values().flat_map(alike => alike))
+  open = read_open_stays(edit tx, docketed.values().flat_map(alike => alike))
   taken = Set.of(open.map(stay => stay.parcel.key()))
   var named = Set<ParcelKey>()
   for index, parcel in parcels {
@@ -143,12 +143,11 @@ pub fn move_to_new_case(
   parcels: [ParcelNumber],
 ) -> CaseNumber {
   opened = add_case(edit tx, clerk, title, origin)
-  tx.execute("""
-    update {access.placements_for(clerk)} set went_to = {opened}
-    where parcel = any({parcels}) and went_to is null and outcome is null
-    """)
+  tx.execute(
+    "update {access.open_stays_for(clerk)} set went_to = {opened} where parcel = any({parcels})"
+  )
 
-  place(edit tx, clerk, parcels, opened)
+  add_stays(edit tx, clerk, parcels, opened)
   opened
 }
 
@@ -159,52 +158,50 @@ fn add_case(edit tx: Tx, clerk: Clerk, title: Line, origin: Origin) -> CaseNumbe
     """))
 }
 
-// The parcels are in no open case, so each of their last stays is from a petition that has ended.
+// The parcels are in no open case, so this counts their ended stays, one for each earlier petition.
 // As in `open_petition`, `on conflict` makes the later of two petitions for a parcel run again.
-fn place(edit tx: Tx, clerk: Clerk, parcels: [ParcelNumber], case_number: CaseNumber) {
+fn add_stays(edit tx: Tx, clerk: Clerk, parcels: [ParcelNumber], case_number: CaseNumber) {
   tx.execute("""
-    insert into {access.placements_for(clerk)} (case_number, parcel, round)
-    select {case_number}, placed.parcel, (
-      select count(*) from {access.last_placements()} ended where ended.parcel = placed.parcel)
-    from unnest({parcels}::text[]) placed (parcel)
+    insert into {access.stays_for(clerk)} (case_number, parcel, round)
+    select {case_number}, added.parcel, (
+      select count(*) from {access.open_or_ended_stays()} ended where ended.parcel = added.parcel)
+    from unnest({parcels}::text[]) added (parcel)
     on conflict do nothing
     """)
 }
 
 // Ends these parcels' stays in the open case that they're in.
 pub fn give_outcome(edit tx: Tx, clerk: Clerk, parcels: [ParcelNumber], outcome: Outcome) {
-  tx.execute("""
-    update {access.placements_for(clerk)} set outcome = {outcome}
-    where parcel = any({parcels}) and went_to is null and outcome is null
-    """)
+  tx.execute(
+    "update {access.open_stays_for(clerk)} set outcome = {outcome} where parcel = any({parcels})"
+  )
 }
 
 // The parcels that are in a case now, or were when it ended.
 pub fn parcels_in(edit tx: Tx, case_number: CaseNumber) -> List<ParcelNumber> {
-  tx.all<ParcelNumber>("select parcel from {held_by(case_number)} order by parcel")
+  tx.all<ParcelNumber>("select parcel from {open_or_ended_stays_in(case_number)} order by parcel")
 }
 
-// These parcels' stays in open cases. Join them by parcel and round to get the positions or the
-// exhibits of just their current petitions.
-pub fn current(parcels: [ParcelNumber]) -> sql.Rows<access.Placements> {
-  access.current_placements().where("parcel = any({parcels})")
+// A stay's parcel and round name one petition, which is what positions and exhibits are tied to.
+pub fn open_stays_of(parcels: [ParcelNumber]) -> sql.Rows<access.Stays> {
+  access.open_stays().where("parcel = any({parcels})")
 }
 
-// Like `current`, for the parcels that are in a case now, or were when it ended.
-pub fn held_by(case_number: CaseNumber) -> sql.Rows<access.Placements> {
-  access.last_placements().where("case_number = {case_number}")
+pub fn open_or_ended_stays_in(case_number: CaseNumber) -> sql.Rows<access.Stays> {
+  access.open_or_ended_stays().where("case_number = {case_number}")
 }
 
 pub data Stay is Row { case_number: CaseNumber, parcel: ParcelNumber, round: Int }
 
 // Leaves out a parcel whose last case has ended, or that isn't on the docket.
-pub fn stays_of(edit tx: Tx, parcels: [ParcelNumber]) -> List<Stay> {
-  tx.all<Stay>("select * from {current(parcels)}")
+pub fn read_open_stays(edit tx: Tx, parcels: [ParcelNumber]) -> List<Stay> {
+  tx.all<Stay>("select * from {open_stays_of(parcels)}")
 }
 
-// Like `stays_of`, for a parcel that's about to be changed. Fails unless it's in an open case.
+// Like `read_open_stays`, for a parcel that's about to be changed. Fails unless it's in an open
+// case.
 pub fn open_stay(edit tx: Tx, parcel: ParcelNumber) -> Stay {
-  stays_of(edit tx, [parcel]).first()
+  read_open_stays(edit tx, [parcel]).first()
     else fail has_ended(error.found(trail_of(edit tx, parcel).last()))
 }
 
@@ -215,7 +212,7 @@ fn has_ended(case_number: CaseNumber) -> error.Error {
 // Like `parcels_in`, for a case that's about to be changed. Fails unless that case is open.
 pub fn parcels_in_open_case(edit tx: Tx, case_number: CaseNumber) -> List<ParcelNumber> {
   parcels = tx.all<ParcelNumber>(
-    "select parcel from {held_by(case_number)} where outcome is null order by parcel"
+    "select parcel from {access.open_stays()} where case_number = {case_number} order by parcel"
   )
   if not parcels.is_empty() { return parcels }
   if not parcels_in(edit tx, case_number).is_empty() { fail has_ended(case_number) }
@@ -233,7 +230,7 @@ pub fn parcels_in_open_case(edit tx: Tx, case_number: CaseNumber) -> List<Parcel
 pub fn last_destination(edit tx: Tx, case_number: CaseNumber) -> CaseNumber? {
   row.required(
     tx.one<CaseNumber?>(
-      "select max(went_to) from {access.placements()} where case_number = {case_number}"
+      "select max(went_to) from {access.stays()} where case_number = {case_number}"
     )
   )
 }
@@ -255,8 +252,8 @@ pub data Departure is Json, Row { parcel: ParcelNumber, went_to: CaseNumber, now
 pub fn departures_from(edit tx: Tx, case_number: CaseNumber) -> List<Departure> {
   tx.all<Departure>("""
     select past.parcel, past.went_to, present.case_number as now_in
-    from {access.placements()} past
-    join {access.last_placements()} present
+    from {access.stays()} past
+    join {access.open_or_ended_stays()} present
       on present.parcel = past.parcel and present.round = past.round
     where past.case_number = {case_number} and past.went_to is not null
     order by past.parcel
@@ -266,7 +263,7 @@ pub fn departures_from(edit tx: Tx, case_number: CaseNumber) -> List<Departure> 
 // The cases whose parcels a case was opened with.
 pub fn sources_of(edit tx: Tx, case_number: CaseNumber) -> List<CaseNumber> {
   tx.all<CaseNumber>("""
-    select distinct case_number from {access.placements()} where went_to = {case_number}
+    select distinct case_number from {access.stays()} where went_to = {case_number}
     order by case_number
     """)
 }
@@ -274,7 +271,7 @@ pub fn sources_of(edit tx: Tx, case_number: CaseNumber) -> List<CaseNumber> {
 // Every case that a parcel has been in, through all of its petitions, oldest first.
 pub fn trail_of(edit tx: Tx, parcel: ParcelNumber) -> List<CaseNumber> {
   tx.all<CaseNumber>(
-    "select case_number from {access.placements()} where parcel = {parcel} order by case_number"
+    "select case_number from {access.stays()} where parcel = {parcel} order by case_number"
   )
 }
 
@@ -283,7 +280,7 @@ pub data Disposal is Json, Row { case: CaseNumber, outcome: Outcome }
 // What became of each petition for a parcel that has ended, oldest first.
 pub fn outcomes_of(edit tx: Tx, parcel: ParcelNumber) -> List<Disposal> {
   tx.all<Disposal>("""
-    select case_number as case, outcome from {access.placements()}
+    select case_number as case, outcome from {access.stays()}
     where parcel = {parcel} and outcome is not null order by case_number
     """)
 }

@@ -65,7 +65,7 @@ fn add_ending(edit tx: Tx, clerk: Clerk, ending: NewEnding) {
 // renaming wait. Being serializable doesn't do that.
 fn keep_party_names(edit tx: Tx, clerk: Clerk, number: CaseNumber) {
   ids = tx.all<PartyId>(
-    "select distinct party_id from {docket.held_by(number)} join {access.positions()} using (parcel, round)"
+    "select distinct party_id from {docket.open_or_ended_stays_in(number)} join {access.positions()} using (parcel, round)"
   )
 
   tx.execute("""

@@ -49,7 +49,7 @@ fn file(clerk: Clerk, edit tx: Tx, number: CaseNumber, new: NewExhibit) -> Creat
 
   _ = tx.insert_all(
     access.concerns_for(clerk),
-    docket.stays_of(edit tx, parcels)
+    docket.read_open_stays(edit tx, parcels)
       .map(stay => Concern { exhibit_id: id, parcel: stay.parcel, round: stay.round }),
   )
   tx.insert(access.labels_for(clerk), StoredLabel {
@@ -79,7 +79,7 @@ pub fn labels_for_new_case(edit tx: Tx, parcels: [ParcelNumber]) -> Map<ExhibitI
   // rows as `=`, which makes Postgres expect even fewer.
   leaving = tx.all<Leaving>("""
     select exhibit_id as exhibit, array_agg(distinct case_number) as cases
-    from {docket.current(parcels)} stay
+    from {docket.open_stays_of(parcels)} stay
     join {access.concerns()} concern on concern.parcel = stay.parcel and concern.round >= stay.round
     group by exhibit_id
     """)
@@ -112,7 +112,7 @@ pub fn enter(edit tx: Tx, clerk: Clerk, case_number: CaseNumber, carried: Map<Ex
 // take ten times as long (see slow/moves.py).
 pub fn concerns_of(
   parcels: [ParcelNumber],
-  stays: sql.Rows<access.Placements>,
+  stays: sql.Rows<access.Stays>,
 ) -> sql.Rows<access.Concerns> {
   access.concerns().where("""
     parcel = any({parcels}) and round >= (select min(stay.round) from {stays} stay)
@@ -123,7 +123,7 @@ pub fn concerns_of(
 // The exhibits that are in a case now, or were when it ended, given the parcels that it has.
 pub fn now_in(edit tx: Tx, number: CaseNumber, parcels: [ParcelNumber]) -> List<ExhibitId> {
   tx.all<ExhibitId>(
-    "select distinct exhibit_id from {concerns_of(parcels, docket.held_by(number))}"
+    "select distinct exhibit_id from {concerns_of(parcels, docket.open_or_ended_stays_in(number))}"
   )
 }
 
@@ -170,7 +170,7 @@ fn describe(edit tx: Tx, heading: Heading) -> Exhibit {
   )
   citations = tx.all<Citation>("""
     select given.case_number as case, given.label, given.case_number in (
-      select held.case_number from {access.last_placements()} held
+      select held.case_number from {access.open_or_ended_stays()} held
       join {access.concerns()} concern using (parcel, round)
       where concern.exhibit_id = {id}) as is_current
     from {access.labels()} given where given.exhibit_id = {id} order by given.case_number

@@ -32,7 +32,7 @@ data Stored is Row {
 
 // A petitioner supports each parcel of their own petition.
 pub fn add_petitioner(edit tx: Tx, clerk: Clerk, party_id: PartyId, parcels: [ParcelNumber]) {
-  rows = docket.stays_of(edit tx, parcels).map(stay => Stored {
+  rows = docket.read_open_stays(edit tx, parcels).map(stay => Stored {
     parcel: stay.parcel,
     round: stay.round,
     party_id,
@@ -88,7 +88,7 @@ data Held is Row { party_id: PartyId, position: Position }
 // the one that it has in `named`.
 pub fn parties_to(
   edit tx: Tx,
-  stays: sql.Rows<access.Placements>,
+  stays: sql.Rows<access.Stays>,
   named: sql.Rows<parties.Party>,
 ) -> List<PartyInCase> {
   by_party = tx.all<Held>(

@@ -25,13 +25,13 @@ pub fn check_new_case(edit tx: Tx, parcels: [ParcelNumber]) {
   check_positions(edit tx, parcels)
   check(:exhibits, row.required(tx.one<Int>("""
     select count(*) from (
-      select distinct exhibit_id from {exhibits.concerns_of(parcels, docket.current(parcels))}) brought
+      select distinct exhibit_id from {exhibits.concerns_of(parcels, docket.open_stays_of(parcels))}) brought
     """)))
 }
 
 pub fn check_positions(edit tx: Tx, parcels: [ParcelNumber]) {
   check(:positions, row.required(tx.one<Int>("""
-    select count(*) from {docket.current(parcels)} join {access.positions()} using (parcel, round)
+    select count(*) from {docket.open_stays_of(parcels)} join {access.positions()} using (parcel, round)
     """)))
 }
 

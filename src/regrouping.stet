@@ -49,7 +49,7 @@ fn preview(_: Clerk, edit tx: Tx, proposal: Proposal) -> Preview {
   parcels = joined_parcels(edit tx, proposal.cases)
   carried = exhibits.labels_for_new_case(edit tx, parcels)
   Preview {
-    parties: positions.parties_to(edit tx, docket.current(parcels), parties.current()),
+    parties: positions.parties_to(edit tx, docket.open_stays_of(parcels), parties.current()),
     exhibits: carried.map((id, label) => PlannedLabel { id, label }),
     panel: commission.panel_for(edit tx, parcels),
   }
