@@ -11,6 +11,7 @@ import ./access { Admin, CommissionerId, PartyId }
 import ./docket
 import ./names
 import ./parcel_numbers { ParcelNumber }
+import ./positions
 import ./recusal { Panel }
 import ./typed_text { Line }
 
@@ -90,7 +91,7 @@ pub fn panel_for(edit tx: Tx, parcels: [ParcelNumber]) -> Panel {
     """)
 
   parties = tx.all<PartyId>(
-    "select distinct party_id from {docket.open_stays_of(parcels)} join {access.positions()} using (parcel, round)"
+    "select distinct party_id from {positions.held_in(docket.open_stays_of(parcels))} held"
   )
   matter = recusal.Matter {
     parcels: Set.of(parcels.map(parcel => parcel.key())),

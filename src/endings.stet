@@ -8,6 +8,7 @@ import ./access { CaseNumber, Clerk, PartyId }
 import ./docket
 import ./parcel_numbers { ParcelNumber }
 import ./parties { Party }
+import ./positions
 import ./recusal { Panel }
 import ./voting { Motion }
 
@@ -64,10 +65,8 @@ fn add_ending(edit tx: Tx, clerk: Clerk, ending: NewEnding) {
 // The lock makes this run again if a party has been renamed since it began, and makes a later
 // renaming wait. Being serializable doesn't do that.
 fn keep_party_names(edit tx: Tx, clerk: Clerk, number: CaseNumber) {
-  ids = tx.all<PartyId>(
-    "select distinct party_id from {docket.open_or_ended_stays_in(number)} join {access.positions()} using (parcel, round)"
-  )
-
+  held = positions.held_in(docket.open_or_ended_stays_in(number))
+  ids = tx.all<PartyId>("select distinct party_id from {held} held")
   tx.execute("""
     insert into {access.ending_parties_for(clerk)} (case_number, party_id, name)
     select {number}, id, name from {access.parties_for(clerk)} where id = any({ids}) for share

@@ -58,7 +58,8 @@ fn file(clerk: Clerk, edit tx: Tx, number: CaseNumber, new: NewExhibit) -> Creat
     label: new.label,
   })
 
-  quotas.check_exhibits(edit tx, number)
+  // Former exhibits count too, since the case still lists them.
+  quotas.check(:exhibits, count_ever_in(edit tx, number))
   Created(ExhibitInCase { id, label: new.label, title: new.title })
 }
 
@@ -110,7 +111,7 @@ pub fn enter(edit tx: Tx, clerk: Clerk, case_number: CaseNumber, carried: Map<Ex
 // What concerns these parcels, in the rounds that `stays` gives them. The lowest round lets an
 // index skip earlier petitions. The `is true` keeps Postgres from making this a join, which can
 // take ten times as long (see slow/moves.py).
-pub fn concerns_of(
+fn concerns_of(
   parcels: [ParcelNumber],
   stays: sql.Rows<access.Stays>,
 ) -> sql.Rows<access.Concerns> {
@@ -127,6 +128,14 @@ pub fn now_in(edit tx: Tx, number: CaseNumber, parcels: [ParcelNumber]) -> List<
   )
 }
 
+// How many exhibits concern these parcels, which are in open cases.
+pub fn count_on(edit tx: Tx, parcels: [ParcelNumber]) -> Int {
+  concerns = concerns_of(parcels, docket.open_stays_of(parcels))
+  row.required(
+    tx.one<Int>("select count(*) from (select distinct exhibit_id from {concerns}) brought")
+  )
+}
+
 // The exhibit that has or had this label in a case.
 fn labeled(edit tx: Tx, number: CaseNumber, label: Label) -> ExhibitId? {
   tx.one<ExhibitId>(
@@ -140,6 +149,10 @@ pub fn ever_in(edit tx: Tx, number: CaseNumber) -> List<ExhibitInCase> {
     select id, label, title from {access.labels()} join {access.exhibits()} on id = exhibit_id
     where case_number = {number} order by id
     """)
+}
+
+fn count_ever_in(edit tx: Tx, number: CaseNumber) -> Int {
+  row.required(tx.one<Int>("select count(*) from {access.labels()} where case_number = {number}"))
 }
 
 data Heading is Row { id: ExhibitId, title: Text, filed_at: Moment }

@@ -6,6 +6,7 @@ import json { Json }
 import sql { Row }
 import server/db { Tx }
 import server/http
+import server/row
 import server/verbs { Verbs }
 import ./access { Clerk, PartyId }
 import ./docket { Stay }
@@ -56,7 +57,8 @@ fn record(clerk: Clerk, edit tx: Tx, parcel: ParcelNumber, party: PartyId, new: 
     on conflict (parcel, round, party_id) do update set stance = excluded.stance
     """)
 
-  quotas.check_positions(edit tx, docket.parcels_in(edit tx, stay.case_number))
+  parcels = docket.parcels_in(edit tx, stay.case_number)
+  quotas.check(:positions, count_on(edit tx, parcels))
 }
 
 fn withdraw(clerk: Clerk, edit tx: Tx, parcel: ParcelNumber, party: PartyId) {
@@ -82,7 +84,20 @@ fn refuse_petitioner(edit tx: Tx, stay: Stay, party: PartyId) {
 pub data Position is Json, Row { parcel: ParcelNumber, stance: Stance, is_petitioner: Bool }
 pub data PartyInCase is Json { id: PartyId, name: Text, positions: List<Position> }
 
-data Held is Row { party_id: PartyId, position: Position }
+pub data Held is Row { party_id: PartyId, position: Position }
+
+// The positions on these stays' parcels. Without `round`, an earlier petition's would come back.
+pub fn held_in(stays: sql.Rows<access.Stays>) -> sql.Rows<Held> {
+  """
+    select party_id, parcel, stance, is_petitioner
+    from {stays} join {access.positions()} using (parcel, round)
+    """
+}
+
+// How many positions there are on these parcels, which are in open cases.
+pub fn count_on(edit tx: Tx, parcels: [ParcelNumber]) -> Int {
+  row.required(tx.one<Int>("select count(*) from {held_in(docket.open_stays_of(parcels))} held"))
+}
 
 // Lists each party once, with its positions on these stays' parcels and on no others. Its name is
 // the one that it has in `named`.
@@ -91,9 +106,8 @@ pub fn parties_to(
   stays: sql.Rows<access.Stays>,
   named: sql.Rows<parties.Party>,
 ) -> List<PartyInCase> {
-  by_party = tx.all<Held>(
-    "select * from {stays} join {access.positions()} using (parcel, round) order by parcel"
-  ).group_by(held => held.party_id)
+  by_party = tx.all<Held>("select * from {held_in(stays)} held order by parcel")
+    .group_by(held => held.party_id)
 
   parties.with_ids(edit tx, named, by_party.keys()).map(party => {
     held = by_party.get(party.id) else panic("only parties with a position were asked for")

@@ -31,7 +31,9 @@ type CaseList = List<CaseNumber>
 
 fn joined_parcels(edit tx: Tx, numbers: [CaseNumber]) -> List<ParcelNumber> {
   parcels = numbers.flat_map(number => docket.parcels_in_open_case(edit tx, number))
-  quotas.check_new_case(edit tx, parcels)
+  quotas.check(:parcels, parcels.size)
+  quotas.check(:positions, positions.count_on(edit tx, parcels))
+  quotas.check(:exhibits, exhibits.count_on(edit tx, parcels))
   parcels
 }
 
