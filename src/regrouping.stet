@@ -7,7 +7,7 @@ import server/http
 import server/verbs { Verbs }
 import ./access { CaseNumber, Clerk, ExhibitId }
 import ./cases
-import ./docket { ParcelList }
+import ./docket { Origin, ParcelList }
 import ./exhibits
 import ./labels { Label }
 import ./parcel_numbers { ParcelNumber }
@@ -22,6 +22,22 @@ pub fn add_routes(edit router: http.Router<access.User>) {
   router.query("GET /consolidations/preview", preview)
   router.change_then("POST /consolidations", consolidate, cases.show_changed)
   router.change_then("POST /cases/:number/severances", sever, cases.show_changed)
+}
+
+// Opens a case for these parcels, with their exhibits. The labels have to be worked out first,
+// since they come from the cases that the parcels are still in, and be entered once the case
+// exists.
+fn regroup(
+  edit tx: Tx,
+  clerk: Clerk,
+  title: Line,
+  origin: Origin,
+  parcels: [ParcelNumber],
+) -> CaseNumber {
+  carried = exhibits.labels_for_new_case(edit tx, parcels)
+  opened = docket.move_to_new_case(edit tx, clerk, title, origin, parcels)
+  exhibits.enter(edit tx, clerk, opened, carried)
+  opened
 }
 
 // ## Consolidation
@@ -76,10 +92,7 @@ fn consolidate(clerk: Clerk, edit tx: Tx, wanted: Consolidation) -> cases.Change
   }
 
   title = wanted.title else default_title(wanted.cases)
-  carried = exhibits.labels_for_new_case(edit tx, parcels)
-  opened = docket.move_to_new_case(edit tx, clerk, title, :consolidation, parcels)
-  exhibits.enter(edit tx, clerk, opened, carried)
-  cases.changed(opened)
+  cases.changed(regroup(edit tx, clerk, title, :consolidation, parcels))
 }
 
 // Lists the cases, unless that would be too long for a title.
@@ -103,8 +116,5 @@ fn sever(clerk: Clerk, edit tx: Tx, number: CaseNumber, wanted: Severance) -> ca
   }
 
   title: Line = wanted.title else "Severed from case {number.value}"
-  carried = exhibits.labels_for_new_case(edit tx, parcels)
-  opened = docket.move_to_new_case(edit tx, clerk, title, :severance, parcels)
-  exhibits.enter(edit tx, clerk, opened, carried)
-  cases.changed(opened)
+  cases.changed(regroup(edit tx, clerk, title, :severance, parcels))
 }
