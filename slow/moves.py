@@ -7,53 +7,27 @@ Postgres plans a statement from statistics that are older than the rows that a m
 and a plan that compares every row with every other can take minutes. So each call has a time limit,
 and it's all done again for each moment at which the statistics could have been gathered.
 """
-import json
 import os
-import subprocess
-import time
-import urllib.error
-import urllib.request
+import sys
+from pathlib import Path
 
-DATABASE, PORT = os.environ["DATABASE_URL"], os.environ.get("PORT", "8091")
-SCHEMA, TOKEN = f"moves_{os.getpid()}", "the-admin-token-for-this-script"
+sys.path.append(str(Path(__file__).resolve().parent.parent / "test"))
+from harness import DATABASE, PROJECT, call, file_petition, look_up, psql, serving, timings
+
+SCHEMA = f"moves_{os.getpid()}"
 PARCELS, EXHIBITS = 500, 2_000
 TABLES = ["docket_case", "parcel", "placement", "party_position", "exhibit", "exhibit_parcel", "exhibit_label"]
 MOMENTS = ["never", "before the large case", "before it's moved", "after it's split"]
 TIME_LIMIT = 10  # seconds, which is a third of what the server allows
-too_slow = []
-
-
-def psql(statements):
-    start = f"set client_min_messages = warning; set search_path = {SCHEMA};"
-    subprocess.run(["psql", "-q", "-v", "ON_ERROR_STOP=1", DATABASE], check=True, text=True, input=start + statements)
-
-
-def call(method, path, body=None):
-    data = None if body is None else json.dumps(body).encode()
-    headers = {"content-type": "application/json", "authorization": f"Bearer {TOKEN}"}
-    request = urllib.request.Request(f"http://127.0.0.1:{PORT}{path}", data, headers, method=method)
-    started = time.monotonic()
-    try:
-        return json.loads(urllib.request.urlopen(request).read() or "null")
-    finally:
-        took = time.monotonic() - started
-        if took > 1:
-            print(f"  {method} {path[:40]}: {took:.1f} s", flush=True)
-        if took > TIME_LIMIT:
-            too_slow.append(path[:40])
-
-
-def file_petition(parcels):
-    return call("POST", "/petitions", {"title": "To urban", "petitioner": 1, "parcels": parcels})["number"]
 
 
 def sever(number, parcels):
-    return call("POST", f"/cases/{number}/severances", {"parcels": parcels})["number"]
+    return call(201, "POST", f"/cases/{number}/severances", {"parcels": parcels})["number"]
 
 
 def consolidate(numbers):
-    preview = call("GET", "/consolidations/preview?" + "&".join(f"cases={number}" for number in numbers))
-    joined = call("POST", "/consolidations", {"cases": numbers})
+    preview = call(200, "GET", "/consolidations/preview?" + "&".join(f"cases={number}" for number in numbers))
+    joined = call(201, "POST", "/consolidations", {"cases": numbers})
     assert len(joined["parcels"]) == PARCELS
     for shown in (preview, joined):
         assert [exhibit["label"] for exhibit in shown["exhibits"]] == [f"E{n + 1}" for n in range(EXHIBITS)]
@@ -61,12 +35,12 @@ def consolidate(numbers):
 
 
 def add_small_cases():
-    call("POST", "/parties", {"name": "Petitioner"})
+    call(201, "POST", "/parties", {"name": "Petitioner"})
     for seat in range(5):
-        call("POST", "/commissioners", {"name": f"Commissioner {seat}"})
+        call(201, "POST", "/commissioners", {"name": f"Commissioner {seat}"})
     for n in range(300):
         number = file_petition([f"KEPT-{n}", f"SEVERED-{n}"])
-        call("POST", f"/cases/{number}/exhibits", {"label": "A", "title": "Deed"})
+        call(201, "POST", f"/cases/{number}/exhibits", {"label": "A", "title": "Deed"})
         sever(number, [f"SEVERED-{n}"])
 
 
@@ -85,11 +59,11 @@ def add_largest_case(parcels):
     return number
 
 
-def look_up(number, parcel):
+def read_case(number, parcel):
     for path in ["", "/exhibits/E1"]:
-        call("GET", f"/cases/{number}{path}")
+        look_up(f"/cases/{number}{path}")
     for path in [f"/exhibits?label=E1&case={number}", f"/parcels/{parcel}", "/cases?status=open"]:
-        call("GET", path)
+        look_up(path)
 
 
 def split_and_rejoin(analyzed_at):
@@ -109,47 +83,35 @@ def split_and_rejoin(analyzed_at):
     reach("after it's split")
     joined = consolidate([number] + parts)
     for case in (number, joined):
-        look_up(case, parcels[0])
+        read_case(case, parcels[0])
     end_and_petition_again(joined, parcels)
 
 
 def end_and_petition_again(number, parcels):
     motions = [{"parcels": [parcel], "aye": [1, 2, 3, 4, 5]} for parcel in parcels]
-    assert len(call("POST", f"/cases/{number}/decision", {"motions": motions})["exhibits"]) == EXHIBITS
+    assert len(call(201, "POST", f"/cases/{number}/decision", {"motions": motions})["exhibits"]) == EXHIBITS
     again = add_largest_case(parcels)
     again = consolidate([again, sever(again, parcels[1:])])
-    call("POST", f"/cases/{again}/withdrawal", {"reason": "Sold"})
+    call(201, "POST", f"/cases/{again}/withdrawal", {"reason": "Sold"})
     file_petition(parcels)
     for case in (number, again):
-        look_up(case, parcels[0])
-
-
-def wait_until_up():
-    for _ in range(300):
-        try:
-            return urllib.request.urlopen(f"http://127.0.0.1:{PORT}/healthz")
-        except OSError:
-            time.sleep(0.1)
-    raise SystemExit("the server didn't start: see tmp/moves.log")
+        read_case(case, parcels[0])
 
 
 def on_new_docket(steps):
     """Runs the server in a schema of its own, so the rest of the database is left as it was."""
     address = f"{DATABASE}{'&' if '?' in DATABASE else '?'}schema={SCHEMA}"
-    settings = {"ADMIN_TOKEN": TOKEN, "PORT": PORT, "DATABASE_URL": address}
+    os.environ["PGOPTIONS"] = f"-c search_path={SCHEMA} -c client_min_messages=warning"  # for psql
     psql(f"create schema {SCHEMA}")
-    with open("tmp/moves.log", "w") as log:
-        server = subprocess.Popen(["tmp/main"], env={**os.environ, **settings}, stdout=log, stderr=log)
     try:
-        wait_until_up()
-        steps()
+        with open(PROJECT / "tmp/moves.log", "w") as log, serving(address, log):
+            steps()
     finally:
-        server.terminate()
-        server.wait()
         psql(f"drop schema {SCHEMA} cascade")
 
 
 for when in MOMENTS:
     print(f"Statistics gathered {when}:", flush=True)
     on_new_docket(lambda: split_and_rejoin(when))
+too_slow = [request for request, seconds in timings if seconds > TIME_LIMIT]
 assert not too_slow, too_slow

@@ -1,57 +1,22 @@
 #!/usr/bin/env python3
 """Takes the largest case that the quotas allow through the built server, and then has clerks race."""
-import json
-import os
-import subprocess
-import time
-import urllib.error
 import urllib.parse
-import urllib.request
 from concurrent.futures import ThreadPoolExecutor
 
-URL, DATABASE = os.environ["URL"], os.environ["DATABASE_URL"]
-TOKEN = "the-admin-token-for-this-script"
+from harness import call, file_petition, look_up, petition, psql, send, serving, timings
+
 PARCELS, EXHIBITS, POSITIONS = 500, 2_000, 20_000
-
-
-def send(method, path, body=None):
-    data = None if body is None else json.dumps(body).encode()
-    headers = {"content-type": "application/json"}
-    if method != "GET" or "preview" in path:
-        headers["authorization"] = f"Bearer {TOKEN}"
-    try:
-        reply = urllib.request.urlopen(urllib.request.Request(URL + path, data, headers, method=method))
-    except urllib.error.HTTPError as refusal:
-        reply = refusal
-    return reply.status, json.loads(reply.read() or "null")
-
-
-def call(status, method, path, body=None):
-    started = time.monotonic()
-    got, reply = send(method, path, body)
-    took = time.monotonic() - started
-    if took > 0.2:
-        print(f"{method} {path[:60]}: {took:.1f} s", flush=True)
-    assert got == status, (method, path, got, reply)
-    return reply
+TITLE = "T" * 200
 
 
 def is_too_large(method, path, body):
     return call(409, method, path, body)["code"] == "case_too_large"
 
 
-def petition(parcels):
-    return {"title": "T" * 200, "petitioner": 1, "parcels": parcels}
-
-
-def file_petition(parcels):
-    return call(201, "POST", "/petitions", petition(parcels))["number"]
-
-
 def fill_cases():
     """Fills cases 1 and 2 to half of each quota. Through the API that would take minutes."""
     others = POSITIONS // PARCELS - 1
-    subprocess.run(["psql", "-q", "-v", "ON_ERROR_STOP=1", DATABASE], check=True, text=True, input=f"""
+    psql(f"""
         insert into party (name, name_key)
           select rpad('party ' || n, 200, '.'), 'party ' || n from generate_series(1, {PARCELS * others}) n;
         insert into party_position (parcel, party_id, stance)
@@ -70,19 +35,20 @@ def fill_cases():
 
 def largest_case():
     parcels = [f"{n:040}" for n in range(PARCELS)]
-    assert is_too_large("POST", "/petitions", petition(parcels + ["EXTRA"]))
-    assert [file_petition(parcels[:PARCELS // 2]), file_petition(parcels[PARCELS // 2:])] == [1, 2]
+    assert is_too_large("POST", "/petitions", petition(parcels + ["EXTRA"], TITLE))
+    halves = [parcels[:PARCELS // 2], parcels[PARCELS // 2:]]
+    assert [file_petition(half, TITLE) for half in halves] == [1, 2]
     fill_cases()
 
     call(200, "GET", "/consolidations/preview?cases=1&cases=2")
     joined = call(201, "POST", "/consolidations", {"cases": [1, 2]})
     number = joined["number"]
-    assert joined["parcels"] == parcels and call(200, "GET", f"/cases/{number}") == joined
+    assert joined["parcels"] == parcels and look_up(f"/cases/{number}") == joined
     assert len({exhibit["label"] for exhibit in joined["exhibits"]}) == EXHIBITS
     assert sum(len(party["positions"]) for party in joined["parties"]) == POSITIONS
     assert len(joined["panel"]["eligible"]) == 5
-    assert {gone["now_in"] for gone in call(200, "GET", "/cases/1")["former_parcels"]} == {number}
-    assert len(call(200, "GET", f"/exhibits?label={1:040}&case={number}")["items"]) == 2
+    assert {gone["now_in"] for gone in look_up("/cases/1")["former_parcels"]} == {number}
+    assert len(look_up(f"/exhibits?label={1:040}&case={number}")["items"]) == 2
 
     assert is_too_large("POST", f"/cases/{number}/exhibits", {"label": "A", "title": "One more"})
     extra_party = call(201, "POST", "/parties", {"name": "One more"})["id"]
@@ -100,9 +66,9 @@ def largest_case():
 
 
 def within_ten_seconds(path, body):
-    started = time.monotonic()
     reply = call(201, "POST", path, body)
-    assert time.monotonic() - started < 10, path
+    request, seconds = timings[-1]
+    assert seconds < 10, request
     return reply
 
 
@@ -112,7 +78,7 @@ def end_and_petition_again(case):
         call(201, "POST", "/commissioners", {"name": f"Alternate {seat}"})
     number, parcels = case["number"], case["parcels"]
     call(200, "PATCH", "/parties/1", {"name": "P" * 200})
-    case = call(200, "GET", f"/cases/{number}")
+    case = look_up(f"/cases/{number}")
     assert case["parties"][0]["name"] == "P" * 200
     voters = [member["id"] for member in case["panel"]["eligible"]]
     motions = [{"parcels": [parcel], "no" if n % 2 else "aye": voters} for n, parcel in enumerate(parcels)]
@@ -121,19 +87,19 @@ def end_and_petition_again(case):
     assert all(decided[field] == case[field] for field in ["parcels", "parties", "exhibits", "panel"])
 
     # The earlier positions and exhibits don't count toward the new case's quotas.
-    again = within_ten_seconds("/petitions", petition(parcels[1:]))
+    again = within_ten_seconds("/petitions", petition(parcels[1:], TITLE))
     assert len(again["parties"]) == 1 and again["exhibits"] == []
     call(204, "PUT", f"/parcels/{parcels[1]}/positions/2", {"stance": "oppose"})
     call(201, "POST", f"/cases/{again['number']}/exhibits", {"label": "A", "title": "One more"})
     joined = call(201, "POST", "/consolidations", {"cases": [again["number"], file_petition(parcels[:1])]})
     within_ten_seconds(f"/cases/{joined['number']}/withdrawal", {"reason": "R" * 200})
-    assert within_ten_seconds("/petitions", petition(parcels))["parcels"] == parcels
+    assert within_ten_seconds("/petitions", petition(parcels, TITLE))["parcels"] == parcels
     call(200, "PATCH", "/parties/1", {"name": "Petitioner"})
-    assert call(200, "GET", f"/cases/{number}") == decided
+    assert look_up(f"/cases/{number}") == decided
 
 
 def most_cases_at_once():
-    numbers = [file_petition([f"M-{n}"]) for n in range(PARCELS)]
+    numbers = [file_petition([f"M-{n}"], TITLE) for n in range(PARCELS)]
     assert call(201, "POST", "/consolidations", {"cases": numbers})["formed_from"] == numbers
 
 
@@ -188,21 +154,10 @@ def longest_names():
     for name, part in [("ᾂ" * 200, "αι" * 100), ("\U0001d160" * 200, "\U0001d160" * 200), ("İ̄ʻ" * 66, "i" * 66)]:
         call(201, "POST", "/commissioners", {"name": name})
         party = call(201, "POST", "/parties", {"name": name})
-        assert call(200, "GET", f"/parties?name={urllib.parse.quote(part)}")["items"] == [party]
+        assert look_up(f"/parties?name={urllib.parse.quote(part)}")["items"] == [party]
 
 
-def wait_until_up():
-    for _ in range(300):
-        try:
-            return urllib.request.urlopen(URL + "/healthz")
-        except OSError:
-            time.sleep(0.1)
-    raise SystemExit("the server didn't start")
-
-
-server = subprocess.Popen([os.environ["PROGRAM"]], env={**os.environ, "ADMIN_TOKEN": TOKEN})
-try:
-    wait_until_up()
+with serving():
     call(201, "POST", "/parties", {"name": "Petitioner"})
     for seat in range(6):
         call(201, "POST", "/commissioners", {"name": f"Commissioner {seat}"})
@@ -213,6 +168,3 @@ try:
     endings_race()
     names_race()
     longest_names()
-finally:
-    server.terminate()
-    server.wait()

@@ -1,65 +1,16 @@
 #!/usr/bin/env python3
 """Backs up a docket, goes on using it and restores the backup by README.md's steps."""
 import gzip
-import json
-import os
 import random
 import subprocess
-import time
-import urllib.error
-import urllib.request
-from contextlib import contextmanager
 from pathlib import Path
 
-URL, DATABASE = os.environ["URL"], os.environ["DATABASE_URL"]
-ADMIN = "the-admin-token-for-this-script"
-PROJECT = Path(__file__).resolve().parent.parent
-
-
-def send(method, path, body=None, token=ADMIN):
-    data = None if body is None else json.dumps(body).encode()
-    headers = {"content-type": "application/json", "authorization": f"Bearer {token}"}
-    try:
-        reply = urllib.request.urlopen(urllib.request.Request(URL + path, data, headers, method=method))
-    except urllib.error.HTTPError as refusal:
-        reply = refusal
-    return reply.status, json.loads(reply.read() or "null")
-
-
-def call(status, method, path, body=None, token=ADMIN):
-    got, reply = send(method, path, body, token)
-    assert got == status, (method, path, got, reply)
-    return reply
-
-
-def wait_until_up():
-    for _ in range(600):
-        try:
-            return urllib.request.urlopen(URL + "/healthz")
-        except OSError:
-            time.sleep(0.1)
-    raise SystemExit("the server didn't start")
-
-
-@contextmanager
-def serving():
-    server = subprocess.Popen([os.environ["PROGRAM"]], env={**os.environ, "ADMIN_TOKEN": ADMIN})
-    try:
-        wait_until_up()
-        yield
-    finally:
-        server.terminate()
-        server.wait()
-
-
-def psql(*arguments):
-    command = ["psql", "-XqAt", "-v", "ON_ERROR_STOP=1", *arguments, DATABASE]
-    return subprocess.run(command, check=True, text=True, stdout=subprocess.PIPE).stdout.strip()
+from harness import DATABASE, PROJECT, call, file_petition, psql, serving
 
 
 def empty_database():
     """A script may not create a database, so this one stands in for a new one."""
-    psql("-c", "drop owned by current_user")
+    psql("drop owned by current_user")
 
 
 def back_up(backup):
@@ -84,11 +35,6 @@ def add_clerk(name):
     return issue_token(call(201, "POST", "/clerks", {"name": name})["id"])
 
 
-def petition(parcel, token=ADMIN):
-    body = {"title": "To urban", "petitioner": 1, "parcels": [parcel]}
-    return call(201, "POST", "/petitions", body, token)["number"]
-
-
 def expect_lee_and_pua_restored(tokens, first_case):
     """The backup had those two clerks and case 1, and the highest number since then was 3."""
     with serving():
@@ -100,7 +46,7 @@ def expect_lee_and_pua_restored(tokens, first_case):
         pua = issue_token(2)
         call(201, "POST", "/parties", {"name": "Pali Ranch"}, pua)
     with serving():
-        assert petition("5-1", pua) > 3
+        assert file_petition(["5-1"], token=pua) > 3
         call(404, "GET", "/cases/2")
 
 
@@ -108,10 +54,10 @@ def revoked_token_stays_revoked():
     with serving():
         call(201, "POST", "/parties", {"name": "Mauka Farms"})
         tokens = [add_clerk("Lee"), add_clerk("Pua")]
-        first_case = call(200, "GET", f"/cases/{petition('4-1')}")
+        first_case = call(200, "GET", f"/cases/{file_petition(['4-1'])}")
         back_up("docket.dump")
         call(204, "DELETE", "/clerks/1/token")
-        assert [petition("4-2"), petition("4-3")] == [2, 3]
+        assert [file_petition(["4-2"]), file_petition(["4-3"])] == [2, 3]
     restore("docket.dump", 3)
     expect_lee_and_pua_restored(tokens, first_case)
 
@@ -138,7 +84,7 @@ def read_docket():
 def open_cases(rng):
     """Opens a case in each of the three ways, and returns their numbers."""
     parcels = [f"P{rng.getrandbits(60)}" for _ in range(2)]
-    filed = call(201, "POST", "/petitions", {"title": "To urban", "petitioner": 1, "parcels": parcels})["number"]
+    filed = file_petition(parcels)
     severed = call(201, "POST", f"/cases/{filed}/severances", {"parcels": parcels[:1]})["number"]
     return [filed, severed, call(201, "POST", "/consolidations", {"cases": [filed, severed]})["number"]]
 
@@ -187,7 +133,7 @@ def nothing_comes_back(seed):
     back_up("last.dump")
     restore("last.dump", 0)
     with serving():
-        assert petition("5-1") > numbers[-1], seed
+        assert file_petition(["5-1"]) > numbers[-1], seed
 
 
 def mistakes_change_nothing():
@@ -207,7 +153,7 @@ def mistakes_change_nothing():
     bad_numbers = [["whole.dump", number] for number in ["", "-1", "three", "9" * 20]]
     for arguments in [["whole.dump"]] + bad_backups + bad_numbers:
         assert not is_restored(*arguments), arguments
-        assert psql("-c", "select to_regclass('clerk') is null") == "t", arguments
+        assert psql("select to_regclass('clerk') is null") == "t", arguments
 
 
 revoked_token_stays_revoked()
