@@ -8,3 +8,6 @@ limits src/main.stet
   // One file says which rows a statement can reach. Plain SQL can reach any (stet doc POSTGRES).
   only src/access may use server/tables
   nobody may use db.unchecked
+
+  // The proof that a decision has passed its checks is about the call in this module.
+  only src/decisions may use src/endings.record_decision
