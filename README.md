@@ -1,76 +1,114 @@
 # Land use docket
 
-A commission's docket service, as an HTTP API on Postgres. Clerks consolidate petitions to reclassify
-land, or sever parcels for a hearing of their own. The service rebuilds each case's parties,
-positions and exhibits, and works out which commissioners must step aside. A case ends when it's
-decided or withdrawn, and its land may then be petitioned for again. Anyone can look up a former case
-number or exhibit label. NOTES.md has the rules that SPEC.md leaves open.
+This service keeps the docket of a commission that hears petitions to reclassify land. It's an HTTP API,
+and its data is in Postgres. A clerk can consolidate several petitions so that they're heard together, or
+sever parcels for a hearing of their own. The service then rebuilds each case's parties, positions and
+exhibits, and works out which commissioners must step aside. A case ends when it's decided or withdrawn,
+and its land may then be petitioned for again. Anyone can look up a former case number or exhibit label.
 
-## Running it
-Postgres 14 or later has to be installed. This builds the server and runs it on a development database:
+These words have a fixed meaning here:
+- A **case** has a number and some parcels of land. A petition, a consolidation or a severance opens one.
+- A **party** is a person or a firm. Its **position** on a parcel is support, opposition or neutrality.
+- An **exhibit** is a record of a document about some of a case's parcels. It has a **label**, such as `A`.
+- A case's **panel** lists the sitting commissioners who are **eligible** to decide it, and those who are
+  **recused**, which means that they step aside because they have declared an interest in it.
+- The **quorum** is the number of eligible commissioners that it takes to decide a case.
+- A **stay** is the time that one parcel spends in one case.
+- An **older docket** is a database that an earlier version of this service wrote. See [Upgrading](#upgrading).
 
-    export ADMIN_TOKEN=$(openssl rand -hex 16)
-    stet build
-    kit/bin/with-database tmp/main &
+SPEC.md is the owner's brief. NOTES.md has the rules that must always hold, and the finer ones that this
+page leaves out.
 
-For production, build with `stet release` and set DATABASE_URL, ADMIN_TOKEN and HOSTS (the names that
-it answers to). It listens on HOST and PORT, which are 127.0.0.1 and 8080 by default.
+## A first run
+You need Stet, Postgres 14 or later, curl 7.82 or later and openssl. **The example needs an empty docket,**
+because it counts on ids and case numbers that start at 1. So leave DATABASE_URL unset, and run these
+commands in the project's folder. They build the server, start it on a new database and wait until it's ready.
 
-To upgrade, stop every copy of the older build first, since the table of parties is rewritten. That build
-won't start again on the upgraded database, whose rules it wouldn't keep.
+```sh
+stet build
+export ADMIN_TOKEN=$(openssl rand -hex 16)
+DATA=$(mktemp -d) kit/bin/with-database tmp/main > tmp/server.log 2>&1 &
+curl -s --retry 60 --retry-delay 1 --retry-connrefused 127.0.0.1:8080/healthz
+```
 
-Once it's ready, join two petitions, sever a parcel and decide the rest:
+In the same shell, seat three commissioners and file two petitions. Each case gets an exhibit `A`, and Ana
+declares an interest in the second case's land.
 
-    send() { curl -s -X "$1" "127.0.0.1:8080$2" --json "$3" -H "Authorization: Bearer $ADMIN_TOKEN"; echo; }
-    send PUT /quorum '{"quorum": 2}'
-    for name in Ana Ben Cy; do send POST /commissioners "{\"name\": \"$name\"}"; done
-    send POST /parties '{"name": "Mauka Farms"}'
-    send POST /parties '{"name": "Makai Homes"}'
-    send POST /petitions '{"title": "Upper fields", "petitioner": 1, "parcels": ["4-1", "4-2"]}'
-    send POST /petitions '{"title": "Shore lots", "petitioner": 2, "parcels": ["4-3"]}'
-    send PUT /parcels/4-2/positions/2 '{"stance": "oppose"}'
-    send POST /cases/1/exhibits '{"label": "A", "title": "Soil survey"}'
-    send POST /cases/2/exhibits '{"label": "A", "title": "Traffic study"}'
-    send POST /commissioners/1/interests '{"parcel": "4-3", "nature": "Holds a lease"}'
-    send POST /consolidations '{"cases": [1, 2]}'         # case 3: exhibits A@1 and A@2, and Ana steps aside
-    send POST /cases/3/severances '{"parcels": ["4-2"]}'  # case 4
-    curl 127.0.0.1:8080/cases/1                           # 4-1 is now in case 3, and 4-2 in case 4
-    curl 127.0.0.1:8080/cases/2/exhibits/A                # the traffic study, now A@2 in case 3
-    send POST /cases/3/decision '{"motions": [{"aye": [2], "no": [3]}]}'  # a tie, so it's denied
-    send POST /petitions '{"title": "Second try", "petitioner": 2, "parcels": ["4-1"]}'  # case 5
-    curl 127.0.0.1:8080/parcels/4-1                       # denied in case 3, and now in case 5
+```sh
+send() { curl -s -X "$1" "127.0.0.1:8080$2" --json "$3" -H "Authorization: Bearer $ADMIN_TOKEN"; echo; }
+look_up() { curl -s "127.0.0.1:8080$1"; echo; }
+send PUT /quorum '{"quorum": 2}'
+for name in Ana Ben Cy; do send POST /commissioners "{\"name\": \"$name\"}"; done
+send POST /parties '{"name": "Mauka Farms"}'
+send POST /parties '{"name": "Makai Homes"}'
+send POST /petitions '{"title": "Upper fields", "petitioner": 1, "parcels": ["4-1", "4-2"]}'
+send POST /petitions '{"title": "Shore lots", "petitioner": 2, "parcels": ["4-3"]}'
+send PUT /parcels/4-2/positions/2 '{"stance": "oppose"}'
+send POST /cases/1/exhibits '{"label": "A", "title": "Soil survey"}'
+send POST /cases/2/exhibits '{"label": "A", "title": "Traffic study"}'
+send POST /commissioners/1/interests '{"parcel": "4-3", "nature": "Holds a lease"}'
+```
 
-## Backing up and restoring
-This backs up the docket, even while the server is running:
+Now consolidate the two cases.
 
-    pg_dump --format=custom --file=docket.dump "$DATABASE_URL"
+```sh
+send POST /consolidations '{"cases": [1, 2]}'
+```
 
-**Restore only by these steps,** which also work on an earlier version's backup, and on one that's plain SQL.
-Any other way revives the tokens that were revoked since the backup, and hands out case numbers again.
+The answer is the new case, which is laid out here for reading. Each position has stayed with its parcel, the
+two exhibits have new labels, and Ana steps aside. With a quorum of 3, the answer would have been a 409 with
+the code `no_quorum`.
 
-1. Stop every copy of the server.
-2. Find the highest case number that was handed out, including by a consolidation or a severance. If the old
-   database can still be read, `select last_value from docket_case_number_seq` gives a safe one. If in
-   doubt, go higher, since gaps do no harm.
-3. Create an empty database that the server's role owns, as in
-   `createdb --owner=ROLE --encoding=UTF8 --template=template0 restored`, and set DATABASE_URL to it.
-4. Restore the backup, with that number in place of 3. If this fails, nothing was restored.
+```json
+{
+  "number": 3, "title": "Consolidation of cases 1, 2", "origin": "consolidation",
+  "opened_at": "2027-01-09T14:30:00.123456Z", "status": "open",
+  "formed_from": [1, 2], "consolidated_into": null,
+  "parcels": ["4-1", "4-2", "4-3"], "former_parcels": [],
+  "parties": [
+    {"id": 1, "name": "Mauka Farms", "positions": [
+      {"parcel": "4-1", "stance": "support", "is_petitioner": true},
+      {"parcel": "4-2", "stance": "support", "is_petitioner": true}]},
+    {"id": 2, "name": "Makai Homes", "positions": [
+      {"parcel": "4-2", "stance": "oppose", "is_petitioner": false},
+      {"parcel": "4-3", "stance": "support", "is_petitioner": true}]}],
+  "exhibits": [
+    {"id": 1, "label": "A@1", "title": "Soil survey"},
+    {"id": 2, "label": "A@2", "title": "Traffic study"}],
+  "former_exhibits": [],
+  "panel": {
+    "quorum": 2, "has_quorum": true,
+    "eligible": [{"id": 2, "name": "Ben"}, {"id": 3, "name": "Cy"}],
+    "recused": [{
+      "commissioner": {"id": 1, "name": "Ana"},
+      "interests": [{"id": 1, "commissioner": 1, "parcel": "4-3"}]}]},
+  "ended_at": null, "motions": null, "reason": null
+}
+```
 
-       ops/restore docket.dump 3
+Next, sever `4-2` into case 4. Anyone can still look up case 1, which shows that `4-1` is now in case 3 and
+`4-2` in case 4. Case 2's former label `A` still finds the traffic study.
 
-5. Start the server on that database. It upgrades an earlier version's docket as usual.
-6. Every clerk is now without a token. The admin issues a new one, by `POST /clerks/:id/token`, to each who
-   should still have one. ADMIN_TOKEN isn't in a backup, so keep the current one.
+```sh
+send POST /cases/3/severances '{"parcels": ["4-2"]}'
+look_up /cases/1
+look_up /cases/2/exhibits/A
+```
 
-New cases come after both that number and the backup's own, and a case that was opened since the backup gets
-404. All other changes since then are lost too, so enter them again, starting with interests and seats. The
-ids of lost parties, exhibits, commissioners, interests and clerks may be given to new ones. An ordinary
-restart or upgrade keeps every token.
+Finally, decide case 3. The vote is a tie, so its parcels are denied. A new petition then brings `4-1` back
+as case 5, and the parcel's record shows both. The last command stops the server.
 
-When you back up or restore, leave any option that psql doesn't know out of DATABASE_URL.
-In place of `schema=NAME`, set `PGOPTIONS='-c search_path=NAME'`.
+```sh
+send POST /cases/3/decision '{"motions": [{"aye": [2], "no": [3]}]}'
+send POST /petitions '{"title": "Second try", "petitioner": 2, "parcels": ["4-1"]}'
+look_up /parcels/4-1
+kill $!
+```
 
 ## Routes
+The whole docket is public, including parties' names and declared interests. A clerk or the admin signs in by
+sending a bearer token, as in the example.
+
 | Anyone | |
 |-|-|
 | `GET /cases?status=` | The cases, or just those that are `open`, `consolidated`, `decided` or `withdrawn` |
@@ -104,20 +142,42 @@ In place of `schema=NAME`, set `PGOPTIONS='-c search_path=NAME'`.
 | `GET` or `POST /clerks` | `name` |
 | `POST` or `DELETE /clerks/:id/token` | None. It issues or revokes the clerk's bearer token |
 
-A list has `items`, and a `next` to pass as `after` if there are more. An error has an `error` sentence,
-and a `code` if the docket refused: `no_quorum`, `case_closed`, `case_too_large`, `parcel_taken`,
-`not_in_case`, `nothing_left`, `parcels_left`, `not_eligible`, `label_taken`, `name_taken` or
-`is_petitioner` (409), or `unknown_party` (422). A request's body may be up to 64 KiB, and a decision's up
-to 1 MiB.
+### Errors
+An error has a sentence in `error`. If the docket refused the request, it also has one of these in `code`.
+The status is 422 for `unknown_party`, and 409 for the others.
 
+| Code | What it means |
+|-|-|
+| `no_quorum` | Too few eligible commissioners would remain after a consolidation, or were present for a motion |
+| `not_eligible` | A motion lists someone who isn't eligible to decide the case |
+| `parcels_left` | One of the case's parcels is in no motion |
+| `case_closed` | The case has been consolidated, decided or withdrawn |
+| `case_too_large` | The case would pass one of the limits below |
+| `parcel_taken` | A petition names a parcel that's already in an open case |
+| `not_in_case` | The request names a parcel that isn't in the case |
+| `nothing_left` | A severance would take all of the case's parcels |
+| `label_taken` | The case has already given out that label |
+| `name_taken` | Another party, or another commissioner, has that name |
+| `is_petitioner` | A petitioner tried to give up their support for their own petition |
+| `unknown_party` | The body has an id that isn't a party's |
+| `key_reused` | The caller has already used that `Idempotency-Key` for a different request |
+| `already_done` | The write was saved, but its answer can't be shown, as when the clerk's token has just been revoked. Don't send it again |
+
+### Limits
+- A case holds at most 500 parcels, 2,000 exhibits and 20,000 positions. The exhibits that have left it with a
+  severed parcel still count.
+- A list comes in pages of 100 `items`, or 20 for `GET /exhibits`. Pass `limit` for a smaller page. If there
+  are more, the page has a `next`, which you pass as `after`.
+- A request's body may be up to 64 KiB, and a decision's up to 1 MiB. A larger one gets 413.
+- A name, a search, a title, a nature or a reason is one line of 1 to 200 characters. Direction marks, such
+  as U+200E, and control characters, such as a tab, aren't allowed, and get a 400 that says so. They can't be
+  seen, and often come with pasted text, so type it again.
+
+### Sending a write again
 A write that the same caller sends again with the same `Idempotency-Key` header isn't done twice. A key
 lasts for 24 hours from its first use, and after that a repeat is a new request. **The exception is
 `POST /clerks/:id/token`,** which ignores the key, since a token that was lost on the way has to be
 replaced. Each repeat issues a new token, and the one before it stops working.
-
-A name, a search, a title, a nature or a reason is one line of 1 to 200 characters. Direction marks, such
-as U+200E, and control characters, such as a tab, aren't allowed, and get a 400 that says so. They can't be
-seen, and often come with pasted text, so type it again.
 
 ## Spellings
 Every route takes any spelling of a parcel. Two numbers are the same parcel if they differ only in case,
@@ -142,25 +202,76 @@ part of a letter that Unicode splits, as in `ā`, `é`, `ñ`, `ç`, `ệ` and `�
 subscript (U+0345), which counts as the letter `ι`. Letters such as `ø`, `ł` and `đ` don't split, so they
 have to match, as do the marks of other scripts, such as Arabic, Hindi and Japanese.
 
-Two spellings that an older docket already holds stay separate. Each such parcel is named by its exact
-spelling, and an interest in any spelling covers both. An interest in one such party doesn't cover the
-other, so declare it in each. Either party may be renamed, and the name that they shared stays taken while
-the other has it.
-
-**An older docket may hold one commissioner twice,** as `Yıldız` and `YILDIZ`, or `O'Hara` and `O’Hara`.
-Both then count toward the quorum, and an interest of one doesn't recuse the other. Look through
-`GET /commissioners` after an upgrade, and unseat one, by `PATCH /commissioners/:id` with
-`{"is_sitting": false}`. Declare that one's interests again for the one who stays.
-
 ## What it doesn't do
 - Apart from a party's name, correcting a mistake isn't offered yet, even in a decision. Two parties
   can't be merged.
 - It has no rate limits. They belong in front of the service.
 - `/healthz` says only that the server is running, and not that the database is.
 
-## How the rules are checked
-**Proved**
+## Running it in production
+Build the server with `stet release`, and give it these settings. It listens on HOST and PORT, which are
+127.0.0.1 and 8080 by default.
+- DATABASE_URL is the address of its database. The server creates its own tables.
+- ADMIN_TOKEN is the admin's bearer token. The server won't start unless it has at least 16 bytes.
+- HOSTS lists the names that the server answers to.
 
+### Upgrading
+1. Stop every copy of the older build, since an upgrade may rewrite the table of parties.
+2. Start the new build, which upgrades the database before it serves. Every token still works. The older
+   build won't start again on a database whose rules it wouldn't keep.
+3. Look through `GET /commissioners` for anyone who is listed twice, as described below.
+
+Earlier versions compared spellings less carefully, so an older docket may hold two spellings that now count
+as the same. An upgrade leaves them separate.
+- **Two such parcels** are each named by their exact spelling, so a list may name both. A third spelling
+  finds neither and can't be petitioned for. A new petition may name just one of the two, once neither is in
+  an open case. An interest in any spelling covers both.
+- **Two such parties** are both found by a search, but an interest in one doesn't cover the other, so declare
+  it in each. Either party may take a free name, and the one that they shared stays taken while the other
+  has it.
+- **One commissioner may be there twice,** as `Yıldız` and `YILDIZ`, or `O'Hara` and `O’Hara`. Both then
+  count toward the quorum, and an interest of one doesn't recuse the other. Unseat one, by
+  `PATCH /commissioners/:id` with `{"is_sitting": false}`, and declare that one's interests again for the
+  one who remains.
+
+An interest that was declared under another spelling of a parcel counts from the upgrade on. A consolidation
+that was made before then still stands, even if that leaves it without a quorum.
+
+### Backing up and restoring
+This backs up the docket, even while the server is running:
+
+    pg_dump --format=custom --file=docket.dump "$DATABASE_URL"
+
+**Restore only by these steps,** which also work on an earlier version's backup, and on one that's plain SQL.
+Any other way revives the tokens that were revoked since the backup, and hands out case numbers again.
+
+1. Stop every copy of the server.
+2. Find the highest case number that was handed out, including by a consolidation or a severance. If the old
+   database can still be read, `select last_value from docket_case_number_seq` gives a safe one. If in
+   doubt, go higher, since gaps do no harm.
+3. Create an empty database that the server's role owns, as in
+   `createdb --owner=ROLE --encoding=UTF8 --template=template0 restored`, and set DATABASE_URL to it.
+4. Restore the backup, with that number in place of 3. If this fails, nothing was restored.
+
+       ops/restore docket.dump 3
+
+5. Start the server on that database. It upgrades an earlier version's docket as usual.
+6. Every clerk is now without a token. The admin issues a new one, by `POST /clerks/:id/token`, to each who
+   should still have one. ADMIN_TOKEN isn't in a backup, so keep the current one.
+
+New cases come after both that number and the backup's own, and a case that was opened since the backup gets
+404. All other changes since then are lost too, so enter them again, starting with interests and seats. The
+ids of lost parties, exhibits, commissioners, interests and clerks may be given to new ones. An ordinary
+restart keeps every token.
+
+When you back up or restore, leave any option that psql doesn't know out of DATABASE_URL.
+In place of `schema=NAME`, set `PGOPTIONS='-c search_path=NAME'`.
+
+## How the rules are checked
+`stet prove --thorough` checks the proofs, and `stet test --thorough --scripts` runs the tests. A change has
+to pass both. The scripts need Python, psql, pg_dump and pg_restore.
+
+### Proved
 A proof doesn't see what a SQL statement does. So each of these is about the rows that the server has
 read. Finding those rows, and saving and showing the answers, aren't proved.
 - A sitting commissioner steps aside exactly when they have an interest in one of a case's parcels or
@@ -175,7 +286,7 @@ read. Finding those rows, and saving and showing the answers, aren't proved.
   that the clerk sent, and the outcome of that count, isn't proved.
 - A decision is only recorded if every parcel of its case is in a motion, and each motion lists at least
   a quorum of commissioners, all eligible for the whole case. Motions that meet those terms always pass
-  that check (src/voting.stet and src/endings.stet). The separate checks for a parcel or a commissioner
+  that check (src/voting.stet and src/decisions.stet). The separate checks for a parcel or a commissioner
   that's named twice, and for a parcel from another case, are only tested. So is the order of the refusals.
 - Each exhibit gets a label in a new case. It's the plain one, such as `A`, if the exhibit comes with that
   and no other does. Otherwise it has the number of the case where it was filed, as in `A@12`. No two
@@ -183,14 +294,14 @@ read. Finding those rows, and saving and showing the answers, aren't proved.
 - Every route that writes is closed to callers who aren't signed in (src/main.stet). Checking a token,
   and whether its holder may use that route, is only tested.
 
-**Checked on every consolidation, severance and preview**
+### Checked on every consolidation, severance and preview
 - The exhibits' stored labels make sense. Each exhibit was filed under one label in one case, and no other
   was filed there under that label. Any number after an `@` is that case's. If not, the request fails with
   500 and changes nothing. The check is proved to pass all such labels, and no others (src/labels.stet).
 
-**Checked by the database at every commit** (src/database.stet)
-
-A rule that was added to a database in use covers its writes from then on.
+### Checked by the database at every commit
+The tables and their constraints are in src/database/tables.sql, and the other rules are in
+src/database/rules.stet. A rule that was added to a database in use covers its writes from then on.
 - A parcel is in exactly one open case until its case ends, and is never in two. Its stay in a case is
   never changed or erased once it has left or has an outcome. A write by hand could still add a stay
   that never happened.
@@ -214,36 +325,37 @@ A rule that was added to a database in use covers its writes from then on.
 - Labels are unique in a case, and are never changed or deleted. Each is the label that its exhibit
   was filed as, plain or qualified.
 
-**Only tested**
-- All of the queries, including those that find what the proved functions are given. So are the
-  public's lookups, the lists of parties and the interests that a recusal cites.
-- Those are compared with a plain model (src/model.tests), over generated histories of petitions,
-  exhibits, positions, interests, seats, quorums, consolidations, severances, decisions,
-  withdrawals and renamings. That covers each preview, case, parcel's trail and exhibit, and the searches
-  by label and by name, but not times or cases' titles. Each step spells its parcels a new way.
-  src/histories.tests lists the rare situations that the histories have to reach.
-- That a new petition starts afresh, and that the panel and the names which are kept are those that
-  their case had.
-- That a renamed party keeps its positions and the interests in it, the order of a renaming's refusals,
-  and that a name which an older docket's parties share stays taken until all of them have given it up.
-- Which spellings are the same: parcels' keys, in the server and in SQL, on every number of up to five
-  characters from a small alphabet, every pair of apostrophes, and every letter in either case, under
-  the usual rules and the Turkish ones.
-- That a search finds just the names that match it, with or without accents and apostrophes, on drawn
-  names and on every accent.
-- That an older docket's cases, parcels, parties and exhibits are still found, and that a new
-  petition names just one of its two spellings of a parcel, on examples.
-- That a petition records its petitioner, how labels are written and read, cases' titles, which role
-  may use which route, and the limits on a case's size.
-- That a clerk's write isn't done again under its key, how long a key lasts, and the exception for tokens.
-- That nothing is saved with a clerk's token once the admin is told that it's revoked or replaced.
-- Clerks who act at once, including two who enter different spellings, a consolidation or a decision
-  that races a declaration, a position, an unseating or a higher quorum, and one that's retried after a
-  crash or a lost reply. So is each kind of change that races the end of its case, and a renaming that
-  races another, a new party or the end of a case.
-- That no earlier token works after a restore, and no case number is handed out again, over drawn histories
-  and on a backup from an earlier version (test/restore.py, which needs pg_dump and pg_restore).
-- The largest case, which test/largest.py takes through the built server (it needs Python and psql).
-- That the largest moves and endings take under 10 s, however old Postgres's statistics are.
-  slow/moves.py takes about ten minutes, so the gate leaves it out. Run it after changing a query or
-  a database rule.
+### Only tested
+All of the queries are only tested, including those that find what the proved functions are given. So is
+everything else below. Each subject's tests are in a file of src/scenes/, unless another is named.
+
+- **The docket as a whole.** The server is compared with a plain model (src/model.tests), over generated
+  histories of petitions, exhibits, positions, interests, seats, quorums, consolidations, severances,
+  decisions, withdrawals and renamings. Each step spells its parcels a new way, and src/histories.tests lists
+  the rare situations that the histories have to reach. That covers each preview, case, parcel's trail and
+  exhibit, the lists of parties, the interests that a recusal cites, and the searches by label and by name.
+  It doesn't cover times or cases' titles.
+- **Cases.** Tests show that a petition records its petitioner, that a new petition starts afresh, and that an
+  ended case keeps the panel and the names that it had. They also cover cases' titles, and how labels are
+  written and read.
+- **Spellings.** Parcels' keys are tried, in the server and in SQL, on every number of up to five characters
+  from a small alphabet. Names are tried with every pair of apostrophes, and with every letter in either
+  case, under the usual rules and the Turkish ones. The search is tried on drawn names and on every accent.
+- **Renaming.** Tests show that a renamed party keeps its positions and the interests in it, and that a
+  renaming's refusals come in the right order.
+- **Access.** Tests show which role may use which route, and that nothing is saved with a clerk's token once
+  the admin is told that it's revoked or replaced.
+- **Repeats.** Tests show that a clerk's write isn't done again under its key, how long a key lasts, and the
+  exception for tokens. A consolidation and a decision are also retried after a crash or a lost reply.
+- **Clerks who act at once.** Two clerks enter different spellings. A consolidation or a decision races a
+  declaration, a position, an unseating or a higher quorum. Each kind of change races the end of its case, and
+  a renaming races another, a new party or the end of a case. test/races.py runs four races on the built server.
+- **Upgrades.** A few examples show that an older docket's cases, parcels, parties and exhibits are still
+  found, that a new petition names just one of its two spellings of a parcel, and that a name which its
+  parties share stays taken until all of them have given it up.
+- **Restores.** test/restore.py shows that no earlier token works after a restore, and that no case number is
+  handed out again. It tries drawn histories, and a backup from an earlier version.
+- **Limits and speed.** Tests cover the limits on a body and on a case, and test/largest.py takes the largest
+  case through the built server. slow/moves.py checks that the largest moves and endings take under 10 s,
+  however old Postgres's statistics are. It takes about ten minutes, so `stet test` leaves it out. Run it
+  after changing a query or a database rule.
