@@ -19,80 +19,74 @@
 9. No motion is recorded without a quorum present, or with anyone who wasn't eligible as the case ended,
    even when clerks act at once.
 10. Nothing done later changes an ended case's votes, outcomes, parcels, parties, positions, exhibits or
-    panel.
+    panel. That includes each party's name, even a mistyped one, or one that another party now has.
 11. A renamed party is the same party. It keeps its id and its positions, and every interest in it still
     counts.
-12. No party or commissioner gets a name that another has, or that differs from another's only in case,
-    even when clerks act at once.
+12. No party gets a name that another party has, in any of the spellings that README.md counts as the
+    same, even when clerks act at once. The same goes for commissioners.
 13. A search for a party's name finds it, with or without its accents and apostrophes.
 
 ## Other rules
+
+### Cases
+- Whether petitions are neighbors is for the clerk to judge.
+- A consolidation closes its cases and opens one with a new number. A severance opens a case for the
+  parcels that are named, and the rest keep their number. Case numbers rise, but may have gaps.
+- A consolidation with no title is named for its cases' numbers, or for their count if those don't fit.
+- A petitioner always supports each parcel of their own petition. Only a party's latest position on a
+  parcel is kept.
+
+### The commission
 - The quorum is a fixed number that the admin sets, and it starts at 5.
 - An interest in one of a case's parcels, or in any party with a position on one of them, on either
-  side, disqualifies without waiver.
-- Whether petitions are neighbors is for the clerk to judge.
-- The whole docket is public, including parties' names and declared interests.
-- A consolidation closes its cases and opens one with a new number. A severance opens a case for the
-  parcels that are named, and the rest keep their number. At least one parcel has to stay.
-- A consolidation with no title is named for its cases' numbers, or for their count if those don't fit.
-- One clerk's writes take turns, and revoking their token waits for those that are under way.
-- Case numbers rise, but may have gaps.
-- Only a consolidation or a decision is refused for want of a quorum. A petition, a severance, a
-  position, a declaration or a withdrawal is accepted, and the case then shows that it has none.
+  side, disqualifies without waiver, and from all of that case's motions.
+- An interest may be declared in a parcel that isn't on the docket yet.
 - An open case's panel is worked out as things stand now. A withdrawn interest or position no longer
   disqualifies anyone, and a commissioner who isn't sitting is neither eligible nor recused.
-- A case ends when it's decided or withdrawn, as a whole. To end only some parcels, sever them first.
-- A decision puts each of the case's parcels in exactly one motion to approve. Those who vote or abstain
-  on a motion are present, and it's approved if more than half of them say aye. So a tie is a denial.
-- Someone who is recused from any part of a case can't be present for any of its motions.
+- Only a consolidation or a decision is refused for want of a quorum. A petition, a severance, a
+  position, a declaration or a withdrawal is accepted, and the case then shows that it has none.
+
+### Ending a case
+- A case ends as a whole. To end only some parcels, sever them first.
+- A decision puts each of the case's parcels in exactly one motion to approve.
 - A decision gets the first of these that applies to any of its motions: 400, 404 or `case_closed`,
   `not_in_case`, `parcels_left`, `not_eligible`, `no_quorum`.
 - A motion shows its parcels and votes in the order that they were sent, with the docket's spellings.
-- An ended case's exhibits keep their labels as current there. Ending it again, filing in it, severing it,
-  consolidating it or previewing that gets `case_closed`. So does ending a consolidated case, and
-  setting or deleting any party's position on a parcel whose last case has ended.
+- Once a case is consolidated or has ended, ending it, filing in it, severing it, consolidating it or
+  previewing that gets `case_closed`. So does setting or deleting any party's position on a parcel whose
+  last case has ended.
 - Once a parcel's case has ended, anyone may petition for it again. It comes without the earlier
   petitioner, positions and exhibits. Interests in the land still count, but one in an earlier party
   counts only if that party has a position in the new case.
-- A parcel's `trail` and `outcomes` cover all of its petitions. In a case's `former_parcels`, `now_in` is
-  where that same petition for the parcel is now, or where it ended.
-- An interest may be declared in a parcel that isn't on the docket yet. It stays on record once it's
-  withdrawn. Only a party's latest position on a parcel is kept.
-- A petitioner always supports each parcel of their own petition, and can't withdraw that support.
-- An exhibit's parcels are fixed when it's filed. It's in both halves of a severed case if it concerns
-  both, and appears once if they're joined again.
-- When exhibits with the same label meet in a consolidation, each gets the number of the case that
-  it was filed in, as in `A@12`. A severance changes no label. An exhibit that arrives as both `A` and
-  `A@12` is `A` again, unless that would clash.
+
+### Exhibits
+- An exhibit is in both halves of a severed case if it concerns both, and appears once if they're joined
+  again. A severance changes no label.
 - Only current labels meet in a consolidation. One that an exhibit left behind when it was severed
   from a case doesn't come back and clashes with nothing, but still finds it under that case's number.
 - A case never gives a label out twice, even after its exhibit has left. A new case may use any
   label that it doesn't have, including the plain `A` beside `A@12`.
-- Parcel numbers and labels are 1 to 40 ASCII letters, digits, hyphens, periods or colons, and are
-  kept in upper case. Labels are otherwise compared exactly, so `A1` and `A01` are two labels.
-- Two numbers are the same parcel if they differ only in case, in leading zeros in any run of digits,
-  or in which of hyphen, period and colon stands in a place. A run of zeros is `0`.
-- Every route takes any spelling of a parcel, but a list can't name one twice. A parcel is shown as its
-  first petition spelled it, and an interest as it was declared.
-- An older docket may hold two spellings as two parcels. Each is named by its exact spelling, so a list
-  may name both. A third spelling finds neither and can't be petitioned for, and an interest in any
-  spelling covers both. Consolidations that were made before an interest counted still stand.
-  A new petition may name just one of the two, once neither is in an open case.
+- An ended case's exhibits keep their labels as current there.
+
+### Numbers, labels and names
+- Parcel numbers and labels are 1 to 40 ASCII letters, digits, hyphens, periods or colons, starting with
+  a letter or a digit, and are kept in upper case. Labels are otherwise compared exactly, so `A1` and
+  `A01` are two labels.
+- In a parcel's number, a run of zeros is `0`. A list can't name a parcel twice, in any spelling.
+- A parcel is shown as its first petition spelled it, an interest as it was declared, and a name as it
+  was typed.
 - Text that has a direction mark or a control character is refused for that, even if it's also too long.
-- Two parties, or two commissioners, can't have names that differ only in case, in how much space is
-  between words, or in which of U+0027, U+0060, U+2018, U+2019, U+02BB and U+02BC is the apostrophe.
-  `I`, `i`, `İ` and `ı` are one letter, so a dot above an I never counts, unless it's on top of another
-  accent. The search for parties ignores the same differences, and each name is shown as it was typed.
+- A dot above an I makes another name only if it's on top of another accent.
 - An apostrophe or an accent that a search leaves out leaves no space behind, and the spaces on either
   side of it count as one. A search for just an accent doesn't find one that Unicode joins to its letter.
-- Names on an older docket that differ only in their apostrophes or their I's stay separate, and a search
-  finds them all. Either of two such parties may take a free name, and the one that they shared stays
-  taken while the other has it.
+
+### Renaming a party
 - A renamed party has its new name in the list of parties, in open cases and in previews. The search goes
-  by that name alone, and the old one is free for any party. An ended case keeps the name that the party
-  had as it ended, even a mistyped one, or one that another party now has.
+  by that name alone, and the old one is free for any party.
 - A renaming gets the first of these that applies: 400, 404, `name_taken`. A party may take another
   spelling of its own name, unless another party has that name too. Exactly the name that it has is
   always accepted, and changes nothing.
-- Commissioners' names, and the titles of cases and exhibits, can't be changed.
-- A case holds at most 500 parcels, 2,000 exhibits (counting former ones) and 20,000 positions.
+
+### Clerks
+- Two clerks may have the same name.
+- One clerk's writes take turns, and revoking their token waits for those that are under way.
