@@ -1,5 +1,5 @@
 // A land use commission's docket, as an HTTP API on Postgres. Any number of copies can share the
-// database. database.stet has the tables and their rules, and access.stet says who may change them.
+// database. database/ has the tables and their rules, and access.stet says who may change them.
 // NOTES.md lists what must always hold, and README.md says how each of those rules is checked.
 
 import cores
