@@ -130,24 +130,17 @@ data Standing {
 
 fn standing_of(edit tx: Tx, heading: Heading, parcels: [ParcelNumber]) -> Standing {
   number = heading.number
+  stays = docket.open_or_ended_stays_in(number)
   match heading.status {
     :open => Standing {
-      parties: positions.parties_to(
-        edit tx,
-        docket.open_or_ended_stays_in(number),
-        parties.current(),
-      ),
+      parties: positions.parties_to(edit tx, stays, parties.current()),
       panel: commission.panel_for(edit tx, parcels),
     }
     :consolidated => Standing { consolidated_into: docket.last_destination(edit tx, number) }
     :decided | :withdrawn => {
       ending = endings.of(edit tx, number)
       Standing {
-        parties: positions.parties_to(
-          edit tx,
-          docket.open_or_ended_stays_in(number),
-          endings.parties_in(number),
-        ),
+        parties: positions.parties_to(edit tx, stays, endings.parties_in(number)),
         panel: ending.panel,
         ended_at: ending.ended_at,
         motions: ending.motions,
